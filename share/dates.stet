@@ -3,3 +3,36 @@ import time { Date }
 
 // The range catches a mistyped year, and leaves room to count forward and back from any such date.
 pub type DiaryDate = Date where 1900 <= it.year <= 2199, "Enter a date from 1900 to 2199."
+
+// The date whose prayers are being said. Mumbai is five and a half hours ahead of UTC all year, and
+// the temple's day begins at dawn, so the small hours still belong to the day before.
+pub fn today(now: Moment) -> Date {
+  (ahead_of_utc, dawn) = (330m, 6h)
+  time.date(now + ahead_of_utc - dawn)
+}
+
+pub fn plus_days(date: Date, days: Int) -> Date {
+  date.plus_days(days) else panic("the diary's dates are far from the years 0 and 9999")
+}
+
+// As in "Mon 1 Mar". Dates are written the same way on every device, so that a family and the
+// office can read them to each other.
+pub fn short(date: Date) -> Text {
+  "{weekday(date).first_bytes(3)} {date.day} {month(date).first_bytes(3)}"
+}
+
+// As in "Mon 1 Mar 2027".
+pub fn with_year(date: Date) -> Text { "{short(date)} {date.year}" }
+
+// As in "Monday 1 March 2027".
+pub fn long(date: Date) -> Text { "{weekday(date)} {date.day} {month_and_year(date)}" }
+
+pub fn month_and_year(date: Date) -> Text { "{month(date)} {date.year}" }
+
+pub const weekdays: [Str; 7] = [
+  "Monday", "Tuesday", "Wednesday", "Thursday", "Friday", "Saturday", "Sunday",
+]
+
+pub fn weekday(date: Date) -> Str { weekdays[date.weekday() - 1] }
+
+fn month(date: Date) -> Str { time.month_names[date.month - 1] }
