@@ -1,6 +1,7 @@
 // The temple's year, and how it lines up with ordinary dates. All of the arithmetic counts whole
 // days from a new year, so a 29 February is just one more day.
 import time { Date }
+import ./dates
 import ./temple_names { Gatha, Mah, Roj }
 
 pub data MonthDay { mah: Mah, roj: Roj }
@@ -30,6 +31,11 @@ pub fn day_on(new_year: Date, date: Date) -> Day {
   claim result.position() == time.days_between(new_year, date).floor_mod(365)
 
   day_at(time.days_between(new_year, date).floor_mod(365))
+}
+
+// The ordinary date on which the temple's year that has `date` in it began.
+pub fn start_of_year(new_year: Date, date: Date) -> Date {
+  dates.plus_days(date, -day_on(new_year, date).position())
 }
 
 pub fn Day.label(self) -> Text {

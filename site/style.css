@@ -14,6 +14,7 @@
 .brand svg { color: var(--flame) }
 .account-link { display: flex; align-items: center; gap: .5rem; color: inherit; text-decoration: none }
 .short-form { max-width: 32rem }
+.cards { display: grid; grid-template-columns: repeat(auto-fill, minmax(min(19rem, 100%), 1fr)); gap: 1.25rem; align-items: start }
 
 .porch > hgroup { display: grid; justify-items: center; gap: .25rem; margin-top: 6vh; text-align: center }
 .porch > hgroup svg { width: 3.5rem; height: 3.5rem; color: var(--flame) }

@@ -31,7 +31,8 @@ test "only staff can tell what a member's email address is" with scenarios {
   })
 }
 
-const only_for_administrators = "/_calls/people/* /_calls/calendars/* except /_calls/calendars/list"
+const only_for_administrators =
+  "/_calls/people/* /_calls/calendars/* except /_calls/calendars/list /_calls/calendars/today"
 
 // This is called for each of two users, on one server. If the test can't make an export work, it
 // prints a line to add here, and a release waits for that.

@@ -1,7 +1,8 @@
 // The versions of the calendar. Everyone may read them, and administrators enter them.
 import calls
+import time { Date }
 import unicode
-import server/backend { Staff, Tx, User }
+import server/backend { Now, Staff, Tx, User }
 import ../share/dates { DiaryDate }
 import ./state { Calendar, CalendarName, State }
 
@@ -10,6 +11,9 @@ pub data Version { key id: Text, name: Text, new_year: DiaryDate }
 fn Version.new(id: Str, saved: Calendar) -> Version {
   Version { id, name: saved.name, new_year: saved.new_year }
 }
+
+// The page goes by the temple's date, wherever its reader is.
+export query today(_user: User, now: Now) -> Date { dates.today(now) }
 
 // The first to be entered comes first.
 export query list(_user: User, db: State) -> List<Version> {

@@ -1,24 +1,55 @@
 // The versions of the calendar, and the form that adds one.
-import ../../src/calendars
+import time { Date }
+import ../../share/dates
+import ../../share/temple_names { Mah }
+import ../../share/temple_year
+import ../../src/calendars { Version }
 import ./layout { Field, Shell }
 
 view CalendarsScreen() at "/calendars" in Shell {
   live versions = await Server.calendars.list()
+  live today = await Server.calendars.today()
 
   <title>"Calendars"</title>
-  <h1>"Calendars"</h1>
-  for version in @versions {
-    <article class="card calendar">
-      <h2>{version.name}</h2>
-      <p>"{version.new_year}"</p>
-    </article>
+  <hgroup>
+    <h1>"Calendars"</h1>
+    <p>"Each has twelve months of thirty days and five Gatha days, and its own new year."</p>
+  </hgroup>
+  if @versions.is_empty() {
+    <p class="alert">"Families can ask for prayers as soon as there's a calendar to choose."</p>
   }
-  <NewCalendarForm/>
+  <div class="cards">
+    for version in @versions { <CalendarCard version={version} today={@today}/> }
+    <NewCalendarForm/>
+  </div>
+}
+
+// Shows the current year, so that the office can check it against a printed almanac.
+view CalendarCard(version: Version, today: Date) {
+  live start = temple_year.start_of_year(version.new_year, today)
+
+  <article class="card stack calendar">
+    <hgroup>
+      <h2>{version.name}</h2>
+      <p>"Today is {temple_year.day_on(version.new_year, today).label()}"</p>
+    </hgroup>
+    <dl class="year">
+      for mah in Mah.all key mah {
+        <YearLine label="Mah {mah.label}" date={dates.plus_days(@start, Int(mah) * 30)}/>
+      }
+      <YearLine label="Gatha days" date={dates.plus_days(@start, 360)}/>
+      <YearLine label="Next new year" date={dates.plus_days(@start, 365)}/>
+    </dl>
+  </article>
+}
+
+view YearLine(label: Str, date: Date) {
+  <div><dt>{label}</dt><dd>{dates.with_year(date)}</dd></div>
 }
 
 view NewCalendarForm() {
   <form
-    class="card short-form"
+    class="card"
     on.submit={
       await Server.calendars.add(form)
       form.reset()
