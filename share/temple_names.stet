@@ -1,5 +1,5 @@
-// The names of the temple's days, months and prayer periods, as Parsis in Mumbai spell them. Each
-// table is in order, which the calendar's arithmetic relies on.
+// The names of the temple's days, months, prayer periods and ceremonies, as Parsis in Mumbai spell
+// them. The days and months are in order, which the calendar's arithmetic relies on.
 
 // A day of the month.
 pub table Roj  | label: Str {
@@ -67,4 +67,13 @@ pub table Geh  | label: Str     | hours: Str {
   uzirin       | "Uzirin"       | "Mid-afternoon to sunset"
   aiwisruthrem | "Aiwisruthrem" | "Sunset to midnight"
   ushahin      | "Ushahin"      | "Midnight to dawn"
+}
+
+pub table Ceremony | label: Str {
+  afringan         | "Afringan"
+  farokhshi        | "Farokhshi"
+  baj              | "Baj"
+  satum            | "Satum"
+  jashan           | "Jashan"
+  machi            | "Machi"
 }

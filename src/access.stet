@@ -1,7 +1,53 @@
 // Who may see and do what. Queries and mutations get their rows from these functions, and don't
 // test the user themselves. What's only for administrators takes `Staff`, which the server checks.
+import calls
 import server/backend { User }
+import server/private_rows { Private }
 import ./roles
 import ./roles { Role }
+import ./state { Request, State }
 
 pub fn role_of(user: User) -> Role { roles.with_rank(user.role) }
+
+fn is_administrator(user: User) -> Bool { user.role >= Role.administrator.rank() }
+
+// ## Requests
+
+// A request that the user may see and change.
+pub data Filed { id: Text, family_id: Text, request: Request }
+
+// Returns none if the request is another family's.
+pub fn open_request(user: User, id: Str, stored: Private<Request>) -> Filed? {
+  claim (result is not none) == (stored.owner == user.id or user.role >= Role.administrator.rank())
+
+  if stored.owner != user.id and not is_administrator(user) { return none }
+  request = try stored.read(private_rows.read_as(stored.owner))
+  Filed { id, family_id: stored.owner, request }
+}
+
+// Another family's request gets the same answer as one that doesn't exist.
+pub fn request(db: State, user: User, id: Str) -> Filed {
+  if db.requests.get(id) is some(stored) and open_request(user, id, stored) is some(filed) {
+    return filed
+  }
+
+  fail calls.not_found("We can't find that request.")
+}
+
+pub fn own_requests(db: State, user: User) -> List<Filed> {
+  db.requests.all_with_key(it => it.family, user.id).keys().map(id => request(db, user, id))
+}
+
+// Anyone can join, so this keeps one account from flooding the diary. It counts stopped requests.
+const max_requests = 300
+
+// Families often telephone, so an administrator can ask on behalf of any of them.
+pub fn check_may_ask_for(db: State, user: User, family_id: Str) {
+  if is_administrator(user) {
+    if not db.names.has(family_id) { fail calls.invalid("That family no longer has an account.") }
+  } else if family_id != user.id {
+    fail calls.forbidden("You can only ask for your own family's prayers.")
+  } else if db.requests.count_by(it => it.family, user.id) >= max_requests {
+    fail calls.invalid("You've made {max_requests} requests. Please ask the office to add more.")
+  }
+}

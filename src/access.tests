@@ -4,12 +4,14 @@ import server/two_worlds
 import ./account { joined, signed_in }
 import ./main { play }
 import ./people { invited }
+import ./temple { ask, open_temple, temple_for }
+import ./requests
 
 // This fails if a user can see or change what's another's, or use what's only for staff. It finds
 // each export by itself. What's meant to be shared is listed here.
 test "each route keeps users apart" with scenarios {
   set_time_limit(5m)
-  access_test.run(play, set_up_users, [
+  access_test.run(play_in_temple, set_up_users, [
     :shared("/_calls/account/join"),
     :shared("/_calls/reset/*"),
     :shared("/_calls/calendars/list"),
@@ -20,8 +22,9 @@ test "each route keeps users apart" with scenarios {
 // a secret, and fails if any route then sends an outsider something different.
 test "only staff can tell what a member's email address is" with scenarios {
   set_time_limit(5m)
-  two_worlds.run(play, worlds => {
+  two_worlds.run(play_in_temple, worlds => {
     (admin, (bo, _)) = (signed_in("admin"), invited("bo"))
+    _ = ask(bo, temple_for(admin).details("Jal"))
     _ = worlds.secretly_either(
       owner: admin,
       outsiders: [bo, anonymous()],
@@ -41,6 +44,7 @@ fn set_up_users(name: Str) -> Customer {
   expect signed_out.post("/_calls/sign_out", "").status() == 204
   ((priest, _), (leaver, leaver_id)) =
     (invited("priest-{name}", :priest), invited("left-{name}", :administrator))
+  _ = ask(user, temple_for(admin).details("Grandfather of {name}"))
   Customer {
     people: [user],
     staff: [copy admin, copy priest],  // They may see every user's data.
@@ -48,4 +52,25 @@ fn set_up_users(name: Str) -> Customer {
     refused: [(signed_out, "/_calls/account/my_name"), (priest, only_for_administrators)],
     leavers: [(leaver, admin.new_call(Server.people.set_disabled(leaver_id, true)))],
   }
+}
+
+fn play_in_temple(scene: fn()) {
+  play(() => {
+    _ = open_temple()
+    scene()
+  })
+}
+
+test "one family can't tell what another has asked for" with scenarios {
+  set_time_limit(5m)
+  two_worlds.run(play, worlds => {
+    (temple, mistry, wadia) = (open_temple(), joined("mistry"), joined("wadia"))
+    (priest, _) = invited("kotwal", :priest)
+    for outsider in [copy wadia, copy priest] { _ = ask(outsider, temple.details("Jal")) }
+    _ = worlds.secretly(
+      owner: mistry,
+      outsiders: [wadia, priest, anonymous()],
+      () => mistry.post_call(Server.requests.add(none, temple.details("Dinshaw"))),
+    )
+  })
 }

@@ -1,11 +1,24 @@
 // These tests break each rule on purpose. The mutations never do, so nothing else would notice if
 // one were weakened or removed.
-import time
+import ../share/dates { date }
+
+// The Mistrys' prayer is on Roj Fravardin, which falls on 30 January, 1 March and 31 March 2027.
+fn sample_request() -> Request {
+  schedule = Schedule {
+    calendar_id: "shahenshahi",
+    recurrence: :monthly(:fravardin),
+    geh: :havan,
+    starts: date("2027-01-01"),
+  }
+
+  Request { in_memory_of: "Dinshaw", ceremony: :baj, note: "", schedule }
+}
 
 fn sample_state() -> State {
   var sample = State {}
-  new_year = time.Date.of(2026, 8, 15) else never
+  new_year = date("2026-08-15")
   sample.calendars.insert("shahenshahi", Calendar { name: "Shahenshahi", new_year })
+  sample.requests.insert("dinshaw", Private("mistry", sample_request()))
   sample
 }
 
@@ -31,4 +44,40 @@ test "only an administrator can change the calendars" {
   })
 
   expect can_rename == (role is :administrator)
+}
+
+fn put_request(edit db: State, id: Str, family_id: Str, change: fn(edit Request)) {
+  var request = sample_request()
+  change(edit request)
+  db.requests.put(id, Private(family_id, request))
+}
+
+test "only its family or an administrator can make or change a request" {
+  id = each("dinshaw", "new")
+  (user_id, role, may) = each(
+    ("mistry", Role.family, true),
+    ("office", Role.administrator, true),
+    ("wadia", Role.family, false),
+    ("kotwal", Role.priest, false),
+  )
+
+  expect may
+    == is_allowed(user_id, role, db => put_request(edit db, id, "mistry", it => { it.note = "Hi" }))
+}
+
+fn office_may(make_edit: fn(edit State)) -> Bool { is_allowed("office", :administrator, make_edit) }
+
+test "a request keeps its family and its schedule" {
+  expect not office_may(db => put_request(edit db, "dinshaw", "wadia", _ => {}))
+  expect not office_may(db => db.requests.remove("dinshaw"))
+  expect not office_may(db => {
+    put_request(edit db, "dinshaw", "mistry", it => { it.schedule.geh = :uzirin })
+  })
+}
+
+test "a request's calendar exists" {
+  expect not office_may(db => db.calendars.remove("shahenshahi"))
+  expect not office_may(db => {
+    put_request(edit db, "new", "mistry", it => { it.schedule.calendar_id = "kadmi" })
+  })
 }

@@ -1,0 +1,103 @@
+// Families' standing requests: making, changing and stopping them.
+import calls { Edit, Seen }
+import time { Date }
+import server/backend { Tx, User }
+import server/private_rows { Private }
+import ../share/dates
+import ../share/recurrence { Recurrence }
+import ../share/temple_names { Ceremony, Geh }
+import ./access { Filed }
+import ./state { Note, Remembered, Request, Schedule, State }
+
+// What a family chooses.
+pub data Details {
+  in_memory_of: Remembered,
+  ceremony: Ceremony,
+  calendar_id: Text,
+  recurrence: Recurrence,
+  geh: Geh,
+  note: Note,
+}
+
+pub fn Details.new(request: Request) -> Details {
+  Request { in_memory_of, ceremony, note, schedule, .. } = request
+  Schedule { calendar_id, recurrence, geh, .. } = schedule
+  Details { in_memory_of, ceremony, calendar_id, recurrence, geh, note }
+}
+
+fn Details.starting(self, starts: Date) -> Request {
+  schedule = Schedule { calendar_id: @calendar_id, recurrence: @recurrence, geh: @geh, starts }
+  Request { in_memory_of: @in_memory_of, ceremony: @ceremony, note: @note, schedule }
+}
+
+// What someone was looking at when they chose to stop a request.
+pub data Standing { id: Text, details: Details }
+
+// Returns the new request's id. With no `family_id`, it's the user's own.
+export mutation add(
+  user: User,
+  edit db: State,
+  edit tx: Tx,
+  family_id: Text?,
+  details: Details,
+) -> Text {
+  file(edit db, edit tx, user, family_id else user.id, details.starting(dates.today(tx.now)))
+}
+
+fn file(edit db: State, edit tx: Tx, user: User, family_id: Str, request: Request) -> Text {
+  access.check_may_ask_for(db, user, family_id)
+  if not db.calendars.has(request.schedule.calendar_id) {
+    fail calls.invalid("That calendar has been removed. Please choose another.")
+  }
+
+  id = tx.new_id()
+  db.requests.insert(id, Private(family_id, request))
+  id
+}
+
+// A new name, ceremony or note is saved in place. For a new day, period or calendar, another
+// request takes over from this one.
+export mutation update(
+  user: User,
+  edit db: State,
+  edit tx: Tx,
+  id: Text,
+  change: Edit<Details>,
+) -> Details {
+  filed = standing_request(db, user, id)
+  details = change.over(Details(filed.request))
+  edited = details.starting(filed.request.schedule.starts)
+  if edited.schedule == filed.request.schedule {
+    db.requests.put(id, Private(filed.family_id, edited))
+  } else {
+    stopped_on = end(edit db, filed, dates.today(tx.now))
+    _ = file(edit db, edit tx, user, filed.family_id, details.starting(stopped_on))
+  }
+
+  details
+}
+
+export mutation stop(user: User, edit db: State, edit tx: Tx, seen: Seen<Standing>) {
+  filed = standing_request(db, user, seen.value.id)
+  seen.check_unchanged(Standing { id: filed.id, details: Details(filed.request) })
+  _ = end(edit db, filed, dates.today(tx.now))
+}
+
+fn standing_request(db: State, user: User, id: Str) -> Filed {
+  filed = access.request(db, user, id)
+  if filed.request.stops is not none {
+    fail calls.invalid("This request has already been stopped, or moved to another day.")
+  }
+
+  filed
+}
+
+// Returns the first date on which the request no longer stands.
+fn end(edit db: State, filed: Filed, today: Date) -> Date {
+  db.requests.put(filed.id, Private(filed.family_id, Request { ..filed.request, stops: today }))
+  today
+}
+
+export query details(user: User, db: State, id: Text) -> Details {
+  Details(access.request(db, user, id).request)
+}
