@@ -4,7 +4,7 @@ import server/two_worlds
 import ./account { joined, signed_in }
 import ./main { play }
 import ./people { invited }
-import ./temple { ask, open_temple, temple_for }
+import ./temple { ask, assigning, open_temple, temple_for }
 import ./requests
 
 // This fails if a user can see or change what's another's, or use what's only for staff. It finds
@@ -34,21 +34,21 @@ test "only staff can tell what a member's email address is" with scenarios {
   })
 }
 
-const only_for_administrators =
-  "/_calls/people/* /_calls/calendars/* except /_calls/calendars/list /_calls/calendars/today"
+const only_for_administrators = "/_calls/people/* /_calls/assignments/* /_calls/calendars/* except /_calls/calendars/list /_calls/calendars/today"
 
 // This is called for each of two users, on one server. If the test can't make an export work, it
 // prints a line to add here, and a release waits for that.
 fn set_up_users(name: Str) -> Customer {
   (user, signed_out, admin) = (joined(name), joined("old-{name}"), signed_in("admin"))
   expect signed_out.post("/_calls/sign_out", "").status() == 204
-  ((priest, _), (leaver, leaver_id)) =
+  ((priest, priest_id), (leaver, leaver_id)) =
     (invited("priest-{name}", :priest), invited("left-{name}", :administrator))
-  _ = ask(user, temple_for(admin).details("Grandfather of {name}"))
+  request_id = ask(user, temple_for(admin).details("Grandfather of {name}"))
+  admin.send(assigning(request_id, "2027-03-01", priest_id))
   Customer {
     people: [user],
     staff: [copy admin, copy priest],  // They may see every user's data.
-    staff_only: ["/_calls/people/*", "/_calls/calendars/add"],
+    staff_only: ["/_calls/people/*", "/_calls/calendars/add", "/_calls/assignments/*"],
     refused: [(signed_out, "/_calls/account/my_name"), (priest, only_for_administrators)],
     leavers: [(leaver, admin.new_call(Server.people.set_disabled(leaver_id, true)))],
   }

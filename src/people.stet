@@ -3,15 +3,17 @@
 //
 // Nothing here sets a password or an address, since whoever can do that can sign in as anyone, and
 // read what's private to them. People choose their own passwords, by a link that's mailed to them.
+import calls
 import server/backend { After, Staff, Tx }
 import server/members
 import server/password_reset
+import ../share/dates
 import ./account
 import ./account { UserName }
 import ./account_mail
 import ./roles
 import ./roles { Role }
-import ./state { database, State }
+import ./state { database, Priest, State }
 
 // If the role went to whoever joined first, a stranger could take over a new server. If no admin
 // can sign in, a new ADMIN_EMAIL adds another, who can then disable the old ones.
@@ -62,23 +64,31 @@ Invitation is backend.Change {
     member = password_reset.invite(edit tx, @email, members.as_staff(staff), database)
     members.set_role(edit tx, member.id, @role.rank(), members.as_staff(staff), database)
     db.names.put(member.id, @name)
+    update_priests(edit db, tx, member.id)
   }
 }
 
 // Removes someone who hasn't accepted, which ends their link and frees their address.
 export mutation withdraw(staff: Staff, edit db: State, edit tx: Tx, id: Text) {
+  if db.requests.count_by(it => it.family, id) > 0
+      or db.bookings.count_by(it => it.priest, id) > 0 {
+    fail calls.invalid("They already have prayers in the diary. You can disable them instead.")
+  }
+
   members.withdraw_invitation(edit tx, id, members.as_staff(staff), database)
   db.names.remove(id)
+  update_priests(edit db, tx, id)
 }
 
-export mutation set_role(staff: Staff, edit _db: State, edit tx: Tx, id: Text, role: Role) {
+export mutation set_role(staff: Staff, edit db: State, edit tx: Tx, id: Text, role: Role) {
   members.set_role(edit tx, id, role.rank(), members.as_staff(staff), database)
+  update_priests(edit db, tx, id)
 }
 
 // For someone who has left. They're signed out and can't sign in, and their rows stay.
 export mutation set_disabled(
   staff: Staff,
-  edit _db: State,
+  edit db: State,
   edit tx: Tx,
   id: Text,
   is_disabled: Bool,
@@ -87,5 +97,22 @@ export mutation set_disabled(
     members.disable(edit tx, id, members.as_staff(staff), database)
   } else {
     members.enable(edit tx, id, members.as_staff(staff), database)
+  }
+
+  update_priests(edit db, tx, id)
+}
+
+// Keeps the list of priests in step with an account. If someone stops being a priest, the prayers
+// that he still had to say are flagged again.
+fn update_priests(edit db: State, tx: Tx, id: Str) {
+  is_serving = tx.members.get(id) is some(member)
+    and roles.with_rank(member.role) is :priest
+    and not member.disabled
+  if is_serving {
+    if not db.priests.has(id) { db.priests.insert(id, Priest {}) }
+  } else {
+    today = dates.today(tx.now)
+    db.release(db.open_bookings_of(id, today), today)
+    db.priests.remove(id)
   }
 }

@@ -5,6 +5,8 @@ import ./main { play }
 import ./people
 import ./reset
 import ./roles { Role }
+import ./temple { open_temple }
+import ./requests
 
 // Returns someone whom the admin has invited, and their account's id.
 pub fn invited(name: Str, role: Role = :family) -> (TestClient, Text) {
@@ -56,5 +58,21 @@ test "an admin can disable another, even the first, but not themselves" with sce
     ann.send(Server.people.set_disabled(id_of(ann, "admin"), true))
     expect first.send(Server.people.list()) fails e and e.kind is :signed_out
     expect ann.send(Server.people.set_disabled(ann_id, true)) fails e and e.kind is :forbidden
+  })
+}
+
+test "an invitation can be withdrawn, unless the diary has their prayers" with scenarios {
+  play(() => {
+    temple = open_temple()
+    for name in ["ann", "bo"] {
+      temple.office.send(Server.people.invite(name, "{name}@example.com", :family))
+    }
+
+    (ann, bo) = (id_of(temple.office, "ann"), id_of(temple.office, "bo"))
+    _ = temple.office.send(Server.requests.add(ann, temple.details("Dinshaw")))
+    expect temple.office.send(Server.people.withdraw(ann)) fails e and e.message.contains("disable")
+    temple.office.send(Server.people.withdraw(bo))
+    expect temple.office.send(Server.requests.add(bo, temple.details("Jal"))) fails e
+      and e.message == "That family no longer has an account."
   })
 }

@@ -92,10 +92,14 @@ fn standing_request(db: State, user: User, id: Str) -> Filed {
   filed
 }
 
-// Returns the first date on which the request no longer stands.
+// Returns the first date on which the request no longer stands. That's today, unless today's
+// ceremony has already been prayed.
 fn end(edit db: State, filed: Filed, today: Date) -> Date {
-  db.requests.put(filed.id, Private(filed.family_id, Request { ..filed.request, stops: today }))
-  today
+  is_prayed = db.bookings.get((today, filed.id))?.is_prayed == true
+  stops = if is_prayed { dates.plus_days(today, 1) } else { today }
+  db.requests.put(filed.id, Private(filed.family_id, Request { ..filed.request, stops }))
+  db.release(db.bookings.all_with_key(it => it.request, filed.id).keys(), today)
+  stops
 }
 
 export query details(user: User, db: State, id: Text) -> Details {

@@ -1,5 +1,7 @@
-// What the server saves, and the rules that it follows. Rows are held in memory, and each change is
-// synced to a log on disk before the reply is sent.
+// What the server saves. Rows are held in memory, and each change is synced to a log on disk before
+// the reply is sent. rules.stet has the rules that every change has to follow.
+part rules
+
 import time { Date }
 import server/members
 import server/private_rows { Private }
@@ -57,16 +59,74 @@ pub RequestIndexes is store.Indexes<Text, Private<Request>> {
   }
 }
 
+// Someone who has the priest's role, and whose account hasn't been disabled.
+pub data Priest {}
+
+// A priest is down for a request's prayer on one date. A prayer with no Booking needs a priest.
+pub data Booking { priest_id: Text, geh: Geh, is_prayed: Bool = false }
+
+// Whether a booking has become part of the temple's record.
+pub fn Booking.is_settled(self, date: Date, today: Date) -> Bool { @is_prayed or date < today }
+
+// A priest, a date and a geh.
+pub type Period = (Text, Date, Int)
+
+pub data BookingIndexes {
+  period: store.Index<Period>,
+  priest: store.Index<Text>,
+  request: store.Index<Text>,
+}
+
+pub BookingIndexes is store.Indexes<(Date, Text), Booking> {
+  fn add_keys(edit self, key: (Date, Text), booking: Booking) {
+    @period.add((booking.priest_id, key.0, Int(booking.geh)))
+    @priest.add(booking.priest_id)
+    @request.add(key.1)
+  }
+}
+
 pub type State {
   pub names: store.Table<Text, UserName> = store.Table(),      // by account id
   pub calendars: store.Table<Text, Calendar> = store.Table(),  // by id
 
   // By id. Each one's owner is the family's account.
   pub requests: store.Table<Text, Private<Request>, store.InMemory, RequestIndexes> = store.Table(),
+  pub priests: store.Table<Text, Priest> = store.Table(),  // by account id
+
+  // By date and request id.
+  pub bookings: store.Table<(Date, Text), Booking, store.InMemory, BookingIndexes> = store.Table(),
 }
 
 pub fn State.calendar_of(self, request: Request) -> Calendar {
   @calendars.get(request.schedule.calendar_id) else panic("a request's calendar exists")
+}
+
+pub fn State.is_busy(self, priest_id: Str, date: Date, geh: Geh) -> Bool {
+  @bookings.count_by(it => it.period, (priest_id, date, Int(geh))) > 0
+}
+
+// The keys of a priest's bookings that can still be changed.
+pub fn State.open_bookings_of(self, priest_id: Str, today: Date) -> List<(Date, Text)> {
+  @bookings
+    .all_with_key(it => it.priest, priest_id)
+    .keys()
+    .filter(key => @bookings.get(key) is some(booking) and not booking.is_settled(key.0, today))
+}
+
+// Takes the priests off these prayers, apart from any that are part of the record. That's the only
+// thing that changes, so each prayer keeps its date, and is flagged as needing a priest.
+pub fn State.release(edit self, keys: [(Date, Text)], today: Date) {
+  for key in keys {
+    invariant every other: (Date, Text) {
+      identical(@bookings.row(other), (old @bookings).row(other))
+        or (@bookings.row(other) is none
+          and (old @bookings).row(other) is some(was)
+          and not was.is_settled(other.0, today))
+    }
+
+    booking = @bookings.get(key) else continue
+    if not booking.is_settled(key.0, today) { @bookings.remove(key) }
+  }
 }
 
 pub State is store.Tables
@@ -81,68 +141,4 @@ pub const store_options: saved_state.Options = saved_state.Options {
     // So that an administrator who leaves can be removed by another.
     top_role: Role.administrator.rank(),
   },
-}
-
-pub State is saved_state.Stored {
-  keeps_members = true
-  keeps_jobs = true
-  staff_role = Role.administrator.rank()  // The lowest rank for an export that takes `Staff`.
-
-  // This runs after every change, whichever mutation made it. If a rule is broken, nothing is
-  // saved.
-  fn rules(before: State, after: State, edit tx: saved_state.Tx) {
-    State { names, calendars, requests } = after
-    is_administrator = tx.role >= Role.administrator.rank()
-
-    only_own_name = names.all_changes(before.names, (member_id, _, _) => member_id == tx.user_id)
-    tx.guard_rule(
-      "only an administrator can set someone else's name",
-      only_own_name or is_administrator,
-    )
-
-    calendars_stay = calendars.all_changes(before.calendars, (_, _, _) => false)
-    kept_calendars = tx.keeps_rule(
-      "only an administrator can change the calendars",
-      calendars_stay or is_administrator,
-    )
-    proved require kept_calendars
-
-    only_own_requests = requests.all_changes(before.requests, (_, old_row, new_row) => {
-      (old_row is none or old_row?.owner == tx.user_id)
-        and (new_row is none or new_row?.owner == tx.user_id)
-    })
-
-    kept_own_requests = tx.keeps_rule(
-      "only its family or an administrator can make or change a request",
-      only_own_requests or is_administrator,
-    )
-    proved require kept_own_requests
-
-    schedules_stay = requests.all_changes(before.requests, (_, old_row, new_row) => {
-      was = old_row else return true
-      stored = new_row else return false
-      reader = private_rows.read_as(was.owner)
-      stored.owner == was.owner and stored.read(reader)?.schedule == was.read(reader)?.schedule
-    })
-
-    kept_schedules = tx.keeps_rule("a request keeps its family and its schedule", schedules_stay)
-    proved require kept_schedules
-  }
-
-  // These are true of all the rows. They're tested after each change, and when a new release
-  // starts.
-  fn invariants(before: State, after: State, edit checks: saved_state.Checks) {
-    State { calendars, requests, .. } = after
-
-    calendars_exist = requests.all_new_values(
-      before.requests,
-      stored => stored.read(private_rows.read_as(stored.owner))?.schedule.calendar_id,
-      calendar_id => calendar_id is some(id) and calendars.has(id),
-    )
-      and calendars.all_changes(before.calendars, (id, _, _) => {
-        calendars.has(id) or requests.count_by(it => it.calendar, id) == 0
-      })
-
-    checks.guard_rule("a request's calendar exists", calendars_exist)
-  }
 }

@@ -2,7 +2,7 @@
 // one were weakened or removed.
 import ../share/dates { date }
 
-// The Mistrys' prayer is on Roj Fravardin, which falls on 30 January, 1 March and 31 March 2027.
+// This prayer is on Roj Fravardin, which falls on 30 January, 1 March and 31 March 2027.
 fn sample_request() -> Request {
   schedule = Schedule {
     calendar_id: "shahenshahi",
@@ -19,13 +19,21 @@ fn sample_state() -> State {
   new_year = date("2026-08-15")
   sample.calendars.insert("shahenshahi", Calendar { name: "Shahenshahi", new_year })
   sample.requests.insert("dinshaw", Private("mistry", sample_request()))
+  sample.requests.insert("jal", Private("wadia", sample_request()))
+  for id in ["kotwal", "dastur"] { sample.priests.insert(id, Priest {}) }
+  for on in ["2027-01-30", "2027-03-01"] { book(edit sample, on, "dinshaw", "kotwal") }
   sample
 }
 
-// Whether the rules let someone make this edit to the sample.
+fn book(edit db: State, on: Str, request_id: Str, priest_id: Str, geh: Geh = :havan) {
+  db.bookings.put((date(on), request_id), Booking { priest_id, geh })
+}
+
+// Whether the rules let someone make this edit to the sample, on 1 March.
 fn is_allowed(user_id: Str, role: Role, make_edit: fn(edit State)) -> Bool {
   before = sample_state()
-  var after = copy before, tx = saved_state.fake_tx(user_id, Moment.epoch(), role.rank())
+  var after = copy before
+  var tx = saved_state.fake_tx(user_id, date("2027-03-01").start_of_day() + 9h, role.rank())
   make_edit(edit after)
   saved_state.run_rules(before, after, edit tx)
   tx.broken_rule is none
@@ -80,4 +88,48 @@ test "a request's calendar exists" {
   expect not office_may(db => {
     put_request(edit db, "new", "mistry", it => { it.schedule.calendar_id = "kadmi" })
   })
+}
+
+test "only an administrator can add or remove a priest" {
+  expect office_may(db => db.priests.put("mistry", Priest {}))
+  expect not is_allowed("mistry", :family, db => db.priests.put("mistry", Priest {}))
+  expect not is_allowed("kotwal", :priest, db => db.priests.remove("dastur"))
+}
+
+test "only an administrator can assign a priest" {
+  request_id = each("jal", "dinshaw")
+  expect office_may(db => book(edit db, "2027-03-01", request_id, "dastur"))
+  expect not is_allowed("dastur", :priest, db => book(edit db, "2027-03-01", request_id, "dastur"))
+}
+
+test "a priest never has two ceremonies in one period" {
+  expect office_may(db => book(edit db, "2027-03-31", "jal", "kotwal"))
+  expect not office_may(db => book(edit db, "2027-03-01", "jal", "kotwal"))
+}
+
+test "a priest is put down for a prayer on its own date, and in its own period" {
+  expect not office_may(db => book(edit db, "2027-03-02", "jal", "dastur"))
+  expect not office_may(db => book(edit db, "2027-03-01", "jal", "kotwal", geh: :uzirin))
+  expect not office_may(db => book(edit db, "2027-03-01", "nobody", "dastur"))
+}
+
+test "no priest stays down for a prayer that has stopped or moved" {
+  expect not office_may(db => {
+    put_request(edit db, "dinshaw", "mistry", it => { it.stops = date("2027-03-01") })
+  })
+
+  expect not office_may(db => {
+    _ = db.calendars.update("shahenshahi", it => { it.new_year = date("2026-08-16") })
+  })
+}
+
+test "a ceremony whose day has passed keeps its priest" {
+  expect office_may(db => db.bookings.remove((date("2027-03-01"), "dinshaw")))
+  expect not office_may(db => db.bookings.remove((date("2027-01-30"), "dinshaw")))
+  expect not office_may(db => book(edit db, "2027-01-30", "dinshaw", "dastur"))
+}
+
+test "only a serving priest has ceremonies to come" {
+  expect not office_may(db => book(edit db, "2027-03-01", "jal", "mistry"))
+  expect not office_may(db => db.priests.remove("kotwal"))
 }

@@ -1,10 +1,12 @@
 // What the scenes share. Each begins on Monday 1 March 2027, in the afternoon in Mumbai. That's Roj
 // Fravardin of Mah Meher by the Shahenshahi calendar, and of Mah Avan by the Kadmi.
+import calls { ExportCall, Seen }
 import server/scenarios { TestClient }
 import ../share/dates { date }
 import ../share/recurrence { Recurrence }
 import ../share/temple_names { Geh }
 import ./account { signed_in }
+import ./assignments { Assignment }
 import ./calendars
 import ./requests { Details }
 
@@ -43,4 +45,10 @@ pub fn Temple.details(
 // Returns the request's id.
 pub fn ask(family: TestClient, details: Details) -> Text {
   family.send(Server.requests.add(none, details))
+}
+
+// The call that gives a prayer to a priest. `from` is who had it when the administrator looked.
+pub fn assigning(request_id: Str, on: Str, priest_id: Str, from: Text? = none) -> ExportCall<()> {
+  seen = Assignment { request_id, date: date(on), priest_id: from }
+  Server.assignments.assign(Seen.of(seen), priest_id)
 }

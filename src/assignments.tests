@@ -1,0 +1,83 @@
+import tasks
+import server/scenarios { day, wait }
+import ../share/dates { date }
+import ./account { joined, signed_in }
+import ./main { play }
+import ./people { invited }
+import ./requests { Details, stop_request }
+import ./temple { ask, assigning, open_temple }
+
+test "a priest can't have two ceremonies in one period, even from different calendars"
+    with scenarios {
+  play(() => {
+    (temple, mistry, (_, kotwal)) = (open_temple(), joined("mistry"), invited("kotwal", :priest))
+    dinshaw = ask(mistry, temple.details("Dinshaw"))
+    jal = ask(mistry, Details { ..temple.details("Jal"), calendar_id: temple.kadmi })
+    later = ask(mistry, temple.details("Perin", geh: :uzirin))
+
+    temple.office.send(assigning(dinshaw, "2027-03-01", kotwal))
+    expect temple.office.send(assigning(jal, "2027-03-01", kotwal)) fails e
+      and e.message == "kotwal already has a ceremony in Havan on Mon 1 Mar."
+    temple.office.send(assigning(later, "2027-03-01", kotwal))
+    temple.office.send(assigning(jal, "2027-03-31", kotwal))
+  })
+}
+
+test "of several tries at once to give a priest the same period, one succeeds" with scenarios {
+  play(() => {
+    (temple, mistry, (_, kotwal)) = (open_temple(), joined("mistry"), invited("kotwal", :priest))
+    ids = ["Dinshaw", "Jal", "Perin", "Soli"].map(name => ask(mistry, temple.details(name)))
+    simulate(only: [], () => {
+      replies = tasks.map_index(ids.size, i => {
+        temple.office.post_call(assigning(ids[i], "2027-03-01", kotwal))
+      })
+
+      expect replies.map(reply => reply.status()).sorted() == [200, 400, 400, 400]
+    })
+  })
+}
+
+test "an administrator can't replace a priest whom they haven't seen" with scenarios {
+  play(() => {
+    (temple, (_, kotwal), (_, dastur)) =
+      (open_temple(), invited("kotwal", :priest), invited("dastur", :priest))
+    id = ask(joined("mistry"), temple.details("Dinshaw"))
+    temple.office.send(assigning(id, "2027-03-01", kotwal))
+    expect temple.office.send(assigning(id, "2027-03-01", dastur)) fails e
+      and e.code == "changed_elsewhere"
+    temple.office.send(assigning(id, "2027-03-01", dastur, from: kotwal))
+  })
+}
+
+test "an assignment needs a real prayer, a priest and a day that hasn't passed" with scenarios {
+  play(() => {
+    (temple, (_, kotwal), (mistry, mistry_id)) =
+      (open_temple(), invited("kotwal", :priest), invited("mistry"))
+    id = ask(mistry, temple.details("Dinshaw"))
+    expect temple.office.send(assigning(id, "2027-03-02", kotwal)) fails e
+      and e.message.contains("no longer on that date")
+    expect temple.office.send(assigning(id, "2027-03-01", mistry_id)) fails e
+      and e.message.contains("isn't a serving priest")
+    expect mistry.send(assigning(id, "2027-03-01", kotwal)) fails e and e.kind is :forbidden
+
+    wait(day)
+    expect signed_in("admin").send(assigning(id, "2027-03-01", kotwal)) fails e
+      and e.message.contains("That day has passed")
+  })
+}
+
+test "a priest is free again once he's released, or the request is stopped" with scenarios {
+  play(() => {
+    (temple, mistry, (_, kotwal)) = (open_temple(), joined("mistry"), invited("kotwal", :priest))
+    (dinshaw, jal) = (ask(mistry, temple.details("Dinshaw")), ask(mistry, temple.details("Jal")))
+    temple.office.send(assigning(dinshaw, "2027-03-01", kotwal))
+    if each(true, false) {
+      stop_request(mistry, dinshaw)
+    } else {
+      seen = Assignment { request_id: dinshaw, date: date("2027-03-01"), priest_id: kotwal }
+      temple.office.send(Server.assignments.release(Seen.of(seen)))
+    }
+
+    temple.office.send(assigning(jal, "2027-03-01", kotwal))
+  })
+}

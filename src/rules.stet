@@ -1,0 +1,165 @@
+// The rules that every change has to follow, whichever mutation made it. If one is broken, nothing
+// is saved. Those with a `proved require` are also proved of every mutation.
+part of state
+
+pub State is saved_state.Stored {
+  keeps_members = true
+  keeps_jobs = true
+  staff_role = Role.administrator.rank()  // The lowest rank for an export that takes `Staff`.
+
+  // Who may change what, and how.
+  fn rules(before: State, after: State, edit tx: saved_state.Tx) {
+    // A new table won't compile until it's listed here.
+    State { names, calendars, requests: _, priests, bookings: _ } = after
+    is_office = tx.role >= Role.administrator.rank()
+    today = dates.today(tx.now)
+
+    only_own_name = names.all_changes(before.names, (id, _, _) => id == tx.user_id)
+    tx.guard_rule("only an administrator can set someone else's name", is_office or only_own_name)
+
+    kept_calendars = tx.keeps_rule(
+      "only an administrator can change the calendars",
+      is_office or calendars.all_changes(before.calendars, (_, _, _) => false),
+    )
+    proved require kept_calendars
+
+    tx.guard_rule(
+      "only an administrator can add or remove a priest",
+      is_office or priests.all_changes(before.priests, (_, _, _) => false),
+    )
+
+    kept_own_requests = tx.keeps_rule(
+      "only its family or an administrator can make or change a request",
+      is_office or changes_only_own_requests(before, after, tx.user_id),
+    )
+    proved require kept_own_requests
+
+    kept_schedules =
+      tx.keeps_rule("a request keeps its family and its schedule", keeps_schedules(before, after))
+    proved require kept_schedules
+
+    kept_assigning = tx.keeps_rule(
+      "only an administrator can assign a priest",
+      is_office or assigns_nobody(before, after),
+    )
+    proved require kept_assigning
+
+    kept_record = tx.keeps_rule(
+      "a ceremony that's been prayed, or whose day has passed, keeps its priest",
+      keeps_the_record(before, after, today),
+    )
+    proved require kept_record
+
+    tx.guard_rule(
+      "only a serving priest has ceremonies to come",
+      books_only_serving_priests(before, after, today),
+    )
+  }
+
+  // These are true of all the rows. They're also tested when a new release starts.
+  fn invariants(before: State, after: State, edit checks: saved_state.Checks) {
+    kept_one_at_a_time = checks.keeps_rule(
+      "a priest never has two ceremonies in one period",
+      books_one_at_a_time(before, after),
+    )
+    proved require kept_one_at_a_time
+
+    kept_real_prayers = checks.keeps_rule(
+      "a priest is put down for a prayer on its own date, and in its own period",
+      books_real_prayers(before, after),
+    )
+    proved require kept_real_prayers
+
+    checks.guard_rule(
+      "no priest stays down for a prayer that has stopped or moved",
+      leaves_no_stale_bookings(before, after),
+    )
+    checks.guard_rule("a request's calendar exists", keeps_calendars_in_use(before, after))
+  }
+}
+
+// The rules have to read every family's requests. No other module can call this.
+fn unseal(stored: Private<Request>) -> Request? { stored.read(private_rows.read_as(stored.owner)) }
+
+fn changes_only_own_requests(before: State, after: State, user_id: Str) -> Bool {
+  after.requests.all_changes(before.requests, (_, old_row, new_row) => {
+    (old_row is none or old_row?.owner == user_id)
+      and (new_row is none or new_row?.owner == user_id)
+  })
+}
+
+fn keeps_schedules(before: State, after: State) -> Bool {
+  after.requests.all_changes(before.requests, (_, old_row, new_row) => {
+    was = old_row else return true
+    now = new_row else return false
+    now.owner == was.owner and unseal(now)?.schedule == unseal(was)?.schedule
+  })
+}
+
+fn keeps_calendars_in_use(before: State, after: State) -> Bool {
+  after.requests.all_new_values(
+    before.requests,
+    stored => unseal(stored)?.schedule.calendar_id,
+    calendar_id => calendar_id is some(id) and after.calendars.has(id),
+  )
+    and after.calendars.all_changes(before.calendars, (id, _, _) => {
+      after.calendars.has(id) or after.requests.count_by(it => it.calendar, id) == 0
+    })
+}
+
+fn assigns_nobody(before: State, after: State) -> Bool {
+  after.bookings.all_new_values(before.bookings, booking => booking.priest_id, _ => false)
+}
+
+fn keeps_the_record(before: State, after: State, today: Date) -> Bool {
+  after.bookings.all_changes(before.bookings, (key, old_row, new_row) => {
+    was = old_row else return true
+    not was.is_settled(key.0, today) or new_row?.priest_id == was.priest_id
+  })
+}
+
+fn books_only_serving_priests(before: State, after: State, today: Date) -> Bool {
+  after.bookings.all_new_values(before.bookings, it => it.priest_id, id => after.priests.has(id))
+    and after.priests.all_changes(before.priests, (id, _, priest) => {
+      priest is not none or after.open_bookings_of(id, today).is_empty()
+    })
+}
+
+fn books_one_at_a_time(before: State, after: State) -> Bool {
+  after.bookings.all_changes(before.bookings, (key, old_row, new_row) => {
+    booking = new_row else return true
+    period = (booking.priest_id, key.0, Int(booking.geh))
+    was_there =
+      old_row is some(was) and was.priest_id == booking.priest_id and was.geh == booking.geh
+    was_there or after.bookings.count_by(it => it.period, period) <= 1
+  })
+}
+
+fn books_real_prayers(before: State, after: State) -> Bool {
+  after.bookings.all_changes(before.bookings, (key, old_row, new_row) => {
+    booking = new_row else return true
+    old_row?.geh == booking.geh or has_prayer(after, key, booking.geh)
+  })
+}
+
+fn leaves_no_stale_bookings(before: State, after: State) -> Bool {
+  after.requests.all_changes(before.requests, (id, _, _) => {
+    all_have_prayers(after, after.bookings.all_with_key(it => it.request, id).keys())
+  })
+    and after.calendars.all_changes(before.calendars, (_, old_row, _) => {
+      old_row is none or all_have_prayers(after, after.bookings.all().keys())
+    })
+}
+
+fn all_have_prayers(db: State, keys: [(Date, Text)]) -> Bool {
+  keys.all(key => db.bookings.get(key) is some(booking) and has_prayer(db, key, booking.geh))
+}
+
+fn has_prayer(db: State, key: (Date, Text), geh: Geh) -> Bool {
+  (date, request_id) = key
+  db.requests.get(request_id) is some(stored)
+    and unseal(stored) is some(request)
+    and db.calendars.get(request.schedule.calendar_id) is some(calendar)
+    and request.falls_on(calendar, date)
+    and request.schedule.geh == geh
+}
