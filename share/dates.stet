@@ -15,6 +15,10 @@ pub fn plus_days(date: Date, days: Int) -> Date {
   date.plus_days(days) else panic("the diary's dates are far from the years 0 and 9999")
 }
 
+pub fn days_from(first: Date, count: Int) -> List<Date> {
+  first.through(plus_days(first, count - 1))
+}
+
 // As in "Mon 1 Mar". Dates are written the same way on every device, so that a family and the
 // office can read them to each other.
 pub fn short(date: Date) -> Text {
@@ -35,4 +39,4 @@ pub const weekdays: [Str; 7] = [
 
 pub fn weekday(date: Date) -> Str { weekdays[date.weekday() - 1] }
 
-fn month(date: Date) -> Str { time.month_names[date.month - 1] }
+pub fn month(date: Date) -> Str { time.month_names[date.month - 1] }

@@ -15,6 +15,23 @@
 .account-link { display: flex; align-items: center; gap: .5rem; color: inherit; text-decoration: none }
 .short-form { max-width: 32rem }
 .cards { display: grid; grid-template-columns: repeat(auto-fill, minmax(min(19rem, 100%), 1fr)); gap: 1.25rem; align-items: start }
+.main-and-side { display: grid; gap: 2.5rem; align-items: start }
+.main-and-side > * { min-width: 0 }
+@media (min-width: 56rem) { .main-and-side { grid-template-columns: 1fr 21rem } }
+.facts { display: grid; gap: 1rem; margin: 0 }
+.facts dd { margin: 0 }
+.note { white-space: pre-line; overflow-wrap: anywhere }
+h1 { overflow-wrap: anywhere }
+
+.prayer { flex-wrap: wrap }
+.prayer > div { flex: 1 1 12rem; min-width: 0 }
+.prayer-title { color: inherit; font-weight: 600; text-decoration: none; overflow-wrap: anywhere }
+a.prayer-title:hover { text-decoration: underline }
+.date-tile {
+  display: grid; flex: none; width: 4.25rem; padding-block: .35rem; border-radius: var(--radius); background: var(--glow);
+  color: var(--muted-foreground); font-size: .72rem; line-height: 1.2; text-align: center;
+}
+.date-tile b { color: var(--foreground); font: 600 1.5rem/1.1 var(--font-heading) }
 
 .porch > hgroup { display: grid; justify-items: center; gap: .25rem; margin-top: 6vh; text-align: center }
 .porch > hgroup svg { width: 3.5rem; height: 3.5rem; color: var(--flame) }

@@ -3,7 +3,7 @@ import server/scenarios { anonymous }
 import server/two_worlds
 import ./account { joined, signed_in }
 import ./main { play }
-import ./people { invited }
+import ./people { id_of, invited }
 import ./temple { ask, assigning, open_temple, temple_for }
 import ./requests
 
@@ -45,6 +45,10 @@ fn set_up_users(name: Str) -> Customer {
     (invited("priest-{name}", :priest), invited("left-{name}", :administrator))
   request_id = ask(user, temple_for(admin).details("Grandfather of {name}"))
   admin.send(assigning(request_id, "2027-03-01", priest_id))
+  admin.send(Server.people.invite("guest-{name}", "guest-{name}@example.com", :family))
+  _ = user.send(
+    Server.requests.add(id_of(admin, name), temple_for(admin).details("Aunt of {name}"))
+  )
   Customer {
     people: [user],
     staff: [copy admin, copy priest],  // They may see every user's data.

@@ -101,7 +101,3 @@ fn end(edit db: State, filed: Filed, today: Date) -> Date {
   db.release(db.bookings.all_with_key(it => it.request, filed.id).keys(), today)
   stops
 }
-
-export query details(user: User, db: State, id: Text) -> Details {
-  Details(access.request(db, user, id).request)
-}

@@ -2,11 +2,15 @@ import server/scenarios { TestClient, anonymous }
 import ./account { joined }
 import ./main { play }
 import ./people { invited }
+import ./request_pages
 import ./temple { ask, open_temple }
 
+fn standing(family: TestClient, id: Str) -> Standing {
+  family.send(Server.request_pages.one(id)).summary.standing
+}
+
 pub fn stop_request(family: TestClient, id: Str) {
-  seen = Standing { id, details: family.send(Server.requests.details(id)) }
-  family.send(Server.requests.stop(Seen.of(seen)))
+  family.send(Server.requests.stop(Seen.of(standing(family, id))))
 }
 
 test "another family or a priest can't read, change or stop a request" with scenarios {
@@ -16,13 +20,13 @@ test "another family or a priest can't read, change or stop a request" with scen
     id = ask(mistry, details)
     (stranger, _) = invited("wadia", each(:family, :priest))
 
-    expect stranger.send(Server.requests.details(id)) fails e and e.kind is :not_found
+    expect stranger.send(Server.request_pages.one(id)) fails e and e.kind is :not_found
     change = Edit.of(details, temple.details("Someone else"))
     expect stranger.send(Server.requests.update(id, change)) fails e and e.kind is :not_found
     seen = Seen.of(Standing { id, details })
     expect stranger.send(Server.requests.stop(seen)) fails e and e.kind is :not_found
-    expect anonymous().send(Server.requests.details(id)) fails e and e.kind is :signed_out
-    expect mistry.send(Server.requests.details(id)) == details
+    expect anonymous().send(Server.request_pages.one(id)) fails e and e.kind is :signed_out
+    expect standing(mistry, id).details == details
   })
 }
 
@@ -33,7 +37,7 @@ test "only an administrator can ask on another family's behalf" with scenarios {
     asking = Server.requests.add(mistry_id, temple.details("Dinshaw"))
     expect joined("wadia").send(asking) fails e and e.kind is :forbidden
     id = temple.office.send(asking)
-    expect mistry.send(Server.requests.details(id)).in_memory_of == "Dinshaw"
+    expect standing(mistry, id).details.in_memory_of == "Dinshaw"
   })
 }
 

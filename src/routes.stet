@@ -6,6 +6,8 @@ import ./account_mail
 import ./assignments
 import ./calendars
 import ./people
+import ./prayers
+import ./request_pages
 import ./requests
 import ./reset
 import ./state { database }
@@ -23,6 +25,8 @@ pub fn add(edit router: backend.Router) {
   assignments.add_routes(edit router)
   calendars.add_routes(edit router)
   people.add_routes(edit router)
+  prayers.add_routes(edit router)
+  request_pages.add_routes(edit router)
   requests.add_routes(edit router)
   reset.add_routes(edit router)
   backend.add_sign_out(edit router, database)

@@ -5,7 +5,9 @@ import ./layout { Porch }
 import ./account_screen
 import ./calendars_screen
 import ./home_screen
+import ./my_prayers_screen
 import ./people_screen
+import ./request_screen
 import ./reset_screens
 import ./sign_in { SignInForm }
 

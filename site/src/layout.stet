@@ -49,6 +49,8 @@ pub view Shell(children: view()) in Layout {
         if @role is :administrator {
           <NavLink section="calendars" icon={icons.sun_moon} label="Calendars"/>
           <NavLink section="people" icon={icons.users} label="People"/>
+        } else {
+          <NavLink section="prayers" icon={icons.flame} label="My prayers"/>
         }
       </nav>
       <div class="row">

@@ -1,0 +1,77 @@
+// One standing request, with its dates.
+import calls
+import time { Date }
+import widgets/dialog
+import ../../share/dates
+import ../../src/calendars
+import ../../src/prayers { Prayer }
+import ../../src/request_pages { Summary }
+import ../../src/requests { Standing }
+import ./layout { Shell }
+import ./prayer_parts { DatedPrayer, PriestStatus, key_of }
+
+view RequestScreen(id: Text) at "/requests/{id}" in Shell {
+  live today = await Server.calendars.today()
+  live page = await Server.request_pages.one(id)
+  live details = @page.summary.standing.details
+  live title = "{@details.ceremony.label} for {@details.in_memory_of}"
+
+  <title>{@title}</title>
+  <header>
+    <hgroup><h1>{@title}</h1><p>{@details.recurrence.label()}</p></hgroup>
+    if @page.summary.stops is none { <StopButton standing={@page.summary.standing}/> }
+  </header>
+  if @page.summary.stops is some(date) {
+    <p class="alert">"This request has stopped. It has no prayers from {dates.long(date)} on."</p>
+  }
+  <div class="main-and-side">
+    <section class="stack">
+      <Dates heading="Coming up" prayers={@page.upcoming} today={@today}/>
+      <Dates heading="Earlier" prayers={@page.earlier} today={@today}/>
+    </section>
+    <Facts summary={@page.summary}/>
+  </div>
+}
+
+view StopButton(standing: Standing) {
+  live decision = calls.deciding_on(standing)
+
+  <button
+    on.click={
+      is_sure = await dialog.confirm(
+        "Stop this prayer for {standing.details.in_memory_of}?",
+        detail: "Its coming dates will be taken out of the diary. Its earlier ones stay on record.",
+        accept: "Stop the prayer",
+        decline: "Keep it",
+        is_destructive: true,
+      )
+      if is_sure { await Server.requests.stop(@decision.seen) }
+    }
+  >
+    "Stop"
+  </button>
+}
+
+view Dates(heading: Str, prayers: List<Prayer>, today: Date) {
+  if prayers.is_empty() { return }
+
+  <h2>{heading}</h2>
+  <ul class="list" aria-label={heading}>
+    for prayer in prayers key key_of(prayer) {
+      <DatedPrayer prayer={prayer}><PriestStatus prayer={prayer} today={today}/></DatedPrayer>
+    }
+  </ul>
+}
+
+view Facts(summary: Summary) {
+  live details = summary.standing.details
+
+  <dl class="card facts">
+    <div><dt>"Family"</dt><dd>{summary.family}</dd></div>
+    <div><dt>"Calendar"</dt><dd>{summary.calendar}</dd></div>
+    <div><dt>"Prayer period"</dt><dd>"{@details.geh.label} · {@details.geh.hours}"</dd></div>
+    if not @details.note.is_blank() {
+      <div><dt>"Note for the priest"</dt><dd class="note">{@details.note}</dd></div>
+    }
+  </dl>
+}

@@ -1,0 +1,53 @@
+// What the page shows of standing requests.
+import time { Date }
+import server/backend { Now, User }
+import ../share/dates
+import ./access { Filed }
+import ./account
+import ./prayers { Prayer }
+import ./requests { Details, Standing }
+import ./state { State }
+
+// `next` is none once a request has no more prayers to come.
+pub data Summary { standing: Standing, family: Text, calendar: Text, next: Date?, stops: Date? }
+
+fn summary(db: State, filed: Filed, year_ahead: [Date]) -> Summary {
+  calendar = db.calendar_of(filed.request)
+  Summary {
+    standing: Standing { id: filed.id, details: Details(filed.request) },
+    family: account.name_of(db, filed.family_id),
+    calendar: calendar.name,
+    next: year_ahead.first_where(date => filed.request.falls_on(calendar, date)),
+    stops: filed.request.stops,
+  }
+}
+
+// Leaves out a request that was stopped as soon as it was made, as a mistyped one does.
+fn summaries(db: State, requests: [Filed], today: Date) -> List<Summary> {
+  year_ahead = dates.days_from(today, 366)
+  requests
+    .filter(
+      filed => not (filed.request.stops is some(stop) and stop <= filed.request.schedule.starts)
+    )
+    .map(filed => summary(db, filed, year_ahead))
+}
+
+export query mine(user: User, db: State, now: Now) -> List<Summary> {
+  summaries(db, access.own_requests(db, user), dates.today(now))
+}
+
+// `earlier` has the latest first.
+pub data RequestPage { summary: Summary, upcoming: List<Prayer>, earlier: List<Prayer> }
+
+export query one(user: User, db: State, now: Now, id: Text) -> RequestPage {
+  (filed, today) = (access.request(db, user, id), dates.today(now))
+  schedule = filed.request.schedule
+  years_ahead = if schedule.recurrence is :monthly(_) { 1 } else { 5 }
+  days_ahead = dates.days_from(today, years_ahead * 365)
+  days_past = schedule.starts.through(dates.plus_days(today, -1)).reversed()
+  RequestPage {
+    summary: summary(db, filed, days_ahead),
+    upcoming: prayers.of_request(db, filed, days_ahead),
+    earlier: prayers.of_request(db, filed, days_past),
+  }
+}
