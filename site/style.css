@@ -11,7 +11,7 @@
 }
 
 .brand { font-family: var(--font-heading); font-size: 1.2rem }
-.brand svg { color: var(--flame) }
+h2 { font-family: var(--font-heading); font-size: 1.3rem }
 .account-link { display: flex; align-items: center; gap: .5rem; color: inherit; text-decoration: none }
 .short-form { max-width: 32rem }
 .cards { display: grid; grid-template-columns: repeat(auto-fill, minmax(min(19rem, 100%), 1fr)); gap: 1.25rem; align-items: start }

@@ -9,11 +9,13 @@ import ../share/temple_names { Ceremony, Geh }
 import ./access { Filed }
 import ./state { Note, Remembered, Request, Schedule, State }
 
+pub type CalendarChoice = Text where not it.is_empty(), "Choose your family's calendar."
+
 // What a family chooses.
 pub data Details {
   in_memory_of: Remembered,
   ceremony: Ceremony,
-  calendar_id: Text,
+  calendar_id: CalendarChoice,
   recurrence: Recurrence,
   geh: Geh,
   note: Note,

@@ -1,9 +1,10 @@
-import server/scenarios { TestClient, anonymous }
+import test_tabs { BrowserTab, css }
+import server/scenarios { TestClient, anonymous, wait }
 import ./account { joined }
 import ./main { play }
 import ./people { invited }
 import ./request_pages
-import ./temple { ask, open_temple }
+import ./temple { ask, assigning, open_temple }
 
 fn standing(family: TestClient, id: Str) -> Standing {
   family.send(Server.request_pages.one(id)).summary.standing
@@ -70,5 +71,98 @@ test "one account can't flood the diary" with scenarios {
     for _ in 0..300 { _ = ask(mistry, details) }
     expect ask(mistry, details) fails e and e.message.contains("ask the office")
     _ = account.signed_in("admin").send(Server.requests.add(mistry_id, details))
+  })
+}
+
+// ## Through the page
+
+pub fn fill_in(tab: BrowserTab, name: Str) {
+  tab.type("In memory of", name)
+  tab.type("Ceremony", "Satum")
+  tab.click("Shahenshahi")
+  tab.click("Every month")
+  tab.type("Roj (day)", "2. Bahman")
+  tab.click("Uzirin")
+}
+
+test "a family sees the dates as it chooses, and then has those dates" with scenarios, test_tabs {
+  play(() => {
+    _ = open_temple()
+    tab = joined("mistry").open_tab("/")
+    tab.click("Ask for a prayer")
+    fill_in(tab, "Dinshaw")
+    expect tab.texts(css(".preview li"))[0] == "Sunday 14 March 2027"
+
+    tab.click("Kadmi")
+    tab.click("On a Gatha day")
+    tab.type("Gatha day", "1. Ahunavad")
+    expect tab.texts(css(".preview li"))[..2] == ["Sunday 11 July 2027", "Monday 10 July 2028"]
+    tab.click("Add to the diary")
+    expect tab.is_visible("Every year on Ahunavad Gatha")
+    expect tab.texts(css("time"))[..2] == ["Sun 11 Jul 2027", "Mon 10 Jul 2028"]
+  })
+}
+
+test "a family finds the day from the date of a passing" with scenarios, test_tabs {
+  play(() => {
+    _ = open_temple()
+    tab = joined("mistry").open_tab("/ask")
+    fill_in(tab, "Dinshaw")
+    tab.click("Find the day from an ordinary date")
+    tab.type("Date of passing", "2019-08-20")
+    expect tab.is_visible("That was Roj Shehrevar, Mah Fravardin by the Shahenshahi calendar.")
+    tab.click("Pray on it yearly")
+    tab.click("Add to the diary")
+    expect tab.texts(css("time"))[..2] == ["Wed 18 Aug 2027", "Thu 17 Aug 2028"]
+  })
+}
+
+test "a request isn't sent until it has a calendar, a day and a period" with scenarios, test_tabs {
+  play(() => {
+    _ = open_temple()
+    tab = joined("mistry").open_tab("/ask")
+    tab.type("In memory of", "Dinshaw")
+    tab.type("Ceremony", "Baj")
+    tab.click("Add to the diary")
+    expect tab.is_visible("Choose your family's calendar.")
+    expect tab.screen().split_text("This is required.").list().size == 3
+    expect tab.address() == "/ask"
+  })
+}
+
+test "a blank name is explained, and a lost reply doesn't ask twice" with scenarios, test_tabs {
+  play(() => {
+    _ = open_temple()
+    mistry = joined("mistry")
+    tab = mistry.open_tab("/ask")
+    fill_in(tab, " ")
+    tab.click("Add to the diary")
+    expect tab.is_visible("Enter a name of up to 120 characters.")
+
+    tab.type("In memory of", "Dinshaw")
+    tab.set_network(each(:lost_request(1), :lost_reply(1), :repeat(5s)))
+    tab.click("Add to the diary")
+    wait(45s)
+    expect mistry.send(Server.request_pages.mine()).size == 1
+  })
+}
+
+test "a corrected name keeps its priest, and a new day needs one afresh" with scenarios, test_tabs {
+  play(() => {
+    (temple, mistry, (_, kotwal)) = (open_temple(), joined("mistry"), invited("kotwal", :priest))
+    id = ask(mistry, temple.details("Dinsha"))
+    temple.office.send(assigning(id, "2027-03-01", kotwal))
+    tab = mistry.open_tab("/requests/{id}")
+    tab.click("Change")
+    tab.type("In memory of", "Dinshaw")
+    tab.click("Save")
+    expect tab.texts(css(".upcoming .badge"))[0] == "kotwal"
+
+    tab.visit("/requests/{id}/edit")
+    tab.type("Roj (day)", "20. Behram")
+    tab.click("Save")
+    expect tab.texts(css(".upcoming time"))[..2] == ["Tue 2 Mar 2027", "Thu 1 Apr 2027"]
+    expect tab.texts(css(".upcoming .badge"))[0] == "Needs a priest"
+    expect tab.texts(css(".requests a")) == ["Baj for Dinshaw"]
   })
 }

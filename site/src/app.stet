@@ -7,6 +7,7 @@ import ./calendars_screen
 import ./home_screen
 import ./my_prayers_screen
 import ./people_screen
+import ./request_editors
 import ./request_screen
 import ./reset_screens
 import ./sign_in { SignInForm }

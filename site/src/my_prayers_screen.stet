@@ -21,6 +21,7 @@ view MyPrayersScreen() at "/prayers" in Shell {
       <h1>"Your prayers"</h1>
       <p>"Today is {dates.long(@today)}"</p>
     </hgroup>
+    <a class="button primary" href="/ask"><Icon name={icons.plus}/>"Ask for a prayer"</a>
   </header>
   if @upcoming.first_where(prayer => not prayer.is_prayed) is some(next) {
     <NextPrayer prayer={next} today={@today}/>

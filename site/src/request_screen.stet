@@ -19,7 +19,10 @@ view RequestScreen(id: Text) at "/requests/{id}" in Shell {
   <title>{@title}</title>
   <header>
     <hgroup><h1>{@title}</h1><p>{@details.recurrence.label()}</p></hgroup>
-    if @page.summary.stops is none { <StopButton standing={@page.summary.standing}/> }
+    if @page.summary.stops is none {
+      <a class="button" href="/requests/{id}/edit">"Change"</a>
+      <StopButton standing={@page.summary.standing}/>
+    }
   </header>
   if @page.summary.stops is some(date) {
     <p class="alert">"This request has stopped. It has no prayers from {dates.long(date)} on."</p>

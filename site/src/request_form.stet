@@ -1,0 +1,171 @@
+// The fields of a request, which the screens for asking and for editing share.
+import editing { Draft }
+import time { Date }
+import ../../share/dates
+import ../../share/recurrence { Recurrence }
+import ../../share/temple_names { Ceremony, Gatha, Geh, Mah, Roj }
+import ../../share/temple_year { Day }
+import ../../src/calendars { Version }
+import ../../src/requests { Details }
+import ./layout { Field }
+
+pub view RequestFields(edit draft: Draft<Details>, versions: List<Version>, today: Date) {
+  live version = versions.first_where(it => it.id == @draft.calendar_id.value())
+
+  <div class="pair">
+    <Field label="In memory of" value={edit @draft.in_memory_of} required autocomplete="off"/>
+    <label>
+      "Ceremony"
+      <select value={edit @draft.ceremony} required>
+        <option value="">"Choose…"</option>
+        for it in Ceremony.all key it { <option value={it.name}>{it.label}</option> }
+      </select>
+    </label>
+  </div>
+  <fieldset>
+    <legend>"Your family's calendar"</legend>
+    <div class="choices">
+      for it in versions {
+        <Choice label={it.name} hint="Today is {temple_year.day_on(it.new_year, today).label()}">
+          <input type="radio" aria-label={it.name} value={it.id} checked={edit @draft.calendar_id}/>
+        </Choice>
+      }
+    </div>
+  </fieldset>
+  <DayFields recurrence={edit @draft.recurrence}/>
+  if @version is some(chosen) {
+    <DayFinder version={chosen} on.choose={@draft.recurrence.set(value)}/>
+  }
+  <fieldset>
+    <legend>"Prayer period"</legend>
+    <div class="choices">
+      for geh in Geh.all key geh {
+        <Choice label={geh.label} hint={geh.hours}>
+          <input type="radio" aria-label={geh.label} value={geh.name} checked={edit @draft.geh}/>
+        </Choice>
+      }
+    </div>
+  </fieldset>
+  <label>
+    "Note for the priest"
+    <textarea value={edit @draft.note} placeholder="Such as other names to recite"></textarea>
+  </label>
+}
+
+view Choice(label: Str, hint: Str, children: view()) {
+  <label class="choice">children() <span><b>{label}</b> <small>{hint}</small></span></label>
+}
+
+view DayFields(edit recurrence: Draft<Recurrence>) {
+  <fieldset>
+    <legend>"How often"</legend>
+    <div class="choices">
+      <Choice label="Every month" hint="On the same roj">
+        <input type="radio" aria-label="Every month" value="monthly" checked={edit @recurrence}/>
+      </Choice>
+      <Choice label="Every year" hint="On the same roj and mah">
+        <input type="radio" aria-label="Every year" value="yearly" checked={edit @recurrence}/>
+      </Choice>
+      <Choice label="On a Gatha day" hint="Once, at each year's end">
+        <input
+          type="radio"
+          aria-label="On a Gatha day"
+          value="on_gatha"
+          checked={edit @recurrence}
+        />
+      </Choice>
+    </div>
+  </fieldset>
+  if @recurrence.monthly.is_on() {
+    <div class="pair"><RojField roj={edit @recurrence.monthly}/></div>
+  } else if @recurrence.yearly.is_on() {
+    <div class="pair">
+      <RojField roj={edit @recurrence.yearly.roj}/>
+      <label>
+        "Mah (month)"
+        <select value={edit @recurrence.yearly.mah} required>
+          <option value="">"Choose…"</option>
+          for it in Mah.all key it {
+            <option value={it.name}>"{Int(it) + 1}. {it.label}"</option>
+          }
+        </select>
+      </label>
+    </div>
+  } else if @recurrence.on_gatha.is_on() {
+    <div class="pair">
+      <label>
+        "Gatha day"
+        <select value={edit @recurrence.on_gatha} required>
+          <option value="">"Choose…"</option>
+          for it in Gatha.all key it {
+            <option value={it.name}>"{Int(it) + 1}. {it.label}"</option>
+          }
+        </select>
+      </label>
+    </div>
+  }
+}
+
+view RojField(edit roj: Draft<Roj>) {
+  <label>
+    "Roj (day)"
+    <select value={edit @roj} required>
+      <option value="">"Choose…"</option>
+      for it in Roj.all key it {
+        <option value={it.name}>"{Int(it) + 1}. {it.label}"</option>
+      }
+    </select>
+  </label>
+}
+
+// Many families know the ordinary date of a passing, and not its roj.
+view DayFinder(version: Version, on.choose: Recurrence) {
+  var date: Date? = none
+
+  <details class="finder">
+    <summary>"Find the day from an ordinary date"</summary>
+    <div class="stack">
+      <div class="pair"><Field label="Date of passing" type="date" value={edit @date}/></div>
+      <small class="muted">"If it was between midnight and dawn, enter the date before."</small>
+      if @date is some(date) {
+        day = temple_year.day_on(version.new_year, date)
+        <p role="status">"That was {day.label()} by the {version.name} calendar."</p>
+        <div class="row">
+          match day {
+            :in_month(it) => {
+              <button type="button" on.click={on.choose(:monthly(it.roj))}>
+                "Pray on it monthly"
+              </button>
+              <button type="button" on.click={on.choose(:yearly(it))}>"Pray on it yearly"</button>
+            }
+            :gatha(it) => <button type="button" on.click={on.choose(:on_gatha(it))}>
+              "Pray on it yearly"
+            </button>
+          }
+        </div>
+      }
+    </div>
+  </details>
+}
+
+// Shows the dates as they're chosen, by the same arithmetic as the server's.
+pub view DatesPreview(draft: Draft<Details>, versions: List<Version>, today: Date) {
+  live version = versions.first_where(it => it.id == draft.calendar_id.value())
+
+  <aside class="card stack preview" aria-live="polite">
+    <h2>"Its next dates"</h2>
+    if @version is some(chosen) and draft.recurrence.value() is some(recurrence) {
+      <p class="muted">"{recurrence.label()}, by the {chosen.name} calendar."</p>
+      <ol class="list">
+        for date in recurrence.next_dates(chosen.new_year, today, 6) key "{date}" {
+          <li>{dates.long(date)}</li>
+        }
+      </ol>
+      if draft.geh.value() is some(:ushahin) {
+        <p class="muted">"Ushahin is prayed after the midnight that ends each of these dates."</p>
+      }
+    } else {
+      <p class="muted">"Choose a calendar and a day, and the ordinary dates will appear here."</p>
+    }
+  </aside>
+}
