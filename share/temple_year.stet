@@ -38,6 +38,14 @@ pub fn start_of_year(new_year: Date, date: Date) -> Date {
   dates.plus_days(date, -day_on(new_year, date).position())
 }
 
+// The day without its month.
+pub fn Day.name(self) -> Text {
+  match self {
+    :in_month(day) => day.roj.label
+    :gatha(gatha) => gatha.label
+  }
+}
+
 pub fn Day.label(self) -> Text {
   match self {
     :in_month(day) => "Roj {day.roj.label}, Mah {day.mah.label}"

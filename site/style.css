@@ -8,6 +8,9 @@
   --font-size: 16px;
   --flame: light-dark(#c9700a, #f2ab3d);
   --glow: light-dark(#fbf3e2, #2b2214);
+  --flag: light-dark(#b3161f, #ff9d96);
+  --flag-background: light-dark(#fde8e6, #43191a);
+  --covered: light-dark(#1d6b3c, #7fd6a0);
 }
 
 .brand { font-family: var(--font-heading); font-size: 1.2rem }
@@ -27,6 +30,12 @@ h1 { overflow-wrap: anywhere }
 .prayer > div { flex: 1 1 12rem; min-width: 0 }
 .prayer-title { color: inherit; font-weight: 600; text-decoration: none; overflow-wrap: anywhere }
 a.prayer-title:hover { text-decoration: underline }
+.period h3 { display: flex; flex-wrap: wrap; align-items: center; gap: .1rem .5rem; margin: 0; padding: .4rem .6rem; border-radius: calc(var(--radius) - 2px); background: var(--glow); font-size: .95rem }
+.period h3 svg { color: var(--flame) }
+.period h3 small { color: var(--muted-foreground); font-weight: 400 }
+.period .list { margin: 0; padding-inline: .6rem }
+small.note { font-style: italic }
+@media print { .screen-only { display: none } }
 .date-tile {
   display: grid; flex: none; width: 4.25rem; padding-block: .35rem; border-radius: var(--radius); background: var(--glow);
   color: var(--muted-foreground); font-size: .72rem; line-height: 1.2; text-align: center;

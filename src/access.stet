@@ -1,7 +1,7 @@
 // Who may see and do what. Queries and mutations get their rows from these functions, and don't
 // test the user themselves. What's only for administrators takes `Staff`, which the server checks.
 import calls
-import server/backend { User }
+import server/backend { Staff, User }
 import server/private_rows { Private }
 import ./roles
 import ./roles { Role }
@@ -36,6 +36,11 @@ pub fn request(db: State, user: User, id: Str) -> Filed {
 
 pub fn own_requests(db: State, user: User) -> List<Filed> {
   db.requests.all_with_key(it => it.family, user.id).keys().map(id => request(db, user, id))
+}
+
+pub fn all_requests(db: State, staff: Staff) -> List<Filed> {
+  user = User.of_staff(staff)
+  db.requests.all().keys().map(id => request(db, user, id))
 }
 
 // Anyone can join, so this keeps one account from flooding the diary. It counts stopped requests.

@@ -2,13 +2,30 @@
 import calls { Seen }
 import time { Date }
 import server/backend { Now, Staff, User }
-import ../share/dates { DiaryDate }
+import ../share/dates
+import ../share/temple_names { Geh }
 import ./access
 import ./account
-import ./state { Booking, State }
+import ./prayers { Named }
+import ./state { Availability, Booking, State }
+
+pub data Candidate { priest: Named, availability: Availability, ceremonies: Int }
+
+// Every priest, for one period. Those who are free come first, and then those with the least to do
+// that day.
+export query candidates(_: Staff, db: State, date: Date, geh: Geh) -> List<Candidate> {
+  var all = db.priests.all().keys().map(id => Candidate {
+    priest: Named { id, name: account.name_of(db, id) },
+    availability: db.availability(id, date, geh),
+    ceremonies: Geh.all.count(other => db.is_busy(id, date, other)),
+  })
+
+  all.sort_by(it => (Int(it.availability), it.ceremonies, it.priest.name[..]))
+  all
+}
 
 // One date of a request, and the priest who was down for it when someone looked.
-pub data Assignment { request_id: Text, date: DiaryDate, priest_id: Text? }
+pub data Assignment { request_id: Text, date: Date, priest_id: Text? }
 
 // Takes the place of any priest who had the prayer.
 export mutation assign(

@@ -5,6 +5,7 @@ import ./account
 import ./account_mail
 import ./assignments
 import ./calendars
+import ./diary
 import ./people
 import ./prayers
 import ./request_pages
@@ -24,6 +25,7 @@ pub fn add(edit router: backend.Router) {
   account.add_routes(edit router)
   assignments.add_routes(edit router)
   calendars.add_routes(edit router)
+  diary.add_routes(edit router)
   people.add_routes(edit router)
   prayers.add_routes(edit router)
   request_pages.add_routes(edit router)

@@ -105,6 +105,12 @@ pub fn State.is_busy(self, priest_id: Str, date: Date, geh: Geh) -> Bool {
   @bookings.count_by(it => it.period, (priest_id, date, Int(geh))) > 0
 }
 
+pub type Availability = free | busy
+
+pub fn State.availability(self, priest_id: Str, date: Date, geh: Geh) -> Availability {
+  if @is_busy(priest_id, date, geh) { :busy } else { :free }
+}
+
 // The keys of a priest's bookings that can still be changed.
 pub fn State.open_bookings_of(self, priest_id: Str, today: Date) -> List<(Date, Text)> {
   @bookings

@@ -5,9 +5,10 @@ import server/scenarios { TestClient }
 import ../share/dates { date }
 import ../share/recurrence { Recurrence }
 import ../share/temple_names { Geh }
-import ./account { signed_in }
+import ./account { joined, signed_in }
 import ./assignments { Assignment }
 import ./calendars
+import ./people { invited }
 import ./requests { Details }
 
 pub data Temple { office: TestClient, shahenshahi: Text, kadmi: Text }
@@ -23,6 +24,27 @@ pub fn open_temple() -> Temple {
 pub fn temple_for(office: TestClient) -> Temple {
   versions = office.send(Server.calendars.list())
   Temple { office, shahenshahi: versions[0].id, kadmi: versions[1].id }
+}
+
+pub data BusyDay {
+  temple: Temple,
+  mistry: TestClient,
+  dinshaw: Text,
+  jal: Text,
+  perin: Text,
+  kotwal: Text,
+  dastur: Text,
+}
+
+// The Mistrys' monthly prayers for Dinshaw and Jal are today in Havan, and the Wadias' for Perin is
+// today in Uzirin. The temple has two priests, and nobody has been assigned.
+pub fn busy_day() -> BusyDay {
+  (temple, mistry) = (open_temple(), joined("mistry"))
+  dinshaw = ask(mistry, temple.details("Dinshaw"))
+  jal = ask(mistry, temple.details("Jal"))
+  perin = ask(joined("wadia"), temple.details("Perin", geh: :uzirin))
+  ((_, kotwal), (_, dastur)) = (invited("kotwal", :priest), invited("dastur", :priest))
+  BusyDay { temple, mistry, dinshaw, jal, perin, kotwal, dastur }
 }
 
 // By default it's a monthly Baj in Havan, which next falls on 1 March, 31 March and 30 April.

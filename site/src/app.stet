@@ -4,6 +4,7 @@ import site
 import ./layout { Porch }
 import ./account_screen
 import ./calendars_screen
+import ./diary_screen
 import ./home_screen
 import ./my_prayers_screen
 import ./people_screen

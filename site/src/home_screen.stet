@@ -1,9 +1,17 @@
 // Sends each person to the screen that they use most.
 import router
+import ../../src/account
 import ./layout { Shell }
 
 view Home() at "/" in Shell {
-  task go_on { router.replace("/prayers") }
+  live role = await Server.account.my_role()
+
+  task go_on {
+    match @role {
+      :administrator => router.replace("/diary")
+      :family | :priest => router.replace("/prayers")
+    }
+  }
 
   <p class="sr-only">"Opening the diary…"</p>
 }

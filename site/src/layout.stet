@@ -47,6 +47,7 @@ pub view Shell(children: view()) in Layout {
       <a class="brand" href="/"><Icon name={icons.flame}/>"Prayer Diary"</a>
       <nav>
         if @role is :administrator {
+          <NavLink section="diary" icon={icons.calendar_days} label="Diary"/>
           <NavLink section="calendars" icon={icons.sun_moon} label="Calendars"/>
           <NavLink section="people" icon={icons.users} label="People"/>
         } else {

@@ -3,6 +3,8 @@ import icons { Icon }
 import time { Date }
 import ../../share/dates
 import ../../share/temple_names { Geh }
+import ../../share/temple_year
+import ../../src/calendars { Version }
 import ../../src/prayers { Prayer }
 
 // Tells a prayer from the others in a list.
@@ -31,6 +33,50 @@ pub view DatedPrayer(prayer: Prayer, children: view()) {
     </div>
     children()
   </li>
+}
+
+// An ordinary date, and its day by each calendar.
+pub view DayHeading(date: Date, versions: List<Version>) {
+  <hgroup>
+    <h2>{dates.long(date)}</h2>
+    for version in versions {
+      <p>"{temple_year.day_on(version.new_year, date).label()} · {version.name}"</p>
+    }
+  </hgroup>
+}
+
+// One day's prayers, under their periods. `end` draws what goes at the end of each row.
+pub view DayByPeriod(prayers: List<Prayer>, empty: Str, end: view(Prayer)) {
+  if prayers.is_empty() { <p class="empty">{empty}</p> }
+  for geh in Geh.all key geh {
+    in_period = prayers.filter(prayer => prayer.geh == geh)
+    first = in_period.first() else continue
+    <div class="period">
+      <h3><Icon name={icon_of(geh)}/>"{geh.label} " <small>{hours_of(geh, first.date)}</small></h3>
+      <ul class="list">
+        for prayer in in_period key key_of(prayer) {
+          <li class="prayer">
+            <div>
+              <span class="prayer-title">{title_of(prayer)}</span>
+              <small>"{prayer.family} · {prayer.calendar}"</small>
+              if not prayer.note.is_blank() { <small class="note">{prayer.note}</small> }
+            </div>
+            end(prayer)
+          </li>
+        }
+      </ul>
+    </div>
+  }
+}
+
+fn icon_of(geh: Geh) -> icons.Drawing {
+  match geh {
+    :havan => icons.sunrise
+    :rapithwin => icons.sun
+    :uzirin => icons.sunset
+    :aiwisruthrem => icons.moon
+    :ushahin => icons.moon_star
+  }
 }
 
 // Who has a prayer, or else its flag.

@@ -1,0 +1,115 @@
+// How an administrator chooses a prayer's priest, wherever the prayer is listed.
+import avatar { Avatar }
+import calls
+import icons { Icon }
+import time { Date }
+import widgets/dialog
+import ../../share/dates
+import ../../src/assignments { Assignment, Candidate }
+import ../../src/prayers { Prayer }
+import ./prayer_parts { PriestStatus, title_of }
+
+// A prayer's priest or its flag. While that can still be changed, it's the button that does so.
+pub view AssignButton(prayer: Prayer, today: Date) {
+  live decision = calls.deciding_on(Assignment {
+    request_id: prayer.request_id,
+    date: prayer.date,
+    priest_id: prayer.priest?.id,
+  })
+
+  live name = "{title_of(prayer)} on {dates.short(prayer.date)}"
+  var is_open = false
+
+  if prayer.is_prayed or prayer.date < today {
+    <PriestStatus prayer={prayer} today={today}/>
+  } else if prayer.priest is some(priest) {
+    <button
+      class="small assign"
+      aria-label="Change {priest.name} for {@name}"
+      on.click={@is_open = true}
+    >
+      {priest.name}
+      <Icon name={icons.pencil}/>
+    </button>
+  } else {
+    <button
+      class="small assign flagged"
+      aria-label="Assign a priest to {@name}"
+      on.click={@is_open = true}
+    >
+      <Icon name={icons.flag}/>
+      "Assign a priest"
+    </button>
+  }
+  if @is_open {
+    <AssignDialog
+      prayer={prayer}
+      on.close={@is_open = false}
+      on.choose={
+        await Server.assignments.assign(@decision.seen, value)
+        @is_open = false
+      }
+      on.release={
+        await Server.assignments.release(@decision.seen)
+        @is_open = false
+      }
+    />
+  }
+}
+
+view AssignDialog(prayer: Prayer, on.close, on.choose: Text, on.release) {
+  live candidates = Server.assignments.candidates(prayer.date, prayer.geh)
+
+  <dialog.Dialog aria-label="Choose a priest" on.close={on.close()}>
+    <div class="stack">
+      <hgroup>
+        <h2>{title_of(prayer)}</h2>
+        <p>"{prayer.geh.label} on {dates.long(prayer.date)}, for {prayer.family}"</p>
+      </hgroup>
+      match @candidates {
+        none => <p class="muted">"Finding who's free…"</p>
+        some([]) => <p class="empty">
+          "There are no priests yet. " <a href="/people">"Invite one."</a>
+        </p>
+        some(all) => <ul class="list candidates">
+          for it in all key it.priest.id {
+            <CandidateRow
+              candidate={it}
+              has_it={it.priest.id == prayer.priest?.id}
+              on.choose={await on.choose(it.priest.id)}
+            />
+          }
+        </ul>
+      }
+      <div class="row">
+        if prayer.priest is some(priest) {
+          <button on.click={await on.release()}>"Take {priest.name} off"</button>
+        }
+        <button class="end" on.click={on.close()}>"Close"</button>
+      </div>
+    </div>
+  </dialog.Dialog>
+}
+
+view CandidateRow(candidate: Candidate, has_it: Bool, on.choose) {
+  live name = candidate.priest.name
+
+  <li>
+    <Avatar name={@name}/>
+    <div>
+      {@name}
+      <small>"{candidate.ceremonies.with_noun("ceremony", "ceremonies")} that day"</small>
+    </div>
+    match candidate.availability {
+      :free => <button
+        class="primary small"
+        aria-label="Assign {@name}"
+        on.click={await on.choose()}
+      >
+        "Assign"
+      </button>
+      :busy if has_it => <span class="badge success">"Has this prayer"</span>
+      :busy => <span class="badge">"Busy in this period"</span>
+    }
+  </li>
+}

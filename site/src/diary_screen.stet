@@ -1,0 +1,45 @@
+// The administrator's diary: a month at a glance, and one day's prayers.
+import ../../share/dates { DiaryDate }
+import ../../src/calendars
+import ../../src/diary
+import ./assign_dialog { AssignButton }
+import ./layout { Shell }
+import ./month_grid { MonthGrid }
+import ./prayer_parts { DayByPeriod, DayHeading }
+
+view DiaryScreen(date: DiaryDate? = none) at "/diary" in Shell {
+  live today = await Server.calendars.today()
+  live versions = await Server.calendars.list()
+  live page = await Server.diary.page(date)
+
+  <title>"Diary"</title>
+  <header>
+    <hgroup><h1>"Temple diary"</h1><p>"Today is {dates.long(@today)}"</p></hgroup>
+  </header>
+  if @versions.is_empty() {
+    <p class="alert">
+      <span>
+        "To begin, "
+        <a href="/calendars">"enter each calendar's new year"</a>
+        " and "
+        <a href="/people">"invite your priests"</a> "."
+      </span>
+    </p>
+  }
+  <div class="diary">
+    <section class="stack screen-only">
+      <MonthGrid
+        month={@page.month}
+        chosen={@page.date}
+        today={@today}
+        version={@versions.first()}
+      />
+    </section>
+    <section class="card stack day">
+      <DayHeading date={@page.date} versions={@versions}/>
+      <DayByPeriod prayers={@page.prayers} empty="No prayers fall on this day.">
+        view end(prayer) { <AssignButton prayer={prayer} today={@today}/> }
+      </DayByPeriod>
+    </section>
+  </div>
+}

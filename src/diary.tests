@@ -1,0 +1,72 @@
+import test_tabs { css }
+import server/scenarios { becomes_true, day, wait }
+import ./account { signed_in }
+import ./main { play }
+import ./temple { ask, assigning, busy_day }
+
+test "the month counts each date's prayers, and those without a priest" with scenarios, test_tabs {
+  play(() => {
+    busy = busy_day()
+    _ = ask(busy.mistry, busy.temple.details("Soli", :monthly(:behram)))
+    busy.temple.office.send(assigning(busy.perin, "2027-03-31", busy.kotwal))
+    tab = busy.temple.office.open_tab("/")
+    expect tab.count(css(".month > a")) == 35
+    expect tab.texts(css(".month .count")) == ["3 of 3", "1 of 1", "2 of 3", "1 of 1"]
+    expect tab.texts(css(".month small"))[..2] == ["Fravardin", "Behram"]
+
+    tab.click("Wed 31 Mar: 3 prayers, 2 without a priest")
+    expect tab.is_visible("Roj Fravardin, Mah Avan · Shahenshahi")
+    expect tab.texts(css(".period h3")) == ["Havan Dawn to noon", "Uzirin Mid-afternoon to sunset"]
+    expect tab.texts(css(".day .prayer-title"))
+      == ["Baj for Dinshaw", "Baj for Jal", "Baj for Perin"]
+    expect tab.texts(css(".assign")) == ["Assign a priest", "Assign a priest", "kotwal"]
+
+    tab.click("Next month")
+    expect tab.is_visible("April 2027") and tab.is_visible("Thursday 1 April 2027")
+    tab.click("Fri 2 Apr: 0 prayers")
+    expect tab.is_visible("No prayers fall on this day.")
+  })
+}
+
+test "an administrator is offered only free priests, and the family sees the choice"
+    with scenarios, test_tabs {
+  play(() => {
+    busy = busy_day()
+    (tab, family) = (busy.temple.office.open_tab("/diary"), busy.mistry.open_tab("/prayers"))
+    tab.click("Assign a priest to Baj for Dinshaw on Mon 1 Mar")
+    tab.click("Assign dastur")
+    expect becomes_true(15s, () => family.texts(css(".upcoming .badge"))[0] == "dastur")
+
+    tab.click("Assign a priest to Baj for Jal on Mon 1 Mar")
+    expect tab.texts(css(".candidates small")) == ["0 ceremonies that day", "1 ceremony that day"]
+    expect tab.texts(css(".candidates :is(button, .badge)")) == ["Assign", "Busy in this period"]
+    tab.click("Assign kotwal")
+    tab.click("Change dastur for Baj for Dinshaw on Mon 1 Mar")
+    tab.click("Take dastur off")
+    expect tab.texts(css(".assign")) == ["Assign a priest", "kotwal", "Assign a priest"]
+  })
+}
+
+test "an administrator whose choice is overtaken is told why" with scenarios, test_tabs {
+  play(() => {
+    busy = busy_day()
+    tab = busy.temple.office.open_tab("/diary")
+    tab.click("Assign a priest to Baj for Dinshaw on Mon 1 Mar")
+    tab.set_network(:late_request(2s))
+    tab.click("Assign kotwal")
+    busy.temple.office.send(assigning(busy.jal, "2027-03-01", busy.kotwal))
+    refusal = "kotwal already has a ceremony in Havan on Mon 1 Mar."
+    expect becomes_true(10s, () => tab.screen().contains(refusal))
+  })
+}
+
+test "a day that has passed shows what happened, and offers no changes" with scenarios, test_tabs {
+  play(() => {
+    busy = busy_day()
+    busy.temple.office.send(assigning(busy.jal, "2027-03-01", busy.kotwal))
+    wait(day)
+    tab = signed_in("admin").open_tab("/diary?date=2027-03-01")
+    expect tab.texts(css(".day .badge")) == ["Had no priest", "kotwal", "Had no priest"]
+    expect tab.count(css(".assign")) == 0
+  })
+}
