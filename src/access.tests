@@ -44,11 +44,11 @@ fn set_up_users(name: Str) -> Customer {
   ((priest, priest_id), (leaver, leaver_id)) =
     (invited("priest-{name}", :priest), invited("left-{name}", :administrator))
   request_id = ask(user, temple_for(admin).details("Grandfather of {name}"))
-  admin.send(assigning(request_id, "2027-03-01", priest_id))
   admin.send(Server.people.invite("guest-{name}", "guest-{name}@example.com", :family))
   _ = user.send(
     Server.requests.add(id_of(admin, name), temple_for(admin).details("Aunt of {name}"))
   )
+  _ = admin.send(assigning(request_id, "2027-03-01", priest_id))
   Customer {
     people: [user],
     staff: [copy admin, copy priest],  // They may see every user's data.

@@ -2,18 +2,22 @@
 import calls { Seen }
 import time { Date }
 import server/backend { Now, Staff, User }
-import ../share/dates
+import ../share/dates { DiaryDate }
 import ../share/temple_names { Geh }
-import ./access
+import ./access { Filed }
 import ./account
 import ./prayers { Named }
 import ./state { Availability, Booking, State }
 
 pub data Candidate { priest: Named, availability: Availability, ceremonies: Int }
 
+export query candidates(_: Staff, db: State, date: Date, geh: Geh) -> List<Candidate> {
+  best_first(db, date, geh)
+}
+
 // Every priest, for one period. Those who are free come first, and then those with the least to do
 // that day.
-export query candidates(_: Staff, db: State, date: Date, geh: Geh) -> List<Candidate> {
+fn best_first(db: State, date: Date, geh: Geh) -> List<Candidate> {
   var all = db.priests.all().keys().map(id => Candidate {
     priest: Named { id, name: account.name_of(db, id) },
     availability: db.availability(id, date, geh),
@@ -25,31 +29,81 @@ export query candidates(_: Staff, db: State, date: Date, geh: Geh) -> List<Candi
 }
 
 // One date of a request, and the priest who was down for it when someone looked.
-pub data Assignment { request_id: Text, date: Date, priest_id: Text? }
+pub data Assignment { request_id: Text, date: DiaryDate, priest_id: Text? }
 
-// Takes the place of any priest who had the prayer.
+// How many prayers have just been given a priest, and how many were tried and still need one.
+pub data Outcome { assigned: Int = 0, left: Int = 0 }
+
+fn Outcome.record(edit self, was_assigned: Bool) {
+  if was_assigned { @assigned += 1 } else { @left += 1 }
+}
+
+// Takes the place of any priest who had the prayer. With `for_a_year`, he also gets its later dates
+// in the next 365 days, wherever it has no priest and he's free.
 export mutation assign(
   staff: Staff,
   edit db: State,
   now: Now,
   seen: Seen<Assignment>,
   priest_id: Text,
-) {
+  for_a_year: Bool,
+) -> Outcome {
   Assignment { request_id, date, .. } = seen.value
   check_is_open(db, seen, dates.today(now))
-  request = access.request(db, User.of_staff(staff), request_id).request
-  if not request.falls_on(db.calendar_of(request), date) {
+  filed = access.request(db, User.of_staff(staff), request_id)
+  if not filed.request.falls_on(db.calendar_of(filed.request), date) {
     fail calls.invalid("That prayer has been stopped or moved, so it's no longer on that date.")
   }
 
-  geh = request.schedule.geh
-  if not db.priests.has(priest_id) { fail calls.invalid("That person isn't a serving priest.") }
-  if db.is_busy(priest_id, date, geh) {
-    name = account.name_of(db, priest_id)
-    fail calls.invalid("{name} already has a ceremony in {geh.label} on {dates.short(date)}.")
+  geh = filed.request.schedule.geh
+  check_is_free(db, priest_id, date, geh)
+  db.bookings.put((date, request_id), Booking { priest_id, geh })
+
+  var outcome = Outcome { assigned: 1 }
+  if not for_a_year { return outcome }
+  for later in dates.days_from(dates.plus_days(date, 1), 365) {
+    if needs_priest(db, filed, later) {
+      outcome.record(book_if_free(edit db, filed, later, priest_id))
+    }
   }
 
-  db.bookings.put((date, request_id), Booking { priest_id, geh })
+  outcome
+}
+
+fn check_is_free(db: State, priest_id: Str, date: Date, geh: Geh) {
+  if not db.priests.has(priest_id) { fail calls.invalid("That person isn't a serving priest.") }
+  name = account.name_of(db, priest_id)
+  match db.availability(priest_id, date, geh) {
+    :free => {}
+    :busy =>
+      fail calls.invalid("{name} already has a ceremony in {geh.label} on {dates.short(date)}.")
+  }
+}
+
+// Shares out one day's flagged prayers among the priests who are free. Nobody is moved.
+export mutation fill_day(staff: Staff, edit db: State, now: Now, date: DiaryDate) -> Outcome {
+  check_is_to_come(date, dates.today(now))
+  var outcome = Outcome {}
+  for filed in access.all_requests(db, staff) {
+    if not needs_priest(db, filed, date) { continue }
+    best = best_first(db, date, filed.request.schedule.geh)
+    outcome.record(best.first() is some(it) and book_if_free(edit db, filed, date, it.priest.id))
+  }
+
+  outcome
+}
+
+fn needs_priest(db: State, filed: Filed, date: Date) -> Bool {
+  filed.request.falls_on(db.calendar_of(filed.request), date)
+    and not db.bookings.has((date, filed.id))
+}
+
+// Returns whether he was given the prayer.
+fn book_if_free(edit db: State, filed: Filed, date: Date, priest_id: Str) -> Bool {
+  geh = filed.request.schedule.geh
+  if db.availability(priest_id, date, geh) is not :free { return false }
+  db.bookings.insert((date, filed.id), Booking { priest_id, geh })
+  true
 }
 
 // The prayer keeps its date, and is flagged again.
@@ -61,13 +115,17 @@ export mutation release(_: Staff, edit db: State, now: Now, seen: Seen<Assignmen
 fn check_is_open(db: State, seen: Seen<Assignment>, today: Date) {
   Assignment { request_id, date, .. } = seen.value
   booking = db.bookings.get((date, request_id))
-  if date < today {
-    fail calls.invalid("That day has passed, so its priests can't be changed.")
-  }
+  check_is_to_come(date, today)
 
   if booking?.is_prayed == true { fail calls.invalid("That ceremony has already been prayed.") }
   seen.check_unchanged(
     Assignment { request_id, date, priest_id: booking?.priest_id },
     message: "This prayer's priest has changed since you saw it. Please look again.",
   )
+}
+
+fn check_is_to_come(date: Date, today: Date) {
+  if date < today {
+    fail calls.invalid("That day has passed, so its priests can't be changed.")
+  }
 }

@@ -15,11 +15,11 @@ test "a priest can't have two ceremonies in one period, even from different cale
     jal = ask(mistry, Details { ..temple.details("Jal"), calendar_id: temple.kadmi })
     later = ask(mistry, temple.details("Perin", geh: :uzirin))
 
-    temple.office.send(assigning(dinshaw, "2027-03-01", kotwal))
+    temple.assign(dinshaw, "2027-03-01", kotwal)
     expect temple.office.send(assigning(jal, "2027-03-01", kotwal)) fails e
       and e.message == "kotwal already has a ceremony in Havan on Mon 1 Mar."
-    temple.office.send(assigning(later, "2027-03-01", kotwal))
-    temple.office.send(assigning(jal, "2027-03-31", kotwal))
+    temple.assign(later, "2027-03-01", kotwal)
+    temple.assign(jal, "2027-03-31", kotwal)
   })
 }
 
@@ -42,10 +42,10 @@ test "an administrator can't replace a priest whom they haven't seen" with scena
     (temple, (_, kotwal), (_, dastur)) =
       (open_temple(), invited("kotwal", :priest), invited("dastur", :priest))
     id = ask(joined("mistry"), temple.details("Dinshaw"))
-    temple.office.send(assigning(id, "2027-03-01", kotwal))
+    temple.assign(id, "2027-03-01", kotwal)
     expect temple.office.send(assigning(id, "2027-03-01", dastur)) fails e
       and e.code == "changed_elsewhere"
-    temple.office.send(assigning(id, "2027-03-01", dastur, from: kotwal))
+    temple.assign(id, "2027-03-01", dastur, from: kotwal)
   })
 }
 
@@ -63,6 +63,8 @@ test "an assignment needs a real prayer, a priest and a day that hasn't passed" 
     wait(day)
     expect signed_in("admin").send(assigning(id, "2027-03-01", kotwal)) fails e
       and e.message.contains("That day has passed")
+    expect temple.office.send(Server.assignments.fill_day(date("2027-03-01"))) fails e
+      and e.message.contains("That day has passed")
   })
 }
 
@@ -70,7 +72,7 @@ test "a priest is free again once he's released, or the request is stopped" with
   play(() => {
     (temple, mistry, (_, kotwal)) = (open_temple(), joined("mistry"), invited("kotwal", :priest))
     (dinshaw, jal) = (ask(mistry, temple.details("Dinshaw")), ask(mistry, temple.details("Jal")))
-    temple.office.send(assigning(dinshaw, "2027-03-01", kotwal))
+    temple.assign(dinshaw, "2027-03-01", kotwal)
     if each(true, false) {
       stop_request(mistry, dinshaw)
     } else {
@@ -78,6 +80,6 @@ test "a priest is free again once he's released, or the request is stopped" with
       temple.office.send(Server.assignments.release(Seen.of(seen)))
     }
 
-    temple.office.send(assigning(jal, "2027-03-01", kotwal))
+    temple.assign(jal, "2027-03-01", kotwal)
   })
 }

@@ -8,7 +8,7 @@ test "the month counts each date's prayers, and those without a priest" with sce
   play(() => {
     busy = busy_day()
     _ = ask(busy.mistry, busy.temple.details("Soli", :monthly(:behram)))
-    busy.temple.office.send(assigning(busy.perin, "2027-03-31", busy.kotwal))
+    busy.temple.assign(busy.perin, "2027-03-31", busy.kotwal)
     tab = busy.temple.office.open_tab("/")
     expect tab.count(css(".month > a")) == 35
     expect tab.texts(css(".month .count")) == ["3 of 3", "1 of 1", "2 of 3", "1 of 1"]
@@ -54,7 +54,7 @@ test "an administrator whose choice is overtaken is told why" with scenarios, te
     tab.click("Assign a priest to Baj for Dinshaw on Mon 1 Mar")
     tab.set_network(:late_request(2s))
     tab.click("Assign kotwal")
-    busy.temple.office.send(assigning(busy.jal, "2027-03-01", busy.kotwal))
+    busy.temple.assign(busy.jal, "2027-03-01", busy.kotwal)
     refusal = "kotwal already has a ceremony in Havan on Mon 1 Mar."
     expect becomes_true(10s, () => tab.screen().contains(refusal))
   })
@@ -63,10 +63,44 @@ test "an administrator whose choice is overtaken is told why" with scenarios, te
 test "a day that has passed shows what happened, and offers no changes" with scenarios, test_tabs {
   play(() => {
     busy = busy_day()
-    busy.temple.office.send(assigning(busy.jal, "2027-03-01", busy.kotwal))
+    busy.temple.assign(busy.jal, "2027-03-01", busy.kotwal)
     wait(day)
     tab = signed_in("admin").open_tab("/diary?date=2027-03-01")
     expect tab.texts(css(".day .badge")) == ["Had no priest", "kotwal", "Had no priest"]
     expect tab.count(css(".assign")) == 0
+  })
+}
+
+test "a day is shared out evenly, and what nobody is free for stays flagged"
+    with scenarios, test_tabs {
+  play(() => {
+    busy = busy_day()
+    for name in ["Soli", "Roshan"] {
+      _ = ask(busy.mistry, busy.temple.details(name, geh: :ushahin))
+    }
+
+    _ = ask(busy.mistry, busy.temple.details("Homi"))
+    busy.temple.assign(busy.jal, "2027-03-01", busy.dastur)
+    tab = busy.temple.office.open_tab("/diary")
+    tab.click("Share out among free priests")
+    expect tab.is_visible("4 prayers assigned. 1 couldn't be, for want of a free priest.")
+    expect tab.texts(css(".assign"))
+      == ["kotwal", "dastur", "Assign a priest", "dastur", "kotwal", "dastur"]
+  })
+}
+
+test "a priest can have a prayer for a year, apart from where he's busy or it's taken"
+    with scenarios, test_tabs {
+  play(() => {
+    busy = busy_day()
+    busy.temple.assign(busy.jal, "2027-03-31", busy.kotwal)
+    busy.temple.assign(busy.dinshaw, "2027-04-30", busy.dastur)
+    tab = busy.temple.office.open_tab("/diary")
+    tab.click("Assign a priest to Baj for Dinshaw on Mon 1 Mar")
+    tab.click("Also give him this prayer for the next year, wherever he's free")
+    tab.click("Assign kotwal")
+    expect tab.is_visible("11 prayers assigned. 1 couldn't be, for want of a free priest.")
+    expect busy.mistry.open_tab("/requests/{busy.dinshaw}").texts(css(".badge"))
+      == ["kotwal", "Needs a priest", "dastur"] + List.filled(9, Text("kotwal"))
   })
 }

@@ -15,7 +15,7 @@ test "a family sees its own prayers in order, each with its priest or its flag"
     _ = ask(mistry, Details { ..yearly, calendar_id: temple.kadmi })
     dinshaw = ask(mistry, temple.details("Dinshaw"))
     _ = ask(joined("wadia"), temple.details("Jal"))
-    temple.office.send(assigning(dinshaw, "2027-03-31", kotwal))
+    temple.assign(dinshaw, "2027-03-31", kotwal)
 
     tab = mistry.open_tab("/")
     expect tab.is_visible("Your next prayer is today")
@@ -67,7 +67,7 @@ test "the prayers of a priest who leaves are flagged again, on the same dates" w
     (temple, mistry, (_, kotwal)) = (open_temple(), joined("mistry"), invited("kotwal", :priest))
     id = ask(mistry, temple.details("Dinshaw"))
     before = mistry.send(Server.prayers.upcoming())
-    temple.office.send(assigning(id, "2027-03-31", kotwal))
+    temple.assign(id, "2027-03-31", kotwal)
     expect mistry.send(Server.prayers.upcoming()) != before
 
     temple.office.send(

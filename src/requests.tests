@@ -151,7 +151,7 @@ test "a corrected name keeps its priest, and a new day needs one afresh" with sc
   play(() => {
     (temple, mistry, (_, kotwal)) = (open_temple(), joined("mistry"), invited("kotwal", :priest))
     id = ask(mistry, temple.details("Dinsha"))
-    temple.office.send(assigning(id, "2027-03-01", kotwal))
+    temple.assign(id, "2027-03-01", kotwal)
     tab = mistry.open_tab("/requests/{id}")
     tab.click("Change")
     tab.type("In memory of", "Dinshaw")

@@ -6,7 +6,7 @@ import ../share/dates { date }
 import ../share/recurrence { Recurrence }
 import ../share/temple_names { Geh }
 import ./account { joined, signed_in }
-import ./assignments { Assignment }
+import ./assignments { Assignment, Outcome }
 import ./calendars
 import ./people { invited }
 import ./requests { Details }
@@ -70,7 +70,16 @@ pub fn ask(family: TestClient, details: Details) -> Text {
 }
 
 // The call that gives a prayer to a priest. `from` is who had it when the administrator looked.
-pub fn assigning(request_id: Str, on: Str, priest_id: Str, from: Text? = none) -> ExportCall<()> {
+pub fn assigning(
+  request_id: Str,
+  on: Str,
+  priest_id: Str,
+  from: Text? = none,
+) -> ExportCall<Outcome> {
   seen = Assignment { request_id, date: date(on), priest_id: from }
-  Server.assignments.assign(Seen.of(seen), priest_id)
+  Server.assignments.assign(Seen.of(seen), priest_id, false)
+}
+
+pub fn Temple.assign(self, request_id: Str, on: Str, priest_id: Str, from: Text? = none) {
+  _ = @office.send(assigning(request_id, on, priest_id, from: from))
 }

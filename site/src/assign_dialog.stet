@@ -4,8 +4,9 @@ import calls
 import icons { Icon }
 import time { Date }
 import widgets/dialog
+import widgets/toasts
 import ../../share/dates
-import ../../src/assignments { Assignment, Candidate }
+import ../../src/assignments { Assignment, Candidate, Outcome }
 import ../../src/prayers { Prayer }
 import ./prayer_parts { PriestStatus, title_of }
 
@@ -46,7 +47,8 @@ pub view AssignButton(prayer: Prayer, today: Date) {
       prayer={prayer}
       on.close={@is_open = false}
       on.choose={
-        await Server.assignments.assign(@decision.seen, value)
+        outcome = await Server.assignments.assign(@decision.seen, value.priest_id, value.for_a_year)
+        if value.for_a_year { report(outcome) }
         @is_open = false
       }
       on.release={
@@ -57,8 +59,22 @@ pub view AssignButton(prayer: Prayer, today: Date) {
   }
 }
 
-view AssignDialog(prayer: Prayer, on.close, on.choose: Text, on.release) {
+// Says what came of assigning several prayers at once.
+pub fn report(outcome: Outcome) {
+  done = "{outcome.assigned.with_noun("prayer", "prayers")} assigned."
+  if outcome.left == 0 { return toasts.show(done, kind: :success) }
+  toasts.show(
+    "{done} {outcome.left} couldn't be, for want of a free priest.",
+    kind: :warning,
+    duration: 10s,
+  )
+}
+
+data Choice { priest_id: Text, for_a_year: Bool }
+
+view AssignDialog(prayer: Prayer, on.close, on.choose: Choice, on.release) {
   live candidates = Server.assignments.candidates(prayer.date, prayer.geh)
+  var for_a_year = false
 
   <dialog.Dialog aria-label="Choose a priest" on.close={on.close()}>
     <div class="stack">
@@ -66,6 +82,10 @@ view AssignDialog(prayer: Prayer, on.close, on.choose: Text, on.release) {
         <h2>{title_of(prayer)}</h2>
         <p>"{prayer.geh.label} on {dates.long(prayer.date)}, for {prayer.family}"</p>
       </hgroup>
+      <label>
+        <input type="checkbox" checked={edit @for_a_year}/>
+        "Also give him this prayer for the next year, wherever he's free"
+      </label>
       match @candidates {
         none => <p class="muted">"Finding who's free…"</p>
         some([]) => <p class="empty">
@@ -76,7 +96,10 @@ view AssignDialog(prayer: Prayer, on.close, on.choose: Text, on.release) {
             <CandidateRow
               candidate={it}
               has_it={it.priest.id == prayer.priest?.id}
-              on.choose={await on.choose(it.priest.id)}
+              on.choose={await on.choose(Choice {
+                priest_id: it.priest.id,
+                for_a_year: @for_a_year,
+              })}
             />
           }
         </ul>

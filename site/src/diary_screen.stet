@@ -5,7 +5,8 @@ import ../../src/diary
 import ./assign_dialog { AssignButton }
 import ./layout { Shell }
 import ./month_grid { MonthGrid }
-import ./prayer_parts { DayByPeriod, DayHeading }
+import ./prayer_parts { DayByPeriod, DayHeading, PrintButton }
+import ../../src/assignments
 
 view DiaryScreen(date: DiaryDate? = none) at "/diary" in Shell {
   live today = await Server.calendars.today()
@@ -37,6 +38,17 @@ view DiaryScreen(date: DiaryDate? = none) at "/diary" in Shell {
     </section>
     <section class="card stack day">
       <DayHeading date={@page.date} versions={@versions}/>
+      <div class="row screen-only">
+        if @page.date >= @today and @page.prayers.any(prayer => prayer.priest is none) {
+          <button
+            class="primary"
+            on.click={assign_dialog.report(await Server.assignments.fill_day(@page.date))}
+          >
+            "Share out among free priests"
+          </button>
+        }
+        if not @page.prayers.is_empty() { <PrintButton/> }
+      </div>
       <DayByPeriod prayers={@page.prayers} empty="No prayers fall on this day.">
         view end(prayer) { <AssignButton prayer={prayer} today={@today}/> }
       </DayByPeriod>

@@ -92,3 +92,9 @@ pub view PriestStatus(prayer: Prayer, today: Date) {
     </span>
   }
 }
+
+pub view PrintButton() {
+  <button class="ghost screen-only" on.click={Window.print()}>
+    <Icon name={icons.printer}/>"Print"
+  </button>
+}
