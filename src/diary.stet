@@ -23,7 +23,20 @@ export query page(staff: Staff, db: State, now: Now, date: DiaryDate?) -> DiaryP
   }
 }
 
-pub fn everyones_prayers(db: State, staff: Staff, days: [Date]) -> List<Prayer> {
+// The prayers without a priest in the 30 days that begin today.
+export query flagged(staff: Staff, db: State, now: Now) -> List<Prayer> {
+  days = dates.days_from(dates.today(now), 30)
+  everyones_prayers(db, staff, days).filter(prayer => prayer.priest is none)
+}
+
+// A tally for each of the same 30 days.
+export query outlook(staff: Staff, db: State, now: Now) -> List<Tally> {
+  days = dates.days_from(dates.today(now), 30)
+  listed = everyones_prayers(db, staff, days)
+  days.map(day => tally(listed, day))
+}
+
+fn everyones_prayers(db: State, staff: Staff, days: [Date]) -> List<Prayer> {
   prayers.of_requests(db, access.all_requests(db, staff), days)
 }
 

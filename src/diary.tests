@@ -104,3 +104,27 @@ test "a priest can have a prayer for a year, apart from where he's busy or it's 
       == ["kotwal", "Needs a priest", "dastur"] + List.filled(9, Text("kotwal"))
   })
 }
+
+test "the office sees what still needs a priest, soonest first, and clears it"
+    with scenarios, test_tabs {
+  play(() => {
+    busy = busy_day()
+    _ = ask(busy.mistry, busy.temple.details("Seventh day", :monthly(:ashishvangh)))
+    _ = ask(busy.mistry, busy.temple.details("Eighth day", :monthly(:ashtad)))
+    _ = ask(busy.mistry, busy.temple.details("Thirtieth day", :monthly(:rashne)))
+    busy.temple.assign(busy.jal, "2027-03-01", busy.kotwal)
+    tab = busy.temple.office.open_tab("/diary")
+    expect tab.texts(css(".stats dd")) == [
+      "3 prayers", "2 without a priest", "4 prayers", "3 without a priest", "6 prayers",
+      "5 without a priest",
+    ]
+
+    tab.click("Needed")
+    expect tab.texts(css(`td a[href^="/diary"]`))
+      == ["Mon 1 Mar", "Mon 1 Mar", "Sun 7 Mar", "Mon 8 Mar", "Tue 30 Mar"]
+    tab.click("Assign a priest to Baj for Perin on Mon 1 Mar")
+    tab.click("Assign kotwal")
+    expect tab.texts(css("td .prayer-title"))
+      == ["Baj for Dinshaw", "Baj for Seventh day", "Baj for Eighth day", "Baj for Thirtieth day"]
+  })
+}

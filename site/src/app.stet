@@ -7,6 +7,7 @@ import ./calendars_screen
 import ./diary_screen
 import ./home_screen
 import ./my_prayers_screen
+import ./needed_screen
 import ./people_screen
 import ./request_editors
 import ./request_screen

@@ -1,7 +1,7 @@
 // The administrator's diary: a month at a glance, and one day's prayers.
 import ../../share/dates { DiaryDate }
 import ../../src/calendars
-import ../../src/diary
+import ../../src/diary { Tally }
 import ./assign_dialog { AssignButton }
 import ./layout { Shell }
 import ./month_grid { MonthGrid }
@@ -12,9 +12,10 @@ view DiaryScreen(date: DiaryDate? = none) at "/diary" in Shell {
   live today = await Server.calendars.today()
   live versions = await Server.calendars.list()
   live page = await Server.diary.page(date)
+  live outlook = await Server.diary.outlook()
 
   <title>"Diary"</title>
-  <header>
+  <header class="screen-only">
     <hgroup><h1>"Temple diary"</h1><p>"Today is {dates.long(@today)}"</p></hgroup>
   </header>
   if @versions.is_empty() {
@@ -27,6 +28,11 @@ view DiaryScreen(date: DiaryDate? = none) at "/diary" in Shell {
       </span>
     </p>
   }
+  <dl class="stats screen-only">
+    <Need label="Today" days={@outlook[..1]}/>
+    <Need label="Next 7 days" days={@outlook[..7]}/>
+    <Need label="Next 30 days" days={@outlook}/>
+  </dl>
   <div class="diary">
     <section class="stack screen-only">
       <MonthGrid
@@ -53,5 +59,20 @@ view DiaryScreen(date: DiaryDate? = none) at "/diary" in Shell {
         view end(prayer) { <AssignButton prayer={prayer} today={@today}/> }
       </DayByPeriod>
     </section>
+  </div>
+}
+
+view Need(label: Str, days: [Tally]) {
+  live total = days.sum(day => day.prayers)
+  live flagged = days.sum(day => day.flagged)
+
+  <div>
+    <dt>{label}</dt>
+    <dd>{@total.with_noun("prayer", "prayers")}</dd>
+    if @flagged > 0 {
+      <dd><a class="danger" href="/needed">"{@flagged} without a priest"</a></dd>
+    } else if @total > 0 {
+      <dd class="success">"All have priests"</dd>
+    }
   </div>
 }

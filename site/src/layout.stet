@@ -48,6 +48,7 @@ pub view Shell(children: view()) in Layout {
       <nav>
         if @role is :administrator {
           <NavLink section="diary" icon={icons.calendar_days} label="Diary"/>
+          <NavLink section="needed" icon={icons.flag} label="Needed"/>
           <NavLink section="calendars" icon={icons.sun_moon} label="Calendars"/>
           <NavLink section="people" icon={icons.users} label="People"/>
         } else {

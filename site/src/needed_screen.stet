@@ -1,0 +1,53 @@
+// Every prayer that's coming up and still has no priest.
+import fields
+import extra/data_table { DataTable, FilterOption }
+import ../../share/dates
+import ../../share/temple_names { Geh }
+import ../../src/calendars
+import ../../src/diary
+import ../../src/prayers { Prayer }
+import ./assign_dialog { AssignButton }
+import ./layout { Shell }
+import ./prayer_parts { key_of, title_of }
+
+data Row { title: Text, prayer: Prayer }
+
+Row is fields.Fields
+
+view NeededScreen() at "/needed" in Shell {
+  live today = await Server.calendars.today()
+  live flagged = await Server.diary.flagged()
+  live rows = @flagged.map(prayer => Row { title: title_of(prayer), prayer })
+  live periods = Geh.all.map(geh => FilterOption { value: geh.name, label: geh.label })
+  live columns = [
+    data_table.column("title", "Prayer", cell_class: "wrap"),
+    data_table.column("prayer.date", "Date"),
+    data_table.column("prayer.geh", "Period", options: @periods),
+    data_table.column("prayer.family", "Family", cell_class: "wrap"),
+    data_table.column("priest", "Priest", has_data: false),
+  ]
+  live table = data_table.table(@rows, row => key_of(row.prayer), @columns)
+
+  <title>"Priests needed"</title>
+  <hgroup>
+    <h1>"Priests needed"</h1>
+    <p>
+      "The prayers of the next 30 days that have no priest. Each keeps its date until it has one."
+    </p>
+  </hgroup>
+  <DataTable
+    table={@table}
+    label="Prayers without a priest"
+    empty="Every prayer in the next 30 days has a priest."
+  >
+    view cell(row, field) {
+      prayer = row.prayer
+      match field {
+        "title" => <a class="prayer-title" href="/requests/{prayer.request_id}">{row.title}</a>
+        "prayer.date" => <a href="/diary?date={prayer.date}">{dates.short(prayer.date)}</a>
+        "priest" => <AssignButton prayer={prayer} today={@today}/>
+        else => "{@table.cell_text(row, field)}"
+      }
+    }
+  </DataTable>
+}
