@@ -1,11 +1,12 @@
 // Who may see and do what. Queries and mutations get their rows from these functions, and don't
 // test the user themselves. What's only for administrators takes `Staff`, which the server checks.
 import calls
+import time { Date }
 import server/backend { Staff, User }
 import server/private_rows { Private }
 import ./roles
 import ./roles { Role }
-import ./state { Request, State }
+import ./state { Booking, Request, State }
 
 pub fn role_of(user: User) -> Role { roles.with_rank(user.role) }
 
@@ -13,7 +14,7 @@ fn is_administrator(user: User) -> Bool { user.role >= Role.administrator.rank()
 
 // ## Requests
 
-// A request that the user may see and change.
+// A request that the user may see.
 pub data Filed { id: Text, family_id: Text, request: Request }
 
 // Returns none if the request is another family's.
@@ -55,4 +56,44 @@ pub fn check_may_ask_for(db: State, user: User, family_id: Str) {
   } else if db.requests.count_by(it => it.family, user.id) >= max_requests {
     fail calls.invalid("You've made {max_requests} requests. Please ask the office to add more.")
   }
+}
+
+// ## Priests
+
+// Whose list and days away the user is asking about. With no `asked_id`, it's their own.
+pub fn priest_id(db: State, user: User, asked_id: Text?) -> Text {
+  claim if succeeds { result == user.id or user.role >= Role.administrator.rank() }
+
+  id = asked_id else user.id
+  if id != user.id and not is_administrator(user) {
+    fail calls.forbidden("That's only for the priest himself and the temple office.")
+  }
+
+  if not db.priests.has(id) {
+    fail calls.forbidden("Only a serving priest has a daily list.")
+  }
+
+  id
+}
+
+pub fn booking(db: State, user: User, date: Date, request_id: Str) -> Booking {
+  if db.bookings.get((date, request_id)) is some(found)
+      and (is_administrator(user) or (found.priest_id == user.id and db.priests.has(user.id))) {
+    return found
+  }
+
+  fail calls.not_found("That ceremony is no longer on your list.")
+}
+
+// A priest reads a request only by way of a ceremony that he's been given.
+pub fn duty(db: State, user: User, date: Date, request_id: Str) -> Filed {
+  claim if succeeds {
+    user.role >= Role.administrator.rank()
+      or db.bookings.row((date, result.id))?.priest_id == user.id
+  }
+
+  _ = booking(db, user, date, request_id)
+  stored = db.requests.get(request_id) else panic("a booking's request is never removed")
+  opened = stored.read(private_rows.read_as(stored.owner)) else panic("that's its owner")
+  Filed { id: request_id, family_id: stored.owner, request: opened }
 }

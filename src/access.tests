@@ -2,6 +2,7 @@ import server/access_test { Customer }
 import server/scenarios { anonymous }
 import server/two_worlds
 import ./account { joined, signed_in }
+import ./duties { ticking }
 import ./main { play }
 import ./people { id_of, invited }
 import ./temple { ask, assigning, open_temple, temple_for }
@@ -49,11 +50,14 @@ fn set_up_users(name: Str) -> Customer {
     Server.requests.add(id_of(admin, name), temple_for(admin).details("Aunt of {name}"))
   )
   _ = admin.send(assigning(request_id, "2027-03-01", priest_id))
+  _ = priest.send(Server.duties.list(none, none))
+  priest.send(ticking(request_id, "2027-03-01"))
   Customer {
     people: [user],
     staff: [copy admin, copy priest],  // They may see every user's data.
     staff_only: [
       "/_calls/people/*", "/_calls/calendars/add", "/_calls/assignments/*", "/_calls/diary/*",
+      "/_calls/duties/*",
     ],
     refused: [(signed_out, "/_calls/account/my_name"), (priest, only_for_administrators)],
     leavers: [(leaver, admin.new_call(Server.people.set_disabled(leaver_id, true)))],

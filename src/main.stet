@@ -18,7 +18,7 @@ import ./routes
 import ./state { database }
 
 // Nothing else can look inside a saved request. This doesn't cover a copy of what's in one.
-claim never uses private_rows.read_as except [access.open_request, state.unseal]
+claim never uses private_rows.read_as except [access.open_request, access.duty, state.unseal]
 
 fn main() {
   system.private_file_modes()  // so that this machine's other users can't read what it saves

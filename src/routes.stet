@@ -6,6 +6,7 @@ import ./account_mail
 import ./assignments
 import ./calendars
 import ./diary
+import ./duties
 import ./people
 import ./prayers
 import ./request_pages
@@ -26,6 +27,7 @@ pub fn add(edit router: backend.Router) {
   assignments.add_routes(edit router)
   calendars.add_routes(edit router)
   diary.add_routes(edit router)
+  duties.add_routes(edit router)
   people.add_routes(edit router)
   prayers.add_routes(edit router)
   request_pages.add_routes(edit router)

@@ -44,6 +44,15 @@ pub State is saved_state.Stored {
     )
     proved require kept_assigning
 
+    tx.guard_rule(
+      "only its priest or an administrator can tick off a ceremony",
+      is_office or changes_only_own_bookings(before, after, tx.user_id),
+    )
+    tx.guard_rule(
+      "no ceremony is ticked off before its day",
+      ticks_nothing_early(before, after, today),
+    )
+
     kept_record = tx.keeps_rule(
       "a ceremony that's been prayed, or whose day has passed, keeps its priest",
       keeps_the_record(before, after, today),
@@ -111,6 +120,20 @@ fn assigns_nobody(before: State, after: State) -> Bool {
   after.bookings.all_new_values(before.bookings, booking => booking.priest_id, _ => false)
 }
 
+// A family that stops its request also takes the priests off it.
+fn changes_only_own_bookings(before: State, after: State, user_id: Str) -> Bool {
+  after.bookings.all_changes(before.bookings, (key, old_row, new_row) => {
+    old_row?.priest_id == user_id
+      or (new_row is none and after.requests.get(key.1)?.owner == user_id)
+  })
+}
+
+fn ticks_nothing_early(before: State, after: State, today: Date) -> Bool {
+  after.bookings.all_changes(before.bookings, (key, _, new_row) => {
+    new_row?.is_prayed != true or key.0 <= today
+  })
+}
+
 fn keeps_the_record(before: State, after: State, today: Date) -> Bool {
   after.bookings.all_changes(before.bookings, (key, old_row, new_row) => {
     was = old_row else return true
@@ -119,7 +142,10 @@ fn keeps_the_record(before: State, after: State, today: Date) -> Bool {
 }
 
 fn books_only_serving_priests(before: State, after: State, today: Date) -> Bool {
-  after.bookings.all_new_values(before.bookings, it => it.priest_id, id => after.priests.has(id))
+  after.bookings.all_changes(before.bookings, (key, _, new_row) => {
+    booking = new_row else return true
+    booking.is_settled(key.0, today) or after.is_present(booking.priest_id, key.0)
+  })
     and after.priests.all_changes(before.priests, (id, _, priest) => {
       priest is not none or after.open_bookings_of(id, today).is_empty()
     })

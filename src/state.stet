@@ -105,6 +105,8 @@ pub fn State.is_busy(self, priest_id: Str, date: Date, geh: Geh) -> Bool {
   @bookings.count_by(it => it.period, (priest_id, date, Int(geh))) > 0
 }
 
+pub fn State.is_present(self, priest_id: Str, _date: Date) -> Bool { @priests.has(priest_id) }
+
 pub type Availability = free | busy
 
 pub fn State.availability(self, priest_id: Str, date: Date, geh: Geh) -> Availability {

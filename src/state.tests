@@ -133,3 +133,18 @@ test "only a serving priest has ceremonies to come" {
   expect not office_may(db => book(edit db, "2027-03-01", "jal", "mistry"))
   expect not office_may(db => db.priests.remove("kotwal"))
 }
+
+fn tick(edit db: State, on: Str) {
+  db.bookings.put((date(on), "dinshaw"), Booking {
+    priest_id: "kotwal",
+    geh: :havan,
+    is_prayed: true,
+  })
+}
+
+test "only its priest or an administrator can tick off a ceremony, and not before its day" {
+  expect is_allowed("kotwal", :priest, db => tick(edit db, "2027-03-01"))
+  expect not is_allowed(each("dastur", "mistry"), :priest, db => tick(edit db, "2027-03-01"))
+  expect not is_allowed("wadia", :family, db => db.bookings.remove((date("2027-03-01"), "dinshaw")))
+  expect not office_may(db => tick(edit db, "2027-03-31"))
+}

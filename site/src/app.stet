@@ -5,6 +5,7 @@ import ./layout { Porch }
 import ./account_screen
 import ./calendars_screen
 import ./diary_screen
+import ./duties_screen
 import ./home_screen
 import ./my_prayers_screen
 import ./needed_screen

@@ -9,7 +9,8 @@ view Home() at "/" in Shell {
   task go_on {
     match @role {
       :administrator => router.replace("/diary")
-      :family | :priest => router.replace("/prayers")
+      :priest => router.replace("/duties")
+      :family => router.replace("/prayers")
     }
   }
 

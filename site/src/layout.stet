@@ -52,6 +52,9 @@ pub view Shell(children: view()) in Layout {
           <NavLink section="calendars" icon={icons.sun_moon} label="Calendars"/>
           <NavLink section="people" icon={icons.users} label="People"/>
         } else {
+          if @role is :priest {
+            <NavLink section="duties" icon={icons.list_checks} label="Daily list"/>
+          }
           <NavLink section="prayers" icon={icons.flame} label="My prayers"/>
         }
       </nav>

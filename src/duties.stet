@@ -1,0 +1,63 @@
+// A priest's daily list. An administrator can open any priest's, by giving his `priest_id`.
+import calls
+import time { Date }
+import server/backend { Now, User }
+import ../share/dates { DiaryDate }
+import ./access
+import ./account
+import ./prayers { Named, Prayer }
+import ./state { State }
+
+pub data DayCount { date: Date, ceremonies: Int }
+
+// `next` is the first later date on which he has a ceremony.
+pub data DutyList {
+  priest: Named,
+  date: Date,
+  prayers: List<Prayer>,
+  week: List<DayCount>,
+  next: Date?,
+}
+
+// Opens at today if there's no `date`.
+export query list(user: User, db: State, now: Now, priest_id: Text?, date: DiaryDate?) -> DutyList {
+  id = access.priest_id(db, user, priest_id)
+  chosen: Date = date else dates.today(now)
+  booked = db.bookings.all_with_key(it => it.priest, id).keys()
+  var listed = booked
+    .filter(key => key.0 == chosen)
+    .map(key => prayers.prayer_on(db, access.duty(db, user, chosen, key.1), chosen))
+  listed.sort_by(prayer => Int(prayer.geh))
+
+  DutyList {
+    priest: Named { id, name: account.name_of(db, id) },
+    date: chosen,
+    prayers: listed,
+    week: dates.days_from(chosen.monday(), 7)
+      .map(day => DayCount { date: day, ceremonies: booked.count(key => key.0 == day) }),
+    next: booked.first_where(key => key.0 > chosen).map(key => key.0),
+  }
+}
+
+// A tick can be taken back, in case it was a slip.
+export mutation set_prayed(
+  user: User,
+  edit db: State,
+  now: Now,
+  request_id: Text,
+  date: Date,
+  is_prayed: Bool,
+) {
+  var booking = access.booking(db, user, date, request_id)
+  today = dates.today(now)
+  if date > today {
+    fail calls.invalid("A ceremony can't be ticked off before its day.")
+  }
+
+  if date == today and not is_prayed and not db.is_present(booking.priest_id, date) {
+    fail calls.invalid("That tick has to stay, since its priest is no longer on duty today.")
+  }
+
+  booking.is_prayed = is_prayed
+  db.bookings.put((date, request_id), booking)
+}
