@@ -57,7 +57,7 @@ fn set_up_users(name: Str) -> Customer {
     staff: [copy admin, copy priest],  // They may see every user's data.
     staff_only: [
       "/_calls/people/*", "/_calls/calendars/add", "/_calls/assignments/*", "/_calls/diary/*",
-      "/_calls/duties/*",
+      "/_calls/duties/*", "/_calls/absences/*",
     ],
     refused: [(signed_out, "/_calls/account/my_name"), (priest, only_for_administrators)],
     leavers: [(leaver, admin.new_call(Server.people.set_disabled(leaver_id, true)))],

@@ -75,6 +75,7 @@ fn check_is_free(db: State, priest_id: Str, date: Date, geh: Geh) {
   name = account.name_of(db, priest_id)
   match db.availability(priest_id, date, geh) {
     :free => {}
+    :away => fail calls.invalid("{name} is away on {dates.short(date)}.")
     :busy =>
       fail calls.invalid("{name} already has a ceremony in {geh.label} on {dates.short(date)}.")
   }

@@ -23,9 +23,13 @@ pub State is saved_state.Stored {
     )
     proved require kept_calendars
 
+    only_own_absences = priests.all_changes(before.priests, (id, old_row, new_row) => {
+      id == tx.user_id and old_row is not none and new_row is not none
+    })
+
     tx.guard_rule(
-      "only an administrator can add or remove a priest",
-      is_office or priests.all_changes(before.priests, (_, _, _) => false),
+      "only an administrator can add or remove a priest, or say that another is away",
+      is_office or only_own_absences,
     )
 
     kept_own_requests = tx.keeps_rule(
@@ -60,7 +64,7 @@ pub State is saved_state.Stored {
     proved require kept_record
 
     tx.guard_rule(
-      "only a serving priest has ceremonies to come",
+      "only a serving priest has ceremonies to come, and none while he's away",
       books_only_serving_priests(before, after, today),
     )
   }
@@ -146,8 +150,8 @@ fn books_only_serving_priests(before: State, after: State, today: Date) -> Bool 
     booking = new_row else return true
     booking.is_settled(key.0, today) or after.is_present(booking.priest_id, key.0)
   })
-    and after.priests.all_changes(before.priests, (id, _, priest) => {
-      priest is not none or after.open_bookings_of(id, today).is_empty()
+    and after.priests.all_changes(before.priests, (id, _, _) => {
+      after.open_bookings_of(id, today).all(key => after.is_present(id, key.0))
     })
 }
 

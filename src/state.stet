@@ -59,8 +59,13 @@ pub RequestIndexes is store.Indexes<Text, Private<Request>> {
   }
 }
 
+// Both days are included.
+pub data Absence { first: Date, last: Date }
+
+pub fn Absence.covers(self, date: Date) -> Bool { @first <= date <= @last }
+
 // Someone who has the priest's role, and whose account hasn't been disabled.
-pub data Priest {}
+pub data Priest { absences: List<Absence> = [] }
 
 // A priest is down for a request's prayer on one date. A prayer with no Booking needs a priest.
 pub data Booking { priest_id: Text, geh: Geh, is_prayed: Bool = false }
@@ -105,11 +110,14 @@ pub fn State.is_busy(self, priest_id: Str, date: Date, geh: Geh) -> Bool {
   @bookings.count_by(it => it.period, (priest_id, date, Int(geh))) > 0
 }
 
-pub fn State.is_present(self, priest_id: Str, _date: Date) -> Bool { @priests.has(priest_id) }
+pub fn State.is_present(self, priest_id: Str, date: Date) -> Bool {
+  @priests.get(priest_id) is some(priest) and not priest.absences.any(it => it.covers(date))
+}
 
-pub type Availability = free | busy
+pub type Availability = free | busy | away
 
 pub fn State.availability(self, priest_id: Str, date: Date, geh: Geh) -> Availability {
+  if not @is_present(priest_id, date) { return :away }
   if @is_busy(priest_id, date, geh) { :busy } else { :free }
 }
 

@@ -148,3 +148,13 @@ test "only its priest or an administrator can tick off a ceremony, and not befor
   expect not is_allowed("wadia", :family, db => db.bookings.remove((date("2027-03-01"), "dinshaw")))
   expect not office_may(db => tick(edit db, "2027-03-31"))
 }
+
+fn go_away(edit db: State, priest_id: Str, on: Str) {
+  db.priests.put(priest_id, Priest { absences: [Absence { first: date(on), last: date(on) }] })
+}
+
+test "a priest says only when he's away himself, and has no ceremonies then" {
+  expect is_allowed("kotwal", :priest, db => go_away(edit db, "kotwal", "2027-03-02"))
+  expect not is_allowed("kotwal", :priest, db => go_away(edit db, "dastur", "2027-03-02"))
+  expect not is_allowed("kotwal", :priest, db => go_away(edit db, "kotwal", "2027-03-01"))
+}

@@ -133,6 +133,7 @@ view CandidateRow(candidate: Candidate, has_it: Bool, on.choose) {
       </button>
       :busy if has_it => <span class="badge success">"Has this prayer"</span>
       :busy => <span class="badge">"Busy in this period"</span>
+      :away => <span class="badge warning">"Away"</span>
     }
   </li>
 }

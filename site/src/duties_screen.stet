@@ -2,9 +2,11 @@
 import icons { Icon }
 import time { Date }
 import ../../share/dates { DiaryDate }
+import ../../src/absences
 import ../../src/calendars
 import ../../src/duties { DutyList }
 import ../../src/prayers { Prayer }
+import ./absences_panel { AbsencesPanel }
 import ./layout { Shell }
 import ./prayer_parts { DayByPeriod, DayHeading, PrintButton, title_of }
 
@@ -13,6 +15,7 @@ view DutiesScreen(priest: Text? = none, date: DiaryDate? = none) at "/duties" in
   live today = await Server.calendars.today()
   live versions = await Server.calendars.list()
   live list = await Server.duties.list(priest, date)
+  live away = await Server.absences.list(priest)
 
   <title>"Daily list"</title>
   <header>
@@ -38,6 +41,7 @@ view DutiesScreen(priest: Text? = none, date: DiaryDate? = none) at "/duties" in
         </p>
       }
     </div>
+    <AbsencesPanel absences={@away} priest_id={priest}/>
   </div>
 }
 

@@ -1,0 +1,70 @@
+import test_tabs { css }
+import server/scenarios
+import ../share/dates { date }
+import ./account { signed_in }
+import ./duties { ticking }
+import ./main { play }
+import ./temple { busy_day }
+
+test "a priest who goes away is taken off those days only, and they're flagged"
+    with scenarios, test_tabs {
+  play(() => {
+    busy = busy_day()
+    for on in ["2027-03-01", "2027-03-31", "2027-04-30", "2027-05-30"] {
+      busy.temple.assign(busy.dinshaw, on, busy.kotwal)
+    }
+
+    tab = signed_in("kotwal").open_tab("/duties")
+    tab.type("First day away", "2027-03-31")
+    tab.type("Last day, if it's more than one", "2027-04-30")
+    tab.click("Add days away")
+    expect tab.is_visible("The office will find another priest for 2 ceremonies.")
+    expect tab.texts(css(".absences li > div")) == ["Wed 31 Mar to Fri 30 Apr 2027"]
+    expect busy.mistry.open_tab("/requests/{busy.dinshaw}").texts(css(".badge"))[..4]
+      == ["kotwal", "Needs a priest", "Needs a priest", "kotwal"]
+
+    expect busy.temple.assign(busy.jal, "2027-04-30", busy.kotwal) fails e
+      and e.message == "kotwal is away on Fri 30 Apr."
+    tab.click("Remove Wed 31 Mar to Fri 30 Apr 2027")
+    busy.temple.assign(busy.jal, "2027-04-30", busy.kotwal)
+  })
+}
+
+test "a priest who's away isn't offered, or given a share of the day" with scenarios, test_tabs {
+  play(() => {
+    busy = busy_day()
+    _ = busy.temple.office.send(Server.absences.add(busy.dastur, date("2027-03-01"), none))
+    tab = busy.temple.office.open_tab("/diary")
+    tab.click("Share out among free priests")
+    expect tab.texts(css(".assign")) == ["kotwal", "Assign a priest", "kotwal"]
+    tab.click("Assign a priest to Baj for Jal on Mon 1 Mar")
+    expect tab.texts(css(".candidates :is(button, .badge)")) == ["Busy in this period", "Away"]
+  })
+}
+
+test "a priest who leaves at midday keeps what he has prayed" with scenarios {
+  play(() => {
+    (busy, kotwal) = (busy_day(), signed_in("kotwal"))
+    for id in [busy.dinshaw, busy.perin] { busy.temple.assign(id, "2027-03-01", busy.kotwal) }
+    kotwal.send(ticking(busy.dinshaw, "2027-03-01"))
+    expect kotwal.send(Server.absences.add(none, date("2027-03-01"), none)) == 1
+    expect kotwal.send(Server.duties.list(none, none)).prayers.map(it => it.in_memory_of)
+      == ["Dinshaw"]
+  })
+}
+
+test "days away have to make sense, and be one's own" with scenarios {
+  play(() => {
+    (busy, kotwal) = (busy_day(), signed_in("kotwal"))
+    (past, future) = (date("2027-02-28"), date("2027-03-05"))
+    expect kotwal.send(Server.absences.add(none, future, past)) fails e
+      and e.message.contains("before the first")
+    expect kotwal.send(Server.absences.add(none, past, none)) fails e
+      and e.message.contains("passed")
+    expect kotwal.send(Server.absences.add(busy.dastur, future, none)) fails e
+      and e.kind is :forbidden
+    expect kotwal.send(Server.absences.list(busy.dastur)) fails e and e.kind is :forbidden
+    expect busy.mistry.send(Server.absences.add(none, future, none)) fails e
+      and e.kind is :forbidden
+  })
+}
