@@ -35,7 +35,7 @@ test "only staff can tell what a member's email address is" with scenarios {
   })
 }
 
-const only_for_administrators = "/_calls/people/* /_calls/assignments/* /_calls/diary/* /_calls/calendars/* except /_calls/calendars/list /_calls/calendars/today"
+const only_for_administrators = "/_calls/people/* /_calls/assignments/* /_calls/diary/* /_calls/corrections/* /_calls/calendars/* except /_calls/calendars/list /_calls/calendars/today"
 
 // This is called for each of two users, on one server. If the test can't make an export work, it
 // prints a line to add here, and a release waits for that.
@@ -56,8 +56,9 @@ fn set_up_users(name: Str) -> Customer {
     people: [user],
     staff: [copy admin, copy priest],  // They may see every user's data.
     staff_only: [
-      "/_calls/people/*", "/_calls/calendars/add", "/_calls/assignments/*", "/_calls/diary/*",
-      "/_calls/duties/*", "/_calls/absences/*",
+      "/_calls/people/*", "/_calls/calendars/add", "/_calls/calendars/remove",
+      "/_calls/corrections/*", "/_calls/assignments/*", "/_calls/diary/*", "/_calls/duties/*",
+      "/_calls/absences/*",
     ],
     refused: [(signed_out, "/_calls/account/my_name"), (priest, only_for_administrators)],
     leavers: [(leaver, admin.new_call(Server.people.set_disabled(leaver_id, true)))],

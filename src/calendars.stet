@@ -1,5 +1,5 @@
 // The versions of the calendar. Everyone may read them, and administrators enter them.
-import calls
+import calls { Seen }
 import time { Date }
 import unicode
 import server/backend { Now, Staff, Tx, User }
@@ -31,10 +31,25 @@ export mutation add(
   db.calendars.insert(tx.new_id(), Calendar { name, new_year })
 }
 
+// For one that was entered by mistake.
+export mutation remove(_: Staff, edit db: State, seen: Seen<Version>) {
+  (id, saved) = (seen.value.id, find(db, seen.value.id))
+  seen.check_unchanged(Version(id, saved))
+  if db.requests.count_by(it => it.calendar, id) > 0 {
+    fail calls.invalid("Families have asked for prayers by {saved.name}, so it has to stay.")
+  }
+
+  db.calendars.remove(id)
+}
+
+pub fn find(db: State, id: Str) -> Calendar {
+  db.calendars.get(id) else fail calls.not_found("That calendar has been removed.")
+}
+
 // Families choose a calendar by its name, so they have to be able to tell them apart.
-fn check_name_is_free(db: State, name: Str) {
-  names = db.calendars.all().map(row => unicode.name_key(row.value().name))
-  if names.has(unicode.name_key(name)) {
+pub fn check_name_is_free(db: State, name: Str, except_id: Str = "") {
+  others = db.calendars.all().keys().filter(id => id != except_id)
+  if others.any(id => unicode.name_key(find(db, id).name) == unicode.name_key(name)) {
     fail calls.invalid("There's already a calendar with that name.", field: "name")
   }
 }

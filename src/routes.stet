@@ -6,6 +6,7 @@ import ./account
 import ./account_mail
 import ./assignments
 import ./calendars
+import ./corrections
 import ./diary
 import ./duties
 import ./people
@@ -28,6 +29,7 @@ pub fn add(edit router: backend.Router) {
   account.add_routes(edit router)
   assignments.add_routes(edit router)
   calendars.add_routes(edit router)
+  corrections.add_routes(edit router)
   diary.add_routes(edit router)
   duties.add_routes(edit router)
   people.add_routes(edit router)

@@ -20,11 +20,31 @@ pub type UserName = Text
 pub type CalendarName = Text
   where not it.is_blank() and it.char_count() <= 40, "Enter a name of up to 40 characters."
 
+// A new year that was later corrected. It still applies to the dates before `until`.
+pub data Superseded { new_year: DiaryDate, until: Date }
+
 // A version of the temple's calendar, such as Shahenshahi or Kadmi. The versions have the same
 // months and days, and differ only in the ordinary date on which their year begins.
-pub data Calendar { name: CalendarName, new_year: DiaryDate }
+pub data Calendar {
+  name: CalendarName,
+  new_year: DiaryDate,
+  superseded: List<Superseded> = [],  // oldest first
+}
 
-pub fn Calendar.day_on(self, date: Date) -> Day { temple_year.day_on(@new_year, date) }
+pub fn Calendar.day_on(self, date: Date) -> Day {
+  new_year = @superseded.first_where(it => date < it.until)?.new_year else @new_year
+  temple_year.day_on(new_year, date)
+}
+
+// The same calendar, counted from another new year on `from` and after it.
+pub fn Calendar.corrected(self, new_year: DiaryDate, from: Date) -> Calendar {
+  var calendar = Calendar { ..self, new_year }
+  if new_year != @new_year {
+    calendar.superseded.push(Superseded { new_year: @new_year, until: from })
+  }
+
+  calendar
+}
 
 pub type Remembered = Text
   where not it.is_blank() and it.char_count() <= 120, "Enter a name of up to 120 characters."

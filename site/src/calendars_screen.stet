@@ -1,9 +1,12 @@
 // The versions of the calendar, and the form that adds one.
+import calls
 import time { Date }
+import widgets/dialog
 import ../../share/dates
 import ../../share/temple_names { Mah }
 import ../../share/temple_year
 import ../../src/calendars { Version }
+import ./correction_dialog { CorrectionDialog }
 import ./layout { Field, Shell }
 
 view CalendarsScreen() at "/calendars" in Shell {
@@ -27,6 +30,8 @@ view CalendarsScreen() at "/calendars" in Shell {
 // Shows the current year, so that the office can check it against a printed almanac.
 view CalendarCard(version: Version, today: Date) {
   live start = temple_year.start_of_year(version.new_year, today)
+  live decision = calls.deciding_on(version)
+  var is_correcting = false
 
   <article class="card stack calendar">
     <hgroup>
@@ -40,6 +45,29 @@ view CalendarCard(version: Version, today: Date) {
       <YearLine label="Gatha days" date={dates.plus_days(@start, 360)}/>
       <YearLine label="Next new year" date={dates.plus_days(@start, 365)}/>
     </dl>
+    <div class="row">
+      <button aria-label="Correct {version.name}" on.click={@is_correcting = true}>
+        "Correct"
+      </button>
+      <button
+        class="ghost end"
+        aria-label="Remove {version.name}"
+        on.click={
+          if await dialog.confirm(
+            "Remove {version.name}?",
+            accept: "Remove the calendar",
+            is_destructive: true,
+          ) {
+            await Server.calendars.remove(@decision.seen)
+          }
+        }
+      >
+        "Remove"
+      </button>
+    </div>
+    if @is_correcting {
+      <CorrectionDialog version={version} on.close={@is_correcting = false}/>
+    }
   </article>
 }
 

@@ -1,0 +1,96 @@
+import test_tabs { css }
+import server/scenarios { day, wait }
+import ../share/dates { date }
+import ./account { signed_in }
+import ./duties { ticking }
+import ./main { play }
+import ./requests { Details }
+import ./temple { BusyDay, ask, busy_day }
+import ./request_pages
+
+fn correct_to(busy: BusyDay, new_year: Str) {
+  was = Entry { name: "Shahenshahi", new_year: date("2026-08-15") }
+  change = Edit.of(was, Entry { ..was, new_year: date(new_year) })
+  _ = busy.temple.office.send(Server.corrections.correct(busy.temple.shahenshahi, change))
+}
+
+// Each earlier date of a request and its next two, with their priests.
+fn diary_of(busy: BusyDay, id: Str) -> List<Text> {
+  page = busy.temple.office.send(Server.request_pages.one(id))
+  (page.earlier + page.upcoming[..2]).map(it => "{it.date} {it.priest?.name else "flagged"}")
+}
+
+test "a corrected new year moves that calendar's coming prayers, and not its past" with scenarios {
+  play(() => {
+    busy = busy_day()
+    kadmi =
+      ask(busy.mistry, Details { ..busy.temple.details("Soli"), calendar_id: busy.temple.kadmi })
+    for on in ["2027-03-01", "2027-03-31"] { busy.temple.assign(busy.dinshaw, on, busy.kotwal) }
+    busy.temple.assign(kadmi, "2027-03-31", busy.dastur)
+    wait(3 * day)
+
+    correct_to(busy, "2026-08-16")
+    expect diary_of(busy, busy.dinshaw)
+      == ["2027-03-01 kotwal", "2027-04-01 flagged", "2027-05-01 flagged"]
+    expect diary_of(busy, busy.jal)[0] == "2027-03-01 flagged"
+    expect diary_of(busy, kadmi)[1] == "2027-03-31 dastur"
+  })
+}
+
+test "entering another year's new year moves nothing" with scenarios {
+  play(() => {
+    busy = busy_day()
+    busy.temple.assign(busy.dinshaw, "2027-03-31", busy.kotwal)
+    correct_to(busy, "2028-08-14")
+    expect diary_of(busy, busy.dinshaw) == ["2027-03-01 flagged", "2027-03-31 kotwal"]
+  })
+}
+
+test "a correction leaves today alone once its prayers have begun" with scenarios {
+  play(() => {
+    busy = busy_day()
+    for id in [busy.dinshaw, busy.perin] { busy.temple.assign(id, "2027-03-01", busy.kotwal) }
+    signed_in("kotwal").send(ticking(busy.dinshaw, "2027-03-01"))
+    correct_to(busy, "2026-08-14")
+    expect diary_of(busy, busy.perin) == ["2027-03-01 kotwal", "2027-03-30 flagged"]
+    expect correct_to(busy, "2026-08-13") fails e and e.code == "changed_elsewhere"
+  })
+}
+
+test "the office is told what a correction will do before it saves" with scenarios, test_tabs {
+  play(() => {
+    busy = busy_day()
+    _ = ask(busy.mistry, busy.temple.details("Tomorrow", :monthly(:behram)))
+    for on in ["2027-03-01", "2027-03-31"] { busy.temple.assign(busy.dinshaw, on, busy.kotwal) }
+    tab = busy.temple.office.open_tab("/calendars")
+    tab.click("Correct Shahenshahi")
+    expect tab.is_visible("No prayer will move.")
+    tab.type("Date of a new year", "2028-08-13")
+    expect tab.has_text(
+      css("dialog"),
+      "will move 1 day earlier. 2 prayers will need a priest again.",
+    )
+    expect tab.texts(css(".missed li")) == [
+      "Baj for Dinshaw, Mon 1 Mar (mistry)",
+      "Baj for Jal, Mon 1 Mar (mistry)",
+      "Baj for Perin, Mon 1 Mar (wadia)",
+    ]
+
+    tab.click("Save")
+    expect tab.is_visible("Today is Roj Behram, Mah Meher")
+  })
+}
+
+test "only a calendar that nobody has used can be removed" with scenarios, test_tabs {
+  play(() => {
+    tab = busy_day().temple.office.open_tab("/calendars")
+    for name in ["Kadmi", "Shahenshahi"] {
+      tab.click("Remove {name}")
+      tab.click("Remove the calendar")
+    }
+
+    expect tab.screen()
+      .contains("Families have asked for prayers by Shahenshahi, so it has to stay.")
+    expect tab.texts(css(".calendar h2")) == ["Shahenshahi"]
+  })
+}
