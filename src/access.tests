@@ -5,8 +5,8 @@ import ./account { joined, signed_in }
 import ./duties { ticking }
 import ./main { play }
 import ./people { id_of, invited }
-import ./temple { ask, assigning, open_temple, temple_for }
 import ./requests
+import ./temple { ask, assigning, open_temple, temple_for }
 
 // This fails if a user can see or change what's another's, or use what's only for staff. It finds
 // each export by itself. What's meant to be shared is listed here.
@@ -35,7 +35,12 @@ test "only staff can tell what a member's email address is" with scenarios {
   })
 }
 
-const only_for_administrators = "/_calls/people/* /_calls/assignments/* /_calls/diary/* /_calls/corrections/* /_calls/calendars/* except /_calls/calendars/list /_calls/calendars/today"
+// All that a priest may call is listed, so a route that's added later has to refuse him.
+const only_for_administrators = """
+  /_calls/* except /_calls/account/* /_calls/reset/* /_calls/session /_calls/sign_out /_calls/live
+  /_calls/calendars/list /_calls/calendars/today /_calls/requests/* /_calls/prayers/upcoming
+  /_calls/request_pages/mine /_calls/request_pages/one /_calls/duties/* /_calls/absences/*
+  """
 
 // This is called for each of two users, on one server. If the test can't make an export work, it
 // prints a line to add here, and a release waits for that.
@@ -54,11 +59,11 @@ fn set_up_users(name: Str) -> Customer {
   priest.send(ticking(request_id, "2027-03-01"))
   Customer {
     people: [user],
-    staff: [copy admin, copy priest],  // They may see every user's data.
+    staff: [copy admin, copy priest],  // A priest sees the requests that he prays for.
     staff_only: [
       "/_calls/people/*", "/_calls/calendars/add", "/_calls/calendars/remove",
       "/_calls/corrections/*", "/_calls/assignments/*", "/_calls/diary/*", "/_calls/duties/*",
-      "/_calls/absences/*",
+      "/_calls/absences/*", "/_calls/request_pages/all",
     ],
     refused: [(signed_out, "/_calls/account/my_name"), (priest, only_for_administrators)],
     leavers: [(leaver, admin.new_call(Server.people.set_disabled(leaver_id, true)))],

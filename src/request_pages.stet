@@ -1,6 +1,6 @@
 // What the page shows of standing requests.
 import time { Date }
-import server/backend { Now, User }
+import server/backend { Now, Staff, User }
 import ../share/dates
 import ./access { Filed }
 import ./account
@@ -34,6 +34,10 @@ fn summaries(db: State, requests: [Filed], today: Date) -> List<Summary> {
 
 export query mine(user: User, db: State, now: Now) -> List<Summary> {
   summaries(db, access.own_requests(db, user), dates.today(now))
+}
+
+export query all(staff: Staff, db: State, now: Now) -> List<Summary> {
+  summaries(db, access.all_requests(db, staff), dates.today(now))
 }
 
 // `earlier` has the latest first.

@@ -4,7 +4,8 @@ import ./account { joined }
 import ./main { play }
 import ./people { invited }
 import ./request_pages
-import ./temple { ask, assigning, open_temple }
+import ./temple { ask, busy_day, open_temple }
+import ./prayers
 
 fn standing(family: TestClient, id: Str) -> Standing {
   family.send(Server.request_pages.one(id)).summary.standing
@@ -164,5 +165,28 @@ test "a corrected name keeps its priest, and a new day needs one afresh" with sc
     expect tab.texts(css(".upcoming time"))[..2] == ["Tue 2 Mar 2027", "Thu 1 Apr 2027"]
     expect tab.texts(css(".upcoming .badge"))[0] == "Needs a priest"
     expect tab.texts(css(".requests a")) == ["Baj for Dinshaw"]
+  })
+}
+
+test "the office enters a request for a family, and finds it among everyone's"
+    with scenarios, test_tabs {
+  play(() => {
+    busy = busy_day()
+    stop_request(busy.mistry, busy.jal)
+    tab = busy.temple.office.open_tab("/requests")
+    tab.click("Enter a request")
+    tab.type("Family", "wad")
+    tab.click("wadia (wadia@example.com)")
+    fill_in(tab, "Soli")
+    tab.click("Add to the diary")
+    tab.click("Assign a priest to Satum for Soli on Sun 14 Mar")
+    tab.click("Assign dastur")
+    theirs = account.signed_in("wadia").send(Server.prayers.upcoming())[1]
+    expect theirs.in_memory_of == "Soli" and theirs.priest?.name == "dastur"
+
+    tab.click("Requests")
+    expect tab.texts(css("td a")) == ["Baj for Dinshaw", "Baj for Perin", "Satum for Soli"]
+    expect tab.texts(css("tbody tr:last-child td"))[1..]
+      == ["wadia", "Every month on Roj Bahman", "Shahenshahi", "Uzirin", "Sun 14 Mar 2027"]
   })
 }

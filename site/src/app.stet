@@ -3,6 +3,7 @@ import calls { CallError }
 import site
 import ./layout { Porch }
 import ./account_screen
+import ./all_requests_screen
 import ./calendars_screen
 import ./diary_screen
 import ./duties_screen

@@ -49,6 +49,7 @@ pub view Shell(children: view()) in Layout {
         if @role is :administrator {
           <NavLink section="diary" icon={icons.calendar_days} label="Diary"/>
           <NavLink section="needed" icon={icons.flag} label="Needed"/>
+          <NavLink section="requests" icon={icons.book_open} label="Requests"/>
           <NavLink section="calendars" icon={icons.sun_moon} label="Calendars"/>
           <NavLink section="people" icon={icons.users} label="People"/>
         } else {

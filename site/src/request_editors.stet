@@ -1,8 +1,12 @@
 // The screens on which a prayer is asked for, and on which a request is changed.
 import editing { Draft }
 import router
+import text_search
+import widgets/combobox
 import widgets/toasts
+import ../../src/account
 import ../../src/calendars
+import ../../src/people
 import ../../src/request_pages
 import ../../src/requests { Details }
 import ./layout { Shell }
@@ -11,6 +15,7 @@ import ./request_form { DatesPreview, RequestFields }
 view NewRequestScreen() at "/ask" in Shell {
   live today = await Server.calendars.today()
   live versions = await Server.calendars.list()
+  live role = await Server.account.my_role()
   var draft = Draft<Details>.blank()
 
   <title>"Ask for a prayer"</title>
@@ -26,11 +31,12 @@ view NewRequestScreen() at "/ask" in Shell {
       edits={edit @draft}
       key={1}
       on.submit={
-        id = await Server.requests.add(none, form)
+        id = await Server.requests.add(form)
         toasts.show("The prayer is in the temple's diary.", kind: :success)
         router.push("/requests/{id}")
       }
     >
+      if @role is :administrator { <FamilyField/> } else { <input type="hidden" name="family_id"/> }
       <RequestFields draft={edit @draft} versions={@versions} today={@today}/>
       <footer>
         <button class="primary">"Add to the diary"</button>
@@ -41,10 +47,36 @@ view NewRequestScreen() at "/ask" in Shell {
   </div>
 }
 
+// For a request that the office takes by telephone or at the door.
+view FamilyField() {
+  live people = Server.people.list()
+  var search = ""
+  live options = @people.map(all => {
+    all
+      .map(it => combobox.Option { value: it.id, label: "{it.name} ({it.email})" })
+      .filter(option => text_search.contains(option.label, @search))
+  })
+
+  <div>
+    <label>
+      "Family"
+      <combobox.SearchableSelect
+        name="family_id"
+        aria-label="Family"
+        options={@options}
+        on.search={@search = value}
+        required
+      />
+      <small>"If they have no account, invite them from People, or choose the office's own."</small>
+    </label>
+  </div>
+}
+
 view EditRequestScreen(id: Text) at "/requests/{id}/edit" in Shell {
   live today = await Server.calendars.today()
   live versions = await Server.calendars.list()
   live page = await Server.request_pages.one(id)
+  live role = await Server.account.my_role()
   var draft = Draft.of(@page.summary.standing.details)
 
   <title>"Change a request"</title>
@@ -56,7 +88,7 @@ view EditRequestScreen(id: Text) at "/requests/{id}/edit" in Shell {
       on.submit={
         await Server.requests.update(id, form)
         toasts.show("The request has been changed.", kind: :success)
-        router.push("/prayers")
+        if @role is :administrator { router.push("/requests") } else { router.push("/prayers") }
       }
     >
       <RequestFields draft={edit @draft} versions={@versions} today={@today}/>

@@ -3,16 +3,19 @@ import calls
 import time { Date }
 import widgets/dialog
 import ../../share/dates
+import ../../src/account
 import ../../src/calendars
 import ../../src/prayers { Prayer }
 import ../../src/request_pages { Summary }
 import ../../src/requests { Standing }
+import ./assign_dialog { AssignButton }
 import ./layout { Shell }
 import ./prayer_parts { DatedPrayer, PriestStatus, key_of }
 
 view RequestScreen(id: Text) at "/requests/{id}" in Shell {
   live today = await Server.calendars.today()
   live page = await Server.request_pages.one(id)
+  live role = await Server.account.my_role()
   live details = @page.summary.standing.details
   live title = "{@details.ceremony.label} for {@details.in_memory_of}"
 
@@ -29,7 +32,12 @@ view RequestScreen(id: Text) at "/requests/{id}" in Shell {
   }
   <div class="main-and-side">
     <section class="stack">
-      <Dates heading="Coming up" prayers={@page.upcoming} today={@today}/>
+      <Dates
+        heading="Coming up"
+        prayers={@page.upcoming}
+        today={@today}
+        may_assign={@role is :administrator}
+      />
       <Dates heading="Earlier" prayers={@page.earlier} today={@today}/>
     </section>
     <Facts summary={@page.summary}/>
@@ -55,13 +63,19 @@ view StopButton(standing: Standing) {
   </button>
 }
 
-view Dates(heading: Str, prayers: List<Prayer>, today: Date) {
+view Dates(heading: Str, prayers: List<Prayer>, today: Date, may_assign: Bool = false) {
   if prayers.is_empty() { return }
 
   <h2>{heading}</h2>
   <ul class="list" aria-label={heading}>
     for prayer in prayers key key_of(prayer) {
-      <DatedPrayer prayer={prayer}><PriestStatus prayer={prayer} today={today}/></DatedPrayer>
+      <DatedPrayer prayer={prayer}>
+        if may_assign {
+          <AssignButton prayer={prayer} today={today}/>
+        } else {
+          <PriestStatus prayer={prayer} today={today}/>
+        }
+      </DatedPrayer>
     }
   </ul>
 }
