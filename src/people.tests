@@ -1,11 +1,11 @@
-import test_tabs { open_tab }
+import test_tabs { css, open_tab }
 import server/scenarios { TestClient, anonymous, checkpoint }
 import ./account { mailed_code, signed_in }
 import ./main { play }
 import ./people
 import ./reset
 import ./roles { Role }
-import ./temple { open_temple }
+import ./temple { busy_day, open_temple }
 import ./requests
 
 // Returns someone whom the admin has invited, and their account's id.
@@ -33,9 +33,11 @@ test "an administrator invites another, demotes them, and disables them" with sc
 
     ann = signed_in("ann")
     expect ann.send(Server.people.list()).size == 2
-    office.click("Make ann@example.com family")
+    office.click("Change ann@example.com")
+    office.click("Make family")
     expect ann.send(Server.people.list()) fails e and e.kind is :forbidden
-    office.click("Disable ann@example.com")
+    office.click("Change ann@example.com")
+    office.click("Disable")
     expect ann.send(Server.people.list()) fails e and e.kind is :signed_out
   })
 }
@@ -74,5 +76,24 @@ test "an invitation can be withdrawn, unless the diary has their prayers" with s
     temple.office.send(Server.people.withdraw(bo))
     expect temple.office.send(Server.requests.add(bo, temple.details("Jal"))) fails e
       and e.message == "That family no longer has an account."
+  })
+}
+
+test "the office opens a priest's list, and is warned before he's taken off duty"
+    with scenarios, test_tabs {
+  play(() => {
+    busy = busy_day()
+    busy.temple.assign(busy.jal, "2027-03-01", busy.kotwal)
+    tab = busy.temple.office.open_tab("/people")
+    expect tab.texts(css(".person b")) == ["Temple office", "dastur", "kotwal", "mistry", "wadia"]
+    tab.click("Daily list of kotwal")
+    expect tab.texts(css(".prayer-title")) == ["Baj for Jal"]
+
+    tab.click("People")
+    tab.click("Change kotwal@example.com")
+    tab.click("Disable")
+    tab.click("Take him off duty")
+    tab.click("Needed")
+    expect tab.texts(css("td .prayer-title")) == ["Baj for Dinshaw", "Baj for Jal", "Baj for Perin"]
   })
 }
