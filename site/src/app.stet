@@ -1,7 +1,7 @@
 // The page. Each screen is a view with an address. Its file has to be imported here.
 import calls { CallError }
 import site
-import ./layout { Porch }
+import ./layout { Layout, Porch }
 import ./account_screen
 import ./all_requests_screen
 import ./calendars_screen
@@ -20,12 +20,11 @@ const config = site.Config {}
 
 // This takes a screen's place if there's no such address, or if a query that the screen awaits is
 // refused.
-view ErrorPage(error: CallError) at else in Porch {
+view ErrorPage(error: CallError) at else in Layout {
   // If a session has just ended, the layout is already offering a sign-in.
   if error.kind is :signed_out and not Server.session_ended {
-    <SignInForm/>
+    <Porch><SignInForm/></Porch>
   } else {
-    <h1>{error.message}</h1>
-    <a href="/">"Back to the diary"</a>
+    <div class="stack refusal"><h1>{error.message}</h1><a href="/">"Back to the diary"</a></div>
   }
 }

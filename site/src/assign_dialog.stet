@@ -104,6 +104,11 @@ view AssignDialog(prayer: Prayer, on.close, on.choose: Choice, on.release) {
           }
         </ul>
       }
+      if prayer.priest is none and @candidates?.all(it => it.availability is not :free) == true {
+        <p class="muted">
+          "Nobody is free in this period. The prayer keeps its date, and stays flagged."
+        </p>
+      }
       <div class="row">
         if prayer.priest is some(priest) {
           <button on.click={await on.release()}>"Take {priest.name} off"</button>

@@ -55,7 +55,7 @@ view DiaryScreen(date: DiaryDate? = none) at "/diary" in Shell {
         }
         if not @page.prayers.is_empty() { <PrintButton/> }
       </div>
-      <DayByPeriod prayers={@page.prayers} empty="No prayers fall on this day.">
+      <DayByPeriod prayers={@page.prayers} empty="No prayers fall on this day." has_links>
         view end(prayer) { <AssignButton prayer={prayer} today={@today}/> }
       </DayByPeriod>
     </section>

@@ -43,13 +43,13 @@ pub view MonthGrid(month: List<Tally>, chosen: Date, today: Date, version: Versi
       </a>
     }
   </div>
-  <p class="row legend">
+  <div class="row legend">
     <span>
       <span class="count flagged"><Icon name={icons.flag}/></span>" Prayers without a priest"
     </span>
     <span><span class="count covered"><Icon name={icons.check}/></span>" All have priests"</span>
     if version is some(it) { <span class="end wide-only">"Days are {it.name}"</span> }
-  </p>
+  </div>
 }
 
 view MonthLink(to: Date?, label: Str, icon: icons.Drawing) {

@@ -1,5 +1,5 @@
 .next-prayer {
-  display: flex; align-items: center; gap: 1.25rem; margin-bottom: 1rem; padding: 1.25rem 1.5rem;
+  display: flex; align-items: center; gap: 1.25rem; margin-bottom: 2rem; padding: 1.25rem 1.5rem;
   border: 1px solid color-mix(in srgb, var(--flame) 30%, transparent); border-radius: var(--radius); background: var(--glow);
 }
 .next-prayer > :global(svg) { flex: none; width: 2.75rem; height: 2.75rem; color: var(--flame) }

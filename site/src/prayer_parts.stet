@@ -18,8 +18,9 @@ pub fn hours_of(geh: Geh, date: Date) -> Text {
   "After midnight, early on {dates.short(dates.plus_days(date, 1))}"
 }
 
-// A prayer under its ordinary date. The children go at the end of the row.
-pub view DatedPrayer(prayer: Prayer, children: view()) {
+// A prayer under its ordinary date. The children go at the end of the row. A list of one request's
+// dates has no need to repeat its title.
+pub view DatedPrayer(prayer: Prayer, has_title: Bool = true, children: view()) {
   <li class="prayer">
     <time class="date-tile" datetime="{prayer.date}">
       <span>"{dates.weekday(prayer.date).first_bytes(3)} "</span>
@@ -27,8 +28,12 @@ pub view DatedPrayer(prayer: Prayer, children: view()) {
       <span>"{dates.month(prayer.date).first_bytes(3)} {prayer.date.year}"</span>
     </time>
     <div>
-      <a class="prayer-title" href="/requests/{prayer.request_id}">{title_of(prayer)}</a>
-      <small>"{prayer.day.label()} · {prayer.calendar}"</small>
+      if has_title {
+        <a class="prayer-title" href="/requests/{prayer.request_id}">{title_of(prayer)}</a>
+        <small>"{prayer.day.label()} · {prayer.calendar}"</small>
+      } else {
+        <span class="prayer-title">{prayer.day.label()}</span>
+      }
       <small>"{prayer.geh.label} · {hours_of(prayer.geh, prayer.date)}"</small>
     </div>
     children()
@@ -46,7 +51,12 @@ pub view DayHeading(date: Date, versions: List<Version>) {
 }
 
 // One day's prayers, under their periods. `end` draws what goes at the end of each row.
-pub view DayByPeriod(prayers: List<Prayer>, empty: Str, end: view(Prayer)) {
+pub view DayByPeriod(
+  prayers: List<Prayer>,
+  empty: Str,
+  has_links: Bool = false,
+  end: view(Prayer),
+) {
   if prayers.is_empty() { <p class="empty">{empty}</p> }
   for geh in Geh.all key geh {
     in_period = prayers.filter(prayer => prayer.geh == geh)
@@ -57,7 +67,11 @@ pub view DayByPeriod(prayers: List<Prayer>, empty: Str, end: view(Prayer)) {
         for prayer in in_period key key_of(prayer) {
           <li class="prayer">
             <div>
-              <span class="prayer-title">{title_of(prayer)}</span>
+              if has_links {
+                <a class="prayer-title" href="/requests/{prayer.request_id}">{title_of(prayer)}</a>
+              } else {
+                <span class="prayer-title">{title_of(prayer)}</span>
+              }
               <small>"{prayer.family} · {prayer.calendar}"</small>
               if not prayer.note.is_blank() { <small class="note">{prayer.note}</small> }
             </div>

@@ -57,12 +57,13 @@ view FamilyField() {
       .filter(option => text_search.contains(option.label, @search))
   })
 
-  <div>
+  <div class="family-field">
     <label>
       "Family"
       <combobox.SearchableSelect
         name="family_id"
         aria-label="Family"
+        placeholder="Search by name or email"
         options={@options}
         on.search={@search = value}
         required

@@ -23,7 +23,7 @@ pub view RequestFields(edit draft: Draft<Details>, versions: List<Version>, toda
     </label>
   </div>
   <fieldset>
-    <legend>"Your family's calendar"</legend>
+    <legend>"The family's calendar"</legend>
     <div class="choices">
       for it in versions {
         <Choice label={it.name} hint="Today is {temple_year.day_on(it.new_year, today).label()}">
@@ -122,7 +122,7 @@ view RojField(edit roj: Draft<Roj>) {
 view DayFinder(version: Version, on.choose: Recurrence) {
   var date: Date? = none
 
-  <details class="finder">
+  <details>
     <summary>"Find the day from an ordinary date"</summary>
     <div class="stack">
       <div class="pair"><Field label="Date of passing" type="date" value={edit @date}/></div>

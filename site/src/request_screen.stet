@@ -69,7 +69,7 @@ view Dates(heading: Str, prayers: List<Prayer>, today: Date, may_assign: Bool = 
   <h2>{heading}</h2>
   <ul class="list" aria-label={heading}>
     for prayer in prayers key key_of(prayer) {
-      <DatedPrayer prayer={prayer}>
+      <DatedPrayer prayer={prayer} has_title={false}>
         if may_assign {
           <AssignButton prayer={prayer} today={today}/>
         } else {

@@ -1,0 +1,1 @@
+.family-field :global(input) { width: 100% }
