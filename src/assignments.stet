@@ -55,16 +55,15 @@ export mutation assign(
     fail calls.invalid("That prayer has been stopped or moved, so it's no longer on that date.")
   }
 
-  geh = filed.request.schedule.geh
-  check_is_free(db, priest_id, date, geh)
-  db.bookings.put((date, request_id), Booking { priest_id, geh })
+  check_is_free(db, priest_id, date, filed.request.schedule.geh)
+  db.bookings.remove((date, request_id))
 
-  var outcome = Outcome { assigned: 1 }
-  if not for_a_year { return outcome }
-  for later in dates.days_from(dates.plus_days(date, 1), 365) {
-    if needs_priest(db, filed, later) {
-      outcome.record(book_if_free(edit db, filed, later, priest_id))
-    }
+  var outcome = Outcome {}
+  for day in dates.days_from(date, if for_a_year { 366 } else { 1 }) {
+    invariant db.new_bookings_are_alone(old db)
+    invariant db.new_bookings_have_prayers(old db)
+
+    if needs_priest(db, filed, day) { outcome.record(book_if_free(edit db, filed, day, priest_id)) }
   }
 
   outcome
@@ -86,6 +85,9 @@ export mutation fill_day(staff: Staff, edit db: State, now: Now, date: DiaryDate
   check_is_to_come(date, dates.today(now))
   var outcome = Outcome {}
   for filed in access.all_requests(db, staff) {
+    invariant db.new_bookings_are_alone(old db)
+    invariant db.new_bookings_have_prayers(old db)
+
     if not needs_priest(db, filed, date) { continue }
     best = best_first(db, date, filed.request.schedule.geh)
     outcome.record(best.first() is some(it) and book_if_free(edit db, filed, date, it.priest.id))

@@ -49,8 +49,9 @@ pub fn prayer_on(db: State, filed: Filed, date: Date) -> Prayer {
 // A request's prayers on some days.
 pub fn of_request(db: State, filed: Filed, days: [Date]) -> List<Prayer> {
   // Whether a prayer has a priest makes no difference to its date, or to whether it's listed.
-  claim result.map(prayer => prayer.date)
-    == days.filter(date => filed.request.falls_on(db.calendar_of(filed.request), date))
+  claim db.calendars.row(filed.request.schedule.calendar_id) is some(version)
+    and result.map(prayer => prayer.date)
+      == days.filter(date => filed.request.falls_on(version, date))
   claim every prayer in result {
     (prayer.priest is none) == (db.bookings.row((prayer.date, filed.id)) is none)
   }

@@ -156,12 +156,15 @@ fn books_only_serving_priests(before: State, after: State, today: Date) -> Bool 
 }
 
 fn books_one_at_a_time(before: State, after: State) -> Bool {
+  claim if after.new_bookings_are_alone(before) { result }
+
   after.bookings.all_changes(before.bookings, (key, old_row, new_row) => {
     booking = new_row else return true
     period = (booking.priest_id, key.0, Int(booking.geh))
     was_there =
       old_row is some(was) and was.priest_id == booking.priest_id and was.geh == booking.geh
-    was_there or after.bookings.count_by(it => it.period, period) <= 1
+    was_there
+      or after.bookings.all_with_key(it => it.period, period).keys().all(other => other == key)
   })
 }
 
@@ -192,4 +195,27 @@ fn has_prayer(db: State, key: (Date, Text), geh: Geh) -> Bool {
     and db.calendars.get(request.schedule.calendar_id) is some(calendar)
     and request.falls_on(calendar, date)
     and request.schedule.geh == geh
+}
+
+// ## For the proofs
+// A loop that assigns priests keeps these two true, and the invariants follow from them.
+
+pub spec fn State.new_bookings_are_alone(self, before: State) -> Bool {
+  every key: (Date, Text) {
+    if @bookings.row(key) is some(booking) and before.bookings.row(key) != some(booking) {
+      every other: (Date, Text) {
+        if other.0 == key.0 and @bookings.row(other) is some(it) {
+          other == key or it.priest_id != booking.priest_id or it.geh != booking.geh
+        }
+      }
+    }
+  }
+}
+
+pub spec fn State.new_bookings_have_prayers(self, before: State) -> Bool {
+  every key: (Date, Text) {
+    if @bookings.row(key) is some(booking) and before.bookings.row(key) != some(booking) {
+      has_prayer(before, key, booking.geh)
+    }
+  }
 }

@@ -127,7 +127,11 @@ pub fn State.calendar_of(self, request: Request) -> Calendar {
 }
 
 pub fn State.is_busy(self, priest_id: Str, date: Date, geh: Geh) -> Bool {
-  @bookings.count_by(it => it.period, (priest_id, date, Int(geh))) > 0
+  claim result == any key: (Date, Text) {
+    key.0 == date and @bookings.row(key) is some(it) and it.priest_id == priest_id and it.geh == geh
+  }
+
+  not @bookings.all_with_key(it => it.period, (priest_id, date, Int(geh))).keys().is_empty()
 }
 
 pub fn State.is_present(self, priest_id: Str, date: Date) -> Bool {
