@@ -57,6 +57,7 @@ fn set_up_users(name: Str) -> Customer {
   _ = admin.send(assigning(request_id, "2027-03-01", priest_id))
   _ = priest.send(Server.duties.list(none, none))
   priest.send(ticking(request_id, "2027-03-01"))
+  _ = admin.send(assigning(request_id, "2027-03-31", priest_id))
   Customer {
     people: [user],
     staff: [copy admin, copy priest],  // A priest sees the requests that he prays for.

@@ -5,7 +5,9 @@ import ./account { joined, signed_in }
 import ./main { play }
 import ./people { invited }
 import ./requests { Details, stop_request }
-import ./temple { ask, assigning, open_temple }
+import ./temple { ask, assigning, busy_day, open_temple }
+import ./absences
+import ./duties
 
 test "a priest can't have two ceremonies in one period, even from different calendars"
     with scenarios {
@@ -81,5 +83,34 @@ test "a priest is free again once he's released, or the request is stopped" with
     }
 
     temple.assign(jal, "2027-03-01", kotwal)
+  })
+}
+
+test "a year's assignments are saved whole and once, even if the server crashes" with scenarios {
+  play(() => {
+    busy = busy_day()
+    seen =
+      Seen.of(Assignment { request_id: busy.dinshaw, date: date("2027-03-01"), priest_id: none })
+    call = Server.assignments.assign(seen, busy.kotwal, true)
+    same_call = busy.temple.office.with_header("idempotency-key", "dinshaw")
+    _ = simulate(() => same_call.post_call(call))
+    expect same_call.send(call) == Outcome { assigned: 13 }
+    expect busy.mistry.send(Server.prayers.upcoming()).count(it => it.priest is not none) == 12
+  })
+}
+
+test "a priest who goes away just as he's assigned never keeps the ceremony" with scenarios {
+  play(() => {
+    (busy, kotwal) = (busy_day(), signed_in("kotwal"))
+    calls_at_once = [
+      busy.temple.office.new_call(assigning(busy.dinshaw, "2027-03-31", busy.kotwal)),
+      kotwal.new_call(Server.absences.add(none, date("2027-03-31"), none)),
+      busy.temple.office.new_call(Server.assignments.fill_day(date("2027-03-31"))),
+    ]
+
+    simulate(only: [], () => {
+      expect tasks.map_index(3, i => calls_at_once[i].send()).all(reply => reply.status() < 500)
+      expect kotwal.send(Server.duties.list(none, date("2027-03-31"))).prayers.is_empty()
+    })
   })
 }

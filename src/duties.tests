@@ -90,3 +90,13 @@ test "only a priest and the office can read his list" with scenarios {
     expect signed_in("kotwal").send(reading) fails e and e.kind is :forbidden
   })
 }
+
+test "a list that's left open overnight turns to the new day" with scenarios, test_tabs {
+  play(() => {
+    _ = busy_day()
+    wait(15 * hour + 25m)
+    tab = signed_in("kotwal").open_tab("/duties")
+    expect tab.is_visible("Monday 1 March 2027")
+    expect becomes_true(6m, () => tab.is_visible("Tuesday 2 March 2027"))
+  })
+}

@@ -64,6 +64,9 @@ pub fn of_request(db: State, filed: Filed, days: [Date]) -> List<Prayer> {
 
 // The prayers of several requests, in the order in which they're said.
 pub fn of_requests(db: State, requests: [Filed], days: [Date]) -> List<Prayer> {
+  // Sorting loses no prayer, and repeats none.
+  claim is_permutation(result, requests.flat_map(filed => of_request(db, filed, days)))
+
   var prayers = requests.flat_map(filed => of_request(db, filed, days))
   prayers.sort_by(prayer => (prayer.date, Int(prayer.geh)))
   prayers

@@ -32,6 +32,8 @@ pub data Calendar {
 }
 
 pub fn Calendar.day_on(self, date: Date) -> Day {
+  claim if @superseded.all(it => it.until <= date) { result == temple_year.day_on(@new_year, date) }
+
   new_year = @superseded.first_where(it => date < it.until)?.new_year else @new_year
   temple_year.day_on(new_year, date)
 }
@@ -44,6 +46,17 @@ pub fn Calendar.corrected(self, new_year: DiaryDate, from: Date) -> Calendar {
   }
 
   calendar
+}
+
+pub proof fn a_correction_leaves_the_past_alone(
+  calendar: Calendar,
+  new_year: DiaryDate,
+  from: Date,
+  date: Date,
+) {
+  claim if date < from and calendar.corrected(new_year, from) returns corrected {
+    corrected.day_on(date) == calendar.day_on(date)
+  }
 }
 
 pub type Remembered = Text

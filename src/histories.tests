@@ -1,0 +1,124 @@
+// Plays generated weeks in the temple's life. After each step, the diary is read as a user would
+// read it. A call may be refused, but never by a broken rule, which would be a 500.
+import calls { Edit, Seen }
+import time { Date }
+import server/scenarios { Reply, day, wait }
+import ../share/dates { date }
+import ../share/temple_names { Geh, Roj }
+import ./absences
+import ./assignments { Assignment }
+import ./calendars
+import ./corrections { Entry }
+import ./diary
+import ./duties
+import ./main { play }
+import ./people
+import ./prayers { Prayer }
+import ./request_pages
+import ./requests { Details }
+import ./temple { BusyDay, busy_day }
+
+// Small choices, so that steps often meet on the same day, period and priest.
+type Pick = Int where 0 <= it <= 3
+
+type Step =
+  | ask(Pick, Geh)
+  | move(Pick, Pick)
+  | stop(Pick)
+  | assign(Pick, Bool)
+  | share_out(Pick)
+  | tick(Pick, Bool)
+  | go_away(Pick, Bool)
+  | set_disabled(Bool, Bool)
+  | correct(Pick)
+  | next_day
+
+test "no priest is ever booked twice, and the past never changes" (steps: [Step; 16])
+    with scenarios {
+  set_time_limit(5m)
+  play(() => {
+    busy = busy_day()
+    _ = busy.temple.office.send(Server.assignments.fill_day(date("2027-03-01")))
+    for step in steps {
+      before = diary_so_far(busy)
+      if take_step(busy, before, step) is some(reply) { expect reply.status() < 500 }
+      after = diary_so_far(busy)
+
+      booked = after.filter_map(it => it.priest.map(priest => (priest.id, it.date, Int(it.geh))))
+      expect Set.of(booked).size == booked.size
+      expect on_record(after, today(busy), step) == on_record(before, today(busy), step)
+      if step is :assign(_, _) | :share_out(_) | :go_away(_, _) | :set_disabled(_, _) {
+        expect after.map(it => (it.request_id, it.date))
+          == before.map(it => (it.request_id, it.date))
+      }
+    }
+  })
+}
+
+fn today(busy: BusyDay) -> Date { busy.temple.office.send(Server.calendars.today()) }
+
+// From the first day until three days from now.
+fn diary_so_far(busy: BusyDay) -> List<Prayer> {
+  days = date("2027-03-01").through(dates.plus_days(today(busy), 3))
+  days.flat_map(it => busy.temple.office.send(Server.diary.page(it)).prayers)
+}
+
+// A tick adds to the record, or takes from it.
+fn on_record(listed: [Prayer], today: Date, step: Step) -> List<(Text, Date, Text?)> {
+  listed
+    .filter(it => it.date < today or (it.is_prayed and step is not :tick(_, _)))
+    .map(it => (it.request_id, it.date, it.priest?.id))
+}
+
+// Returns none if there was nothing to send.
+fn take_step(busy: BusyDay, listed: [Prayer], step: Step) -> Reply? {
+  (office, soon) = (busy.temple.office, dates.days_from(today(busy), 4))
+  coming = listed.filter(it => it.date >= soon[0])
+  match step {
+    :ask(days, geh) => office.post_call(Server.requests.add(none, details(busy, days, geh)))
+    :move(pick, days) => {
+      was = standing(busy, try coming.get(pick))
+      office.post_call(
+        Server.requests.update(was.id, Edit.of(was.details, details(busy, days, :havan)))
+      )
+    }
+    :stop(pick) =>
+      office.post_call(Server.requests.stop(Seen.of(standing(busy, try coming.get(pick)))))
+    :assign(pick, who) => {
+      it = try coming.get(pick)
+      seen = Assignment { request_id: it.request_id, date: it.date, priest_id: it.priest?.id }
+      office.post_call(Server.assignments.assign(Seen.of(seen), priest(busy, who), true))
+    }
+    :share_out(days) => office.post_call(Server.assignments.fill_day(soon[days]))
+    :tick(pick, is_prayed) => {
+      it = try coming.get(pick)
+      office.post_call(Server.duties.set_prayed(it.request_id, it.date, is_prayed))
+    }
+    :go_away(days, who) =>
+      office.post_call(Server.absences.add(priest(busy, who), soon[days], none))
+    :set_disabled(who, is_disabled) =>
+      office.post_call(Server.people.set_disabled(priest(busy, who), is_disabled))
+    :correct(days) => {
+      version = office.send(Server.calendars.list())[0]
+      was = Entry { name: version.name, new_year: version.new_year }
+      change = Edit.of(was, Entry { ..was, new_year: dates.plus_days(was.new_year, days - 1) })
+      office.post_call(Server.corrections.correct(version.id, change))
+    }
+    :next_day => {
+      wait(day)
+      none
+    }
+  }
+}
+
+fn priest(busy: BusyDay, is_kotwal: Bool) -> Text {
+  if is_kotwal { busy.kotwal } else { busy.dastur }
+}
+
+fn details(busy: BusyDay, days_after_first: Pick, geh: Geh) -> Details {
+  busy.temple.details("Soli", :monthly(Roj.all[Int(Roj.fravardin) + days_after_first]), geh)
+}
+
+fn standing(busy: BusyDay, prayer: Prayer) -> requests.Standing {
+  busy.temple.office.send(Server.request_pages.one(prayer.request_id)).summary.standing
+}
