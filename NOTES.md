@@ -24,3 +24,15 @@ The diary:
 - A priest is only ever down for a prayer that really falls on that date and in that period.
 - Nobody is given a ceremony unless he's a serving priest, and isn't away that day.
 - A ceremony that has been prayed, or whose day has passed, stays in the diary with its priest.
+
+## Other rules
+- A request counts from the day on which it's made, even if that day's period is over. Today's priests can be changed until the next dawn.
+- A request that's stopped has no prayers from that day on, unless that day's has been prayed. Its earlier dates stay on record.
+- A new name, ceremony or note keeps a request's priests, and shows on its earlier dates too. A new calendar, day or period stops the request and starts another, which needs priests afresh.
+- A family is one account. It can make 300 requests in all, counting stopped ones, and the office can add more. Disabling the account doesn't stop its prayers.
+- A priest can be assigned as soon as he's invited. An invitation can't be withdrawn once the diary has that person's prayers.
+- When a priest is away, is disabled or gets another role, the ceremonies that he can't now pray are flagged again. He doesn't get them back by returning. He can have 100 absences to come.
+- Assigning for a year, or sharing out a day, never takes another prayer from its priest. A shared-out prayer goes to the free priest who has the fewest ceremonies that day.
+- A ceremony can be ticked off on its day or later, and the tick can be taken back, unless it's today's and its priest is no longer on duty.
+- Any year's new year will do for a calendar. Correcting it moves the prayers from today on, or from tomorrow if one of today's has been prayed. Those that move lose their priests. One that would move into the past is skipped, and the administrator is shown those first.
+- A calendar can be removed only if nobody has ever asked for a prayer by it.
