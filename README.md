@@ -23,7 +23,7 @@ share/ has the calendar's arithmetic, which the page and the server both use. In
 The calendar, for every date:
 - The year begins on the date that was entered, and has twelve months of thirty days and then five Gatha days. No day is skipped or repeated, and a day comes back after exactly 365, whatever leap days lie between.
 - Correcting a new year changes no day before the date on which the correction starts. Choosing that date is only tested.
-- A request's list of prayers has just the dates on which the request falls, whether or not they have priests, and a prayer has no priest in that list exactly when nobody is down for it. A request's first and last dates, and the range that each screen asks for, are only tested.
+- A request's list of prayers has just the dates on which the request falls, whether or not they have priests, and a prayer has no priest in that list exactly when nobody is down for it. Choosing a request's first and last dates, and the range that each screen asks for, is only tested.
 
 Every change that the server can make, each of which is also checked as it's saved:
 - A priest is never given two ceremonies in one period, or put down for a prayer on a date or in a period that isn't the prayer's.

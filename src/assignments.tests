@@ -114,3 +114,15 @@ test "a priest who goes away just as he's assigned never keeps the ceremony" wit
     })
   })
 }
+
+test "a priest can't assign himself, or take anyone off" with scenarios {
+  play(() => {
+    (busy, kotwal, today) = (busy_day(), signed_in("kotwal"), date("2027-03-01"))
+    busy.temple.assign(busy.jal, "2027-03-01", busy.kotwal)
+    seen = Seen.of(Assignment { request_id: busy.jal, date: today, priest_id: busy.kotwal })
+    expect kotwal.send(assigning(busy.perin, "2027-03-01", busy.kotwal)) fails e
+      and e.kind is :forbidden
+    expect kotwal.send(Server.assignments.fill_day(today)) fails e and e.kind is :forbidden
+    expect kotwal.send(Server.assignments.release(seen)) fails e and e.kind is :forbidden
+  })
+}

@@ -141,7 +141,8 @@ fn ticks_nothing_early(before: State, after: State, today: Date) -> Bool {
 fn keeps_the_record(before: State, after: State, today: Date) -> Bool {
   after.bookings.all_changes(before.bookings, (key, old_row, new_row) => {
     was = old_row else return true
-    not was.is_settled(key.0, today) or new_row?.priest_id == was.priest_id
+    is_open = key.0 >= today and not was.is_prayed
+    is_open or new_row?.priest_id == was.priest_id
   })
 }
 

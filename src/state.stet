@@ -78,6 +78,13 @@ pub data Request {
 }
 
 pub fn Request.falls_on(self, calendar: Calendar, date: Date) -> Bool {
+  // The rules and the code both call this, so only this claim would notice a mistake in it.
+  claim if date < @schedule.starts or (@stops is some(end) and date >= end) {
+    not result
+  } else {
+    result == @schedule.recurrence.falls_on(calendar.day_on(date))
+  }
+
   @schedule.starts <= date
     and not (@stops is some(stop) and stop <= date)
     and @schedule.recurrence.falls_on(calendar.day_on(date))
