@@ -18,6 +18,7 @@ test "a priest sees his own ceremonies by period, and nobody else's" with scenar
     tab = signed_in("kotwal").open_tab("/")
     expect tab.texts(css(".prayer-title")) == ["Baj for Dinshaw", "Baj for Soli", "Baj for Perin"]
     expect tab.is_visible("Mon 1 Mar: 3 ceremonies") and tab.is_visible("Tue 2 Mar: 0 ceremonies")
+    expect tab.texts(css(".dots")).filter(it => not it.is_empty()) == ["•••"]
     tab.click("Wednesday 31 March 2027")
     expect tab.texts(css(".prayer-title")) == ["Baj for Jal"] and tab.count(css(".prayed")) == 0
     tab.click("Next week")
@@ -45,6 +46,7 @@ test "a ceremony that's ticked off stays on record, even if its request stops th
     family = busy.mistry.open_tab("/requests/{busy.dinshaw}")
     signed_in("kotwal").open_tab("/duties").click("Prayed: Baj for Dinshaw")
     expect becomes_true(15s, () => family.is_visible("Prayed by kotwal"))
+    expect busy.mistry.open_tab("/prayers").texts(css(".next-prayer h2")) == ["Baj for Jal"]
     expect busy.temple.assign(busy.dinshaw, "2027-03-01", busy.dastur, from: busy.kotwal) fails e
       and e.message == "That ceremony has already been prayed."
 

@@ -77,3 +77,28 @@ test "the prayers of a priest who leaves are flagged again, on the same dates" w
     expect temple.office.send(assigning(id, "2027-03-31", kotwal)) fails e and e.kind is :invalid
   })
 }
+
+test "a request's earlier dates are listed latest first, back to when it was made"
+    with scenarios, test_tabs {
+  play(() => {
+    id = ask(joined("mistry"), open_temple().details("Dinshaw"))
+    wait(31 * day)
+    tab = signed_in("mistry").open_tab("/requests/{id}")
+    expect tab.texts(css("[aria-label=Earlier] time")) == ["Wed 31 Mar 2027", "Mon 1 Mar 2027"]
+  })
+}
+
+test "on the first day, each screen says what's missing" with scenarios, test_tabs {
+  play(() => {
+    (office, family) = (signed_in("admin").open_tab("/"), joined("mistry").open_tab("/"))
+    expect office.is_visible("enter each calendar's new year")
+    office.click("Needed")
+    expect office.is_visible("Every prayer in the next 30 days has a priest.")
+    office.click("Requests")
+    expect office.is_visible("No family has asked for a prayer yet.")
+
+    expect family.is_visible("You have none at the moment.")
+    family.click("Ask for a prayer")
+    expect family.has_text(css("main"), "has to enter its calendars")
+  })
+}
