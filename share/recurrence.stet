@@ -3,6 +3,7 @@ import time { Date }
 import ./dates
 import ./temple_names { Gatha, Roj }
 import ./temple_year { Day, MonthDay }
+import ./versions { Version }
 
 pub type Recurrence = monthly(Roj) | yearly(MonthDay) | on_gatha(Gatha)
 
@@ -21,10 +22,10 @@ pub fn Recurrence.falls_on(self, day: Day) -> Bool {
 }
 
 // The first `count` dates on or after `from`.
-pub fn Recurrence.next_dates(self, new_year: Date, from: Date, count: Int) -> List<Date> {
+pub fn Recurrence.next_dates(self, version: Version, from: Date, count: Int) -> List<Date> {
   var found = List<Date>(), date = from
   while found.size < count {
-    if @falls_on(temple_year.day_on(new_year, date)) { found.push(date) }
+    if @falls_on(version.day_on(date)) { found.push(date) }
     date = dates.plus_days(date, 1)
   }
 

@@ -1,7 +1,9 @@
 import ./dates { date }
 
+fn counted_from(new_year: dates.DiaryDate) -> Version { Version { id: "", name: "", new_year } }
+
 fn next(recurrence: Recurrence, from: Str, count: Int) -> List<Text> {
-  recurrence.next_dates(date("2026-08-15"), date(from), count).map(it => "{it}")
+  recurrence.next_dates(counted_from(date("2026-08-15")), date(from), count).map(it => "{it}")
 }
 
 test "a monthly prayer comes every thirty days, and steps over the Gatha days" {
@@ -20,7 +22,7 @@ test "any 365 days have a monthly prayer twelve times, and a yearly one once" (
   new_year: dates.DiaryDate,
   from: dates.DiaryDate,
 ) {
-  in_a_year =
-    recurrence.next_dates(new_year, from, 13).count(it => time.days_between(from, it) < 365)
+  in_a_year = recurrence.next_dates(counted_from(new_year), from, 13)
+    .count(it => time.days_between(from, it) < 365)
   expect in_a_year == (if recurrence is :monthly(_) { 12 } else { 1 })
 }

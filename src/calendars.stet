@@ -4,12 +4,14 @@ import time { Date }
 import unicode
 import server/backend { Now, Staff, Tx, User }
 import ../share/dates { DiaryDate }
+import ../share/versions { Version }
 import ./state { Calendar, CalendarName, State }
 
-pub data Version { key id: Text, name: Text, new_year: DiaryDate }
+fn version_of(id: Str, saved: Calendar) -> Version {
+  // The page gives each date the same day as the server does.
+  claim every date: Date { result.day_on(date) == saved.day_on(date) }
 
-fn Version.new(id: Str, saved: Calendar) -> Version {
-  Version { id, name: saved.name, new_year: saved.new_year }
+  Version { id, name: saved.name, new_year: saved.new_year, superseded: saved.superseded }
 }
 
 // The page goes by the temple's date, wherever its reader is.
@@ -17,7 +19,7 @@ export query today(_user: User, now: Now) -> Date { dates.today(now) }
 
 // The first to be entered comes first.
 export query list(_user: User, db: State) -> List<Version> {
-  db.calendars.all().map(row => Version(row.key(), row.value()))
+  db.calendars.all().map(row => version_of(row.key(), row.value()))
 }
 
 export mutation add(
@@ -34,7 +36,7 @@ export mutation add(
 // For one that was entered by mistake.
 export mutation remove(_: Staff, edit db: State, seen: Seen<Version>) {
   (id, saved) = (seen.value.id, find(db, seen.value.id))
-  seen.check_unchanged(Version(id, saved))
+  seen.check_unchanged(version_of(id, saved))
   if db.requests.count_by(it => it.calendar, id) > 0 {
     fail calls.invalid("Families have asked for prayers by {saved.name}, so it has to stay.")
   }

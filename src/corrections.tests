@@ -81,6 +81,50 @@ test "the office is told what a correction will do before it saves" with scenari
   })
 }
 
+test "after a correction, each screen still gives an earlier date the day that it had"
+    with scenarios, test_tabs {
+  play(() => {
+    busy = busy_day()
+    wait(2 * day)
+    correct_to(busy, "2026-08-16")
+
+    office = signed_in("admin").open_tab("/diary?date=2027-03-01")
+    expect office.texts(css(".month small"))[..4] == ["Fravardin", "Behram", "Behram", "Ram"]
+    priest = signed_in("kotwal").open_tab("/duties?date=2027-03-01")
+    for tab in [office, priest] {
+      expect tab.is_visible("Roj Fravardin, Mah Meher · Shahenshahi")
+    }
+  })
+}
+
+test "a correction that starts tomorrow leaves today's day alone on each screen"
+    with scenarios, test_tabs {
+  play(() => {
+    busy = busy_day()
+    busy.temple.assign(busy.dinshaw, "2027-03-01", busy.kotwal)
+    signed_in("kotwal").send(ticking(busy.dinshaw, "2027-03-01"))
+    correct_to(busy, "2026-08-04")
+
+    expect busy.temple.office.open_tab("/calendars").is_visible("Today is Roj Fravardin, Mah Meher")
+    tab = busy.mistry.open_tab("/prayers")
+    expect tab.texts(css("aside li"))[2] == "Roj Fravardin, Mah Meher Shahenshahi"
+    tab.visit("/requests/{busy.jal}/edit")
+    expect tab.is_visible("Today is Roj Fravardin, Mah Meher")
+    expect tab.texts(css(".preview li"))[..2] == ["Monday 1 March 2027", "Saturday 20 March 2027"]
+  })
+}
+
+test "the day of a passing is found by the corrected new year" with scenarios, test_tabs {
+  play(() => {
+    busy = busy_day()
+    correct_to(busy, "2026-08-16")
+    tab = busy.mistry.open_tab("/requests/{busy.jal}/edit")
+    tab.click("Find the day from an ordinary date")
+    tab.type("Date of passing", "2026-08-16")
+    expect tab.is_visible("That was Roj Hormazd, Mah Fravardin by the Shahenshahi calendar.")
+  })
+}
+
 test "only a calendar that nobody has used can be removed" with scenarios, test_tabs {
   play(() => {
     tab = busy_day().temple.office.open_tab("/calendars")

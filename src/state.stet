@@ -11,6 +11,7 @@ import ../share/dates { DiaryDate }
 import ../share/recurrence { Recurrence }
 import ../share/temple_names { Ceremony, Geh }
 import ../share/temple_year { Day }
+import ../share/versions { Superseded }
 import ./roles { Role }
 
 // A form shows the message that follows each `where`.
@@ -19,9 +20,6 @@ pub type UserName = Text
 
 pub type CalendarName = Text
   where not it.is_blank() and it.char_count() <= 40, "Enter a name of up to 40 characters."
-
-// A new year that was later corrected. It still applies to the dates before `until`.
-pub data Superseded { new_year: DiaryDate, until: Date }
 
 // A version of the temple's calendar, such as Shahenshahi or Kadmi. The versions have the same
 // months and days, and differ only in the ordinary date on which their year begins.
@@ -34,8 +32,7 @@ pub data Calendar {
 pub fn Calendar.day_on(self, date: Date) -> Day {
   claim if @superseded.all(it => it.until <= date) { result == temple_year.day_on(@new_year, date) }
 
-  new_year = @superseded.first_where(it => date < it.until)?.new_year else @new_year
-  temple_year.day_on(new_year, date)
+  temple_year.day_on(versions.new_year_on(date, @new_year, @superseded), date)
 }
 
 // The same calendar, counted from another new year on `from` and after it.

@@ -5,7 +5,8 @@ import widgets/dialog
 import ../../share/dates
 import ../../share/temple_names { Mah }
 import ../../share/temple_year
-import ../../src/calendars { Version }
+import ../../share/versions { Version }
+import ../../src/calendars
 import ./correction_dialog { CorrectionDialog }
 import ./layout { Field, Shell }
 
@@ -36,7 +37,7 @@ view CalendarCard(version: Version, today: Date) {
   <article class="card stack calendar">
     <hgroup>
       <h2>{version.name}</h2>
-      <p>"Today is {temple_year.day_on(version.new_year, today).label()}"</p>
+      <p>"Today is {version.day_on(today).label()}"</p>
     </hgroup>
     <dl class="year">
       for mah in Mah.all key mah {

@@ -2,7 +2,7 @@
 import editing { Draft }
 import widgets/dialog
 import ../../share/dates { DiaryDate }
-import ../../src/calendars { Version }
+import ../../share/versions { Version }
 import ../../src/corrections { Effect, Entry }
 import ./layout { Field }
 import ./prayer_parts { key_of, title_of }

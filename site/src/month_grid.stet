@@ -2,8 +2,7 @@
 import icons { Icon }
 import time { Date }
 import ../../share/dates
-import ../../share/temple_year
-import ../../src/calendars { Version }
+import ../../share/versions { Version }
 import ../../src/diary { Tally }
 
 // Each date is labeled with its day by `version`.
@@ -37,7 +36,7 @@ pub view MonthGrid(month: List<Tally>, chosen: Date, today: Date, version: Versi
       >
         <b>"{tally.date.day}"</b>
         if version is some(it) {
-          <small class="wide-only">{temple_year.day_on(it.new_year, tally.date).name()}</small>
+          <small class="wide-only">{it.day_on(tally.date).name()}</small>
         }
         <Count tally={tally}/>
       </a>

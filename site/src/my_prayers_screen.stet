@@ -2,7 +2,6 @@
 import icons { Icon }
 import time { Date }
 import ../../share/dates
-import ../../share/temple_year
 import ../../src/calendars
 import ../../src/prayers { Prayer }
 import ../../src/request_pages { Summary }
@@ -36,7 +35,7 @@ view MyPrayersScreen() at "/prayers" in Shell {
       if not @versions.is_empty() { <h2>"Today at the temple"</h2> }
       <ul class="list">
         for version in @versions {
-          day = temple_year.day_on(version.new_year, @today)
+          day = version.day_on(@today)
           <li><div>{day.label()} <small>{version.name}</small></div></li>
         }
       </ul>

@@ -3,8 +3,7 @@ import icons { Icon }
 import time { Date }
 import ../../share/dates
 import ../../share/temple_names { Geh }
-import ../../share/temple_year
-import ../../src/calendars { Version }
+import ../../share/versions { Version }
 import ../../src/prayers { Prayer }
 
 // Tells a prayer from the others in a list.
@@ -45,7 +44,7 @@ pub view DayHeading(date: Date, versions: List<Version>) {
   <hgroup>
     <h2>{dates.long(date)}</h2>
     for version in versions {
-      <p>"{temple_year.day_on(version.new_year, date).label()} · {version.name}"</p>
+      <p>"{version.day_on(date).label()} · {version.name}"</p>
     }
   </hgroup>
 }

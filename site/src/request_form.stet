@@ -5,7 +5,7 @@ import ../../share/dates
 import ../../share/recurrence { Recurrence }
 import ../../share/temple_names { Ceremony, Gatha, Geh, Mah, Roj }
 import ../../share/temple_year { Day }
-import ../../src/calendars { Version }
+import ../../share/versions { Version }
 import ../../src/requests { Details }
 import ./layout { Field }
 
@@ -26,7 +26,7 @@ pub view RequestFields(edit draft: Draft<Details>, versions: List<Version>, toda
     <legend>"The family's calendar"</legend>
     <div class="choices">
       for it in versions {
-        <Choice label={it.name} hint="Today is {temple_year.day_on(it.new_year, today).label()}">
+        <Choice label={it.name} hint="Today is {it.day_on(today).label()}">
           <input type="radio" aria-label={it.name} value={it.id} checked={edit @draft.calendar_id}/>
         </Choice>
       }
@@ -128,7 +128,7 @@ view DayFinder(version: Version, on.choose: Recurrence) {
       <div class="pair"><Field label="Date of passing" type="date" value={edit @date}/></div>
       <small class="muted">"If it was between midnight and dawn, enter the date before."</small>
       if @date is some(date) {
-        day = temple_year.day_on(version.new_year, date)
+        day = version.day_in_hindsight(date)
         <p role="status">"That was {day.label()} by the {version.name} calendar."</p>
         <div class="row">
           match day {
@@ -157,7 +157,7 @@ pub view DatesPreview(draft: Draft<Details>, versions: List<Version>, today: Dat
     if @version is some(chosen) and draft.recurrence.value() is some(recurrence) {
       <p class="muted">"{recurrence.label()}, by the {chosen.name} calendar."</p>
       <ol class="list">
-        for date in recurrence.next_dates(chosen.new_year, today, 6) key "{date}" {
+        for date in recurrence.next_dates(chosen, today, 6) key "{date}" {
           <li>{dates.long(date)}</li>
         }
       </ol>
