@@ -17,6 +17,11 @@ fn is_administrator(user: User) -> Bool { user.role >= Role.administrator.rank()
 // A request that the user may see.
 pub data Filed { id: Text, family_id: Text, request: Request }
 
+// Whether it's a true copy of what's saved.
+pub spec fn Filed.is_saved_in(self, db: State) -> Bool {
+  db.requests.row(@id)?.owner == @family_id and db.saved_request(@id) == @request
+}
+
 // Returns none if the request is another family's.
 pub fn open_request(user: User, id: Str, stored: Private<Request>) -> Filed? {
   claim (result is not none) == (stored.owner == user.id or user.role >= Role.administrator.rank())
@@ -40,6 +45,16 @@ pub fn own_requests(db: State, user: User) -> List<Filed> {
 }
 
 pub fn all_requests(db: State, staff: Staff) -> List<Filed> {
+  claim if succeeds {
+    result.all_distinct(it => it.id)
+      and (every filed in result { filed.is_saved_in(db) })
+      and every id: Text {
+        if db.requests.row(id) is not none {
+          any filed in result { filed.id == id }
+        }
+      }
+  }
+
   user = User.of_staff(staff)
   db.requests.all().keys().map(id => request(db, user, id))
 }

@@ -4,6 +4,7 @@ import calls { Edit }
 import time { Date }
 import server/backend { Now, Staff }
 import ../share/dates { DiaryDate }
+import ../share/temple_year
 import ./access { Filed }
 import ./calendars
 import ./prayers { Prayer }
@@ -18,12 +19,21 @@ pub data Effect { days_later: Int, released: Int, missed: List<Prayer> }
 export query effect(staff: Staff, db: State, now: Now, id: Text, new_year: DiaryDate) -> Effect {
   (saved, requests) = (calendars.find(db, id), requests_by(db, staff, id))
   from = first_open_day(db, requests, dates.today(now))
-  days_later = shift(saved.new_year, new_year)
+  corrected = with_new_year(saved, new_year, from)
   Effect {
-    days_later,
-    released: stale_bookings(db, requests, saved.corrected(new_year, from)).size,
-    missed: prayers.of_requests(db, requests, dates.days_from(from, max(0, -days_later))),
+    days_later: shift(saved.new_year, new_year),
+    released: stale_bookings(db, requests, corrected).size,
+    missed: prayers.of_requests(db, requests, days_lost(saved, corrected, from)),
   }
+}
+
+// The dates whose prayers would move to before `from`. They don't all move equally far if an
+// earlier correction has yet to start.
+fn days_lost(saved: Calendar, corrected: Calendar, from: Date) -> List<Date> {
+  dates.days_from(from, 182).filter(date => {
+    days_later = shift(saved.new_year_on(date), corrected.new_year_on(date))
+    dates.plus_days(date, days_later) < from
+  })
 }
 
 export mutation correct(
@@ -33,15 +43,53 @@ export mutation correct(
   id: Text,
   change: Edit<Entry>,
 ) -> Entry {
+  claim if succeeds {
+    (old db).calendars.row(id) is some(was)
+      and db.calendars.row(id) is some(corrected)
+      and corrected.new_year == result.new_year
+      and every date: Date {
+        is_moved = time.days_between(was.new_year, result.new_year) % 365 != 0
+          and is_open(old db, id, dates.today(now), date)
+        corrected.day_on(date)
+          == if is_moved { temple_year.day_on(result.new_year, date) } else { was.day_on(date) }
+      }
+  }
+
+  claim db.calendars.differs_only_at((old db).calendars, id)
+
   (saved, requests, today) = (calendars.find(db, id), requests_by(db, staff, id), dates.today(now))
   entry = change.over(Entry { name: saved.name, new_year: saved.new_year })
   calendars.check_name_is_free(db, entry.name, except_id: id)
 
-  var corrected = saved.corrected(entry.new_year, first_open_day(db, requests, today))
+  var corrected = with_new_year(saved, entry.new_year, first_open_day(db, requests, today))
   corrected.name = entry.name
   db.release(stale_bookings(db, requests, corrected), today)
   db.calendars.put(id, corrected)
   entry
+}
+
+// A correction reaches every date after today, and today too unless one of that calendar's
+// ceremonies has been prayed.
+spec fn is_open(db: State, calendar_id: Str, today: Date, date: Date) -> Bool {
+  has_begun = any id: Text {
+    db.saved_request(id)?.schedule.calendar_id == calendar_id
+      and db.bookings.row((today, id))?.is_prayed == true
+  }
+
+  date > today or (date == today and not has_begun)
+}
+
+// The same new year, or another year's, is no correction. So a new name never moves a prayer.
+fn with_new_year(saved: Calendar, new_year: DiaryDate, from: Date) -> Calendar {
+  claim result.new_year == new_year
+  claim every date: Date {
+    is_moved = time.days_between(saved.new_year, new_year) % 365 != 0 and date >= from
+    result.day_on(date)
+      == if is_moved { temple_year.day_on(new_year, date) } else { saved.day_on(date) }
+  }
+
+  if shift(saved.new_year, new_year) == 0 { return Calendar { ..saved, new_year } }
+  saved.corrected(new_year, from)
 }
 
 // Whole years make no difference, so this is the shorter way round.
@@ -52,11 +100,23 @@ fn shift(from: Date, to: Date) -> Int {
 }
 
 fn requests_by(db: State, staff: Staff, calendar_id: Str) -> List<Filed> {
+  claim if succeeds {
+    every id: Text {
+      (any filed in result { filed.id == id })
+        == (db.saved_request(id)?.schedule.calendar_id == calendar_id)
+    }
+  }
+
   access.all_requests(db, staff).filter(it => it.request.schedule.calendar_id == calendar_id)
 }
 
 // Once one of today's ceremonies has been prayed, today is left as it is.
 fn first_open_day(db: State, requests: [Filed], today: Date) -> Date {
+  claim every date: Date {
+    is_prayed = any filed in requests { db.bookings.row((today, filed.id))?.is_prayed == true }
+    (date >= result) == (date > today or (date == today and not is_prayed))
+  }
+
   has_begun = requests.any(filed => db.bookings.get((today, filed.id))?.is_prayed == true)
   if has_begun { dates.plus_days(today, 1) } else { today }
 }

@@ -8,8 +8,8 @@ import ./requests { Details }
 import ./temple { BusyDay, ask, busy_day }
 import ./request_pages
 
-fn correct_to(busy: BusyDay, new_year: Str) {
-  was = Entry { name: "Shahenshahi", new_year: date("2026-08-15") }
+fn correct_to(busy: BusyDay, new_year: Str, from: Str = "2026-08-15") {
+  was = Entry { name: "Shahenshahi", new_year: date(from) }
   change = Edit.of(was, Entry { ..was, new_year: date(new_year) })
   _ = busy.temple.office.send(Server.corrections.correct(busy.temple.shahenshahi, change))
 }
@@ -54,6 +54,42 @@ test "a correction leaves today alone once its prayers have begun" with scenario
     correct_to(busy, "2026-08-14")
     expect diary_of(busy, busy.perin) == ["2027-03-01 kotwal", "2027-03-30 flagged"]
     expect correct_to(busy, "2026-08-13") fails e and e.code == "changed_elsewhere"
+  })
+}
+
+// The new year is a day later from tomorrow on, and the tick that held today back has been undone.
+fn corrected_from_tomorrow() -> BusyDay {
+  busy = busy_day()
+  busy.temple.assign(busy.dinshaw, "2027-03-01", busy.kotwal)
+  busy.temple.office.send(ticking(busy.dinshaw, "2027-03-01"))
+  correct_to(busy, "2026-08-16")
+  busy.temple.office.send(ticking(busy.dinshaw, "2027-03-01", is_prayed: false))
+  busy
+}
+
+test "a correction holds from today, even if an earlier one was to start tomorrow" with scenarios {
+  play(() => {
+    busy = corrected_from_tomorrow()
+    correct_to(busy, "2026-08-20", from: "2026-08-16")
+    expect diary_of(busy, busy.dinshaw) == ["2027-03-06 flagged", "2027-04-05 flagged"]
+  })
+}
+
+test "undoing a correction that hasn't started moves nothing into the past" with scenarios {
+  play(() => {
+    busy = corrected_from_tomorrow()
+    asking = Server.corrections.effect(busy.temple.shahenshahi, date("2026-08-15"))
+    expect busy.temple.office.send(asking) == Effect { days_later: -1, released: 0, missed: [] }
+    correct_to(busy, "2026-08-15", from: "2026-08-16")
+    expect diary_of(busy, busy.dinshaw) == ["2027-03-01 kotwal", "2027-03-31 flagged"]
+  })
+}
+
+test "saving the same new year again doesn't bring a correction forward" with scenarios {
+  play(() => {
+    busy = corrected_from_tomorrow()
+    correct_to(busy, each("2026-08-16", "2028-08-15"), from: "2026-08-16")
+    expect diary_of(busy, busy.dinshaw) == ["2027-03-01 kotwal", "2027-03-02 flagged"]
   })
 }
 

@@ -199,6 +199,10 @@ fn has_prayer(db: State, key: (Date, Text), geh: Geh) -> Bool {
 }
 
 // ## For the proofs
+
+// What a request says. Only claims can call this.
+pub spec fn State.saved_request(self, id: Str) -> Request? { unseal(try @requests.row(id)) }
+
 // A loop that assigns priests keeps these two true, and the invariants follow from them.
 
 pub spec fn State.new_bookings_are_alone(self, before: State) -> Bool {

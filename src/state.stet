@@ -29,20 +29,33 @@ pub data Calendar {
   superseded: List<Superseded> = [],  // oldest first
 }
 
+pub fn Calendar.new_year_on(self, date: Date) -> DiaryDate {
+  versions.new_year_on(date, @new_year, @superseded)
+}
+
 pub fn Calendar.day_on(self, date: Date) -> Day {
   claim if @superseded.all(it => it.until <= date) { result == temple_year.day_on(@new_year, date) }
 
-  temple_year.day_on(versions.new_year_on(date, @new_year, @superseded), date)
+  temple_year.day_on(@new_year_on(date), date)
 }
 
-// The same calendar, counted from another new year on `from` and after it.
+// The same calendar, counted from another new year on `from` and after it. An earlier correction
+// may have been due to start after `from`, and then this one overtakes it.
 pub fn Calendar.corrected(self, new_year: DiaryDate, from: Date) -> Calendar {
-  var calendar = Calendar { ..self, new_year }
-  if new_year != @new_year {
-    calendar.superseded.push(Superseded { new_year: @new_year, until: from })
-  }
+  var superseded = @superseded.map(it => Superseded { ..it, until: min(it.until, from) })
+  superseded.push(Superseded { new_year: @new_year, until: from })
+  Calendar { name: @name, new_year, superseded }
+}
 
-  calendar
+pub proof fn a_correction_holds_from_its_first_day(
+  calendar: Calendar,
+  new_year: DiaryDate,
+  from: Date,
+  date: Date,
+) {
+  claim if date >= from and calendar.corrected(new_year, from) returns corrected {
+    corrected.day_on(date) == temple_year.day_on(new_year, date)
+  }
 }
 
 pub proof fn a_correction_leaves_the_past_alone(
