@@ -16,6 +16,12 @@ pub fn plus_days(date: Date, days: Int) -> Date {
 }
 
 pub fn days_from(first: Date, count: Int) -> List<Date> {
+  claim result.size == max(0, count)
+  claim every i, date in result { time.days_between(first, date) == i }
+  claim every date: Date {
+    result.has(date) == (0 <= time.days_between(first, date) < count)
+  }
+
   first.through(plus_days(first, count - 1))
 }
 

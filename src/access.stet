@@ -41,10 +41,19 @@ pub fn request(db: State, user: User, id: Str) -> Filed {
 }
 
 pub fn own_requests(db: State, user: User) -> List<Filed> {
+  claim succeeds and every filed in result { filed.is_saved_in(db) and filed.family_id == user.id }
+  claim succeeds and every id: Text {
+    if db.requests.row(id)?.owner == user.id {
+      any filed in result { filed.id == id }
+    }
+  }
+
   db.requests.all_with_key(it => it.family, user.id).keys().map(id => request(db, user, id))
 }
 
 pub fn all_requests(db: State, staff: Staff) -> List<Filed> {
+  claim if staff.role >= Role.administrator.rank() { succeeds }
+  claim if succeeds { result.map(it => it.id) == db.request_ids() }
   claim if succeeds {
     result.all_distinct(it => it.id)
       and (every filed in result { filed.is_saved_in(db) })
@@ -78,6 +87,10 @@ pub fn check_may_ask_for(db: State, user: User, family_id: Str) {
 // Whose list and days away the user is asking about. With no `asked_id`, it's their own.
 pub fn priest_id(db: State, user: User, asked_id: Text?) -> Text {
   claim if succeeds { result == user.id or user.role >= Role.administrator.rank() }
+  claim if succeeds { result == (asked_id else user.id) }
+  claim succeeds
+    == (db.priests.row(asked_id else user.id) is not none
+      and ((asked_id else user.id) == user.id or user.role >= Role.administrator.rank()))
 
   id = asked_id else user.id
   if id != user.id and not is_administrator(user) {
@@ -105,6 +118,13 @@ pub fn duty(db: State, user: User, date: Date, request_id: Str) -> Filed {
   claim if succeeds {
     user.role >= Role.administrator.rank()
       or db.bookings.row((date, result.id))?.priest_id == user.id
+  }
+
+  claim if succeeds { result.id == request_id and result.is_saved_in(db) }
+  claim if db.bookings.row((date, request_id)) is some(it)
+      and (user.role >= Role.administrator.rank()
+        or (it.priest_id == user.id and db.priests.row(user.id) is not none)) {
+    succeeds
   }
 
   _ = booking(db, user, date, request_id)

@@ -101,6 +101,10 @@ fn shift(from: Date, to: Date) -> Int {
 
 fn requests_by(db: State, staff: Staff, calendar_id: Str) -> List<Filed> {
   claim if succeeds {
+    every filed in result { filed.is_saved_in(db) }
+  }
+
+  claim if succeeds {
     every id: Text {
       (any filed in result { filed.id == id })
         == (db.saved_request(id)?.schedule.calendar_id == calendar_id)

@@ -6,6 +6,7 @@ import ../share/dates { DiaryDate }
 import ./access
 import ./account
 import ./prayers { Named, Prayer }
+import ./roles { Role }
 import ./state { State }
 
 pub data DayCount { date: Date, ceremonies: Int }
@@ -19,14 +20,51 @@ pub data DutyList {
   next: Date?,
 }
 
+// It has each ceremony that he's down for on that date, once and in its own period, and no others.
+spec fn is_daily_list(listed: [Prayer], db: State, priest_id: Str, date: Date) -> Bool {
+  is_exact = every id: Text {
+    listed.any(it => it.request_id == id) == (db.bookings.row((date, id))?.priest_id == priest_id)
+  }
+
+  is_exact and listed.all_distinct(it => it.request_id) and every it in listed {
+    it.date == date and it.geh == db.saved_request(it.request_id)?.schedule.geh
+  }
+}
+
 // Opens at today if there's no `date`.
 export query list(user: User, db: State, now: Now, priest_id: Text?, date: DiaryDate?) -> DutyList {
+  spec asked_id = priest_id else user.id
+  claim succeeds
+    == (db.priests.row(asked_id) is not none
+      and (asked_id == user.id or user.role >= Role.administrator.rank()))
+  claim if succeeds {
+    result.priest.id == asked_id
+      and result.date == (date else dates.today(now))
+      and is_daily_list(result.prayers, db, asked_id, result.date)
+  }
+
   id = access.priest_id(db, user, priest_id)
   chosen: Date = date else dates.today(now)
   booked = db.bookings.all_with_key(it => it.priest, id).keys()
-  var listed = booked
-    .filter(key => key.0 == chosen)
-    .map(key => prayers.prayer_on(db, access.duty(db, user, chosen, key.1), chosen))
+  prove every key: (Date, Text) { booked.has(key) == (db.bookings.row(key)?.priest_id == id) }
+  var listed = List<Prayer>()
+  for done, key in booked {
+    invariant every it in listed {
+      it.date == chosen and booked[..done].has((chosen, it.request_id))
+    }
+
+    invariant every other in booked[..done] {
+      other.0 != chosen or listed.any(it => it.request_id == other.1)
+    }
+
+    invariant listed.all_distinct(it => it.request_id)
+    invariant every it in listed { it.geh == db.saved_request(it.request_id)?.schedule.geh }
+
+    if key.0 == chosen {
+      listed.push(prayers.prayer_on(db, access.duty(db, user, chosen, key.1), chosen))
+    }
+  }
+
   listed.sort_by(prayer => Int(prayer.geh))
 
   DutyList {

@@ -25,8 +25,20 @@ pub data Prayer {
   is_prayed: Bool,
 }
 
+// Whether the diary really has this prayer, in this period and with this priest.
+pub spec fn Prayer.is_true_to(self, db: State) -> Bool {
+  db.has_prayer_on(@request_id, @date)
+    and db.saved_request(@request_id)?.schedule.geh == @geh
+    and db.bookings.row((@date, @request_id))?.priest_id == @priest?.id
+}
+
+pub spec fn lists(listed: [Prayer], request_id: Str, date: Date) -> Bool {
+  any it in listed { it.request_id == request_id and it.date == date }
+}
+
 pub fn prayer_on(db: State, filed: Filed, date: Date) -> Prayer {
   claim result.request_id == filed.id and result.date == date
+  claim result.geh == filed.request.schedule.geh
   claim result.priest?.id == db.bookings.row((date, filed.id))?.priest_id
 
   (request, calendar) = (filed.request, db.calendar_of(filed.request))
@@ -56,6 +68,32 @@ pub fn of_request(db: State, filed: Filed, days: [Date]) -> List<Prayer> {
     (prayer.priest is none) == (db.bookings.row((prayer.date, filed.id)) is none)
   }
 
+  claim if filed.is_saved_in(db) {
+    every prayer in result {
+      prayer.is_true_to(db) and prayer.request_id == filed.id and days.has(prayer.date)
+    }
+  }
+
+  claim if filed.is_saved_in(db) {
+    every date: Date {
+      result.count(it => it.date == date)
+        == if db.has_prayer_on(filed.id, date) { days.count_of(date) } else { 0 }
+    }
+  }
+
+  claim if filed.is_saved_in(db) {
+    every date: Date {
+      result.count(it => it.date == date and it.priest is none)
+        == if db.needs_priest_on(filed.id, date) { days.count_of(date) } else { 0 }
+    }
+  }
+
+  claim if filed.is_saved_in(db) {
+    every date in days {
+      if db.has_prayer_on(filed.id, date) { lists(result, filed.id, date) }
+    }
+  }
+
   calendar = db.calendar_of(filed.request)
   days
     .filter(date => filed.request.falls_on(calendar, date))
@@ -64,8 +102,34 @@ pub fn of_request(db: State, filed: Filed, days: [Date]) -> List<Prayer> {
 
 // The prayers of several requests, in the order in which they're said.
 pub fn of_requests(db: State, requests: [Filed], days: [Date]) -> List<Prayer> {
+  proved require every filed in requests { filed.is_saved_in(db) }
+
   // Sorting loses no prayer, and repeats none.
   claim is_permutation(result, requests.flat_map(filed => of_request(db, filed, days)))
+  claim every prayer in result {
+    prayer.is_true_to(db)
+      and days.has(prayer.date)
+      and any filed in requests { filed.id == prayer.request_id }
+  }
+
+  claim every filed in requests {
+    every date in days {
+      if db.has_prayer_on(filed.id, date) { lists(result, filed.id, date) }
+    }
+  }
+
+  claim every date: Date {
+    if days.count_of(date) == 1 {
+      result.count(it => it.date == date) == requests.count(it => db.has_prayer_on(it.id, date))
+    }
+  }
+
+  claim every date: Date {
+    if days.count_of(date) == 1 {
+      result.count(it => it.date == date and it.priest is none)
+        == requests.count(it => db.needs_priest_on(it.id, date))
+    }
+  }
 
   var prayers = requests.flat_map(filed => of_request(db, filed, days))
   prayers.sort_by(prayer => (prayer.date, Int(prayer.geh)))
@@ -74,5 +138,15 @@ pub fn of_requests(db: State, requests: [Filed], days: [Date]) -> List<Prayer> {
 
 // The user's own prayers for a whole year, so that each yearly one is there.
 export query upcoming(user: User, db: State, now: Now) -> List<Prayer> {
+  claim succeeds and every prayer in result { prayer.is_true_to(db) }
+  claim succeeds and every id: Text {
+    every date: Date {
+      lists(result, id, date)
+        == (db.requests.row(id)?.owner == user.id
+          and db.has_prayer_on(id, date)
+          and 0 <= time.days_between(dates.today(now), date) < 365)
+    }
+  }
+
   of_requests(db, access.own_requests(db, user), dates.days_from(dates.today(now), 365))
 }

@@ -203,6 +203,19 @@ fn has_prayer(db: State, key: (Date, Text), geh: Geh) -> Bool {
 // What a request says. Only claims can call this.
 pub spec fn State.saved_request(self, id: Str) -> Request? { unseal(try @requests.row(id)) }
 
+// Whether a request has a prayer on a date.
+pub spec fn State.has_prayer_on(self, id: Str, date: Date) -> Bool {
+  @saved_request(id) is some(request)
+    and @calendars.row(request.schedule.calendar_id) is some(calendar)
+    and request.falls_on(calendar, date)
+}
+
+pub spec fn State.needs_priest_on(self, id: Str, date: Date) -> Bool {
+  @has_prayer_on(id, date) and @bookings.row((date, id)) is none
+}
+
+pub spec fn State.request_ids(self) -> [Text] { @requests.entries().map(entry => entry.0) }
+
 // A loop that assigns priests keeps these two true, and the invariants follow from them.
 
 pub spec fn State.new_bookings_are_alone(self, before: State) -> Bool {
