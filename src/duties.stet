@@ -20,15 +20,15 @@ pub data DutyList {
   next: Date?,
 }
 
-// It has each ceremony that he's down for on that date, once and in its own period, and no others.
+// It has each ceremony that he's down for on that date, once and as it's saved, and no others.
 spec fn is_daily_list(listed: [Prayer], db: State, priest_id: Str, date: Date) -> Bool {
   is_exact = every id: Text {
     listed.any(it => it.request_id == id) == (db.bookings.row((date, id))?.priest_id == priest_id)
   }
 
-  is_exact and listed.all_distinct(it => it.request_id) and every it in listed {
-    it.date == date and it.geh == db.saved_request(it.request_id)?.schedule.geh
-  }
+  is_exact
+    and listed.all_distinct(it => it.request_id)
+    and every it in listed { prayers.saved_prayer(db, it.request_id, date) == it }
 }
 
 // Opens at today if there's no `date`.
@@ -47,22 +47,14 @@ export query list(user: User, db: State, now: Now, priest_id: Text?, date: Diary
   chosen: Date = date else dates.today(now)
   booked = db.bookings.all_with_key(it => it.priest, id).keys()
   prove every key: (Date, Text) { booked.has(key) == (db.bookings.row(key)?.priest_id == id) }
-  var listed = List<Prayer>()
-  for done, key in booked {
-    invariant every it in listed {
-      it.date == chosen and booked[..done].has((chosen, it.request_id))
-    }
-
-    invariant every other in booked[..done] {
-      other.0 != chosen or listed.any(it => it.request_id == other.1)
-    }
-
-    invariant listed.all_distinct(it => it.request_id)
-    invariant every it in listed { it.geh == db.saved_request(it.request_id)?.schedule.geh }
-
-    if key.0 == chosen {
-      listed.push(prayers.prayer_on(db, access.duty(db, user, chosen, key.1), chosen))
-    }
+  that_day = booked.filter(key => key.0 == chosen)
+  var listed = ceremonies(db, user, that_day)
+  prove every i, it in listed { it.request_id == that_day[i].1 and it.date == chosen }
+  prove that_day.all_distinct(key => key.1)
+  prove listed.all_distinct(it => it.request_id)
+  prove every i, key in that_day { listed[i].request_id == key.1 }
+  prove every request_id: Text {
+    listed.any(it => it.request_id == request_id) == that_day.has((chosen, request_id))
   }
 
   listed.sort_by(prayer => Int(prayer.geh))
@@ -75,6 +67,16 @@ export query list(user: User, db: State, now: Now, priest_id: Text?, date: Diary
       .map(day => DayCount { date: day, ceremonies: booked.count(key => key.0 == day) }),
     next: booked.first_where(key => key.0 > chosen).map(key => key.0),
   }
+}
+
+// The prayers that some bookings are for.
+pub fn ceremonies(db: State, user: User, keys: [(Date, Text)]) -> List<Prayer> {
+  claim if succeeds {
+    result.size == keys.size
+      and every i, key in keys { prayers.saved_prayer(db, key.1, key.0) == result[i] }
+  }
+
+  keys.map(key => prayers.prayer_on(db, access.duty(db, user, key.0, key.1), key.0))
 }
 
 // A tick can be taken back, in case it was a slip.

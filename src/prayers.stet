@@ -25,11 +25,33 @@ pub data Prayer {
   is_prayed: Bool,
 }
 
-// Whether the diary really has this prayer, in this period and with this priest.
+// All that the saved rows say about a request on one date.
+pub spec fn saved_prayer(db: State, request_id: Text, date: Date) -> Prayer? {
+  (request, family_id) = (try db.saved_request(request_id), try db.requests.row(request_id)?.owner)
+  calendar = try db.calendars.row(request.schedule.calendar_id)
+  booking = db.bookings.row((date, request_id))
+  Prayer {
+    request_id,
+    date,
+    geh: request.schedule.geh,
+    calendar: calendar.name,
+    day: calendar.day_on(date),
+    ceremony: request.ceremony,
+    in_memory_of: request.in_memory_of,
+    note: request.note,
+    family: db.names.row(family_id) else "",
+    priest: if booking is some(it) {
+      Named { id: it.priest_id, name: db.names.row(it.priest_id) else "" }
+    } else {
+      none
+    },
+    is_prayed: booking?.is_prayed == true,
+  }
+}
+
+// Whether the diary really has this prayer, just as it's shown.
 pub spec fn Prayer.is_true_to(self, db: State) -> Bool {
-  db.has_prayer_on(@request_id, @date)
-    and db.saved_request(@request_id)?.schedule.geh == @geh
-    and db.bookings.row((@date, @request_id))?.priest_id == @priest?.id
+  db.has_prayer_on(@request_id, @date) and saved_prayer(db, @request_id, @date) == self
 }
 
 pub spec fn lists(listed: [Prayer], request_id: Str, date: Date) -> Bool {
@@ -38,7 +60,7 @@ pub spec fn lists(listed: [Prayer], request_id: Str, date: Date) -> Bool {
 
 pub fn prayer_on(db: State, filed: Filed, date: Date) -> Prayer {
   claim result.request_id == filed.id and result.date == date
-  claim result.geh == filed.request.schedule.geh
+  claim if filed.is_saved_in(db) { saved_prayer(db, filed.id, date) == result }
   claim result.priest?.id == db.bookings.row((date, filed.id))?.priest_id
 
   (request, calendar) = (filed.request, db.calendar_of(filed.request))

@@ -177,10 +177,11 @@ pub fn State.availability(self, priest_id: Str, date: Date, geh: Geh) -> Availab
 
 // The keys of a priest's bookings that can still be changed.
 pub fn State.open_bookings_of(self, priest_id: Str, today: Date) -> List<(Date, Text)> {
-  @bookings
-    .all_with_key(it => it.priest, priest_id)
-    .keys()
-    .filter(key => @bookings.get(key) is some(booking) and not booking.is_settled(key.0, today))
+  @bookings.all_with_key(it => it.priest, priest_id).keys().filter(key => @is_open(key, today))
+}
+
+pub fn State.is_open(self, key: (Date, Text), today: Date) -> Bool {
+  @bookings.get(key) is some(booking) and not booking.is_settled(key.0, today)
 }
 
 // Takes the priests off these prayers, apart from any that are part of the record. That's the only
