@@ -1,12 +1,16 @@
+import calls { Edit, ExportCall, Seen }
 import server/access_test { Customer }
-import server/scenarios { anonymous }
+import server/scenarios { TestClient, anonymous }
 import server/two_worlds
+import ../share/dates { date }
 import ./account { joined, signed_in }
 import ./duties { ticking }
 import ./main { play }
 import ./people { id_of, invited }
-import ./requests
-import ./temple { ask, assigning, open_temple, temple_for }
+import ./requests { Details, Standing }
+import ./temple { Temple, ask, assigning, open_temple, temple_for }
+import ./corrections
+import ./assignments
 
 // This fails if a user can see or change what's another's, or use what's only for staff. It finds
 // each export by itself. What's meant to be shared is listed here.
@@ -25,13 +29,16 @@ test "only staff can tell what a member's email address is" with scenarios {
   set_time_limit(5m)
   two_worlds.run(play_in_temple, worlds => {
     (admin, (bo, _)) = (signed_in("admin"), invited("bo"))
-    _ = ask(bo, temple_for(admin).details("Jal"))
+    temple = temple_for(admin)
+    _ = ask(bo, temple.details("Jal"))
     _ = worlds.secretly_either(
       owner: admin,
-      outsiders: [bo, anonymous()],
+      outsiders: [copy bo, anonymous()],
       () => admin.post_call(Server.people.invite("Ann", "ann@example.com", :family)),
       () => admin.post_call(Server.people.invite("Ann", "amy@example.com", :family)),
     )
+
+    for outsider in [bo, anonymous()] { ask_as_the_office_would(outsider, temple) }
   })
 }
 
@@ -86,8 +93,66 @@ test "one family can't tell what another has asked for" with scenarios {
     for outsider in [copy wadia, copy priest] { _ = ask(outsider, temple.details("Jal")) }
     _ = worlds.secretly(
       owner: mistry,
-      outsiders: [wadia, priest, anonymous()],
+      outsiders: [copy wadia, copy priest, anonymous()],
       () => mistry.post_call(Server.requests.add(none, temple.details("Dinshaw"))),
     )
+
+    for outsider in [wadia, priest, anonymous()] { ask_as_the_office_would(outsider, temple) }
   })
+}
+
+type Secret = renamed | moved | stopped | given_a_priest | prayed
+
+// The Wadias' prayer is in the same period as the Mistrys', and Kotwal prays it. He also has a
+// request of his own, and another of the Mistrys' to pray, so each of his lists has something in
+// it.
+test "neither another family nor a working priest can tell what becomes of a request"
+    with scenarios {
+  set_time_limit(10m)
+  secret = each(Secret.all)
+  two_worlds.run(play, worlds => {
+    (temple, mistry, wadia) = (open_temple(), joined("mistry"), joined("wadia"))
+    ((kotwal, kotwal_id), (_, dastur_id)) = (invited("kotwal", :priest), invited("dastur", :priest))
+    hidden = Standing {
+      id: ask(mistry, temple.details("Dinshaw")),
+      details: temple.details("Dinshaw"),
+    }
+
+    temple.assign(ask(wadia, temple.details("Jal")), "2027-03-01", kotwal_id)
+    temple.assign(ask(mistry, temple.details("Perin", geh: :uzirin)), "2027-03-01", kotwal_id)
+    _ = ask(kotwal, temple.details("Soli"))
+    temple.assign(hidden.id, "2027-03-01", dastur_id)
+
+    _ = worlds.secretly(owner: mistry, outsiders: [copy wadia, copy kotwal], () => match secret {
+      :renamed => mistry.post_call(changing(hidden, temple.details("Roshan")))
+      :moved => mistry.post_call(changing(hidden, temple.details("Dinshaw", :monthly(:behram))))
+      :stopped => mistry.post_call(Server.requests.stop(Seen.of(hidden)))
+      :given_a_priest => temple.office.post_call(assigning(hidden.id, "2027-03-31", dastur_id))
+      :prayed => temple.office.post_call(ticking(hidden.id, "2027-03-01"))
+    })
+
+    for outsider in [wadia, kotwal] { pry(outsider, temple, hidden) }
+  })
+}
+
+fn changing(was: Standing, details: Details) -> ExportCall<Details> {
+  Server.requests.update(was.id, Edit.of(was.details, details))
+}
+
+// two_worlds changes one input at a time. These calls need several to be right at once, as they
+// would be for someone who knew the request as it was.
+fn pry(outsider: TestClient, temple: Temple, hidden: Standing) {
+  _ = outsider.post_call(changing(hidden, temple.details("Someone else")))
+  _ = outsider.post_call(Server.requests.stop(Seen.of(hidden)))
+  for on in ["2027-03-01", "2027-03-31"] { _ = outsider.post_call(ticking(hidden.id, on)) }
+  ask_as_the_office_would(outsider, temple)
+  _ = outsider.post_call(Server.requests.add(none, hidden.details))
+}
+
+// These two have more combinations of inputs than two_worlds tries.
+fn ask_as_the_office_would(outsider: TestClient, temple: Temple) {
+  _ = outsider.post_call(Server.corrections.effect(temple.shahenshahi, date("2026-08-14")))
+  for on in ["2027-03-01", "2027-03-31"] {
+    _ = outsider.post_call(Server.assignments.candidates(date(on), :havan))
+  }
 }
