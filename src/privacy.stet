@@ -236,6 +236,18 @@ pub fn changing_keeps_the_secret(
   claim result
 
   same_count(a, b, user)
+
+  // From here on, both calls work on the same request.
+  found = outcome(() => access.request(a, user, id))
+  found_in_b = outcome(() => access.request(b, user, id))
+  prove identical(found, found_in_b)
+  prove if found is :replied(filed) {
+    filed.id == id
+      and filed.family_id == user.id
+      and a.requests.row(id)?.owner == user.id
+      and b.requests.row(id)?.owner == user.id
+  }
+
   in_a = outcome(() => requests.update(user, edit a, edit tx_a, id, change))
   in_b = outcome(() => requests.update(user, edit b, edit tx_b, id, change))
   proof_only(identical(in_a, in_b))

@@ -95,10 +95,11 @@ fn standing_request(db: State, user: User, id: Str) -> Filed {
 }
 
 // Returns the first date on which the request no longer stands. That's today, unless today's
-// ceremony has already been prayed.
+// ceremony has already been prayed, perhaps under the request that this one took over from.
 fn end(edit db: State, filed: Filed, today: Date) -> Date {
   is_prayed = db.bookings.get((today, filed.id))?.is_prayed == true
-  stops = if is_prayed { dates.plus_days(today, 1) } else { today }
+  stops =
+    max(filed.request.schedule.starts, if is_prayed { dates.plus_days(today, 1) } else { today })
   db.requests.put(filed.id, Private(filed.family_id, Request { ..filed.request, stops }))
   db.release(db.bookings.all_with_key(it => it.request, filed.id).keys(), today)
   stops

@@ -1,0 +1,318 @@
+// Plays the same history on the real server and in plain_diary.tests. Both have to accept the same
+// steps, and after each one, every list has to have the dates and priests that the plain one gives.
+import calls { Edit, Seen }
+import time { Date }
+import server/scenarios { Reply, TestClient, wait }
+import ../share/dates { date }
+import ../share/recurrence { Recurrence }
+import ../share/temple_names { Gatha, Geh, Mah, Roj }
+import ../share/temple_year { MonthDay }
+import ./absences { Absence }
+import ./account { signed_in }
+import ./assignments { Assignment }
+import ./calendars
+import ./corrections { Entry }
+import ./diary { Tally }
+import ./duties
+import ./main { play }
+import ./people { invited }
+import ./plain_diary { Almanac, PlainDiary, Wish }
+import ./prayers { Prayer }
+import ./request_pages
+import ./requests { Details, Standing }
+
+// Small choices, so that steps often meet on the same day, period and priest.
+type Either = Int where 0 <= it <= 1
+type Pick = Int where 0 <= it <= 3
+
+// A prayer on the temple's day that's `days_ahead` of today. A Gatha day's is always yearly.
+data Choice { calendar: Either, days_ahead: Pick, is_yearly: Bool, period: Either }
+
+// A `request` is counted back from the newest, and a `prayer` on from yesterday's first.
+type Step =
+  | ask(family: Either, choice: Choice)
+  | change(request: Pick, choice: Choice)
+  | stop(request: Pick)
+  | assign(prayer: Pick, priest: Either, for_a_year: Bool)
+  | release(prayer: Pick)
+  | share_out(days_ahead: Pick)
+  | tick(prayer: Pick, is_prayed: Bool)
+  | set_away(priest: Either, days_ahead: Pick, is_away: Bool)
+  | set_serving(priest: Either, is_serving: Bool)
+  | correct(calendar: Either, how: Pick)
+  | next_day
+  | next_month
+
+const todays_roj = Choice { calendar: 0, days_ahead: 0, is_yearly: false, period: 0 }
+
+// Three prayers today, one of which has been prayed, and one on the first Gatha day.
+const opening: List<Step> = [
+  :ask(0, todays_roj),
+  :ask(1, Choice { ..todays_roj, calendar: 1 }),
+  :ask(1, Choice { calendar: 1, days_ahead: 2, is_yearly: true, period: 1 }),
+  :ask(0, Choice { ..todays_roj, is_yearly: true, period: 1 }),
+  :assign(0, 0, true),
+  :share_out(0),
+  :tick(0, true),
+]
+
+test "every list agrees with a plain diary" (steps: [Step; 24]) with scenarios {
+  set_time_limit(5m)
+  compare(steps)
+}
+
+test "the lists agree through corrections that overtake each other" with scenarios {
+  compare([
+    :correct(0, 0), :tick(0, false), :correct(0, 2), :correct(0, 1), :assign(0, 1, true), :next_day,
+    :correct(0, 3), :correct(1, 1), :next_month, :correct(0, 0),
+  ])
+}
+
+test "the lists agree when a prayer is moved twice on the day that it was prayed" with scenarios {
+  compare([:change(3, Choice { ..todays_roj, period: 1 }), :change(0, todays_roj), :next_month])
+}
+
+test "the lists agree as priests come and go" with scenarios {
+  compare([
+    :assign(3, 1, true), :set_away(0, 0, true), :tick(0, false), :share_out(0),
+    :set_away(0, 0, false), :release(1), :set_serving(1, false), :share_out(0),
+    :set_serving(1, true), :next_day, :tick(1, true), :stop(3), :next_month,
+  ])
+}
+
+const family_names = ["mistry", "wadia"]
+const priest_names = ["dastur", "kotwal"]
+const calendar_names = ["Shahenshahi", "Other"]
+
+// The server's side. Its ids are listed by the plain diary's numbers.
+data Real {
+  office: TestClient,
+  families: List<TestClient>,
+  priest_ids: List<Text>,
+  calendar_ids: List<Text>,
+  request_ids: List<Text> = [],
+}
+
+fn compare(steps: [Step]) {
+  play(() => {
+    // The first new year is 15 August 2026. By the second, the Gatha days are 3 to 7 March.
+    var plain = PlainDiary { almanacs: [Almanac(-198), Almanac(7)] }
+    var real = set_up(plain)
+    for step in opening { take_step(edit real, edit plain, step) }
+    compare_lists(real, plain)
+    for step in steps {
+      take_step(edit real, edit plain, step)
+      compare_lists(real, plain)
+    }
+  })
+}
+
+fn set_up(plain: PlainDiary) -> Real {
+  office = signed_in("admin")
+  for i, almanac in plain.almanacs {
+    office.send(Server.calendars.add(calendar_names[i], date_of(almanac.new_year)))
+  }
+
+  Real {
+    office,
+    families: family_names.map(name => invited(name).0),
+    priest_ids: priest_names.map(name => invited(name, :priest).1),
+    calendar_ids: office.send(Server.calendars.list()).map(it => it.id),
+  }
+}
+
+fn date_of(day: Int) -> Date { date("2027-03-01").plus_days(day) else never }
+
+fn day_of(date: Date) -> Int { time.days_between(date_of(0), date) }
+
+// ## The steps
+
+fn take_step(edit real: Real, edit plain: PlainDiary, step: Step) {
+  (office, today) = (copy real.office, plain.today)
+  match step {
+    :ask(family, choice) => {
+      wish = wish_for(plain, choice)
+      plain.ask(family, wish)
+      real.request_ids.push(
+        real.families[family].send(Server.requests.add(none, real.details(wish)))
+      )
+    }
+    :change(back, choice) => {
+      (request, wish) = (plain.requests.size - 1 - back, wish_for(plain, choice))
+      family = copy real.families[plain.requests[request].family]
+      change = Edit.of(real.details(plain.requests[request].wish), real.details(wish))
+      reply = family.post_call(Server.requests.update(real.request_ids[request], change))
+      agree(reply, plain.change(request, wish))
+      if plain.requests.size > real.request_ids.size {
+        newest = family.send(Server.request_pages.mine()).last() else never
+        real.request_ids.push(newest.standing.id)
+      }
+    }
+    :stop(back) => {
+      request = plain.requests.size - 1 - back
+      seen = Standing {
+        id: real.request_ids[request],
+        details: real.details(plain.requests[request].wish),
+      }
+
+      agree(office.post_call(Server.requests.stop(Seen.of(seen))), plain.stop(request))
+    }
+    :assign(pick, priest, for_a_year) => {
+      (day, request) = prayer_at(plain, pick) else return
+      call = Server.assignments.assign(
+        real.seen(plain, request, day),
+        real.priest_ids[priest],
+        for_a_year,
+      )
+      agree(office.post_call(call), plain.assign(request, day, priest, for_a_year))
+    }
+    :release(pick) => {
+      (day, request) = prayer_at(plain, pick) else return
+      reply = office.post_call(Server.assignments.release(real.seen(plain, request, day)))
+      agree(reply, plain.release(request, day))
+    }
+    :share_out(days) => {
+      _ = office.send(Server.assignments.fill_day(date_of(today + days)))
+      plain.share_out(today + days)
+    }
+    :tick(pick, is_prayed) => {
+      (day, request) = prayer_at(plain, pick) else return
+      call = Server.duties.set_prayed(real.request_ids[request], date_of(day), is_prayed)
+      agree(office.post_call(call), plain.tick(request, day, is_prayed))
+    }
+    :set_away(priest, days, is_away) => {
+      (id, on) = (real.priest_ids[priest], date_of(today + days))
+      reply = if is_away {
+        office.post_call(Server.absences.add(id, on, none))
+      } else {
+        office.post_call(Server.absences.remove(id, Absence { first: on, last: on }))
+      }
+
+      agree(reply, plain.set_away(priest, today + days, is_away))
+    }
+    :set_serving(priest, is_serving) => {
+      office.send(Server.people.set_disabled(real.priest_ids[priest], not is_serving))
+      plain.set_serving(priest, is_serving)
+    }
+    :correct(calendar, how) => {
+      was = plain.almanacs[calendar].new_year
+      new_year = was + [1, -1, 2, 365][how]
+      entry = Entry { name: calendar_names[calendar], new_year: date_of(was) }
+      change = Edit.of(entry, Entry { ..entry, new_year: date_of(new_year) })
+      _ = office.send(Server.corrections.correct(real.calendar_ids[calendar], change))
+      plain.correct(calendar, new_year)
+    }
+    :next_day => pass_days(edit real, edit plain, 1)
+    :next_month => pass_days(edit real, edit plain, 30)
+  }
+}
+
+// A refusal is never a broken rule, which would be a 500.
+fn agree(reply: Reply, is_accepted: Bool) {
+  expect (reply.status() == 200) == is_accepted and reply.status() < 500
+}
+
+fn pass_days(edit real: Real, edit plain: PlainDiary, days: Int) {
+  wait(days * scenarios.day)
+  plain.today += days
+  real.office = signed_in("admin")
+  real.families = family_names.map(name => signed_in(name))
+}
+
+fn prayer_at(plain: PlainDiary, pick: Int) -> (Int, Int)? {
+  plain.prayers(max(0, plain.today - 1), 35).get(pick)
+}
+
+fn wish_for(plain: PlainDiary, choice: Choice) -> Wish {
+  position = plain.almanacs[choice.calendar].positions[plain.today + choice.days_ahead]
+  Wish {
+    calendar: choice.calendar,
+    repeat: if choice.is_yearly or position >= 360 {
+      :every_year(position)
+    } else {
+      :every_month(position % 30)
+    },
+    period: choice.period,
+  }
+}
+
+fn Real.details(self, wish: Wish) -> Details {
+  recurrence: Recurrence = match wish.repeat {
+    :every_month(roj) => :monthly(Roj.all[roj])
+    :every_year(position) if position >= 360 => :on_gatha(Gatha.all[position - 360])
+    :every_year(position) =>
+      :yearly(MonthDay { mah: Mah.all[position / 30], roj: Roj.all[position % 30] })
+  }
+
+  (calendar_id, geh) = (@calendar_ids[wish.calendar], Geh.all[wish.period])
+  Details { in_memory_of: "Soli", ceremony: :baj, calendar_id, recurrence, geh, note: "" }
+}
+
+fn Real.seen(self, plain: PlainDiary, request: Int, day: Int) -> Seen<Assignment> {
+  priest_id = plain.duty(request, day).map(it => @priest_ids[it.priest])
+  Seen.of(Assignment { request_id: @request_ids[request], date: date_of(day), priest_id })
+}
+
+// ## The lists
+
+// A prayer, in the plain diary's terms.
+data Line { day: Int, request: Int?, period: Int, priest: Int?, is_prayed: Bool }
+
+fn Real.lines(self, listed: [Prayer]) -> List<Line> {
+  listed.map(it => Line {
+    day: day_of(it.date),
+    request: @request_ids.find(it.request_id),
+    period: Int(it.geh),
+    priest: it.priest.map(priest => @priest_ids.find(priest.id) else never),
+    is_prayed: it.is_prayed,
+  })
+}
+
+fn expected(plain: PlainDiary, first_day: Int, days: Int) -> List<Line> {
+  plain.prayers(first_day, days).map(((day, request)) => {
+    (period, duty) = (plain.requests[request].wish.period, plain.duty(request, day))
+    Line { day, request, period, priest: duty?.priest, is_prayed: duty?.is_prayed == true }
+  })
+}
+
+fn tally_on(plain: PlainDiary, day: Int) -> Tally {
+  lines = if day < 0 { [] } else { expected(plain, day, 1) }
+  Tally { date: date_of(day), prayers: lines.size, flagged: lines.count(it => it.priest is none) }
+}
+
+fn compare_lists(real: Real, plain: PlainDiary) {
+  (office, today) = (real.office, plain.today)
+  year_ahead = expected(plain, today, 365)
+  for i, family in real.families {
+    expect real.lines(family.send(Server.prayers.upcoming()))
+      == year_ahead.filter(it => plain.requests[it.request else never].family == i)
+  }
+
+  expect real.lines(office.send(Server.diary.flagged()))
+    == expected(plain, today, 30).filter(it => it.priest is none)
+  expect office.send(Server.diary.outlook()) == List.filled_by(30, i => tally_on(plain, today + i))
+
+  for day in [0, today] {
+    page = office.send(Server.diary.page(date_of(day)))
+    expect real.lines(page.prayers) == expected(plain, day, 1)
+    expect page.month == page.month.map(it => tally_on(plain, day_of(it.date)))
+  }
+
+  for priest, id in real.priest_ids {
+    if plain.is_serving[priest] { compare_daily_list(real, plain, priest, id) }
+  }
+
+  for i, version in office.send(Server.calendars.list()) {
+    expect List.filled_by(today + 3, day => version.day_on(date_of(day)).position())
+      == plain.almanacs[i].positions[..today + 3]
+  }
+}
+
+fn compare_daily_list(real: Real, plain: PlainDiary, priest: Int, id: Text) {
+  list = real.office.send(Server.duties.list(id, none))
+  his_days = plain.duties.filter(it => it.priest == priest).map(it => it.day)
+  expect real.lines(list.prayers)
+    == expected(plain, plain.today, 1).filter(it => it.priest == priest)
+  expect list.week.all(it => it.ceremonies == his_days.count(day => day == day_of(it.date)))
+  expect list.next.map(day_of) == his_days.filter(day => day > plain.today).min()
+}

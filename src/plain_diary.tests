@@ -1,0 +1,166 @@
+// A slow, plain diary, written from NOTES.md. It calls none of the program's code, and has to stay
+// that way. A day is a number, counted from 1 March 2027, and so is each family, priest and
+// request.
+
+// A position is how many days of the temple's year come before a day.
+pub type Repeat = every_month(roj: Int) | every_year(position: Int)
+
+pub data Wish { calendar: Int, repeat: Repeat, period: Int }
+pub data Asked { family: Int, wish: Wish, first_day: Int, stop_day: Int? = none }
+pub data Duty { day: Int, request: Int, priest: Int, is_prayed: Bool = false }
+
+// Like a printed almanac, it has the position of every day, and a correction reprints some of them.
+pub data Almanac { new_year: Int, positions: List<Int> }
+
+pub fn Almanac.new(new_year: Int) -> Almanac {
+  Almanac { new_year, positions: List.filled_by(1500, day => (day - new_year).floor_mod(365)) }
+}
+
+// Priests are numbered in the order of their names.
+pub data PlainDiary {
+  almanacs: List<Almanac>,
+  today: Int = 0,
+  requests: List<Asked> = [],
+  duties: List<Duty> = [],
+  is_serving: List<Bool> = [true, true],
+  days_away: List<(Int, Int)> = [],  // a priest and a day
+}
+
+pub fn PlainDiary.has_prayer(self, request: Int, day: Int) -> Bool {
+  asked = @requests[request]
+  if day < asked.first_day or (asked.stop_day is some(stop) and day >= stop) { return false }
+  position = @almanacs[asked.wish.calendar].positions[day]
+  match asked.wish.repeat {
+    :every_month(roj) => position < 360 and position % 30 == roj
+    :every_year(chosen) => position == chosen
+  }
+}
+
+// Each prayer's day and request, by day, then by period, and then by which was asked for first.
+pub fn PlainDiary.prayers(self, first_day: Int, days: Int) -> List<(Int, Int)> {
+  var found = List<(Int, Int)>()
+  for day in first_day..first_day + days {
+    for request in 0..@requests.size {
+      if @has_prayer(request, day) { found.push((day, request)) }
+    }
+  }
+
+  found.sorted_by(((day, request)) => (day, @requests[request].wish.period, request))
+}
+
+pub fn PlainDiary.duty(self, request: Int, day: Int) -> Duty? {
+  @duties.first_where(it => it.request == request and it.day == day)
+}
+
+fn PlainDiary.is_on_duty(self, priest: Int, day: Int) -> Bool {
+  @is_serving[priest] and not @days_away.has((priest, day))
+}
+
+fn PlainDiary.can_take(self, priest: Int, request: Int, day: Int) -> Bool {
+  is_busy = @duties.any(it => {
+    it.priest == priest
+      and it.day == day
+      and @requests[it.request].wish.period == @requests[request].wish.period
+  })
+
+  @is_on_duty(priest, day) and not is_busy
+}
+
+fn PlainDiary.needs_priest(self, request: Int, day: Int) -> Bool {
+  @has_prayer(request, day) and @duty(request, day) is none
+}
+
+// After any change, a ceremony that's still to be prayed needs a prayer and a priest who's there.
+fn PlainDiary.drop_impossible_duties(edit self) {
+  @duties = @duties.filter(it => {
+    it.is_prayed
+      or it.day < @today
+      or (@has_prayer(it.request, it.day) and @is_on_duty(it.priest, it.day))
+  })
+}
+
+// ## Changes
+// Each that returns a Bool says whether it's accepted.
+
+pub fn PlainDiary.ask(edit self, family: Int, wish: Wish) {
+  @requests.push(Asked { family, wish, first_day: @today })
+}
+
+pub fn PlainDiary.stop(edit self, request: Int) -> Bool {
+  if @requests[request].stop_day is not none { return false }
+  is_prayed = @duty(request, @today)?.is_prayed == true
+  @requests[request].stop_day = max(@requests[request].first_day, @today + Int(is_prayed))
+  @drop_impossible_duties()
+  true
+}
+
+pub fn PlainDiary.change(edit self, request: Int, wish: Wish) -> Bool {
+  if wish == @requests[request].wish { return @requests[request].stop_day is none }
+  if not @stop(request) { return false }
+  was = @requests[request]
+  @requests.push(Asked { family: was.family, wish, first_day: was.stop_day else never })
+  true
+}
+
+pub fn PlainDiary.release(edit self, request: Int, day: Int) -> Bool {
+  if day < @today or @duty(request, day)?.is_prayed == true { return false }
+  @duties.retain(it => it.request != request or it.day != day)
+  true
+}
+
+pub fn PlainDiary.assign(edit self, request: Int, day: Int, priest: Int, for_a_year: Bool) -> Bool {
+  if not @can_take(priest, request, day) or not @release(request, day) { return false }
+  for later in day..=day + if for_a_year { 365 } else { 0 } {
+    if @needs_priest(request, later) and @can_take(priest, request, later) {
+      @duties.push(Duty { day: later, request, priest })
+    }
+  }
+
+  true
+}
+
+pub fn PlainDiary.share_out(edit self, day: Int) {
+  for request in 0..@requests.size {
+    if not @needs_priest(request, day) { continue }
+    free = [0, 1].filter(priest => @can_take(priest, request, day))
+    least_busy = free.min_by(priest => @duties.count(it => it.priest == priest and it.day == day))
+    if least_busy is some(priest) { @duties.push(Duty { day, request, priest }) }
+  }
+}
+
+pub fn PlainDiary.tick(edit self, request: Int, day: Int, is_prayed: Bool) -> Bool {
+  at = @duties.find_where(it => it.request == request and it.day == day) else return false
+  has_left = day == @today and not @is_on_duty(@duties[at].priest, day)
+  if day > @today or (has_left and not is_prayed) { return false }
+  @duties[at].is_prayed = is_prayed
+  true
+}
+
+pub fn PlainDiary.set_away(edit self, priest: Int, day: Int, is_away: Bool) -> Bool {
+  if not @is_serving[priest] { return false }
+  @days_away.retain(it => it != (priest, day))
+  if is_away { @days_away.push((priest, day)) }
+  @drop_impossible_duties()
+  true
+}
+
+pub fn PlainDiary.set_serving(edit self, priest: Int, is_serving: Bool) {
+  @is_serving[priest] = is_serving
+  if not is_serving { @days_away.retain(it => it.0 != priest) }
+  @drop_impossible_duties()
+}
+
+pub fn PlainDiary.correct(edit self, calendar: Int, new_year: Int) {
+  has_begun = @duties.any(it => {
+    it.day == @today and it.is_prayed and @requests[it.request].wish.calendar == calendar
+  })
+
+  from = @today + Int(has_begun)
+  edit almanac = @almanacs[calendar]
+  if (new_year - almanac.new_year) % 365 != 0 {
+    almanac.positions = almanac.positions[..from] + Almanac(new_year).positions[from..]
+  }
+
+  almanac.new_year = new_year
+  @drop_impossible_duties()
+}
