@@ -30,6 +30,17 @@ export mutation add(
   first: DiaryDate,
   last: DiaryDate?,
 ) -> Int {
+  // He's taken off the ceremonies that he has yet to pray on those days, and nobody else is.
+  claim if succeeds {
+    every key: (Date, Text) {
+      was = (old db).bookings.row(key)
+      is_missed = was?.priest_id == (priest_id else user.id)
+        and was?.is_prayed == false
+        and max(first, dates.today(now)) <= key.0 <= (last else first)
+      db.bookings.row(key) == if is_missed { none } else { was }
+    }
+  }
+
   (id, today) = (access.priest_id(db, user, priest_id), dates.today(now))
   absence = Absence { first, last: last else first }
   if absence.last < first {

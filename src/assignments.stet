@@ -61,7 +61,7 @@ export mutation assign(
   var outcome = Outcome {}
   for day in dates.days_from(date, if for_a_year { 366 } else { 1 }) {
     invariant db.new_bookings_are_alone(old db)
-    invariant db.new_bookings_have_prayers(old db)
+    invariant db.new_bookings_can_be_prayed(old db)
 
     if needs_priest(db, filed, day) { outcome.record(book_if_free(edit db, filed, day, priest_id)) }
   }
@@ -86,7 +86,7 @@ export mutation fill_day(staff: Staff, edit db: State, now: Now, date: DiaryDate
   var outcome = Outcome {}
   for filed in access.all_requests(db, staff) {
     invariant db.new_bookings_are_alone(old db)
-    invariant db.new_bookings_have_prayers(old db)
+    invariant db.new_bookings_can_be_prayed(old db)
 
     if not needs_priest(db, filed, date) { continue }
     best = best_first(db, date, filed.request.schedule.geh)

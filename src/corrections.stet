@@ -55,6 +55,21 @@ export mutation correct(
       }
   }
 
+  // A priest is taken off a ceremony just if it's yet to be prayed, and its prayer has moved.
+  claim if succeeds {
+    every key: (Date, Text) {
+      was = (old db).bookings.row(key)
+      is_moved = (old db).saved_request(key.1)?.schedule.calendar_id == id
+        and not db.has_prayer_on(key.1, key.0)
+      db.bookings.row(key)
+        == if is_moved and key.0 >= dates.today(now) and was?.is_prayed == false {
+          none
+        } else {
+          was
+        }
+    }
+  }
+
   claim db.calendars.differs_only_at((old db).calendars, id)
 
   (saved, requests, today) = (calendars.find(db, id), requests_by(db, staff, id), dates.today(now))
@@ -126,8 +141,29 @@ fn first_open_day(db: State, requests: [Filed], today: Date) -> Date {
 }
 
 fn stale_bookings(db: State, requests: [Filed], corrected: Calendar) -> List<(Date, Text)> {
-  requests.flat_map(filed => {
+  claim every key: (Date, Text) {
+    result.has(key)
+      == (db.bookings.row(key) is not none and any filed in requests {
+        filed.id == key.1 and not filed.request.falls_on(corrected, key.0)
+      })
+  }
+
+  var stale = List<(Date, Text)>()
+  for done, filed in requests {
+    invariant every key: (Date, Text) {
+      stale.has(key)
+        == (db.bookings.row(key) is not none and any it in requests[..done] {
+          it.id == key.1 and not it.request.falls_on(corrected, key.0)
+        })
+    }
+
     booked = db.bookings.all_with_key(it => it.request, filed.id).keys()
-    booked.filter(key => not filed.request.falls_on(corrected, key.0))
-  })
+    prove every key: (Date, Text) {
+      booked.has(key) == (key.1 == filed.id and db.bookings.row(key) is not none)
+    }
+
+    stale.append(booked.filter(key => not filed.request.falls_on(corrected, key.0)))
+  }
+
+  stale
 }

@@ -4,6 +4,7 @@
 // Nothing here sets a password or an address, since whoever can do that can sign in as anyone, and
 // read what's private to them. People choose their own passwords, by a link that's mailed to them.
 import calls
+import time { Date }
 import server/backend { After, Staff, Tx }
 import server/members
 import server/password_reset
@@ -105,6 +106,15 @@ export mutation set_disabled(
 // Keeps the list of priests in step with an account. If someone stops being a priest, the prayers
 // that he still had to say are flagged again.
 fn update_priests(edit db: State, tx: Tx, id: Str) {
+  claim every key: (Date, Text) {
+    was = (old db).bookings.row(key)
+    is_missed = db.priests.row(id) is none
+      and was?.priest_id == id
+      and was?.is_prayed == false
+      and key.0 >= dates.today(tx.now)
+    db.bookings.row(key) == if is_missed { none } else { was }
+  }
+
   is_serving = tx.members.get(id) is some(member)
     and roles.with_rank(member.role) is :priest
     and not member.disabled

@@ -15,7 +15,9 @@ pub State is saved_state.Stored {
     today = dates.today(tx.now)
 
     only_own_name = names.all_changes(before.names, (id, _, _) => id == tx.user_id)
-    tx.guard_rule("only an administrator can set someone else's name", is_office or only_own_name)
+    kept_names =
+      tx.keeps_rule("only an administrator can set someone else's name", is_office or only_own_name)
+    proved require kept_names
 
     kept_calendars = tx.keeps_rule(
       "only an administrator can change the calendars",
@@ -27,10 +29,11 @@ pub State is saved_state.Stored {
       id == tx.user_id and old_row is not none and new_row is not none
     })
 
-    tx.guard_rule(
+    kept_priests = tx.keeps_rule(
       "only an administrator can add or remove a priest, or say that another is away",
       is_office or only_own_absences,
     )
+    proved require kept_priests
 
     kept_own_requests = tx.keeps_rule(
       "only its family or an administrator can make or change a request",
@@ -42,20 +45,28 @@ pub State is saved_state.Stored {
       tx.keeps_rule("a request keeps its family and its schedule", keeps_schedules(before, after))
     proved require kept_schedules
 
+    kept_dates = tx.keeps_rule(
+      "a prayer whose day has passed keeps its date",
+      keeps_earlier_dates(before, after, today),
+    )
+    proved require kept_dates
+
     kept_assigning = tx.keeps_rule(
       "only an administrator can assign a priest",
       is_office or assigns_nobody(before, after),
     )
     proved require kept_assigning
 
-    tx.guard_rule(
+    kept_ticking = tx.keeps_rule(
       "only its priest or an administrator can tick off a ceremony",
       is_office or changes_only_own_bookings(before, after, tx.user_id),
     )
-    tx.guard_rule(
+    proved require kept_ticking
+    kept_tick_dates = tx.keeps_rule(
       "no ceremony is ticked off before its day",
       ticks_nothing_early(before, after, today),
     )
+    proved require kept_tick_dates
 
     kept_record = tx.keeps_rule(
       "a ceremony that's been prayed, or whose day has passed, keeps its priest",
@@ -63,9 +74,15 @@ pub State is saved_state.Stored {
     )
     proved require kept_record
 
-    tx.guard_rule(
-      "only a serving priest has ceremonies to come, and none while he's away",
+    kept_on_duty = tx.keeps_rule(
+      "only a serving priest is given a ceremony, and not while he's away",
       books_only_serving_priests(before, after, today),
+    )
+    proved require kept_on_duty
+
+    tx.guard_rule(
+      "a priest who leaves or goes away is taken off his ceremonies",
+      releases_absent_priests(before, after, today),
     )
   }
 
@@ -87,7 +104,10 @@ pub State is saved_state.Stored {
       "no priest stays down for a prayer that has stopped or moved",
       leaves_no_stale_bookings(before, after),
     )
-    checks.guard_rule("a request's calendar exists", keeps_calendars_in_use(before, after))
+
+    kept_calendars_in_use =
+      checks.keeps_rule("a request's calendar exists", keeps_calendars_in_use(before, after))
+    proved require kept_calendars_in_use
   }
 }
 
@@ -106,6 +126,15 @@ fn keeps_schedules(before: State, after: State) -> Bool {
     was = old_row else return true
     now = new_row else return false
     now.owner == was.owner and unseal(now)?.schedule == unseal(was)?.schedule
+  })
+}
+
+// Even one that never had a priest. With its schedule fixed, only a request's `stops` could lose
+// it.
+fn keeps_earlier_dates(before: State, after: State, today: Date) -> Bool {
+  after.requests.all_changes(before.requests, (_, old_row, new_row) => {
+    (some(was), some(now)) = (old_row, new_row) else return true
+    min(today, unseal(now)?.stops else today) == min(today, unseal(was)?.stops else today)
   })
 }
 
@@ -151,9 +180,12 @@ fn books_only_serving_priests(before: State, after: State, today: Date) -> Bool 
     booking = new_row else return true
     booking.is_settled(key.0, today) or after.is_present(booking.priest_id, key.0)
   })
-    and after.priests.all_changes(before.priests, (id, _, _) => {
-      after.open_bookings_of(id, today).all(key => after.is_present(id, key.0))
-    })
+}
+
+fn releases_absent_priests(before: State, after: State, today: Date) -> Bool {
+  after.priests.all_changes(before.priests, (id, _, _) => {
+    after.open_bookings_of(id, today).all(key => after.is_present(id, key.0))
+  })
 }
 
 fn books_one_at_a_time(before: State, after: State) -> Bool {
@@ -230,10 +262,10 @@ pub spec fn State.new_bookings_are_alone(self, before: State) -> Bool {
   }
 }
 
-pub spec fn State.new_bookings_have_prayers(self, before: State) -> Bool {
+pub spec fn State.new_bookings_can_be_prayed(self, before: State) -> Bool {
   every key: (Date, Text) {
     if @bookings.row(key) is some(booking) and before.bookings.row(key) != some(booking) {
-      has_prayer(before, key, booking.geh)
+      has_prayer(before, key, booking.geh) and before.is_present(booking.priest_id, key.0)
     }
   }
 }

@@ -187,12 +187,16 @@ pub fn State.is_open(self, key: (Date, Text), today: Date) -> Bool {
 // Takes the priests off these prayers, apart from any that are part of the record. That's the only
 // thing that changes, so each prayer keeps its date, and is flagged as needing a priest.
 pub fn State.release(edit self, keys: [(Date, Text)], today: Date) {
-  for key in keys {
+  for done, key in keys {
     invariant every other: (Date, Text) {
-      identical(@bookings.row(other), (old @bookings).row(other))
-        or (@bookings.row(other) is none
-          and (old @bookings).row(other) is some(was)
-          and not was.is_settled(other.0, today))
+      identical(
+        @bookings.row(other),
+        if keys[..done].has(other) and (old self).is_open(other, today) {
+          none
+        } else {
+          (old @bookings).row(other)
+        },
+      )
     }
 
     booking = @bookings.get(key) else continue

@@ -31,12 +31,16 @@ fn book(edit db: State, on: Str, request_id: Str, priest_id: Str, geh: Geh = :ha
 
 // Whether the rules let someone make this edit to the sample, on 1 March.
 fn is_allowed(user_id: Str, role: Role, make_edit: fn(edit State)) -> Bool {
-  before = sample_state()
+  rule_broken(sample_state(), user_id, role, make_edit) is none
+}
+
+// The name of the first rule that the edit breaks.
+fn rule_broken(before: State, user_id: Str, role: Role, make_edit: fn(edit State)) -> Text? {
   var after = copy before
   var tx = saved_state.fake_tx(user_id, date("2027-03-01").start_of_day() + 9h, role.rank())
   make_edit(edit after)
   saved_state.run_rules(before, after, edit tx)
-  tx.broken_rule is none
+  tx.broken_rule.map(it => "{it.text()}")
 }
 
 test "only an administrator can set someone else's name" {
@@ -157,4 +161,71 @@ test "a priest says only when he's away himself, and has no ceremonies then" {
   expect is_allowed("kotwal", :priest, db => go_away(edit db, "kotwal", "2027-03-02"))
   expect not is_allowed("kotwal", :priest, db => go_away(edit db, "dastur", "2027-03-02"))
   expect not is_allowed("kotwal", :priest, db => go_away(edit db, "kotwal", "2027-03-01"))
+}
+
+// ## Each rule by its name
+// An edit often breaks several rules, so a refusal alone doesn't show that a given one is there.
+
+fn office_breaks(make_edit: fn(edit State)) -> Text? {
+  rule_broken(sample_state(), "office", :administrator, make_edit)
+}
+
+test "a request that has no priests still keeps its schedule" {
+  rule = "a request keeps its family and its schedule"
+  expect office_breaks(db => db.requests.remove("jal")) == rule
+  expect office_breaks(db => put_request(edit db, "jal", "wadia", it => {
+    it.schedule.geh = :uzirin
+  })) == rule
+}
+
+test "a priest can't give his own ceremony to another" {
+  expect rule_broken(
+    sample_state(),
+    "kotwal",
+    :priest,
+    db => book(edit db, "2027-03-01", "dinshaw", "dastur"),
+  ) == "only an administrator can assign a priest"
+}
+
+fn stop_jal(edit db: State, on: Date?) {
+  put_request(edit db, "jal", "wadia", it => { it.stops = on })
+}
+
+test "a prayer whose day has passed keeps its date, even if it never had a priest" {
+  rule = "a prayer whose day has passed keeps its date"
+  expect office_breaks(db => stop_jal(edit db, date("2027-03-01"))) is none
+  expect office_breaks(db => stop_jal(edit db, date("2027-02-28"))) == rule
+
+  var stopped = sample_state()
+  stop_jal(edit stopped, date("2027-01-15"))
+  expect rule_broken(stopped, "office", :administrator, db => stop_jal(edit db, none)) == rule
+}
+
+test "a ceremony that was prayed today keeps its priest" {
+  var prayed = sample_state()
+  tick(edit prayed, "2027-03-01")
+  rule = "a ceremony that's been prayed, or whose day has passed, keeps its priest"
+  expect rule_broken(
+    prayed,
+    "office",
+    :administrator,
+    db => db.bookings.remove((date("2027-03-01"), "dinshaw")),
+  ) == rule
+  expect rule_broken(
+    prayed,
+    "office",
+    :administrator,
+    db => book(edit db, "2027-03-01", "dinshaw", "dastur"),
+  ) == rule
+}
+
+test "a priest who's away isn't given a ceremony" {
+  var away = sample_state()
+  go_away(edit away, "dastur", "2027-03-01")
+  expect rule_broken(
+    away,
+    "office",
+    :administrator,
+    db => book(edit db, "2027-03-01", "jal", "dastur"),
+  ) == "only a serving priest is given a ceremony, and not while he's away"
 }
