@@ -1,4 +1,6 @@
-"""Enters 3,000 requests, and compares the diary with dates that Python works out for itself."""
+"""Enters 3,000 requests by two calendars, assigns priests, and corrects one calendar. At each stage,
+it compares the diary with dates and priests that Python works out for itself."""
+import collections
 import datetime as dt
 import http.client
 import json
@@ -10,8 +12,25 @@ import tempfile
 import time
 
 REQUESTS = 3000
-NEW_YEAR = dt.date(2019, 8, 17)
-ROJ_NUMBERS = {"hormazd": 0, "adar": 8, "fravardin": 18, "aneran": 29}
+PRIESTS = 40
+NEW_YEARS = {"Shahenshahi": dt.date(2019, 8, 17), "Kadmi": dt.date(2019, 7, 18)}
+GEHS = ["havan", "rapithwin", "uzirin", "aiwisruthrem", "ushahin"]
+
+# Each recurrence as it's sent, and the days of the temple's year on which it falls, counted from 0.
+RECURRENCES = [
+    ({"monthly": "hormazd"}, range(0, 360, 30)),
+    ({"monthly": "adar"}, range(8, 360, 30)),
+    ({"monthly": "fravardin"}, range(18, 360, 30)),
+    ({"monthly": "aneran"}, range(29, 360, 30)),
+    ({"yearly": {"mah": "fravardin", "roj": "hormazd"}}, [0]),
+    ({"yearly": {"mah": "avan", "roj": "adar"}}, [218]),
+    ({"on_gatha": "vahishtoisht"}, [364]),
+]
+
+# These have a leap day, both calendars' Gatha days and new years, and 2100's missing leap day.
+MONTHS = ["2096-02-01", "2096-03-01", "2096-06-01", "2096-07-01", "2100-03-01"]
+
+Request = collections.namedtuple("Request", "id calendar positions geh")
 
 
 class Office:
@@ -37,30 +56,130 @@ class Office:
         return result
 
 
-def prayers_on(date):
-    position = (date - NEW_YEAR).days % 365
-    has_prayers = position < 360 and position % 30 in ROJ_NUMBERS.values()
-    return REQUESTS // len(ROJ_NUMBERS) if has_prayers else 0
+class Diary:
+    """What the server ought to have, from today on."""
+
+    def __init__(self):
+        self.new_years = dict(NEW_YEARS)
+        self.requests = []
+        self.priests = []  # their ids, in the order of their names
+        self.bookings = {}  # a priest's id, by date and request
+
+    def falls_on(self, request, date):
+        return (date - self.new_years[request.calendar]).days % 365 in request.positions
+
+    def prayers_on(self, date):
+        return [request for request in self.requests if self.falls_on(request, date)]
+
+    def lines_on(self, date):
+        in_order = sorted(self.prayers_on(date), key=lambda request: GEHS.index(request.geh))
+        return [(str(date), it.id, it.geh, self.bookings.get((date, it))) for it in in_order]
+
+    def share_out(self, date):
+        for request in self.prayers_on(date):
+            if (date, request) in self.bookings:
+                continue
+            that_day = [(priest, it.geh) for (on, it), priest in self.bookings.items() if on == date]
+            free = [priest for priest in self.priests if (priest, request.geh) not in that_day]
+            loads = collections.Counter(priest for priest, _ in that_day)
+            if free:
+                self.bookings[date, request] = min(free, key=lambda priest: loads[priest])
+
+    def correct(self, calendar, new_year):
+        self.new_years[calendar] = new_year
+        self.bookings = {
+            (date, request): priest
+            for (date, request), priest in self.bookings.items()
+            if self.falls_on(request, date)
+        }
+
+
+def lines(prayers):
+    return [(it["date"], it["request_id"], it["geh"], (it.get("priest") or {}).get("id")) for it in prayers]
+
+
+def days_from(first, count):
+    return [first + dt.timedelta(days) for days in range(count)]
+
+
+def set_up(office, diary):
+    """Returns each calendar's id, by its name."""
+    office.call("account/sign_in", email="office@example.com", password="a-long-password")
+    for name, new_year in NEW_YEARS.items():
+        office.call("calendars/add", name=name, new_year=str(new_year))
+    calendar_ids = {it["name"]: it["id"] for it in office.call("calendars/list")}
+
+    for number in range(PRIESTS):
+        office.call("people/invite", name=f"Priest {number:02}", email=f"{number}@example.com", role="priest")
+    people = sorted(office.call("people/list"), key=lambda person: person["name"])
+    diary.priests = [person["id"] for person in people if person["role"] == "priest"]
+
+    for number in range(REQUESTS):
+        calendar, geh = list(NEW_YEARS)[number % 2], GEHS[number % len(GEHS)]
+        recurrence, positions = RECURRENCES[number % len(RECURRENCES)]
+        request_id = office.call("requests/add", details={
+            "in_memory_of": f"Ancestor {number}", "ceremony": "baj", "calendar_id": calendar_ids[calendar],
+            "recurrence": recurrence, "geh": geh, "note": "",
+        })
+        diary.requests.append(Request(request_id, calendar, tuple(positions), geh))
+
+    return calendar_ids
+
+
+def check_tally(diary, tally):
+    expected = diary.lines_on(dt.date.fromisoformat(tally["date"]))
+    flagged = sum(line[3] is None for line in expected)
+    assert (tally["prayers"], tally["flagged"]) == (len(expected), flagged), (tally, len(expected), flagged)
+
+
+def compare(office, diary, shared_dates):
+    for month in MONTHS:
+        for tally in office.timed("diary/page", date=month)["month"]:
+            check_tally(diary, tally)
+
+    for date in shared_dates:
+        expected = diary.lines_on(date)
+        assert lines(office.call("diary/page", date=str(date))["prayers"]) == expected, date
+        for priest in diary.priests:
+            listed = office.call("duties/list", priest_id=priest, date=str(date))["prayers"]
+            assert lines(listed) == [line for line in expected if line[3] == priest], (date, priest)
+
+    # The server goes by the real clock, so ask again if dawn comes between these calls.
+    while True:
+        today = office.call("calendars/today")
+        flagged, outlook = office.timed("diary/flagged"), office.timed("diary/outlook")
+        if office.call("calendars/today") == today:
+            break
+
+    coming = days_from(dt.date.fromisoformat(today), 30)
+    assert lines(flagged) == [line for date in coming for line in diary.lines_on(date) if line[3] is None]
+    assert [tally["date"] for tally in outlook] == [str(date) for date in coming]
+    for tally in outlook:
+        check_tally(diary, tally)
 
 
 def check(office):
-    office.call("account/sign_in", email="office@example.com", password="a-long-password")
-    office.call("calendars/add", name="Shahenshahi", new_year=str(NEW_YEAR))
-    calendar_id = office.call("calendars/list")[0]["id"]
-    rojs = list(ROJ_NUMBERS)
-    for number in range(REQUESTS):
-        office.call("requests/add", details={
-            "in_memory_of": f"Ancestor {number}", "ceremony": "baj", "calendar_id": calendar_id,
-            "recurrence": {"monthly": rojs[number % len(rojs)]}, "geh": "havan", "note": "",
-        })
-
-    for month in ["2096-02-01", "2096-03-01", "2096-07-01", "2100-03-01"]:
-        for tally in office.timed("diary/page", date=month)["month"]:
-            expected = prayers_on(dt.date.fromisoformat(tally["date"]))
-            assert tally["prayers"] == tally["flagged"] == expected, (tally, expected)
-
+    diary = Diary()
+    calendar_ids = set_up(office, diary)
+    compare(office, diary, [])
     assert len(office.timed("request_pages/all")) == REQUESTS
-    assert len(office.timed("diary/outlook")) == 30
+
+    # One date that's soon, and those around a new year. Each has more prayers than the priests can take.
+    today = dt.date.fromisoformat(office.call("calendars/today"))
+    soon = next(date for date in days_from(today, 30)[2:] if diary.prayers_on(date))
+    shared_dates = [soon] + [date for date in days_from(dt.date(2096, 7, 22), 7) if diary.prayers_on(date)]
+    for date in shared_dates:
+        office.timed("assignments/fill_day", date=str(date))
+        diary.share_out(date)
+    compare(office, diary, shared_dates)
+
+    was = {"name": "Shahenshahi", "new_year": str(NEW_YEARS["Shahenshahi"])}
+    booked, new_year = len(diary.bookings), dt.date(2024, 8, 16)
+    change = {"was": was, "now": {**was, "new_year": str(new_year)}}
+    office.timed("corrections/correct", id=calendar_ids["Shahenshahi"], change=change)
+    diary.correct("Shahenshahi", new_year)
+    assert 0 < len(diary.bookings) < booked
+    compare(office, diary, shared_dates)
 
 
 def wait_until_open(port):
@@ -79,7 +198,7 @@ def main():
 
     with tempfile.TemporaryDirectory() as folder:
         settings = {
-            "PORT": str(port), "DATA": f"{folder}/data",
+            "PORT": str(port), "SMTP": "log", "DATA": f"{folder}/data",
             "ADMIN_EMAIL": "office@example.com", "ADMIN_PASSWORD": "a-long-password",
         }
         server = subprocess.Popen([sys.argv[1]], env={**os.environ, **settings}, stderr=subprocess.DEVNULL)
