@@ -7,8 +7,8 @@ pub type DiaryDate = Date where 1900 <= it.year <= 2199, "Enter a date from 1900
 // The date whose prayers are being said. Mumbai is five and a half hours ahead of UTC all year, and
 // the temple's day begins at dawn, so the small hours still belong to the day before.
 pub fn today(now: Moment) -> Date {
-  // That's 06:00 in Mumbai, or 00:30 UTC.
-  claim if 1900 <= result.year <= 2199 { 30m <= now - result.start_of_day() < 24h + 30m }
+  // A day begins at 06:00 in Mumbai, which is 00:30 UTC.
+  claim if 1900 <= time.date(now).year <= 2199 { 30m <= now - result.start_of_day() < 24h + 30m }
 
   (ahead_of_utc, dawn) = (330m, 6h)
   time.date(now + ahead_of_utc - dawn)

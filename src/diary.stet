@@ -74,7 +74,20 @@ export query flagged(staff: Staff, db: State, now: Now) -> List<Prayer> {
   }
 
   days = dates.days_from(dates.today(now), 30)
-  everyones_prayers(db, staff, days).filter(prayer => prayer.priest is none)
+  listed = everyones_prayers(db, staff, days)
+  unassigned = listed.filter(prayer => prayer.priest is none)
+
+  // These steps keep the search short.
+  prove every it in listed {
+    (it.priest is none) == db.needs_priest_on(it.request_id, it.date)
+  }
+
+  prove every date: Date {
+    unassigned.count(it => it.date == date)
+      == listed.count(it => it.date == date and it.priest is none)
+  }
+
+  unassigned
 }
 
 // A tally for each of the same 30 days.

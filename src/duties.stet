@@ -52,7 +52,6 @@ export query list(user: User, db: State, now: Now, priest_id: Text?, date: Diary
   prove every i, it in listed { it.request_id == that_day[i].1 and it.date == chosen }
   prove that_day.all_distinct(key => key.1)
   prove listed.all_distinct(it => it.request_id)
-  prove every i, key in that_day { listed[i].request_id == key.1 }
   prove every request_id: Text {
     listed.any(it => it.request_id == request_id) == that_day.has((chosen, request_id))
   }

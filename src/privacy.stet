@@ -319,7 +319,6 @@ fn same_count(a: State, b: State, user: User) {
 
   own = same_own_requests(a, b, user)
   prove own.size == a.requests.rows_with(it => it.family, user.id).size()
-  prove own.size == b.requests.rows_with(it => it.family, user.id).size()
 }
 
 fn same_bookings(a: State, b: State, user: User) -> List<(Date, Text)> {
@@ -330,10 +329,7 @@ fn same_bookings(a: State, b: State, user: User) -> List<(Date, Text)> {
 
   keys_in_a = a.bookings.all_with_key(it => it.priest, user.id).keys()
   keys_in_b = b.bookings.all_with_key(it => it.priest, user.id).keys()
-  prove every key: (Date, Text) { keys_in_a.has(key) == keys_in_b.has(key) }
-  prove every i in 1..keys_in_a.size { keys_in_a[i - 1] < keys_in_a[i] }
-  prove every i in 1..keys_in_b.size { keys_in_b[i - 1] < keys_in_b[i] }
   proof same_members_sorted(keys_in_a, keys_in_b, (x, y) => x < y)
-  prove identical(keys_in_a, keys_in_b)
+  prove identical(keys_in_a, keys_in_b)  // This is what its callers need.
   keys_in_a
 }

@@ -62,6 +62,7 @@ pub State is saved_state.Stored {
       is_office or changes_only_own_bookings(before, after, tx.user_id),
     )
     proved require kept_ticking
+
     kept_tick_dates = tx.keeps_rule(
       "no ceremony is ticked off before its day",
       ticks_nothing_early(before, after, today),
@@ -129,8 +130,7 @@ fn keeps_schedules(before: State, after: State) -> Bool {
   })
 }
 
-// Even one that never had a priest. With its schedule fixed, only a request's `stops` could lose
-// it.
+// A request keeps its schedule, so only its `stops` could add or lose an earlier date.
 fn keeps_earlier_dates(before: State, after: State, today: Date) -> Bool {
   after.requests.all_changes(before.requests, (_, old_row, new_row) => {
     (some(was), some(now)) = (old_row, new_row) else return true
@@ -248,7 +248,7 @@ pub spec fn State.needs_priest_on(self, id: Str, date: Date) -> Bool {
 
 pub spec fn State.request_ids(self) -> [Text] { @requests.entries().map(entry => entry.0) }
 
-// A loop that assigns priests keeps these two true, and the invariants follow from them.
+// A loop that assigns priests keeps these two true, and the rules follow from them.
 
 pub spec fn State.new_bookings_are_alone(self, before: State) -> Bool {
   every key: (Date, Text) {
