@@ -5,12 +5,13 @@
 - **Which date does Ushahin belong to?** It runs from midnight to dawn, and the temple's day begins at dawn. It's listed last under the date on which its day began, and says which morning it falls on.
 - **When is dawn?** The diary turns to a new day at 6:00 in Mumbai, all year round.
 - **Is a monthly prayer said on the five Gatha days?** They're in no month, so it isn't. It comes twelve times a year, and a Gatha day can be chosen for a yearly prayer.
+- **Should a prayer be said again if a correction brings its day back?** Moving a new year later repeats the days that have just passed, so their prayers come round again, and need priests.
 - **Can a ceremony need several priests?** Each has one here.
 
 ## Rules that always hold
 Who may see and do what:
 - A visitor can join or sign in, and sees nothing else. Whoever joins is a family.
-- A family sees only its own requests, and only it or an administrator can make, change or stop them.
+- A family sees only its own requests, and no count or refusal gives away another's. Only it or an administrator can make, change or stop them.
 - A priest sees the ceremonies that he's been given, and no others. He can tick those off and say when he's away. He can ask for prayers as any family does.
 - An administrator sees everything. Only an administrator enters calendars, assigns priests and gives roles.
 
@@ -23,7 +24,7 @@ The diary:
 - A prayer without a priest is flagged, and keeps its date.
 - A priest is only ever down for a prayer that really falls on that date and in that period.
 - Nobody is given a ceremony unless he's a serving priest, and isn't away that day.
-- A ceremony that has been prayed, or whose day has passed, stays in the diary with its priest.
+- A ceremony that has been prayed, or whose day has passed, stays in the diary with its priest. One that never had a priest stays too.
 
 ## Other rules
 - A request counts from the day on which it's made, even if that day's period is over. Today's priests can be changed until the next dawn.
@@ -35,5 +36,6 @@ The diary:
 - Assigning for a year, or sharing out a day, never takes another prayer from its priest. A shared-out prayer goes to the free priest who has the fewest ceremonies that day.
 - A ceremony can be ticked off on its day or later, and the tick can be taken back, unless it's today's and its priest is no longer on duty.
 - Any year's new year will do for a calendar. Correcting it moves the prayers from today on, or from tomorrow if one of today's has been prayed. Those that move lose their priests. One that would move into the past is skipped, and the administrator is shown those first. The latest correction holds from its first day, even if an earlier one was to start after that. Saving the same new year again, or another year's, moves nothing.
+- Everyone is sent each calendar's corrections. So one that starts tomorrow shows that some ceremony by that calendar was prayed today, though not whose.
 - After a correction, the diary labels each earlier date with the day that it had then. The day of a passing is found by the corrected new year, however long ago it was.
 - A calendar can be removed only if nobody has ever asked for a prayer by it.

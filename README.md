@@ -20,24 +20,45 @@ Open http://127.0.0.1:8081 and sign in. Enter a calendar, such as Shahenshahi wi
 share/ has the calendar's arithmetic, which the page and the server both use. In src/, start with state.stet for the data, rules.stet for how it may change, and access.stet for who may see it. The screens are in site/src/.
 
 ## What's proved
-The calendar, for every date:
-- The year begins on the date that was entered, and has twelve months of thirty days and then five Gatha days. No day is skipped or repeated, and a day comes back after exactly 365, whatever leap days lie between.
-- Correcting a new year changes no day before the date on which the correction starts. Choosing that date is only tested.
-- A request's list of prayers has just the dates on which the request falls, whether or not they have priests, and a prayer has no priest in that list exactly when nobody is down for it. Choosing a request's first and last dates, and the range that each screen asks for, is only tested.
+The proofs take the word of Stet's store and its sign-in, and say nothing of a call that panics. They stop at what the server replies, so all that the page draws from a reply is only tested.
+
+The calendar:
+- The year begins on the date that was entered, and has twelve months of thirty days and then five Gatha days. Between corrections, no day is skipped or repeated, and a day comes back after exactly 365, whatever leap days lie between.
+- A correction that's saved holds from today on, or from tomorrow if one of that calendar's ceremonies has been prayed today, whatever corrections came before. It changes no earlier day and no other calendar. Saving the same new year, or another year's, changes no day at all. What the dialog says beforehand is only tested.
+- The copy of a calendar that's made for the page gives every date the same day as the server does, and the compiler stops a screen from calling the uncorrected conversion itself. That each screen shows the right day is only tested, and so are the dates that the request form previews.
+- The diary turns to a new day at 6:00 in Mumbai, in any year from 1900 to 2199.
+
+The lists, each of which is given to whoever may ask for it, and shows its prayers just as they're saved:
+- Needed has every prayer of its 30 days that has no priest, once, and no others.
+- The month and the outlook count each day's prayers, and those without a priest, exactly. So they agree with Needed. The diary's chosen day has all of its prayers and no others.
+- A daily list has each ceremony that the priest is down for that day, once, and no others.
+- A family's list has all of its prayers for 365 days, whether or not they have priests, and no others.
+
+The order of each list, the weeks that a month shows, a priest's counts for the week and his next date are only tested. So are the choice of a request's first and last dates, and the range of dates on its own page.
 
 Every change that the server can make, each of which is also checked as it's saved:
-- A priest is never given two ceremonies in one period, or put down for a prayer on a date or in a period that isn't the prayer's.
-- A ceremony that's ticked off, or whose day has passed, keeps its priest. Which day it is in Mumbai is only tested.
-- Only an administrator can change a calendar or assign a priest.
-- Only its family or an administrator can make or change a request.
+- A priest is never given two ceremonies in one period, or put down for a prayer on a date or in a period that isn't the prayer's. Nobody is given one unless he's on the list of serving priests, and isn't away. Keeping that list in step with the accounts is only tested.
+- A ceremony that's ticked off, or whose day has passed, keeps its priest. None is ticked off early, or by anyone but its priest or an administrator.
+- No change to a request adds or removes a date that has passed.
+- Only an administrator can change a calendar, assign a priest, add or remove one, or say that another is away.
+- Only its family or an administrator can make or change a request, and its calendar always exists.
+
+Stopping a request, correcting a calendar, going away and leaving each take the priests off just the affected ceremonies that are yet to be prayed. That's proved of the four functions that do it, and not of every change.
 
 Privacy:
-- Outside the rules, only two functions can look inside a saved request. One opens it only for its family or an administrator, and the other only for an administrator or the priest who's down for it on that date. That no reply gives one away by other means, such as a count, is only tested.
+- No reply or refusal that a family or a priest gets from the diary depends on a request that isn't theirs and that they aren't down to pray, or on who prays it. src/privacy.stet proves that of each query and mutation about requests, prayers, daily lists, absences and calendars that's open to them, so a new one needs a proof of its own.
+- Outside the rules, only two functions can look inside a saved request. One opens it only for its family or an administrator, and the other only for an administrator or the priest who's down for it on that date.
 
-## What's only tested
-These are checked on every change, but not proved: that no priest stays down for a prayer that has stopped or moved, that nobody has ceremonies while he's away or after he has left, and who may tick off a ceremony or take its priest off it.
+That proof is about one call at a time. It doesn't cover what a call saves, the accounts' routes, or that the office's routes refuse everyone else, which are tested. Nothing covers how long a reply takes, or when an open page is told to refresh.
 
-The rest is tested by scenes that run the real page and server as several people, with stale screens, races, lost replies and crashes. That includes that valid requests and assignments are accepted, the counts, the sharing out of a day, and all that the page shows. A script compares the dates of 3,000 requests with Python's.
+## What's only checked or tested
+Two rules are checked as each change is saved, and aren't proved of every change: that no priest stays down for a prayer that has stopped or moved, and that a priest who leaves or goes away is taken off his ceremonies.
+
+The rest is tested, including that valid requests, assignments and corrections are accepted, and the sharing out of a day:
+- Scenes run the real page and server as several people, with stale screens, races, lost replies and crashes.
+- Generated histories are played on the server and on a plain diary that shares none of its code. After each step, the lists' dates, priests and counts have to agree.
+- Scenes are played in two worlds, in one of which a request is made, renamed, moved, stopped, given a priest or prayed. Another family and a priest with ceremonies of his own have to get the same replies in both.
+- A script gives the built server 3,000 requests by two calendars, 40 priests and a correction, and compares its dates and priests with Python's.
 
 ## Stet's parts
 The tables are extra/data_table, and the dialogs, toasts, menus and the family picker are Stet's widgets. A day's prayers and a family's dates are short lists in a fixed order, so they don't use data_table. The month and the week are links with addresses, so they don't use widgets/tabs.
