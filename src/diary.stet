@@ -133,6 +133,8 @@ fn everyones_prayers(db: State, staff: Staff, days: [Date]) -> List<Prayer> {
 }
 
 fn weeks_of_month(date: Date) -> List<Date> {
+  claim result.has(date) and result.all_distinct(it => it)
+
   month = date.year_month()
   month.first_day().monday().through(dates.plus_days(month.last_day().monday(), 6))
 }

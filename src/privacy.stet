@@ -74,6 +74,12 @@ pub fn upcoming_prayers_keep_the_secret(a: State, b: State, user: User, now: Now
     same_prayers(a, b, user.id, filed, days)
   }
 
+  // This step keeps the search short.
+  prove identical(
+    own.flat_map(it => prayers.of_request(a, it, days)),
+    own.flat_map(it => prayers.of_request(b, it, days)),
+  )
+
   proof_only(identical(in_a, in_b))
 }
 

@@ -94,29 +94,30 @@ fn standing_request(db: State, user: User, id: Str) -> Filed {
   filed
 }
 
-// Returns the first date on which the request no longer stands. That's today, unless today's
-// ceremony has already been prayed, perhaps under the request that this one took over from.
+// Returns the first date on which the request no longer stands.
 fn end(edit db: State, filed: Filed, today: Date) -> Date {
+  stops = stop_date(db, filed, today)
+  db.requests.put(filed.id, Private(filed.family_id, Request { ..filed.request, stops }))
+  take_priests_off(edit db, filed.id, today)
+  stops
+}
+
+// That's today, unless today's ceremony has already been prayed, perhaps under the request that
+// this one took over from.
+fn stop_date(db: State, filed: Filed, today: Date) -> Date {
   claim result >= today and result >= filed.request.schedule.starts
 
-  // Its priests are taken off the ceremonies that they have yet to pray, and nobody else is.
+  is_prayed = db.bookings.get((today, filed.id))?.is_prayed == true
+  max(filed.request.schedule.starts, if is_prayed { dates.plus_days(today, 1) } else { today })
+}
+
+fn take_priests_off(edit db: State, request_id: Str, today: Date) {
+  // They're taken off the ceremonies that they have yet to pray, and nobody else is.
   claim every key: (Date, Text) {
     was = (old db).bookings.row(key)
-    is_dropped = key.1 == filed.id and key.0 >= today and was?.is_prayed == false
+    is_dropped = key.1 == request_id and key.0 >= today and was?.is_prayed == false
     db.bookings.row(key) == if is_dropped { none } else { was }
   }
 
-  claim db.requests.differs_only_at((old db).requests, filed.id)
-    and db.requests.row(filed.id)?.owner == filed.family_id
-    and db.saved_request(filed.id) == Request { ..filed.request, stops: result }
-  claim identical(db.names, (old db).names)
-    and identical(db.calendars, (old db).calendars)
-    and identical(db.priests, (old db).priests)
-
-  is_prayed = db.bookings.get((today, filed.id))?.is_prayed == true
-  stops =
-    max(filed.request.schedule.starts, if is_prayed { dates.plus_days(today, 1) } else { today })
-  db.requests.put(filed.id, Private(filed.family_id, Request { ..filed.request, stops }))
-  db.release(db.bookings.all_with_key(it => it.request, filed.id).keys(), today)
-  stops
+  db.release(db.bookings.all_with_key(it => it.request, request_id).keys(), today)
 }

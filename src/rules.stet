@@ -139,11 +139,12 @@ fn keeps_earlier_dates(before: State, after: State, today: Date) -> Bool {
 }
 
 fn keeps_calendars_in_use(before: State, after: State) -> Bool {
-  after.requests.all_new_values(
-    before.requests,
-    stored => unseal(stored)?.schedule.calendar_id,
-    calendar_id => calendar_id is some(id) and after.calendars.has(id),
-  )
+  after.requests.all_changes(before.requests, (_, old_row, new_row) => {
+    stored = new_row else return true
+    schedule = unseal(stored)?.schedule else return false
+    (old_row is some(was) and unseal(was)?.schedule == schedule)
+      or after.calendars.has(schedule.calendar_id)
+  })
     and after.calendars.all_changes(before.calendars, (id, _, _) => {
       after.calendars.has(id) or after.requests.count_by(it => it.calendar, id) == 0
     })
