@@ -65,21 +65,9 @@ pub fn upcoming_prayers_keep_the_secret(a: State, b: State, user: User, now: Now
   proved require is_outsider(user, a, b)
   claim result
 
-  (own, days) = (same_own_requests(a, b, user), dates.days_from(dates.today(now), 365))
+  same_lists(a, b, user, same_own_requests(a, b, user), dates.days_from(dates.today(now), 365))
   in_a = outcome(() => prayers.upcoming(user, a, now))
   in_b = outcome(() => prayers.upcoming(user, b, now))
-  prove every filed in own {
-    identical(prayers.of_request(a, filed, days), prayers.of_request(b, filed, days))
-  } by {
-    same_prayers(a, b, user.id, filed, days)
-  }
-
-  // This step keeps the search short.
-  prove identical(
-    own.flat_map(it => prayers.of_request(a, it, days)),
-    own.flat_map(it => prayers.of_request(b, it, days)),
-  )
-
   proof_only(identical(in_a, in_b))
 }
 
@@ -316,6 +304,23 @@ fn same_own_requests(a: State, b: State, user: User) -> List<Filed> fails nothin
   prove in_b.map(it => it.id) == ids_in_b
   prove identical(in_a, in_b)
   in_a
+}
+
+fn same_lists(a: State, b: State, user: User, own: [Filed], days: [Date]) {
+  proved require look_alike(a, b, user.id)
+  proved require every filed in own {
+    filed.is_saved_in(a) and filed.is_saved_in(b) and filed.family_id == user.id
+  }
+
+  claim identical(prayers.of_requests(a, own, days), prayers.of_requests(b, own, days))
+
+  _ = prayers.of_requests(a, own, days)
+  _ = prayers.of_requests(b, own, days)
+  prove every filed in own {
+    identical(prayers.of_request(a, filed, days), prayers.of_request(b, filed, days))
+  } by {
+    same_prayers(a, b, user.id, filed, days)
+  }
 }
 
 fn same_count(a: State, b: State, user: User) {
