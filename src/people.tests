@@ -1,11 +1,12 @@
 import test_tabs { css, open_tab }
-import server/scenarios { TestClient, anonymous, checkpoint }
+import server/scenarios { TestClient, anonymous, checkpoint, day, wait }
 import ./account { mailed_code, signed_in }
 import ./main { play }
 import ./people
 import ./reset
 import ./roles { Role }
 import ./temple { busy_day, open_temple }
+import ./request_pages
 import ./requests
 
 // Returns someone whom the admin has invited, and their account's id.
@@ -95,5 +96,29 @@ test "the office opens a priest's list, and is warned before he's taken off duty
     tab.click("Take him off duty")
     tab.click("Needed")
     expect tab.texts(css("td .prayer-title")) == ["Baj for Dinshaw", "Baj for Jal", "Baj for Perin"]
+  })
+}
+
+test "a priest whose invitation is sent again keeps his ceremonies" with scenarios, test_tabs {
+  play(() => {
+    busy = busy_day()
+    busy.temple.office.send(Server.people.invite("Zal", "zal@example.com", :priest))
+    busy.temple.assign(busy.jal, "2027-03-31", id_of(busy.temple.office, "zal"))
+    wait(8 * day)  // His link has expired.
+
+    // The form's role is left as it was, which is family.
+    (office, since) = (signed_in("admin"), checkpoint())
+    tab = office.open_tab("/people")
+    tab.type("Their name", "Zal")
+    tab.type("Their email", "zal@example.com")
+    tab.click("Invite")
+    expect office.send(Server.request_pages.one(busy.jal)).upcoming[0].priest?.name == "Zal"
+    expect tab.screen().contains("They've already been invited, with the role of priest.")
+
+    tab.type("Their role", "priest")
+    tab.click("Invite")
+    anonymous().send(Server.reset.set_password(mailed_code("zal", since), "a-password"))
+    expect signed_in("zal").open_tab("/duties?date=2027-03-31").texts(css(".prayer-title"))
+      == ["Baj for Jal"]
   })
 }
