@@ -62,6 +62,12 @@ data Invitation { name: UserName, email: Text, role: Role }
 
 Invitation is backend.Change {
   fn save(self, staff: Staff, edit db: State, edit tx: Tx) {
+    // An invitation never costs a priest his ceremonies, his days away or his place on the list.
+    claim identical(db.bookings, (old db).bookings)
+    claim every id: Text {
+      if (old db).priests.row(id) is some(priest) { db.priests.row(id) == priest }
+    }
+
     member = password_reset.invite(edit tx, @email, members.as_staff(staff), database)
     members.set_role(edit tx, member.id, @role.rank(), members.as_staff(staff), database)
     db.names.put(member.id, @name)
