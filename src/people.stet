@@ -50,7 +50,9 @@ export query list(staff: Staff) -> List<Person> {
   })
 }
 
-// Adds a member, and mails them a link. Until they've used it, inviting them again sends a new one.
+// Adds a member, and mails them a link. Until they've used it, inviting them again sends a new one,
+// and can't change their role.
+//
 // Checking the mail settings needs a port, which a transaction can't use. So this returns `After`,
 // and Invitation's `save` is the transaction.
 export mutation invite(_: Staff, name: UserName, email: Text, role: Role) -> After<Invitation, ()> {
@@ -69,9 +71,17 @@ Invitation is backend.Change {
     }
 
     member = password_reset.invite(edit tx, @email, members.as_staff(staff), database)
+    had_role = roles.with_rank(member.role)
+    if db.names.has(member.id) and had_role != @role {
+      fail calls.invalid(
+        "They've already been invited, with the role of {had_role.name}. Choose that, or change it in the list first.",
+        field: "role",
+      )
+    }
+
     members.set_role(edit tx, member.id, @role.rank(), members.as_staff(staff), database)
     db.names.put(member.id, @name)
-    update_priests(edit db, tx, member.id)
+    if @role is :priest { add_priest(edit db, member.id) }
   }
 }
 
@@ -125,10 +135,14 @@ fn update_priests(edit db: State, tx: Tx, id: Str) {
     and roles.with_rank(member.role) is :priest
     and not member.disabled
   if is_serving {
-    if not db.priests.has(id) { db.priests.insert(id, Priest {}) }
+    add_priest(edit db, id)
   } else {
     today = dates.today(tx.now)
     db.release(db.open_bookings_of(id, today), today)
     db.priests.remove(id)
   }
+}
+
+fn add_priest(edit db: State, id: Str) {
+  if not db.priests.has(id) { db.priests.insert(id, Priest {}) }
 }

@@ -1,6 +1,7 @@
 import test_tabs { css, open_tab }
 import server/scenarios { TestClient, anonymous, checkpoint, day, wait }
 import ./account { mailed_code, signed_in }
+import ./duties
 import ./main { play }
 import ./people
 import ./reset
@@ -120,5 +121,17 @@ test "a priest whose invitation is sent again keeps his ceremonies" with scenari
     anonymous().send(Server.reset.set_password(mailed_code("zal", since), "a-password"))
     expect signed_in("zal").open_tab("/duties?date=2027-03-31").texts(css(".prayer-title"))
       == ["Baj for Jal"]
+  })
+}
+
+test "an invitation doesn't put a disabled priest back on duty" with scenarios {
+  play(() => {
+    office = signed_in("admin")
+    inviting = Server.people.invite("Zal", "zal@example.com", :priest)
+    office.send(inviting)
+    zal = id_of(office, "zal")
+    office.send(Server.people.set_disabled(zal, true))
+    expect office.send(inviting) fails e and e.code == "taken"
+    expect office.send(Server.duties.list(zal, none)) fails e and e.kind is :forbidden
   })
 }
