@@ -1,6 +1,7 @@
 import test_tabs { css }
 import server/scenarios { day, wait }
 import ../share/dates { date }
+import ../share/temple_year { MonthDay }
 import ./account { signed_in }
 import ./duties { ticking }
 import ./main { play }
@@ -114,6 +115,50 @@ test "the office is told what a correction will do before it saves" with scenari
 
     tab.click("Save")
     expect tab.is_visible("Today is Roj Behram, Mah Meher")
+  })
+}
+
+fn missed_by(busy: BusyDay, new_year: Str) -> List<Text> {
+  asking = Server.corrections.effect(busy.temple.shahenshahi, date(new_year))
+  busy.temple.office.send(asking).missed.map(it => "{it.date} {it.in_memory_of}")
+}
+
+test "a correction of a whole month skips a yearly prayer, and not a monthly one" with scenarios {
+  play(() => {
+    busy = busy_day()
+    yearly = busy.temple.details("Soli", :yearly(MonthDay { mah: :meher, roj: :behram }))
+    _ = ask(busy.mistry, yearly)
+    busy.temple.assign(busy.dinshaw, "2027-03-01", busy.kotwal)
+
+    expect missed_by(busy, "2026-07-16") == ["2027-03-02 Soli"]
+    correct_to(busy, "2026-07-16")
+    expect diary_of(busy, busy.dinshaw) == ["2027-03-01 kotwal", "2027-03-31 flagged"]
+  })
+}
+
+test "taking back a mistaken correction doesn't skip the prayers that it repeated" with scenarios {
+  play(() => {
+    busy = busy_day()
+    wait(2 * day)
+    correct_to(busy, "2026-08-18")
+    expect diary_of(busy, busy.jal)[..2] == ["2027-03-01 flagged", "2027-03-04 flagged"]
+    expect missed_by(busy, each("2026-08-15", "2026-08-16")).is_empty()
+  })
+}
+
+test "the office is told of a prayer that would move to before its request starts" with scenarios {
+  play(() => {
+    // Today's was prayed by the Kadmi calendar, so the Shahenshahi request starts tomorrow.
+    busy = busy_day()
+    kadmi = Details { ..busy.temple.details("Soli"), calendar_id: busy.temple.kadmi }
+    id = ask(busy.mistry, kadmi)
+    busy.temple.assign(id, "2027-03-01", busy.kotwal)
+    busy.temple.office.send(ticking(id, "2027-03-01"))
+    change = Edit.of(kadmi, busy.temple.details("Soli", :monthly(:behram)))
+    _ = busy.mistry.send(Server.requests.update(id, change))
+
+    expect missed_by(busy, "2026-08-14")
+      == ["2027-03-01 Dinshaw", "2027-03-01 Jal", "2027-03-01 Perin", "2027-03-02 Soli"]
   })
 }
 
