@@ -25,6 +25,11 @@ import ./requests { Details, Standing }
 type Either = Int where 0 <= it <= 1
 type Pick = Int where 0 <= it <= 3
 
+// How many days later a correction puts the new year.
+const shifts = [1, -1, 2, 365, -30, -182]
+
+type Shift = Int where 0 <= it < shifts.size
+
 // A prayer on the temple's day that's `days_ahead` of today. A Gatha day's is always yearly.
 data Choice { calendar: Either, days_ahead: Pick, is_yearly: Bool, period: Either }
 
@@ -39,7 +44,7 @@ type Step =
   | tick(prayer: Pick, is_prayed: Bool)
   | set_away(priest: Either, days_ahead: Pick, is_away: Bool)
   | set_serving(priest: Either, is_serving: Bool)
-  | correct(calendar: Either, how: Pick)
+  | correct(calendar: Either, how: Shift)
   | next_day
   | next_month
 
@@ -66,6 +71,11 @@ test "the lists agree through corrections that overtake each other" with scenari
     :correct(0, 0), :tick(0, false), :correct(0, 2), :correct(0, 1), :assign(0, 1, true), :next_day,
     :correct(0, 3), :correct(1, 1), :next_month, :correct(0, 0),
   ])
+}
+
+test "the office is told what any two corrections in a row will do" with scenarios {
+  set_time_limit(5m)
+  compare([:next_day, :correct(0, each(0..shifts.size)), :correct(0, each(0..shifts.size))])
 }
 
 test "the lists agree when a prayer is moved twice on the day that it was prayed" with scenarios {
@@ -196,11 +206,19 @@ fn take_step(edit real: Real, edit plain: PlainDiary, step: Step) {
     }
     :correct(calendar, how) => {
       was = plain.almanacs[calendar].new_year
-      new_year = was + [1, -1, 2, 365][how]
+      new_year = was + shifts[how]
       entry = Entry { name: calendar_names[calendar], new_year: date_of(was) }
       change = Edit.of(entry, Entry { ..entry, new_year: date_of(new_year) })
-      _ = office.send(Server.corrections.correct(real.calendar_ids[calendar], change))
+      id = real.calendar_ids[calendar]
+      effect = office.send(Server.corrections.effect(id, date_of(new_year)))
+      _ = office.send(Server.corrections.correct(id, change))
+
+      // What the office was told beforehand is what happens.
+      before = copy plain
       plain.correct(calendar, new_year)
+      expect effect.released == before.duties.size - plain.duties.size
+      expect real.lines(effect.missed).map(it => (it.day, it.request else never))
+        == before.lost_in(plain)
     }
     :next_day => pass_days(edit real, edit plain, 1)
     :next_month => pass_days(edit real, edit plain, 30)

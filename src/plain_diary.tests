@@ -164,3 +164,18 @@ pub fn PlainDiary.correct(edit self, calendar: Int, new_year: Int) {
   almanac.new_year = new_year
   @drop_impossible_duties()
 }
+
+// The coming prayers that a correction loses. One isn't lost if its request still has a prayer on
+// that date, or has one for the same day of the temple's year within half a year of it.
+pub fn PlainDiary.lost_in(self, corrected: PlainDiary) -> List<(Int, Int)> {
+  @prayers(@today, 365).filter(((day, request)) => {
+    calendar = @requests[request].wish.calendar
+    for other in max(0, day - 182)..=day + 182 {
+      is_same_day =
+        corrected.almanacs[calendar].positions[other] == @almanacs[calendar].positions[day]
+      if (other == day or is_same_day) and corrected.has_prayer(request, other) { return false }
+    }
+
+    true
+  })
+}
