@@ -35,7 +35,7 @@ The diary:
 - When a priest is away, is disabled or gets another role, the ceremonies that he can't now pray are flagged again. He doesn't get them back by returning. He can have 100 absences to come.
 - Assigning for a year, or sharing out a day, never takes another prayer from its priest. A shared-out prayer goes to the free priest who has the fewest ceremonies that day.
 - A ceremony can be ticked off on its day or later, and the tick can be taken back, unless it's today's and its priest is no longer on duty.
-- Any year's new year will do for a calendar. Correcting it moves the prayers from today on, or from tomorrow if one of today's has been prayed. Those that move lose their priests. One that would move into the past is skipped, and the administrator is shown those first. The latest correction holds from its first day, even if an earlier one was to start after that. Saving the same new year again, or another year's, moves nothing.
+- Any year's new year will do for a calendar. Correcting it moves the prayers from today on, or from tomorrow if one of today's has been prayed. Those that move lose their priests. One that would move into the past, or to before its request starts, is skipped. The administrator is shown those first, apart from any whose request still has a prayer on that date, or had one for the same day in the last half year. The latest correction holds from its first day, even if an earlier one was to start after that. Saving the same new year again, or another year's, moves nothing.
 - Everyone is sent each calendar's corrections. So one that starts tomorrow shows that some ceremony by that calendar was prayed today, though not whose.
 - After a correction, the diary labels each earlier date with the day that it had then. The day of a passing is found by the corrected new year, however long ago it was.
 - A calendar can be removed only if nobody has ever asked for a prayer by it.

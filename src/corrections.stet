@@ -4,7 +4,7 @@ import calls { Edit }
 import time { Date }
 import server/backend { Now, Staff }
 import ../share/dates { DiaryDate }
-import ../share/temple_year
+import ../share/temple_year { Day }
 import ./access { Filed }
 import ./calendars
 import ./prayers { Prayer }
@@ -13,7 +13,7 @@ import ./state { Calendar, CalendarName, State }
 pub data Entry { name: CalendarName, new_year: DiaryDate }
 
 // `days_later` is negative if the dates move earlier. `released` prayers lose their priests, and
-// `missed` are those that would move to a date which has already passed.
+// `missed` are those that would move to a date which has passed, or before their request starts.
 pub data Effect { days_later: Int, released: Int, missed: List<Prayer> }
 
 export query effect(staff: Staff, db: State, now: Now, id: Text, new_year: DiaryDate) -> Effect {
@@ -23,17 +23,38 @@ export query effect(staff: Staff, db: State, now: Now, id: Text, new_year: Diary
   Effect {
     days_later: shift(saved.new_year, new_year),
     released: stale_bookings(db, requests, corrected).size,
-    missed: prayers.of_requests(db, requests, days_lost(saved, corrected, from)),
+    missed: lost_prayers(db, requests, saved, corrected, from),
   }
 }
 
-// The dates whose prayers would move to before `from`. They don't all move equally far if an
-// earlier correction has yet to start.
-fn days_lost(saved: Calendar, corrected: Calendar, from: Date) -> List<Date> {
-  dates.days_from(from, 182).filter(date => {
-    days_later = shift(saved.new_year_on(date), corrected.new_year_on(date))
-    dates.plus_days(date, days_later) < from
+// A prayer is lost if its request would have none on that date, nor on a nearby one that has the
+// same day. A monthly prayer may keep its date, and a repeated one may have been said already.
+fn lost_prayers(
+  db: State,
+  requests: [Filed],
+  saved: Calendar,
+  corrected: Calendar,
+  from: Date,
+) -> List<Prayer> {
+  // Later dates move to tomorrow at the soonest, by when every request has started.
+  moves = dates.days_from(from, max_shift + 1)
+    .map(date => (date, nearby_dates_of(saved.day_on(date), corrected, date)))
+
+  var lost = requests.flat_map(filed => {
+    emptied = moves.filter(((date, others)) => {
+      not filed.request.falls_on(corrected, date)
+        and not others.any(other => filed.request.falls_on(corrected, other))
+    })
+
+    prayers.of_request(db, filed, emptied.map(it => it.0))
   })
+
+  lost.sort_by(prayer => (prayer.date, Int(prayer.geh)))
+  lost
+}
+
+fn nearby_dates_of(day: Day, calendar: Calendar, near: Date) -> List<Date> {
+  dates.days_from(dates.plus_days(near, -max_shift), 365).filter(it => calendar.day_on(it) == day)
 }
 
 export mutation correct(
@@ -107,11 +128,13 @@ fn with_new_year(saved: Calendar, new_year: DiaryDate, from: Date) -> Calendar {
   saved.corrected(new_year, from)
 }
 
+const max_shift = 182
+
 // Whole years make no difference, so this is the shorter way round.
 fn shift(from: Date, to: Date) -> Int {
   claim -182 <= result <= 182 and (time.days_between(from, to) - result) % 365 == 0
 
-  (time.days_between(from, to) + 182).floor_mod(365) - 182
+  (time.days_between(from, to) + max_shift).floor_mod(365) - max_shift
 }
 
 fn requests_by(db: State, staff: Staff, calendar_id: Str) -> List<Filed> {

@@ -44,10 +44,10 @@ view Consequences(effect: Effect) {
     return
   }
   <p class="alert warning">
-    "Every coming prayer by this calendar will move {@distance} {@direction}. {effect.released.with_noun("prayer", "prayers")} will need a priest again. Earlier dates stay on record."
+    "This calendar's coming days, and their prayers, will move {@distance} {@direction}. {effect.released.with_noun("prayer", "prayers")} will need a priest again. Earlier dates stay on record."
   </p>
   if not effect.missed.is_empty() {
-    <p>"These would move to a date that has passed, so please speak to their families:"</p>
+    <p>"These would be skipped, so please speak to their families:"</p>
     <ul class="missed">
       for prayer in effect.missed key key_of(prayer) {
         <li>"{title_of(prayer)}, {dates.short(prayer.date)} ({prayer.family})"</li>

@@ -176,8 +176,10 @@ def check(office):
     was = {"name": "Shahenshahi", "new_year": str(NEW_YEARS["Shahenshahi"])}
     booked, new_year = len(diary.bookings), dt.date(2024, 8, 16)
     change = {"was": was, "now": {**was, "new_year": str(new_year)}}
+    effect = office.timed("corrections/effect", id=calendar_ids["Shahenshahi"], new_year=str(new_year))
     office.timed("corrections/correct", id=calendar_ids["Shahenshahi"], change=change)
     diary.correct("Shahenshahi", new_year)
+    assert effect == {"days_later": 1, "released": booked - len(diary.bookings), "missed": []}, effect
     assert 0 < len(diary.bookings) < booked
     compare(office, diary, shared_dates)
 
