@@ -1,6 +1,7 @@
 import test_tabs { BrowserTab, css }
 import server/scenarios { TestClient, anonymous, wait }
 import ./account { joined }
+import ./duties { ticking }
 import ./main { play }
 import ./people { invited }
 import ./request_pages
@@ -165,6 +166,18 @@ test "a corrected name keeps its priest, and a new day needs one afresh" with sc
     expect tab.texts(css(".upcoming time"))[..2] == ["Tue 2 Mar 2027", "Thu 1 Apr 2027"]
     expect tab.texts(css(".upcoming .badge"))[0] == "Needs a priest"
     expect tab.texts(css(".requests a")) == ["Baj for Dinshaw"]
+  })
+}
+
+test "a change isn't previewed for today once today's ceremony has been prayed"
+    with scenarios, test_tabs {
+  play(() => {
+    busy = busy_day()
+    busy.temple.assign(busy.jal, "2027-03-01", busy.kotwal)
+    busy.temple.office.send(ticking(busy.jal, "2027-03-01"))
+    tab = busy.mistry.open_tab("/requests/{busy.jal}/edit")
+    tab.click("Aiwisruthrem")
+    expect tab.texts(css(".preview li"))[0] == "Wednesday 31 March 2027"
   })
 }
 
