@@ -181,6 +181,34 @@ test "a change isn't previewed for today once today's ceremony has been prayed"
   })
 }
 
+type Earlier = nothing | assigned | prayed | prayed_and_moved
+
+test "the dates that are previewed for a change are those that the family then has"
+    with scenarios, test_tabs {
+  set_time_limit(2m)
+  play(() => {
+    (temple, mistry, (_, kotwal)) = (open_temple(), joined("mistry"), invited("kotwal", :priest))
+    (details, earlier) = (temple.details("Dinshaw"), each(Earlier.all))
+    id = ask(mistry, details)
+    if earlier is not :nothing { temple.assign(id, "2027-03-01", kotwal) }
+    if earlier is :prayed | :prayed_and_moved { temple.office.send(ticking(id, "2027-03-01")) }
+    if earlier is :prayed_and_moved {
+      change = Edit.of(details, Details { ..details, geh: :uzirin })
+      _ = mistry.send(Server.requests.update(id, change))
+    }
+
+    newest = mistry.send(Server.request_pages.mine()).last() else never
+    tab = mistry.open_tab("/requests/{newest.standing.id}/edit")
+    tab.type("Note for the priest", "Also for Jal")
+    tab.click(each("Every month", "Kadmi", "Aiwisruthrem"))
+    previewed = tab.texts(css(".preview li"))
+    tab.click("Save")
+
+    to_come = mistry.send(Server.prayers.upcoming()).filter(it => not it.is_prayed)
+    expect previewed == to_come[..6].map(it => dates.long(it.date))
+  })
+}
+
 test "the office enters a request for a family, and finds it among everyone's"
     with scenarios, test_tabs {
   play(() => {
