@@ -96,6 +96,17 @@ pub fn a_requests_page_keeps_the_secret(
   proved require is_outsider(user, a, b)
   claim result
 
+  found = outcome(() => access.request(a, user, id))
+  found_in_b = outcome(() => access.request(b, user, id))
+  prove identical(found, found_in_b)
+  if found is :replied(filed) {
+    today = dates.today(now)
+    prove identical(a.bookings.row((today, filed.id)), b.bookings.row((today, filed.id)))
+    (from_a, from_b) = (requests.stop_date(a, filed, today), requests.stop_date(b, filed, today))
+    prove time.days_between(today, from_a) == time.days_between(today, from_b)
+    prove identical(from_a, from_b)
+  }
+
   in_a = outcome(() => request_pages.one(user, a, now, id))
   in_b = outcome(() => request_pages.one(user, b, now, id))
   proof_only(identical(in_a, in_b))

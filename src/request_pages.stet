@@ -40,8 +40,13 @@ export query all(staff: Staff, db: State, now: Now) -> List<Summary> {
   summaries(db, access.all_requests(db, staff), dates.today(now))
 }
 
-// `earlier` has the latest first.
-pub data RequestPage { summary: Summary, upcoming: List<Prayer>, earlier: List<Prayer> }
+// `earlier` has the latest first. A new calendar, day or period would start on `changes_from`.
+pub data RequestPage {
+  summary: Summary,
+  upcoming: List<Prayer>,
+  earlier: List<Prayer>,
+  changes_from: Date,
+}
 
 export query one(user: User, db: State, now: Now, id: Text) -> RequestPage {
   (filed, today) = (access.request(db, user, id), dates.today(now))
@@ -53,5 +58,6 @@ export query one(user: User, db: State, now: Now, id: Text) -> RequestPage {
     summary: summary(db, filed, days_ahead),
     upcoming: prayers.of_request(db, filed, days_ahead),
     earlier: prayers.of_request(db, filed, days_past),
+    changes_from: requests.stop_date(db, filed, today),
   }
 }

@@ -104,7 +104,7 @@ fn end(edit db: State, filed: Filed, today: Date) -> Date {
 
 // That's today, unless today's ceremony has already been prayed, perhaps under the request that
 // this one took over from.
-fn stop_date(db: State, filed: Filed, today: Date) -> Date {
+pub fn stop_date(db: State, filed: Filed, today: Date) -> Date {
   claim result >= today and result >= filed.request.schedule.starts
 
   is_prayed = db.bookings.get((today, filed.id))?.is_prayed == true

@@ -43,7 +43,7 @@ view NewRequestScreen() at "/ask" in Shell {
         <button type="button" on.click={router.push("/")}>"Cancel"</button>
       </footer>
     </form>
-    <DatesPreview draft={@draft} versions={@versions} today={@today}/>
+    <DatesPreview draft={@draft} versions={@versions} from={@today}/>
   </div>
 }
 
@@ -101,6 +101,6 @@ view EditRequestScreen(id: Text) at "/requests/{id}/edit" in Shell {
         <button type="button" on.click={router.push("/requests/{id}")}>"Cancel"</button>
       </footer>
     </form>
-    <DatesPreview draft={@draft} versions={@versions} today={@today}/>
+    <DatesPreview draft={@draft} versions={@versions} from={@page.changes_from}/>
   </div>
 }

@@ -149,7 +149,7 @@ view DayFinder(version: Version, on.choose: Recurrence) {
 }
 
 // Shows the dates as they're chosen, by the same arithmetic as the server's.
-pub view DatesPreview(draft: Draft<Details>, versions: List<Version>, today: Date) {
+pub view DatesPreview(draft: Draft<Details>, versions: List<Version>, from: Date) {
   live version = versions.first_where(it => it.id == draft.calendar_id.value())
 
   <aside class="card stack preview" aria-live="polite">
@@ -157,7 +157,7 @@ pub view DatesPreview(draft: Draft<Details>, versions: List<Version>, today: Dat
     if @version is some(chosen) and draft.recurrence.value() is some(recurrence) {
       <p class="muted">"{recurrence.label()}, by the {chosen.name} calendar."</p>
       <ol class="list">
-        for date in recurrence.next_dates(chosen, today, 6) key "{date}" {
+        for date in recurrence.next_dates(chosen, from, 6) key "{date}" {
           <li>{dates.long(date)}</li>
         }
       </ol>
