@@ -42,6 +42,19 @@ test "a priest who's away isn't offered, or given a share of the day" with scena
   })
 }
 
+test "days away that span years say so" with scenarios, test_tabs {
+  play(() => {
+    _ = busy_day()
+    kotwal = signed_in("kotwal")
+    for first in ["2027-03-01", "2032-03-01"] {
+      _ = kotwal.send(Server.absences.add(none, date(first), date("2032-03-05")))
+    }
+
+    expect kotwal.open_tab("/duties").texts(css(".absences li > div"))
+      == ["Mon 1 Mar 2027 to Fri 5 Mar 2032", "Mon 1 Mar to Fri 5 Mar 2032"]
+  })
+}
+
 test "a priest who leaves at midday keeps what he has prayed" with scenarios {
   play(() => {
     (busy, kotwal) = (busy_day(), signed_in("kotwal"))
