@@ -47,6 +47,8 @@ pub view AbsencesPanel(absences: List<Absence>, priest_id: Text?) {
 }
 
 fn describe(absence: Absence) -> Text {
-  if absence.first == absence.last { return dates.with_year(absence.first) }
-  "{dates.short(absence.first)} to {dates.with_year(absence.last)}"
+  Absence { first, last } = absence
+  if first == last { return dates.with_year(first) }
+  from = if first.year == last.year { dates.short(first) } else { dates.with_year(first) }
+  "{from} to {dates.with_year(last)}"
 }
