@@ -32,7 +32,7 @@ The diary:
 - A new name, ceremony or note keeps a request's priests, and shows on its earlier dates too. A new calendar, day or period stops the request and starts another, which needs priests afresh. That starts tomorrow if today's ceremony has been prayed, however often it's changed again today.
 - A family is one account. It can make 300 requests in all, counting stopped ones, and the office can add more. Disabling the account doesn't stop its prayers.
 - A priest can be assigned as soon as he's invited. Inviting someone again sends a new link, and is refused if it names another role. An invitation can't be withdrawn once the diary has that person's prayers.
-- When a priest is away, is disabled or gets another role, the ceremonies that he can't now pray are flagged again. He doesn't get them back by returning. He can have 100 absences to come.
+- When a priest is away, is disabled or gets another role, the ceremonies that he can't now pray are flagged again. He doesn't get them back by returning. Disabling him or giving him another role also forgets his days away. He can have 100 absences to come.
 - Assigning for a year, or sharing out a day, never takes another prayer from its priest. A shared-out prayer goes to the free priest who has the fewest ceremonies that day.
 - A ceremony can be ticked off on its day or later, and the tick can be taken back, unless it's today's and its priest is no longer on duty.
 - Any year's new year will do for a calendar. Correcting it moves the prayers from today on, or from tomorrow if one of today's has been prayed. Those that move lose their priests. One that would move into the past, or to before its request starts, is skipped. The administrator is shown those first, apart from any whose request still has a prayer on that date, or had one for the same day in the last half year. The latest correction holds from its first day, even if an earlier one was to start after that. Saving the same new year again, or another year's, moves nothing.

@@ -97,7 +97,9 @@ test "a priest can have a prayer for a year, apart from where he's busy or it's 
     busy.temple.assign(busy.dinshaw, "2027-04-30", busy.dastur)
     tab = busy.temple.office.open_tab("/diary")
     tab.click("Assign a priest to Baj for Dinshaw on Mon 1 Mar")
-    tab.click("Also give him this prayer for the next year, wherever he's free")
+    tab.click(
+      "Also give him this prayer for the next year, wherever it has no priest and he's free"
+    )
     tab.click("Assign kotwal")
     expect tab.is_visible("11 prayers assigned. 1 couldn't be, for want of a free priest.")
     expect busy.mistry.open_tab("/requests/{busy.dinshaw}").texts(css(".badge"))

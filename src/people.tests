@@ -94,6 +94,7 @@ test "the office opens a priest's list, and is warned before he's taken off duty
     tab.click("People")
     tab.click("Change kotwal@example.com")
     tab.click("Disable")
+    expect tab.has_text(css("dialog"), "His days away will be forgotten.")
     tab.click("Take him off duty")
     tab.click("Needed")
     expect tab.texts(css("td .prayer-title")) == ["Baj for Dinshaw", "Baj for Jal", "Baj for Perin"]

@@ -84,7 +84,7 @@ view AssignDialog(prayer: Prayer, on.close, on.choose: Choice, on.release) {
       </hgroup>
       <label>
         <input type="checkbox" checked={edit @for_a_year}/>
-        "Also give him this prayer for the next year, wherever he's free"
+        "Also give him this prayer for the next year, wherever it has no priest and he's free"
       </label>
       match @candidates {
         none => <p class="muted">"Finding who's free…"</p>
