@@ -75,6 +75,12 @@ pub State is saved_state.Stored {
     )
     proved require kept_record
 
+    kept_to_come = tx.keeps_rule(
+      "a priest is only given a ceremony that's still to be prayed",
+      books_only_whats_to_come(before, after, today),
+    )
+    proved require kept_to_come
+
     kept_on_duty = tx.keeps_rule(
       "only a serving priest is given a ceremony, and not while he's away",
       books_only_serving_priests(before, after, today),
@@ -130,10 +136,12 @@ fn keeps_schedules(before: State, after: State) -> Bool {
   })
 }
 
-// A request keeps its schedule, so only its `stops` could add or lose an earlier date.
+// A new request has no earlier dates. An old one keeps its schedule, so only its `stops` could add
+// or lose one.
 fn keeps_earlier_dates(before: State, after: State, today: Date) -> Bool {
   after.requests.all_changes(before.requests, (_, old_row, new_row) => {
-    (some(was), some(now)) = (old_row, new_row) else return true
+    now = new_row else return true
+    was = old_row else return unseal(now) is some(it) and it.schedule.starts >= today
     min(today, unseal(now)?.stops else today) == min(today, unseal(was)?.stops else today)
   })
 }
@@ -173,6 +181,14 @@ fn keeps_the_record(before: State, after: State, today: Date) -> Bool {
     was = old_row else return true
     is_open = key.0 >= today and not was.is_prayed
     is_open or new_row?.priest_id == was.priest_id
+  })
+}
+
+// The next rule lets off what's on record, so this keeps a booking from starting out that way.
+fn books_only_whats_to_come(before: State, after: State, today: Date) -> Bool {
+  after.bookings.all_changes(before.bookings, (key, old_row, new_row) => {
+    booking = new_row else return true
+    old_row?.priest_id == booking.priest_id or (key.0 >= today and not booking.is_prayed)
   })
 }
 

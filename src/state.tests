@@ -60,6 +60,7 @@ test "only an administrator can change the calendars" {
 
 fn put_request(edit db: State, id: Str, family_id: Str, change: fn(edit Request)) {
   var request = sample_request()
+  if not db.requests.has(id) { request.schedule.starts = date("2027-03-01") }
   change(edit request)
   db.requests.put(id, Private(family_id, request))
 }
@@ -199,6 +200,26 @@ test "a prayer whose day has passed keeps its date, even if it never had a pries
   var stopped = sample_state()
   stop_jal(edit stopped, date("2027-01-15"))
   expect rule_broken(stopped, "office", :administrator, db => stop_jal(edit db, none)) == rule
+}
+
+test "a new request can't start in the past" {
+  expect office_breaks(db => put_request(edit db, "new", "wadia", _ => {})) is none
+  expect office_breaks(db => put_request(edit db, "new", "wadia", it => {
+    it.schedule.starts = date("2027-02-28")
+  })) == "a prayer whose day has passed keeps its date"
+}
+
+test "nobody is put down for a ceremony that has passed, or as having already prayed one" {
+  rule = "a priest is only given a ceremony that's still to be prayed"
+  priest_id = each("dastur", "mistry")
+  expect office_breaks(db => book(edit db, "2027-01-30", "jal", priest_id)) == rule
+  expect office_breaks(db => {
+    db.bookings.put((date("2027-03-01"), "jal"), Booking {
+      priest_id,
+      geh: :havan,
+      is_prayed: true,
+    })
+  }) == rule
 }
 
 test "a ceremony that was prayed today keeps its priest" {
