@@ -4,6 +4,7 @@ import time { Date }
 import unicode
 import server/backend { Now, Staff, Tx, User }
 import ../share/dates { DiaryDate }
+import ../share/temple_year
 import ../share/versions { Version }
 import ./state { Calendar, CalendarName, State }
 
@@ -29,6 +30,16 @@ export mutation add(
   name: CalendarName,
   new_year: DiaryDate,
 ) {
+  // It counts every date from the new year that was entered.
+  claim if succeeds {
+    any id: Text {
+      (old db).calendars.row(id) is none
+        and db.calendars.row(id) is some(added)
+        and added.name == name
+        and every date: Date { added.day_on(date) == temple_year.day_on(new_year, date) }
+    }
+  }
+
   check_name_is_free(db, name)
   db.calendars.insert(tx.new_id(), Calendar { name, new_year })
 }

@@ -10,6 +10,11 @@ pub table Role.rank(self) -> Int {
   :administrator => 5
 }
 
+// Every rule about who may do what compares with the administrator's rank.
+claim every role: Role {
+  (role.rank() >= Role.administrator.rank()) == (role is :administrator)
+}
+
 pub fn with_rank(rank: Int) -> Role {
   Role.all.filter(role => role.rank() <= rank).max_by(role => role.rank()) else :family
 }

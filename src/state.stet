@@ -165,6 +165,11 @@ pub fn State.is_busy(self, priest_id: Str, date: Date, geh: Geh) -> Bool {
 }
 
 pub fn State.is_present(self, priest_id: Str, date: Date) -> Bool {
+  // The rules and the code both call this, so only this claim would notice a mistake in it.
+  claim result
+    == (@priests.row(priest_id) is some(serving)
+      and every away in serving.absences { date < away.first or date > away.last })
+
   @priests.get(priest_id) is some(priest) and not priest.absences.any(it => it.covers(date))
 }
 
