@@ -43,7 +43,7 @@ Every change that the server can make, each of which is also checked as it's sav
 - Only an administrator can change a calendar, assign a priest, add or remove one, or say that another is away.
 - Only its family or an administrator can make or change a request, and its calendar always exists.
 
-Stopping a request, correcting a calendar, going away and leaving each take the priests off just the affected ceremonies that are yet to be prayed. That's proved of the four functions that do it, and not of every change.
+It's also proved that no change leaves a priest down for a prayer that it stops or moves, or for a coming ceremony on a day when it makes him absent. The first of those takes it that the server's clock never goes back past a dawn. That nobody else is taken off is proved of the four functions that release priests, for stopping a request, correcting a calendar, going away and leaving, and not of every change.
 
 Privacy:
 - No reply or refusal that a family or a priest gets from the diary depends on a request that isn't theirs and that they aren't down to pray, or on who prays it. src/privacy.stet proves that of each query and mutation about requests, prayers, daily lists, absences and calendars that's open to them, so a new one needs a proof of its own.
@@ -51,9 +51,7 @@ Privacy:
 
 That proof is about one call at a time. It doesn't cover what a call saves, the accounts' routes, or that the office's routes refuse everyone else, which are tested. Nothing covers how long a reply takes, or when an open page is told to refresh.
 
-## What's only checked or tested
-Two rules are checked as each change is saved, and aren't proved of every change: that no priest stays down for a prayer that has stopped or moved, and that a priest who leaves or goes away is taken off his ceremonies.
-
+## What's only tested
 The rest is tested, including that valid requests, assignments and corrections are accepted, and the sharing out of a day:
 - Scenes run the real page and server as several people, with stale screens, races, lost replies and crashes.
 - Generated histories are played on the server and on a plain diary that shares none of its code. After each step, the lists' dates, priests and counts have to agree, and so does what a correction's dialog said would be lost.

@@ -52,6 +52,8 @@ export mutation remove(_: Staff, edit db: State, seen: Seen<Version>) {
     fail calls.invalid("Families have asked for prayers by {saved.name}, so it has to stay.")
   }
 
+  // The rules' proofs need this, to see that no ceremony loses its calendar.
+  prove every request_id: Text { db.saved_request(request_id)?.schedule.calendar_id != id }
   db.calendars.remove(id)
 }
 

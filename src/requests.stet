@@ -99,6 +99,14 @@ fn end(edit db: State, filed: Filed, today: Date) -> Date {
   stops = stop_date(db, filed, today)
   db.requests.put(filed.id, Private(filed.family_id, Request { ..filed.request, stops }))
   take_priests_off(edit db, filed.id, today)
+
+  // The rules' proofs need this: a ceremony that keeps its priest comes before the request stops.
+  prove every key: (Date, Text) {
+    if key.1 == filed.id and db.bookings.row(key) is some(it) {
+      key.0 < stops or (it.is_prayed and key.0 > today)
+    }
+  }
+
   stops
 }
 
@@ -106,6 +114,7 @@ fn end(edit db: State, filed: Filed, today: Date) -> Date {
 // this one took over from.
 pub fn stop_date(db: State, filed: Filed, today: Date) -> Date {
   claim result >= today and result >= filed.request.schedule.starts
+  claim if db.bookings.row((today, filed.id))?.is_prayed == true { result > today }
 
   is_prayed = db.bookings.get((today, filed.id))?.is_prayed == true
   max(filed.request.schedule.starts, if is_prayed { dates.plus_days(today, 1) } else { today })

@@ -91,6 +91,15 @@ pub State is saved_state.Stored {
       "a priest who leaves or goes away is taken off his ceremonies",
       releases_absent_priests(before, after, today),
     )
+
+    // That guard and the one for stale bookings also refuse rows that were wrong already, and a
+    // proof starts from any rows. So what's proved is that no change makes a booking wrong. The
+    // tests that break a rule on purpose skip this.
+    if not tx.skips_proof {
+      proved require after.has_no_newly_absent_priests(before, today)
+      proved require after.has_no_newly_stopped_bookings(before, today)
+      proved require after.has_no_newly_moved_bookings(before, today)
+    }
   }
 
   // These are true of all the rows. They're also tested when a new release starts.
@@ -264,6 +273,37 @@ pub spec fn State.needs_priest_on(self, id: Str, date: Date) -> Bool {
 }
 
 pub spec fn State.request_ids(self) -> [Text] { @requests.entries().map(entry => entry.0) }
+
+spec fn State.has_no_newly_absent_priests(self, before: State, today: Date) -> Bool {
+  every key: (Date, Text) {
+    if @bookings.row(key) is some(it) and key.0 >= today and not it.is_prayed {
+      if before.is_present(it.priest_id, key.0) { @is_present(it.priest_id, key.0) }
+    }
+  }
+}
+
+// A request keeps its schedule, so a prayer can only go in these two ways. Both let off a tick on a
+// later date, which would need the clock to have gone back.
+
+spec fn State.has_no_newly_stopped_bookings(self, before: State, today: Date) -> Bool {
+  every key: (Date, Text) {
+    if @bookings.row(key) is some(it) and @saved_request(key.1)?.stops is some(stop) {
+      key.0 < stop or before.saved_request(key.1)?.stops == stop or (it.is_prayed and key.0 > today)
+    }
+  }
+}
+
+spec fn State.has_no_newly_moved_bookings(self, before: State, today: Date) -> Bool {
+  every key: (Date, Text) {
+    if @bookings.row(key) is some(it)
+        and (key.0 <= today or not it.is_prayed)
+        and before.has_prayer_on(key.1, key.0)
+        and before.saved_request(key.1) is some(request) {
+      @calendars.row(request.schedule.calendar_id) is some(calendar)
+        and request.falls_on(calendar, key.0)
+    }
+  }
+}
 
 // A loop that assigns priests keeps these two true, and the rules follow from them.
 
