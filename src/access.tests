@@ -10,7 +10,7 @@ import ./people { id_of, invited }
 import ./requests { Details, Standing }
 import ./temple { Temple, ask, assigning, open_temple, temple_for }
 import ./corrections
-import ./assignments
+import ./assignments { Assignment }
 
 // This fails if a user can see or change what's another's, or use what's only for staff. It finds
 // each export by itself. What's meant to be shared is listed here.
@@ -65,6 +65,11 @@ fn set_up_users(name: Str) -> Customer {
   _ = priest.send(Server.duties.list(none, none))
   priest.send(ticking(request_id, "2027-03-01"))
   _ = admin.send(assigning(request_id, "2027-03-31", priest_id))
+
+  // This one is undone, so that the test can send it again as someone else.
+  _ = admin.send(assigning(request_id, "2027-04-30", priest_id))
+  seen = Assignment { request_id, date: date("2027-04-30"), priest_id }
+  admin.send(Server.assignments.release(Seen.of(seen)))
   Customer {
     people: [user],
     staff: [copy admin, copy priest],  // A priest sees the requests that he prays for.
