@@ -1,3 +1,4 @@
+import tasks
 import test_tabs { css, open_tab }
 import server/scenarios { TestClient, anonymous, checkpoint, day, wait }
 import ./account { mailed_code, signed_in }
@@ -62,6 +63,21 @@ test "an admin can disable another, even the first, but not themselves" with sce
     ann.send(Server.people.set_disabled(id_of(ann, "admin"), true))
     expect first.send(Server.people.list()) fails e and e.kind is :signed_out
     expect ann.send(Server.people.set_disabled(ann_id, true)) fails e and e.kind is :forbidden
+  })
+}
+
+test "of two admins who remove each other at once, one is left" with scenarios {
+  play(() => {
+    ((ann, ann_id), first) = (invited("ann", :administrator), signed_in("admin"))
+    calls_at_once = [
+      ann.new_call(Server.people.set_disabled(id_of(ann, "admin"), true)),
+      first.new_call(Server.people.set_role(ann_id, :family)),
+    ]
+
+    simulate(only: [], () => {
+      _ = tasks.map_index(2, i => calls_at_once[i].send())
+      expect [ann, first].count(it => it.post_call(Server.people.list()).status() == 200) == 1
+    })
   })
 }
 
