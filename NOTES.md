@@ -1,11 +1,17 @@
 # Notes
 
 ## Open questions
+The first four can hurt someone as the app stands, so please answer them before it goes online.
+
+- **Should anyone be able to join?** They can, with any address that gets mail, and each account can make 300 requests. Those are flagged and shared out like real ones, and the office can only stop them one at a time, since disabling an account doesn't. With 150 such accounts, Needed and that day's diary won't open, and with 200, nor will Requests. A script makes that many in a minute. Setting `anyone_may_join` to false in share/joining.stet closes this, and the office then invites each family. Otherwise it needs a way to approve or clear an account's requests.
+- **Should a correction repeat or skip a prayer?** Moving a new year later brings back the days that have just passed, so a yearly prayer that was said yesterday can be due again tomorrow, and the dialog doesn't mention it. Moving it earlier skips days, so a yearly prayer can be lost for that year, and the dialog's list is the only record. Instead, a prayer that has been said could be left out, and a skipped one put on the first day that's left.
+- **Should a new name or ceremony change the record?** It shows on a request's earlier dates too, which suits a misspelling. But a family can put in another person or ceremony, and the diary then says that a priest prayed what he never did. He can also read each later note, by opening a date that he had. Instead, earlier dates could keep the words that they had.
+- **Should a priest's days away outlast his being off duty?** Disabling him or changing his role forgets them, even if it's undone at once, so he can then be given a ceremony while he's away. Instead, they could be kept for his return.
+- **May everyone learn that some ceremony was prayed today?** A correction starts tomorrow if one by that calendar has been, and everyone is sent its first day. That doesn't show whose it was, but in a small temple they might guess. Starting every correction tomorrow would hide it, and leave today's dates wrong.
 - **Does the temple keep the Fasli calendar?** That one adds a leap day, but the brief says that the year always has 365 days. So no version has one here, and a Fasli new year would have to be corrected after each 29 February.
-- **Which date does Ushahin belong to?** It runs from midnight to dawn, and the temple's day begins at dawn. It's listed last under the date on which its day began, and says which morning it falls on.
+- **Which date does Ushahin belong to?** It runs from midnight to dawn, and the temple's day begins at dawn. It's listed last under the date on which its day began, and says which morning it falls on. Days away go by the same date, so a priest who's away on the 2nd can still have the Ushahin that's early on the 2nd.
 - **When is dawn?** The diary turns to a new day at 6:00 in Mumbai, all year round.
 - **Is a monthly prayer said on the five Gatha days?** They're in no month, so it isn't. It comes twelve times a year, and a Gatha day can be chosen for a yearly prayer.
-- **Should a prayer be said again if a correction brings its day back?** Moving a new year later repeats the days that have just passed, so their prayers come round again, and need priests.
 - **Can a ceremony need several priests?** Each has one here.
 
 ## Rules that always hold
@@ -23,12 +29,12 @@ The diary:
 - A priest never has two ceremonies in one period.
 - A prayer without a priest is flagged, and keeps its date.
 - A priest is only ever down for a prayer that really falls on that date and in that period.
-- Nobody is given a ceremony unless he's a serving priest, and isn't away that day.
+- Nobody is given a ceremony unless he's a serving priest, and isn't away that day. Nobody is given one whose day has passed.
 - A ceremony that has been prayed, or whose day has passed, stays in the diary with its priest. One that never had a priest stays too.
 
 ## Other rules
 - A request counts from the day on which it's made, even if that day's period is over. Today's priests can be changed until the next dawn.
-- A request that's stopped has no prayers from that day on, unless that day's has been prayed. Its earlier dates stay on record.
+- A request that's stopped has no prayers from that day on, unless that day's has been prayed, and then it stays even if the tick is taken back. Its earlier dates stay on record.
 - A new name, ceremony or note keeps a request's priests, and shows on its earlier dates too. A new calendar, day or period stops the request and starts another, which needs priests afresh. That starts tomorrow if today's ceremony has been prayed, however often it's changed again today.
 - A family is one account. It can make 300 requests in all, counting stopped ones, and the office can add more. Disabling the account doesn't stop its prayers.
 - A priest can be assigned as soon as he's invited. Inviting someone again sends a new link, and is refused if it names another role. An invitation can't be withdrawn once the diary has that person's prayers.
@@ -36,6 +42,5 @@ The diary:
 - Assigning for a year, or sharing out a day, never takes another prayer from its priest. A shared-out prayer goes to the free priest who has the fewest ceremonies that day.
 - A ceremony can be ticked off on its day or later, and the tick can be taken back, unless it's today's and its priest is no longer on duty.
 - Any year's new year will do for a calendar. Correcting it moves the prayers from today on, or from tomorrow if one of today's has been prayed. Those that move lose their priests. One that would move into the past, or to before its request starts, is skipped. The administrator is shown those first, apart from any whose request still has a prayer on that date, or had one for the same day in the last half year. The latest correction holds from its first day, even if an earlier one was to start after that. Saving the same new year again, or another year's, moves nothing.
-- Everyone is sent each calendar's corrections. So one that starts tomorrow shows that some ceremony by that calendar was prayed today, though not whose.
 - After a correction, the diary labels each earlier date with the day that it had then. The day of a passing is found by the corrected new year, however long ago it was.
 - A calendar can be removed only if nobody has ever asked for a prayer by it.

@@ -25,7 +25,7 @@ The proofs take the word of Stet's store and its sign-in, and say nothing of a c
 The calendar:
 - The year begins on the date that was entered, and has twelve months of thirty days and then five Gatha days. Between corrections, no day is skipped or repeated, and a day comes back after exactly 365, whatever leap days lie between.
 - A correction that's saved holds from today on, or from tomorrow if one of that calendar's ceremonies has been prayed today, whatever corrections came before. It changes no earlier day and no other calendar. Saving the same new year, or another year's, changes no day at all. What the dialog says beforehand is only tested.
-- The copy of a calendar that's made for the page gives every date the same day as the server does, and the compiler stops a screen from calling the uncorrected conversion itself. That each screen shows the right day is only tested, and so are the dates that the request form previews.
+- The copy of a calendar that's made for the page gives every date the same day as the server does, and the compiler stops a screen from calling the uncorrected conversion itself. Any screen can still call the two helpers that go by the latest new year alone, for the day of a passing and a calendar's list of months. That each screen shows the right day is only tested, and so are the dates that the request form previews.
 - The diary turns to a new day at 6:00 in Mumbai, in any year from 1900 to 2199.
 
 The lists, each of which is given to whoever may ask for it, and shows its prayers just as they're saved:
@@ -37,22 +37,22 @@ The lists, each of which is given to whoever may ask for it, and shows its praye
 The order of each list, the weeks that a month shows, a priest's counts for the week and his next date are only tested. So are the choice of a request's first and last dates, and the range of dates on its own page.
 
 Every change that the server can make, each of which is also checked as it's saved:
-- A priest is never given two ceremonies in one period, or put down for a prayer on a date or in a period that isn't the prayer's. Nobody is given one unless he's on the list of serving priests, and isn't away. Keeping that list in step with the accounts is only tested.
-- A ceremony that's ticked off, or whose day has passed, keeps its priest. None is ticked off early, or by anyone but its priest or an administrator.
-- No change to a request adds or removes a date that has passed.
+- A priest is never given two ceremonies in one period, or put down for a prayer on a date or in a period that isn't the prayer's. Nobody is given one unless it's still to be prayed, he's on the list of serving priests, and he isn't away. Keeping that list in step with the accounts is only tested.
+- A ceremony that's ticked off, or whose day has passed, keeps its priest, though its request's name, ceremony and note can still change. None is ticked off early, or by anyone but its priest or an administrator.
+- Making, changing or stopping a request never adds or removes a date that has passed.
 - Only an administrator can change a calendar, assign a priest, add or remove one, or say that another is away.
 - Only its family or an administrator can make or change a request, and its calendar always exists.
 
-It's also proved that no change leaves a priest down for a prayer that it stops or moves, or for a coming ceremony on a day when it makes him absent. The first of those takes it that the server's clock never goes back past a dawn. That nobody else is taken off is proved of the four functions that release priests, for stopping a request, correcting a calendar, going away and leaving, and not of every change.
+It's also proved that no change leaves a priest down for a prayer that it stops or moves, or for a coming ceremony on a day when it makes him absent. The first of those takes it that the server's clock never goes back past a dawn. That nobody else is taken off is proved of the four functions that release priests, for stopping a request, correcting a calendar, going away and leaving, and not of every change. Sending an invitation takes no priest off anything.
 
 Privacy:
 - No reply or refusal that a family or a priest gets from the diary depends on a request that isn't theirs and that they aren't down to pray, or on who prays it. src/privacy.stet proves that of each query and mutation about requests, prayers, daily lists, absences and calendars that's open to them, so a new one needs a proof of its own.
 - Outside the rules, only two functions can look inside a saved request. One opens it only for its family or an administrator, and the other only for an administrator or the priest who's down for it on that date.
 
-That proof is about one call at a time. It doesn't cover what a call saves, the accounts' routes, or that the office's routes refuse everyone else, which are tested. Nothing covers how long a reply takes, or when an open page is told to refresh.
+That proof is about one call at a time. It doesn't cover what a call saves, the accounts' routes, or that the office's routes refuse everyone else, which are tested. It takes the calendars to be public, though a correction's first day shows whether any ceremony by that calendar had been prayed. Nothing covers how long a reply takes, or when an open page is told to refresh.
 
 ## What's only tested
-The rest is tested, including that valid requests, assignments and corrections are accepted, and the sharing out of a day:
+The rest is tested, including that valid requests, assignments and corrections are accepted, that a request is saved as it was asked for, and the sharing out of a day:
 - Scenes run the real page and server as several people, with stale screens, races, lost replies and crashes.
 - Generated histories are played on the server and on a plain diary that shares none of its code. After each step, the lists' dates, priests and counts have to agree, and so does what a correction's dialog said would be lost.
 - Scenes are played in two worlds, in one of which a request is made, renamed, moved, stopped, given a priest or prayed. Another family and a priest with ceremonies of his own have to get the same replies in both.
@@ -62,6 +62,8 @@ The rest is tested, including that valid requests, assignments and corrections a
 The tables are extra/data_table, and the dialogs, toasts, menus and the family picker are Stet's widgets. A day's prayers and a family's dates are short lists in a fixed order, so they don't use data_table. The month and the week are links with addresses, so they don't use widgets/tabs.
 
 ## Putting it online
+First read the open questions in NOTES.md. As it stands, a stranger can join and fill the diary.
+
 For a hosting service, run `stet release --verify --target x86_64-linux-gnu` and then `stet deploy docker`, which adds a Dockerfile and out/backup. Ship everything in out/, and give it these settings. `stet doc DEPLOY BACKUPS` has the rest.
 - HOST=0.0.0.0 serves other machines, and PORT is 8080 by default. HOSTS lists the names that people call it by, separated by commas, such as notes.example.com or a router's nas.lan or nas.fritz.box. The server refuses any other, apart from an address or a local name such as localhost.
 - STET_BEHIND_PROXY=https says that a proxy in front of it handles TLS. With no proxy, as on a local network, set it to `none`. Passwords and cookies then travel unencrypted.
