@@ -1,18 +1,12 @@
 # Notes
 
 ## Open questions
-The first four can hurt someone as the app stands, so please answer them before it goes online.
+These can hurt someone as the app stands, so please answer them before it goes online.
 
 - **Should anyone be able to join?** They can, with any address that gets mail, and each account can make 300 requests. Those are flagged and shared out like real ones, and the office can only stop them one at a time, since disabling an account doesn't. With 150 such accounts, Needed and that day's diary won't open, and with 200, nor will Requests. A script makes that many in a minute. Setting `anyone_may_join` to false in share/joining.stet closes this, and the office then invites each family. Otherwise it needs a way to approve or clear an account's requests.
 - **Should a correction repeat or skip a prayer?** Moving a new year later brings back the days that have just passed, so a yearly prayer that was said yesterday can be due again tomorrow, and the dialog doesn't mention it. Moving it earlier skips days, so a yearly prayer can be lost for that year, and the dialog's list is the only record. Instead, a prayer that has been said could be left out, and a skipped one put on the first day that's left.
 - **Should a new name or ceremony change the record?** It shows on a request's earlier dates too, which suits a misspelling. But a family can put in another person or ceremony, and the diary then says that a priest prayed what he never did. He can also read each later note, by opening a date that he had. Instead, earlier dates could keep the words that they had.
 - **Should a priest's days away outlast his being off duty?** Disabling him or changing his role forgets them, even if it's undone at once, so he can then be given a ceremony while he's away. Instead, they could be kept for his return.
-- **May everyone learn that some ceremony was prayed today?** A correction starts tomorrow if one by that calendar has been, and everyone is sent its first day. That doesn't show whose it was, but in a small temple they might guess. Starting every correction tomorrow would hide it, and leave today's dates wrong.
-- **Does the temple keep the Fasli calendar?** That one adds a leap day, but the brief says that the year always has 365 days. So no version has one here, and a Fasli new year would have to be corrected after each 29 February.
-- **Which date does Ushahin belong to?** It runs from midnight to dawn, and the temple's day begins at dawn. It's listed last under the date on which its day began, and says which morning it falls on. Days away go by the same date, so a priest who's away on the 2nd can still have the Ushahin that's early on the 2nd.
-- **When is dawn?** The diary turns to a new day at 6:00 in Mumbai, all year round.
-- **Is a monthly prayer said on the five Gatha days?** They're in no month, so it isn't. It comes twelve times a year, and a Gatha day can be chosen for a yearly prayer.
-- **Can a ceremony need several priests?** Each has one here.
 
 ## Rules that always hold
 Who may see and do what:
@@ -33,6 +27,15 @@ The diary:
 - A ceremony that has been prayed, or whose day has passed, stays in the diary with its priest. One that never had a priest stays too.
 
 ## Other rules
+The owner has settled these:
+- No calendar has a leap day, not even the Fasli. A Fasli new year would have to be corrected after each 29 February.
+- The diary turns to a new day at 6:00 in Mumbai, all year round.
+- Ushahin is listed last under the date before its morning, and says which morning that is. Days away go by the same date, so a priest who's away on the 2nd can still have the Ushahin that's early on the 2nd.
+- A monthly prayer isn't said on a Gatha day, so it comes twelve times a year. A Gatha day can be chosen for a yearly prayer.
+- A ceremony has one priest.
+- Everyone is sent a correction's first day, which shows whether some ceremony by that calendar had been prayed that day, though not whose.
+
+The rest:
 - A request counts from the day on which it's made, even if that day's period is over. Today's priests can be changed until the next dawn.
 - A request that's stopped has no prayers from that day on, unless that day's has been prayed, and then it stays even if the tick is taken back. Its earlier dates stay on record.
 - A new name, ceremony or note keeps a request's priests, and shows on its earlier dates too. A new calendar, day or period stops the request and starts another, which needs priests afresh. That starts tomorrow if today's ceremony has been prayed, however often it's changed again today.
