@@ -9,6 +9,11 @@ limits src/main.stet
   may edit ($DATA or data) including $MORE_DATA
   // That would let a route off three of the proofs in src/rules.stet.
   nobody may use server/saved_state.Tx.skip_proof
+  // Each would make an account without the office's mailed invitation.
+  nobody may use server/backend.sign_up, server/backend.sign_up_with_code
+  nobody may use server/members.sign_up, server/members.sign_up_and_log_in, server/members.sign_up_by_name
+  nobody may use server/members.sign_up_with_identity, server/members.sign_up_as_guest
+  nobody may use server/members.add_account, server/members.add_admin_from_env, server/password_reset.invite_by_hand
 
 // The sites that the page may load from or send to. It checks each address against this as it runs (stet doc NEEDS, Pages).
 limits site

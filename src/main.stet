@@ -10,6 +10,8 @@ import server/compression
 import server/config
 import server/earlier_pages
 import server/http
+import server/members
+import server/password_reset
 import server/private_rows
 import server/saved_state
 import ./access
@@ -20,6 +22,10 @@ import ./state { database }
 
 // Nothing else can look inside a saved request. This doesn't cover a copy of what's in one.
 claim never uses private_rows.read_as except [access.open_request, access.duty, state.unseal]
+
+// Only these two make an account. package.stet rules out the library's other ways to make one.
+claim never uses password_reset.invite except [people.Invitation.save]
+claim never uses members.add_admin_from_env_with except [people.add_first_admin]
 
 fn main() {
   system.private_file_modes()  // so that this machine's other users can't read what it saves
