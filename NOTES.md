@@ -3,14 +3,14 @@
 ## Open questions
 These can hurt someone as the app stands, so please answer them before it goes online.
 
-- **Should anyone be able to join?** They can, with any address that gets mail, and each account can make 300 requests. Those are flagged and shared out like real ones, and the office can only stop them one at a time, since disabling an account doesn't. With 150 such accounts, Needed and that day's diary won't open, and with 200, nor will Requests. A script makes that many in a minute. Setting `anyone_may_join` to false in share/joining.stet closes this, and the office then invites each family. Otherwise it needs a way to approve or clear an account's requests.
 - **Should a correction repeat or skip a prayer?** Moving a new year later brings back the days that have just passed, so a yearly prayer that was said yesterday can be due again tomorrow, and the dialog doesn't mention it. Moving it earlier skips days, so a yearly prayer can be lost for that year, and the dialog's list is the only record. Instead, a prayer that has been said could be left out, and a skipped one put on the first day that's left.
 - **Should a new name or ceremony change the record?** It shows on a request's earlier dates too, which suits a misspelling. But a family can put in another person or ceremony, and the diary then says that a priest prayed what he never did. He can also read each later note, by opening a date that he had. Instead, earlier dates could keep the words that they had.
 - **Should a priest's days away outlast his being off duty?** Disabling him or changing his role forgets them, even if it's undone at once, so he can then be given a ceremony while he's away. Instead, they could be kept for his return.
 
 ## Rules that always hold
 Who may see and do what:
-- A visitor can join or sign in, and sees nothing else. Whoever joins is a family.
+- Nobody new gets an account unless the office invites them, apart from the administrator whom ADMIN_EMAIL adds. An attempt to join is refused, and sends no mail.
+- A visitor can sign in, is told that a new family should ask the office, and sees nothing else.
 - A family sees only its own requests, and no count or refusal gives away another's. Only it or an administrator can make, change or stop them.
 - A priest sees the ceremonies that he's been given, and no others. He can tick those off and say when he's away. He can ask for prayers as any family does.
 - An administrator sees everything. Only an administrator enters calendars, assigns priests and gives roles.

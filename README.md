@@ -12,7 +12,7 @@ NOTES.md has the rules, and the questions that the brief left open.
 
     ADMIN_EMAIL=you@example.com ADMIN_PASSWORD=a-long-password stet run --watch
 
-Open http://127.0.0.1:8081 and sign in. Enter a calendar, such as Shahenshahi with a new year of 15 August 2026, and invite your priests from People. Families can join by themselves. Until mail is set up, each code and invitation is printed in the terminal. The server also starts with no settings, but then has no administrator. This and the tests need Node 22.15 or later, and one script needs Python 3.
+Open http://127.0.0.1:8081 and sign in. Enter a calendar, such as Shahenshahi with a new year of 15 August 2026, and invite your priests and families from People, since nobody can join by themselves. Until mail is set up, each invitation is printed in the terminal. The server also starts with no settings, but then has no administrator. This and the tests need Node 22.15 or later, and one script needs Python 3.
 
     stet prove --thorough
     stet test --thorough --scripts
@@ -45,6 +45,9 @@ Every change that the server can make, each of which is also checked as it's sav
 
 It's also proved that no change leaves a priest down for a prayer that it stops or moves, or for a coming ceremony on a day when it makes him absent. The first of those takes it that the server's clock never goes back past a dawn. That nobody else is taken off is proved of the four functions that release priests, for stopping a request, correcting a calendar, going away and leaving, and not of every change. Sending an invitation takes no priest off anything.
 
+Accounts:
+- The compiler lets only two functions call those of Stet's that make an account: the invitation, and the one that reads ADMIN_EMAIL. That only the office can invite is tested.
+
 Privacy:
 - No reply or refusal that a family or a priest gets from the diary depends on a request that isn't theirs and that they aren't down to pray, or on who prays it. src/privacy.stet proves that of each query and mutation about requests, prayers, daily lists, absences and calendars that's open to them, so a new one needs a proof of its own.
 - Outside the rules, only two functions can look inside a saved request. One opens it only for its family or an administrator, and the other only for an administrator or the priest who's down for it on that date.
@@ -62,7 +65,7 @@ The rest is tested, including that valid requests, assignments and corrections a
 The tables are extra/data_table, and the dialogs, toasts, menus and the family picker are Stet's widgets. A day's prayers and a family's dates are short lists in a fixed order, so they don't use data_table. The month and the week are links with addresses, so they don't use widgets/tabs.
 
 ## Putting it online
-First read the open questions in NOTES.md. As it stands, a stranger can join and fill the diary.
+First read the open questions in NOTES.md.
 
 For a hosting service, run `stet release --verify --target x86_64-linux-gnu` and then `stet deploy docker`, which adds a Dockerfile and out/backup. Ship everything in out/, and give it these settings. `stet doc DEPLOY BACKUPS` has the rest.
 - HOST=0.0.0.0 serves other machines, and PORT is 8080 by default. HOSTS lists the names that people call it by, separated by commas, such as notes.example.com or a router's nas.lan or nas.fritz.box. The server refuses any other, apart from an address or a local name such as localhost.

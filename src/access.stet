@@ -68,7 +68,7 @@ pub fn all_requests(db: State, staff: Staff) -> List<Filed> {
   db.requests.all().keys().map(id => request(db, user, id))
 }
 
-// Anyone can join, so this keeps one account from flooding the diary. It counts stopped requests.
+// This keeps one account from flooding the diary. It counts stopped requests.
 const max_requests = 300
 
 // Families often telephone, so an administrator can ask on behalf of any of them.

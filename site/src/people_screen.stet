@@ -31,7 +31,7 @@ view PeopleScreen() at "/people" in Shell {
   <title>"People"</title>
   <hgroup>
     <h1>"People"</h1>
-    <p>"Families can also join by themselves. Priests have to be given their role."</p>
+    <p>"Families and priests join by your invitation."</p>
   </hgroup>
   <div class="main-and-side">
     <div>
