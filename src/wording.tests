@@ -1,0 +1,117 @@
+// What becomes of a request's dates when its name, ceremony or note changes.
+import calls { Edit }
+import test_tabs { BrowserTab, css }
+import server/scenarios { TestClient, day, kill, start, wait }
+import ../share/dates { date }
+import ./account { joined, signed_in }
+import ./duties { ticking }
+import ./main { play }
+import ./people { invited }
+import ./prayers
+import ./request_pages
+import ./requests { Details }
+import ./temple { Temple, ask, open_temple }
+
+data Scene { temple: Temple, mistry: TestClient, kotwal: TestClient, id: Text }
+
+// The Mistrys have one request, a monthly Baj for Dinshaw, and Kotwal is down for these dates.
+fn baj_for_dinshaw(kotwals_dates: [Str]) -> Scene {
+  (temple, mistry) = (open_temple(), joined("mistry"))
+  (kotwal, kotwal_id) = invited("kotwal", :priest)
+  id = ask(mistry, temple.details("Dinshaw"))
+  for on in kotwals_dates { temple.assign(id, on, kotwal_id) }
+  Scene { temple, mistry, kotwal, id }
+}
+
+fn Scene.change(self, name: Str, note: Str = "") {
+  was = @mistry.send(Server.request_pages.one(@id)).summary.standing.details
+  change = Edit.of(was, Details { ..was, in_memory_of: name, note })
+  _ = @mistry.send(Server.requests.update(@id, change))
+}
+
+// The request's first three dates, each with its name, note and priest.
+fn Scene.record(self) -> List<Text> {
+  page = @mistry.send(Server.request_pages.one(@id))
+  (page.earlier.reversed() + page.upcoming)[..3].map(
+    it => "{it.date} {it.in_memory_of} ({it.note}) {it.priest?.name else "flagged"}"
+  )
+}
+
+// The title and any note in a list's row, counted from 1.
+fn words_in(tab: BrowserTab, row: Int) -> List<Text> {
+  tab.texts(css(".prayer:nth-child({row}) :is(.prayer-title, .note)"))
+}
+
+test "a ceremony that was prayed keeps its words on every screen" with scenarios, test_tabs {
+  play(() => {
+    scene = baj_for_dinshaw(["2027-03-01", "2027-03-31"])
+    scene.kotwal.send(ticking(scene.id, "2027-03-01"))
+    family = scene.mistry.open_tab("/requests/{scene.id}/edit")
+    family.type("In memory of", "Jal")
+    family.type("Ceremony", "Afringan")
+    family.type("Note for the priest", "Ring first")
+    form = family.screen()
+    family.click("Save")
+    expect family.texts(css(".requests a")) == ["Afringan for Jal"]
+
+    (office, priest) = (scene.temple.office.open_tab("/"), scene.kotwal.open_tab("/"))
+    for is_prayed in [true, false] {
+      scene.kotwal.send(ticking(scene.id, "2027-03-01", is_prayed))
+      for (tab, screen) in [(office, "/diary"), (priest, "/duties")] {
+        tab.visit("{screen}?date=2027-03-01")
+        expect words_in(tab, 1) == ["Baj for Dinshaw"]
+        tab.visit("{screen}?date=2027-03-31")
+        expect words_in(tab, 1) == ["Afringan for Jal", "Ring first"]
+      }
+
+      for screen in ["/prayers", "/requests/{scene.id}"] {
+        family.visit(screen)
+        expect words_in(family, 1) == ["Baj for Dinshaw"]
+        expect words_in(family, 2) == ["Afringan for Jal", "Ring first"]
+        expect family.texts(css(".prayer .badge"))[1] == "kotwal"
+      }
+
+      office.visit("/requests")
+      cells = office.texts(css("tbody td"))
+      expect cells[0] == "Afringan for Jal" and cells[5] == "Wed 31 Mar 2027"
+    }
+
+    expect form.contains("This change will count from Tuesday 2 March 2027.")
+  })
+}
+
+test "each date keeps the words that it had, and a priest gets only those of his own"
+    with scenarios, test_tabs {
+  play(() => {
+    scene = baj_for_dinshaw(["2027-03-01"])
+    form = scene.mistry.open_tab("/requests/{scene.id}/edit")
+    said = form.screen()
+    form.close()
+    scene.change("Dinsha")
+    expect scene.record()[0] == "2027-03-01 Dinsha () kotwal"
+
+    wait(day)
+    scene.change("Dinsha", note: "Please don't phone")
+    sent = [
+      scene.kotwal.post_call(Server.duties.list(none, date("2027-03-01"))),
+      scene.kotwal.post_call(Server.duties.list(none, date("2027-03-31"))),
+      scene.kotwal.post_call(Server.request_pages.one(scene.id)),
+      scene.kotwal.post_call(Server.request_pages.mine()),
+      scene.kotwal.post_call(Server.prayers.upcoming()),
+    ]
+    expect sent[0].contains("Dinsha") and not sent.any(reply => reply.contains("phone"))
+
+    wait(30 * day)
+    later = Scene { ..scene, mistry: signed_in("mistry") }
+    later.change("Rusi")
+    kill()
+    start([])
+    expect later.record() == [
+      "2027-03-01 Dinsha () kotwal",
+      "2027-03-31 Dinsha (Please don't phone) flagged",
+      "2027-04-30 Rusi () flagged",
+    ]
+
+    expect said.contains("This change will count from Monday 1 March 2027.")
+  })
+}
