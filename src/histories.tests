@@ -4,7 +4,7 @@ import calls { Edit, Seen }
 import time { Date }
 import server/scenarios { Reply, day, wait }
 import ../share/dates { date }
-import ../share/temple_names { Geh, Roj }
+import ../share/temple_names { Ceremony, Geh, Roj }
 import ./absences
 import ./assignments { Assignment }
 import ./calendars
@@ -24,6 +24,7 @@ type Pick = Int where 0 <= it <= 3
 type Step =
   | ask(Pick, Geh)
   | move(Pick, Pick)
+  | reword(Pick, Ceremony)
   | stop(Pick)
   | assign(Pick, Bool)
   | share_out(Pick)
@@ -47,7 +48,11 @@ test "no priest is ever booked twice, and the past never changes" (steps: [Step;
       booked = after.filter_map(it => it.priest.map(priest => (priest.id, it.date, Int(it.geh))))
       expect Set.of(booked).size == booked.size
       expect on_record(after, today(busy), step) == on_record(before, today(busy), step)
-      if step is :assign(_, _) | :share_out(_) | :go_away(_, _) | :set_disabled(_, _) {
+      if step is :reword(_, _)
+          | :assign(_, _)
+          | :share_out(_)
+          | :go_away(_, _)
+          | :set_disabled(_, _) {
         expect after.map(it => (it.request_id, it.date))
           == before.map(it => (it.request_id, it.date))
       }
@@ -64,10 +69,10 @@ fn diary_so_far(busy: BusyDay) -> List<Prayer> {
 }
 
 // A tick adds to the record, or takes from it.
-fn on_record(listed: [Prayer], today: Date, step: Step) -> List<(Text, Date, Text?)> {
+fn on_record(listed: [Prayer], today: Date, step: Step) -> List<Prayer> {
   listed
     .filter(it => it.date < today or (it.is_prayed and step is not :tick(_, _)))
-    .map(it => (it.request_id, it.date, it.priest?.id))
+    .map(it => Prayer { ..it, is_prayed: false })
 }
 
 // Returns none if there was nothing to send.
@@ -81,6 +86,11 @@ fn take_step(busy: BusyDay, listed: [Prayer], step: Step) -> Reply? {
       office.post_call(
         Server.requests.update(was.id, Edit.of(was.details, details(busy, days, :havan)))
       )
+    }
+    :reword(pick, ceremony) => {
+      was = standing(busy, try coming.get(pick))
+      now = Details { ..was.details, in_memory_of: "Rusi {pick}", ceremony, note: ceremony.label }
+      office.post_call(Server.requests.update(was.id, Edit.of(was.details, now)))
     }
     :stop(pick) =>
       office.post_call(Server.requests.stop(Seen.of(standing(busy, try coming.get(pick)))))

@@ -1,11 +1,11 @@
 // Plays the same history on the real server and in plain_diary.tests. Both have to accept the same
-// steps, and after each one, every list has to have the dates and priests that the plain one gives.
+// steps, and after each one, every list has to have the plain one's dates, words and priests.
 import calls { Edit, Seen }
 import time { Date }
 import server/scenarios { Reply, TestClient, wait }
 import ../share/dates { date }
 import ../share/recurrence { Recurrence }
-import ../share/temple_names { Gatha, Geh, Mah, Roj }
+import ../share/temple_names { Ceremony, Gatha, Geh, Mah, Roj }
 import ../share/temple_year { MonthDay }
 import ./absences { Absence }
 import ./account { signed_in }
@@ -33,10 +33,16 @@ type Shift = Int where 0 <= it < shifts.size
 // A prayer on the temple's day that's `days_ahead` of today. A Gatha day's is always yearly.
 data Choice { calendar: Either, days_ahead: Pick, is_yearly: Bool, period: Either }
 
+// Each differs from the first in one way.
+const wordings: [(Str, Ceremony, Str); 4] = [
+  ("Soli", :baj, ""), ("Jal", :baj, ""), ("Soli", :afringan, ""), ("Soli", :baj, "Ring first"),
+]
+
 // A `request` is counted back from the newest, and a `prayer` on from yesterday's first.
 type Step =
   | ask(family: Either, choice: Choice)
-  | change(request: Pick, choice: Choice)
+  | change(request: Pick, choice: Choice, words: Pick)
+  | reword(request: Pick, words: Pick)
   | stop(request: Pick)
   | assign(prayer: Pick, priest: Either, for_a_year: Bool)
   | release(prayer: Pick)
@@ -79,7 +85,19 @@ test "the office is told what any two corrections in a row will do" with scenari
 }
 
 test "the lists agree when a prayer is moved twice on the day that it was prayed" with scenarios {
-  compare([:change(3, Choice { ..todays_roj, period: 1 }), :change(0, todays_roj), :next_month])
+  compare([
+    :change(3, Choice { ..todays_roj, period: 1 }, 0),
+    :change(0, todays_roj, 0),
+    :next_month,
+  ])
+}
+
+test "the lists agree through new words that overtake each other" with scenarios {
+  compare([
+    :reword(3, 1), :tick(0, false), :reword(3, 1), :reword(3, 2), :tick(0, true), :reword(3, 3),
+    :reword(3, 0), :next_day, :correct(0, 2), :reword(3, 1), :next_month, :reword(3, 2),
+    :change(3, todays_roj, 3), :next_day, :reword(0, 0), :stop(0), :reword(0, 1),
+  ])
 }
 
 test "the lists agree as priests come and go" with scenarios {
@@ -144,27 +162,21 @@ fn take_step(edit real: Real, edit plain: PlainDiary, step: Step) {
       wish = wish_for(plain, choice)
       plain.ask(family, wish)
       real.request_ids.push(
-        real.families[family].send(Server.requests.add(none, real.details(wish)))
+        real.families[family].send(Server.requests.add(none, real.details(wish, 0)))
       )
     }
-    :change(back, choice) => {
+    :change(back, choice, words) => {
       (request, wish) = (plain.requests.size - 1 - back, wish_for(plain, choice))
-      family = copy real.families[plain.requests[request].family]
-      change = Edit.of(real.details(plain.requests[request].wish), real.details(wish))
-      reply = family.post_call(Server.requests.update(real.request_ids[request], change))
-      agree(reply, plain.change(request, wish))
-      if plain.requests.size > real.request_ids.size {
-        newest = family.send(Server.request_pages.mine()).last() else never
-        real.request_ids.push(newest.standing.id)
-      }
+      change_request(edit real, edit plain, request, wish, words)
+    }
+    :reword(back, words) => {
+      request = plain.requests.size - 1 - back
+      wish = plain.requests[request].wish
+      change_request(edit real, edit plain, request, wish, words)
     }
     :stop(back) => {
       request = plain.requests.size - 1 - back
-      seen = Standing {
-        id: real.request_ids[request],
-        details: real.details(plain.requests[request].wish),
-      }
-
+      seen = real.standing(plain, request)
       agree(office.post_call(Server.requests.stop(Seen.of(seen))), plain.stop(request))
     }
     :assign(pick, priest, for_a_year) => {
@@ -225,6 +237,18 @@ fn take_step(edit real: Real, edit plain: PlainDiary, step: Step) {
   }
 }
 
+fn change_request(edit real: Real, edit plain: PlainDiary, request: Int, wish: Wish, words: Int) {
+  (family, was) =
+    (copy real.families[plain.requests[request].family], real.standing(plain, request))
+  change = Edit.of(was.details, real.details(wish, words))
+  reply = family.post_call(Server.requests.update(was.id, change))
+  agree(reply, plain.change(request, wish, words))
+  if plain.requests.size > real.request_ids.size {
+    newest = family.send(Server.request_pages.mine()).last() else never
+    real.request_ids.push(newest.standing.id)
+  }
+}
+
 // A refusal is never a broken rule, which would be a 500.
 fn agree(reply: Reply, is_accepted: Bool) {
   expect (reply.status() == 200) == is_accepted and reply.status() < 500
@@ -254,7 +278,7 @@ fn wish_for(plain: PlainDiary, choice: Choice) -> Wish {
   }
 }
 
-fn Real.details(self, wish: Wish) -> Details {
+fn Real.details(self, wish: Wish, words: Int) -> Details {
   recurrence: Recurrence = match wish.repeat {
     :every_month(roj) => :monthly(Roj.all[roj])
     :every_year(position) if position >= 360 => :on_gatha(Gatha.all[position - 360])
@@ -263,7 +287,13 @@ fn Real.details(self, wish: Wish) -> Details {
   }
 
   (calendar_id, geh) = (@calendar_ids[wish.calendar], Geh.all[wish.period])
-  Details { in_memory_of: "Soli", ceremony: :baj, calendar_id, recurrence, geh, note: "" }
+  (in_memory_of, ceremony, note) = wordings[words]
+  Details { in_memory_of, ceremony, calendar_id, recurrence, geh, note }
+}
+
+fn Real.standing(self, plain: PlainDiary, request: Int) -> Standing {
+  details = @details(plain.requests[request].wish, plain.latest_words(request))
+  Standing { id: @request_ids[request], details }
 }
 
 fn Real.seen(self, plain: PlainDiary, request: Int, day: Int) -> Seen<Assignment> {
@@ -274,13 +304,14 @@ fn Real.seen(self, plain: PlainDiary, request: Int, day: Int) -> Seen<Assignment
 // ## The lists
 
 // A prayer, in the plain diary's terms.
-data Line { day: Int, request: Int?, period: Int, priest: Int?, is_prayed: Bool }
+data Line { day: Int, request: Int?, period: Int, words: Int?, priest: Int?, is_prayed: Bool }
 
 fn Real.lines(self, listed: [Prayer]) -> List<Line> {
   listed.map(it => Line {
     day: day_of(it.date),
     request: @request_ids.find(it.request_id),
     period: Int(it.geh),
+    words: wordings.find((it.in_memory_of[..], it.ceremony, it.note[..])),
     priest: it.priest.map(priest => @priest_ids.find(priest.id) else never),
     is_prayed: it.is_prayed,
   })
@@ -289,7 +320,8 @@ fn Real.lines(self, listed: [Prayer]) -> List<Line> {
 fn expected(plain: PlainDiary, first_day: Int, days: Int) -> List<Line> {
   plain.prayers(first_day, days).map(((day, request)) => {
     (period, duty) = (plain.requests[request].wish.period, plain.duty(request, day))
-    Line { day, request, period, priest: duty?.priest, is_prayed: duty?.is_prayed == true }
+    words = plain.words_on(request, day)
+    Line { day, request, period, words, priest: duty?.priest, is_prayed: duty?.is_prayed == true }
   })
 }
 

@@ -1,12 +1,13 @@
 // A slow, plain diary, written from NOTES.md. It calls none of the program's code, and has to stay
 // that way. A day is a number, counted from 1 March 2027, and so is each family, priest and
-// request.
+// request, and each choice of words: a name, a ceremony and a note.
 
 // A position is how many days of the temple's year come before a day.
 pub type Repeat = every_month(roj: Int) | every_year(position: Int)
 
 pub data Wish { calendar: Int, repeat: Repeat, period: Int }
 pub data Asked { family: Int, wish: Wish, first_day: Int, stop_day: Int? = none }
+pub data Wording { request: Int, first_day: Int, words: Int }
 pub data Duty { day: Int, request: Int, priest: Int, is_prayed: Bool = false }
 
 // Like a printed almanac, it has the position of every day, and a correction reprints some of them.
@@ -21,6 +22,7 @@ pub data PlainDiary {
   almanacs: List<Almanac>,
   today: Int = 0,
   requests: List<Asked> = [],
+  wordings: List<Wording> = [],  // in the order in which they were given
   duties: List<Duty> = [],
   is_serving: List<Bool> = [true, true],
   days_away: List<(Int, Int)> = [],  // a priest and a day
@@ -46,6 +48,14 @@ pub fn PlainDiary.prayers(self, first_day: Int, days: Int) -> List<(Int, Int)> {
   }
 
   found.sorted_by(((day, request)) => (day, @requests[request].wish.period, request))
+}
+
+pub fn PlainDiary.words_on(self, request: Int, day: Int) -> Int {
+  @wordings.last_where(it => it.request == request and it.first_day <= day)?.words else never
+}
+
+pub fn PlainDiary.latest_words(self, request: Int) -> Int {
+  @wordings.last_where(it => it.request == request)?.words else never
 }
 
 pub fn PlainDiary.duty(self, request: Int, day: Int) -> Duty? {
@@ -83,6 +93,7 @@ fn PlainDiary.drop_impossible_duties(edit self) {
 // Each that returns a Bool says whether it's accepted.
 
 pub fn PlainDiary.ask(edit self, family: Int, wish: Wish) {
+  @wordings.push(Wording { request: @requests.size, first_day: @today, words: 0 })
   @requests.push(Asked { family, wish, first_day: @today })
 }
 
@@ -94,11 +105,20 @@ pub fn PlainDiary.stop(edit self, request: Int) -> Bool {
   true
 }
 
-pub fn PlainDiary.change(edit self, request: Int, wish: Wish) -> Bool {
-  if wish == @requests[request].wish { return @requests[request].stop_day is none }
+fn PlainDiary.reword(edit self, request: Int, words: Int) -> Bool {
+  if @requests[request].stop_day is not none { return false }
+  first_day = @today + Int(@duty(request, @today)?.is_prayed == true)
+  if words != @latest_words(request) { @wordings.push(Wording { request, first_day, words }) }
+  true
+}
+
+pub fn PlainDiary.change(edit self, request: Int, wish: Wish, words: Int) -> Bool {
+  if wish == @requests[request].wish { return @reword(request, words) }
   if not @stop(request) { return false }
   was = @requests[request]
-  @requests.push(Asked { family: was.family, wish, first_day: was.stop_day else never })
+  first_day = was.stop_day else never
+  @wordings.push(Wording { request: @requests.size, first_day, words })
+  @requests.push(Asked { family: was.family, wish, first_day })
   true
 }
 
