@@ -4,7 +4,6 @@
 These can hurt someone as the app stands, so please answer them before it goes online.
 
 - **Should a correction repeat or skip a prayer?** Moving a new year later brings back the days that have just passed, so a yearly prayer that was said yesterday can be due again tomorrow, and the dialog doesn't mention it. Moving it earlier skips days, so a yearly prayer can be lost for that year, and the dialog's list is the only record. Instead, a prayer that has been said could be left out, and a skipped one put on the first day that's left.
-- **Should a new name or ceremony change the record?** It shows on a request's earlier dates too, which suits a misspelling. But a family can put in another person or ceremony, and the diary then says that a priest prayed what he never did. He can also read each later note, by opening a date that he had. Instead, earlier dates could keep the words that they had.
 - **Should a priest's days away outlast his being off duty?** Disabling him or changing his role forgets them, even if it's undone at once, so he can then be given a ceremony while he's away. Instead, they could be kept for his return.
 
 ## Rules that always hold
@@ -12,7 +11,7 @@ Who may see and do what:
 - Nobody new gets an account unless the office invites them, apart from the administrator whom ADMIN_EMAIL adds. An attempt to join is refused, and sends no mail.
 - A visitor can sign in, is told that a new family should ask the office, and sees nothing else.
 - A family sees only its own requests, and no count or refusal gives away another's. Only it or an administrator can make, change or stop them.
-- A priest sees the ceremonies that he's been given, and no others. He can tick those off and say when he's away. He can ask for prayers as any family does.
+- A priest sees the ceremonies that he's been given, and no others, and is sent only the words of those dates. He can tick those off and say when he's away. He can ask for prayers as any family does.
 - An administrator sees everything. Only an administrator enters calendars, assigns priests and gives roles.
 
 The calendar:
@@ -25,6 +24,7 @@ The diary:
 - A priest is only ever down for a prayer that really falls on that date and in that period.
 - Nobody is given a ceremony unless he's a serving priest, and isn't away that day. Nobody is given one whose day has passed.
 - A ceremony that has been prayed, or whose day has passed, stays in the diary with its priest. One that never had a priest stays too.
+- While a ceremony is ticked off, and once its day has passed, its name, ceremony and note don't change.
 
 ## Other rules
 The owner has settled these:
@@ -38,7 +38,10 @@ The owner has settled these:
 The rest:
 - A request counts from the day on which it's made, even if that day's period is over. Today's priests can be changed until the next dawn.
 - A request that's stopped has no prayers from that day on, unless that day's has been prayed, and then it stays even if the tick is taken back. Its earlier dates stay on record.
-- A new name, ceremony or note keeps a request's priests, and shows on its earlier dates too. A new calendar, day or period stops the request and starts another, which needs priests afresh. That starts tomorrow if today's ceremony has been prayed, however often it's changed again today.
+- A new name, ceremony or note counts from today, or from tomorrow if that request's ceremony today is ticked off, and the form says which. Earlier dates keep their words, even a misspelling. It's still one request, with the same dates and priests.
+- The latest change gives all three of its words to every date from its first day on, even if an earlier change was to start after that. Taking a tick back changes no words, and nor does saving the same words again.
+- A request goes by its latest words, and its next date in Requests is the next that has them. A family's list gives each date's own words, and so does the request's page if any of them differ.
+- A new calendar, day or period stops the request and starts another, which needs priests afresh. That starts tomorrow if today's ceremony has been prayed, however often it's changed again today.
 - A family is one account. It can make 300 requests in all, counting stopped ones, and the office can add more. Disabling the account doesn't stop its prayers.
 - A priest can be assigned as soon as he's invited. Inviting someone again sends a new link, and is refused if it names another role. An invitation can't be withdrawn once the diary has that person's prayers.
 - When a priest is away, is disabled or gets another role, the ceremonies that he can't now pray are flagged again. He doesn't get them back by returning. Disabling him or giving him another role also forgets his days away. He can have 100 absences to come.

@@ -38,7 +38,7 @@ The order of each list, the weeks that a month shows, a priest's counts for the 
 
 Every change that the server can make, each of which is also checked as it's saved:
 - A priest is never given two ceremonies in one period, or put down for a prayer on a date or in a period that isn't the prayer's. Nobody is given one unless it's still to be prayed, he's on the list of serving priests, and he isn't away. Keeping that list in step with the accounts is only tested.
-- A ceremony that's ticked off, or whose day has passed, keeps its priest, though its request's name, ceremony and note can still change. None is ticked off early, or by anyone but its priest or an administrator.
+- A ceremony that's ticked off, or whose day has passed, keeps its priest. None is ticked off early, or by anyone but its priest or an administrator.
 - Making, changing or stopping a request never adds or removes a date that has passed.
 - Only an administrator can change a calendar, assign a priest, add or remove one, or say that another is away.
 - Only its family or an administrator can make or change a request, and its calendar always exists.
@@ -57,7 +57,7 @@ That proof is about one call at a time. It doesn't cover what a call saves, the 
 ## What's only tested
 The rest is tested, including that valid requests, assignments and corrections are accepted, that a request is saved as it was asked for, and the sharing out of a day:
 - Scenes run the real page and server as several people, with stale screens, races, lost replies and crashes.
-- Generated histories are played on the server and on a plain diary that shares none of its code. After each step, the lists' dates, priests and counts have to agree, and so does what a correction's dialog said would be lost.
+- Generated histories are played on the server and on a plain diary that shares none of its code. After each step, the lists' dates, words, priests and counts have to agree, and so does what a correction's dialog said would be lost.
 - Scenes are played in two worlds, in one of which a request is made, renamed, moved, stopped, given a priest or prayed. Another family and a priest with ceremonies of his own have to get the same replies in both.
 - A script gives the built server 3,000 requests by two calendars, 40 priests and a correction, and compares its dates and priests with Python's.
 

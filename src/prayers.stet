@@ -29,16 +29,16 @@ pub data Prayer {
 pub spec fn saved_prayer(db: State, request_id: Text, date: Date) -> Prayer? {
   (request, family_id) = (try db.saved_request(request_id), try db.requests.row(request_id)?.owner)
   calendar = try db.calendars.row(request.schedule.calendar_id)
-  booking = db.bookings.row((date, request_id))
+  (words, booking) = (request.words_on(date), db.bookings.row((date, request_id)))
   Prayer {
     request_id,
     date,
     geh: request.schedule.geh,
     calendar: calendar.name,
     day: calendar.day_on(date),
-    ceremony: request.ceremony,
-    in_memory_of: request.in_memory_of,
-    note: request.note,
+    ceremony: words.ceremony,
+    in_memory_of: words.in_memory_of,
+    note: words.note,
     family: db.names.row(family_id) else "",
     priest: if booking is some(it) {
       Named { id: it.priest_id, name: db.names.row(it.priest_id) else "" }
@@ -64,16 +64,16 @@ pub fn prayer_on(db: State, filed: Filed, date: Date) -> Prayer {
   claim result.priest?.id == db.bookings.row((date, filed.id))?.priest_id
 
   (request, calendar) = (filed.request, db.calendar_of(filed.request))
-  booking = db.bookings.get((date, filed.id))
+  (words, booking) = (request.words_on(date), db.bookings.get((date, filed.id)))
   Prayer {
     request_id: filed.id,
     date,
     geh: request.schedule.geh,
     calendar: calendar.name,
     day: calendar.day_on(date),
-    ceremony: request.ceremony,
-    in_memory_of: request.in_memory_of,
-    note: request.note,
+    ceremony: words.ceremony,
+    in_memory_of: words.in_memory_of,
+    note: words.note,
     family: account.name_of(db, filed.family_id),
     priest: booking.map(it => Named { id: it.priest_id, name: account.name_of(db, it.priest_id) }),
     is_prayed: booking?.is_prayed == true,

@@ -102,7 +102,8 @@ pub fn a_requests_page_keeps_the_secret(
   if found is :replied(filed) {
     today = dates.today(now)
     prove identical(a.bookings.row((today, filed.id)), b.bookings.row((today, filed.id)))
-    (from_a, from_b) = (requests.stop_date(a, filed, today), requests.stop_date(b, filed, today))
+    (from_a, from_b) =
+      (requests.changes_from(a, filed, today), requests.changes_from(b, filed, today))
     prove time.days_between(today, from_a) == time.days_between(today, from_b)
     prove identical(from_a, from_b)
   }

@@ -8,17 +8,19 @@ import ./prayers { Prayer }
 import ./requests { Details, Standing }
 import ./state { State }
 
-// `next` is none once a request has no more prayers to come.
+// `next` is shown beside the latest words, so it's the next date that has them, if there is one.
 pub data Summary { standing: Standing, family: Text, calendar: Text, next: Date?, stops: Date? }
 
 fn summary(db: State, filed: Filed, year_ahead: [Date]) -> Summary {
-  calendar = db.calendar_of(filed.request)
+  (request, calendar) = (filed.request, db.calendar_of(filed.request))
   Summary {
-    standing: Standing { id: filed.id, details: Details(filed.request) },
+    standing: Standing { id: filed.id, details: Details(request) },
     family: account.name_of(db, filed.family_id),
     calendar: calendar.name,
-    next: year_ahead.first_where(date => filed.request.falls_on(calendar, date)),
-    stops: filed.request.stops,
+    next: year_ahead.first_where(date => {
+      request.falls_on(calendar, date) and request.words_on(date) == request.latest_words()
+    }),
+    stops: request.stops,
   }
 }
 
@@ -40,7 +42,7 @@ export query all(staff: Staff, db: State, now: Now) -> List<Summary> {
   summaries(db, access.all_requests(db, staff), dates.today(now))
 }
 
-// `earlier` has the latest first. A new calendar, day or period would start on `changes_from`.
+// `earlier` has the latest first. A change would count from `changes_from`.
 pub data RequestPage {
   summary: Summary,
   upcoming: List<Prayer>,
@@ -58,6 +60,6 @@ export query one(user: User, db: State, now: Now, id: Text) -> RequestPage {
     summary: summary(db, filed, days_ahead),
     upcoming: prayers.of_request(db, filed, days_ahead),
     earlier: prayers.of_request(db, filed, days_past),
-    changes_from: requests.stop_date(db, filed, today),
+    changes_from: requests.changes_from(db, filed, today),
   }
 }

@@ -57,8 +57,8 @@ fn file(edit db: State, edit tx: Tx, user: User, family_id: Str, request: Reques
   id
 }
 
-// A new name, ceremony or note is saved in place. For a new day, period or calendar, another
-// request takes over from this one.
+// A new name, ceremony or note is saved in the same request, beside the words of its earlier dates.
+// For a new day, period or calendar, another request takes over from this one.
 export mutation update(
   user: User,
   edit db: State,
@@ -69,11 +69,13 @@ export mutation update(
   filed = standing_request(db, user, id)
   details = change.over(Details(filed.request))
   edited = details.starting(filed.request.schedule.starts)
-  if edited.schedule == filed.request.schedule {
-    db.requests.put(id, Private(filed.family_id, edited))
-  } else {
+  if edited.schedule != filed.request.schedule {
     stopped_on = end(edit db, filed, dates.today(tx.now))
     _ = file(edit db, edit tx, user, filed.family_id, details.starting(stopped_on))
+  } else if edited.latest_words() != filed.request.latest_words() {
+    from = changes_from(db, filed, dates.today(tx.now))
+    reworded = filed.request.reworded(edited.latest_words(), from)
+    db.requests.put(id, Private(filed.family_id, reworded))
   }
 
   details
@@ -96,7 +98,7 @@ fn standing_request(db: State, user: User, id: Str) -> Filed {
 
 // Returns the first date on which the request no longer stands.
 fn end(edit db: State, filed: Filed, today: Date) -> Date {
-  stops = stop_date(db, filed, today)
+  stops = changes_from(db, filed, today)
   db.requests.put(filed.id, Private(filed.family_id, Request { ..filed.request, stops }))
   take_priests_off(edit db, filed.id, today)
 
@@ -110,9 +112,9 @@ fn end(edit db: State, filed: Filed, today: Date) -> Date {
   stops
 }
 
-// That's today, unless today's ceremony has already been prayed, perhaps under the request that
-// this one took over from.
-pub fn stop_date(db: State, filed: Filed, today: Date) -> Date {
+// The first date that a change or a stop can reach. That's today, unless today's ceremony has
+// already been prayed, perhaps under the request that this one took over from.
+pub fn changes_from(db: State, filed: Filed, today: Date) -> Date {
   claim result >= today and result >= filed.request.schedule.starts
   claim if db.bookings.row((today, filed.id))?.is_prayed == true { result > today }
 

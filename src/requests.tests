@@ -70,7 +70,12 @@ test "a request needs a calendar that exists" with scenarios {
 test "one account can't flood the diary" with scenarios {
   play(() => {
     (details, (mistry, mistry_id)) = (open_temple().details("Dinshaw"), invited("mistry"))
-    for _ in 0..300 { _ = ask(mistry, details) }
+    (id, renamed) = (ask(mistry, details), Details { ..details, in_memory_of: "Jal" })
+
+    // New words don't count as a request, and aren't refused at the limit.
+    _ = mistry.send(Server.requests.update(id, Edit.of(details, renamed)))
+    for _ in 1..300 { _ = ask(mistry, details) }
+    _ = mistry.send(Server.requests.update(id, Edit.of(renamed, details)))
     expect ask(mistry, details) fails e and e.message.contains("ask the office")
     _ = account.signed_in("admin").send(Server.requests.add(mistry_id, details))
   })

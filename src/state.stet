@@ -78,13 +78,49 @@ pub type Note = Text where it.char_count() <= 500, "Keep the note to 500 charact
 // were. To move a prayer, its request is stopped and another takes over.
 pub data Schedule { calendar_id: Text, recurrence: Recurrence, geh: Geh, starts: Date }
 
-// A family's standing request. Its dates aren't saved, but are worked out from its schedule.
+// What's prayed on a date.
+pub data Words { in_memory_of: Remembered, ceremony: Ceremony, note: Note }
+
+// Words that were later changed. They still apply to the dates before `until`.
+pub data EarlierWords { words: Words, until: Date }
+
+// A family's standing request. Its dates aren't saved, but are worked out from its schedule. The
+// first three fields are its latest words, so get a date's from `words_on`.
 pub data Request {
   in_memory_of: Remembered,
   ceremony: Ceremony,
   note: Note,
   schedule: Schedule,
-  stops: Date? = none,  // It has no prayers on or after this date.
+  stops: Date? = none,                     // It has no prayers on or after this date.
+  earlier_words: List<EarlierWords> = [],  // oldest first
+}
+
+pub fn Request.latest_words(self) -> Words {
+  Words { in_memory_of: @in_memory_of, ceremony: @ceremony, note: @note }
+}
+
+pub fn Request.words_on(self, date: Date) -> Words {
+  @earlier_words.first_where(it => date < it.until)?.words else @latest_words()
+}
+
+// The same request, with other words on `from` and after it. This overtakes any change that was to
+// start then or later, so a request keeps one set of words a day, however often it's changed.
+pub fn Request.reworded(self, words: Words, from: Date) -> Request {
+  claim result.latest_words() == words and result.schedule == @schedule and result.stops == @stops
+  claim every date: Date {
+    result.words_on(date) == if date < from { @words_on(date) } else { words }
+  }
+
+  var earlier_words = copy @earlier_words
+  if earlier_words.find_where(it => it.until >= from) is some(at) {
+    earlier_words.truncate(at + 1)
+    earlier_words[at].until = from
+  } else {
+    earlier_words.push(EarlierWords { words: @latest_words(), until: from })
+  }
+
+  Words { in_memory_of, ceremony, note } = words
+  Request { ..self, in_memory_of, ceremony, note, earlier_words }
 }
 
 pub fn Request.falls_on(self, calendar: Calendar, date: Date) -> Bool {

@@ -50,7 +50,7 @@ test "a ceremony that was prayed keeps its words on every screen" with scenarios
     family.type("In memory of", "Jal")
     family.type("Ceremony", "Afringan")
     family.type("Note for the priest", "Ring first")
-    form = family.screen()
+    expect family.is_visible("This change will count from Tuesday 2 March 2027.")
     family.click("Save")
     expect family.texts(css(".requests a")) == ["Afringan for Jal"]
 
@@ -75,8 +75,6 @@ test "a ceremony that was prayed keeps its words on every screen" with scenarios
       cells = office.texts(css("tbody td"))
       expect cells[0] == "Afringan for Jal" and cells[5] == "Wed 31 Mar 2027"
     }
-
-    expect form.contains("This change will count from Tuesday 2 March 2027.")
   })
 }
 
@@ -85,7 +83,7 @@ test "each date keeps the words that it had, and a priest gets only those of his
   play(() => {
     scene = baj_for_dinshaw(["2027-03-01"])
     form = scene.mistry.open_tab("/requests/{scene.id}/edit")
-    said = form.screen()
+    expect form.is_visible("This change will count from Monday 1 March 2027.")
     form.close()
     scene.change("Dinsha")
     expect scene.record()[0] == "2027-03-01 Dinsha () kotwal"
@@ -111,7 +109,5 @@ test "each date keeps the words that it had, and a priest gets only those of his
       "2027-03-31 Dinsha (Please don't phone) flagged",
       "2027-04-30 Rusi () flagged",
     ]
-
-    expect said.contains("This change will count from Monday 1 March 2027.")
   })
 }

@@ -18,8 +18,8 @@ pub fn hours_of(geh: Geh, date: Date) -> Text {
 }
 
 // A prayer under its ordinary date. The children go at the end of the row. A list of one request's
-// dates has no need to repeat its title.
-pub view DatedPrayer(prayer: Prayer, has_title: Bool = true, children: view()) {
+// dates has no need to repeat its words, while they're all the same.
+pub view DatedPrayer(prayer: Prayer, has_words: Bool = true, children: view()) {
   <li class="prayer">
     <time class="date-tile" datetime="{prayer.date}">
       <span>"{dates.weekday(prayer.date).first_bytes(3)} "</span>
@@ -27,13 +27,14 @@ pub view DatedPrayer(prayer: Prayer, has_title: Bool = true, children: view()) {
       <span>"{dates.month(prayer.date).first_bytes(3)} {prayer.date.year}"</span>
     </time>
     <div>
-      if has_title {
+      if has_words {
         <a class="prayer-title" href="/requests/{prayer.request_id}">{title_of(prayer)}</a>
         <small>"{prayer.day.label()} · {prayer.calendar}"</small>
       } else {
         <span class="prayer-title">{prayer.day.label()}</span>
       }
       <small>"{prayer.geh.label} · {hours_of(prayer.geh, prayer.date)}"</small>
+      if has_words and not prayer.note.is_blank() { <small class="note">{prayer.note}</small> }
     </div>
     children()
   </li>

@@ -11,6 +11,7 @@ import ../../src/request_pages
 import ../../src/requests { Details }
 import ./layout { Shell }
 import ./request_form { DatesPreview, RequestFields }
+import ../../share/dates
 
 view NewRequestScreen() at "/ask" in Shell {
   live today = await Server.calendars.today()
@@ -93,8 +94,9 @@ view EditRequestScreen(id: Text) at "/requests/{id}/edit" in Shell {
       }
     >
       <RequestFields draft={edit @draft} versions={@versions} today={@today}/>
+      <p>"This change will count from {dates.long(@page.changes_from)}."</p>
       <p class="muted">
-        "If you change the calendar, the day or the period, the office will assign its priests afresh. Earlier dates stay on record."
+        "Earlier dates stay on record, with the name, ceremony and note that they had. If you change the calendar, the day or the period, the office will assign its priests afresh."
       </p>
       <footer>
         <button class="primary">"Save"</button>

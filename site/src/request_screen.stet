@@ -10,7 +10,7 @@ import ../../src/request_pages { Summary }
 import ../../src/requests { Standing }
 import ./assign_dialog { AssignButton }
 import ./layout { Shell }
-import ./prayer_parts { DatedPrayer, PriestStatus, key_of }
+import ./prayer_parts { DatedPrayer, PriestStatus, key_of, title_of }
 
 view RequestScreen(id: Text) at "/requests/{id}" in Shell {
   live today = await Server.calendars.today()
@@ -18,6 +18,11 @@ view RequestScreen(id: Text) at "/requests/{id}" in Shell {
   live role = await Server.account.my_role()
   live details = @page.summary.standing.details
   live title = "{@details.ceremony.label} for {@details.in_memory_of}"
+
+  // If any date's words aren't those at the top of the page, every date shows its own.
+  live has_words = (@page.upcoming + @page.earlier).any(it => {
+    title_of(it) != @title or it.note != @details.note
+  })
 
   <title>{@title}</title>
   <header>
@@ -36,9 +41,10 @@ view RequestScreen(id: Text) at "/requests/{id}" in Shell {
         heading="Coming up"
         prayers={@page.upcoming}
         today={@today}
+        has_words={@has_words}
         may_assign={@role is :administrator}
       />
-      <Dates heading="Earlier" prayers={@page.earlier} today={@today}/>
+      <Dates heading="Earlier" prayers={@page.earlier} today={@today} has_words={@has_words}/>
     </section>
     <Facts summary={@page.summary}/>
   </div>
@@ -63,13 +69,19 @@ view StopButton(standing: Standing) {
   </button>
 }
 
-view Dates(heading: Str, prayers: List<Prayer>, today: Date, may_assign: Bool = false) {
+view Dates(
+  heading: Str,
+  prayers: List<Prayer>,
+  today: Date,
+  has_words: Bool,
+  may_assign: Bool = false,
+) {
   if prayers.is_empty() { return }
 
   <h2>{heading}</h2>
   <ul class="list" aria-label={heading}>
     for prayer in prayers key key_of(prayer) {
-      <DatedPrayer prayer={prayer} has_title={false}>
+      <DatedPrayer prayer={prayer} has_words={has_words}>
         if may_assign {
           <AssignButton prayer={prayer} today={today}/>
         } else {
