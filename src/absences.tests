@@ -2,8 +2,10 @@ import test_tabs { css }
 import server/scenarios
 import ../share/dates { date }
 import ./account { signed_in }
+import ./assignments
 import ./duties { ticking }
 import ./main { play }
+import ./people
 import ./temple { busy_day }
 
 test "a priest who goes away is taken off those days only, and they're flagged"
@@ -39,6 +41,38 @@ test "a priest who's away isn't offered, or given a share of the day" with scena
     expect tab.texts(css(".assign")) == ["kotwal", "Assign a priest", "kotwal"]
     tab.click("Assign a priest to Baj for Jal on Mon 1 Mar")
     expect tab.texts(css(".candidates :is(button, .badge)")) == ["Busy in this period", "Away"]
+  })
+}
+
+type TimeOff = disabled | as_family | as_administrator
+
+test "days away outlast being disabled, or having another role" with scenarios, test_tabs {
+  play(() => {
+    busy = busy_day()
+    (office, id) = (busy.temple.office, busy.kotwal)
+    _ = signed_in("kotwal").send(Server.absences.add(none, date("2027-03-29"), date("2027-04-02")))
+    (leaving, returning) = match each(TimeOff.all) {
+      :disabled => (Server.people.set_disabled(id, true), Server.people.set_disabled(id, false))
+      :as_family => (Server.people.set_role(id, :family), Server.people.set_role(id, :priest))
+      :as_administrator =>
+        (Server.people.set_role(id, :administrator), Server.people.set_role(id, :priest))
+    }
+
+    office.send(leaving)
+    offered = office.send(Server.assignments.candidates(date("2027-03-01"), :havan))
+    expect offered.map(it => it.priest.name) == ["dastur"]
+    expect office.send(Server.absences.list(id)) fails e and e.kind is :forbidden
+    office.send(returning)
+
+    expect busy.temple.assign(busy.dinshaw, "2027-03-31", id) fails e
+      and e.message == "kotwal is away on Wed 31 Mar."
+    _ = office.send(Server.assignments.fill_day(date("2027-03-31")))
+    tab = signed_in("kotwal").open_tab("/duties?date=2027-03-31")
+    expect tab.is_visible("No ceremonies on this day.")
+    expect tab.texts(css(".absences li > div")) == ["Mon 29 Mar to Fri 2 Apr 2027"]
+
+    tab.click("Remove Mon 29 Mar to Fri 2 Apr 2027")
+    busy.temple.assign(busy.dinshaw, "2027-03-31", id, from: busy.dastur)
   })
 }
 
