@@ -108,6 +108,13 @@ test "the lists agree as priests come and go" with scenarios {
   ])
 }
 
+test "the lists agree when a priest who's away is taken off duty and put back" with scenarios {
+  compare([
+    :set_away(1, 0, true), :set_away(1, 2, true), :set_serving(1, false), :set_serving(1, true),
+    :share_out(0), :assign(3, 1, false), :set_away(1, 2, false), :assign(3, 1, false),
+  ])
+}
+
 const family_names = ["mistry", "wadia"]
 const priest_names = ["dastur", "kotwal"]
 const calendar_names = ["Shahenshahi", "Other"]

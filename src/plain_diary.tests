@@ -166,7 +166,6 @@ pub fn PlainDiary.set_away(edit self, priest: Int, day: Int, is_away: Bool) -> B
 
 pub fn PlainDiary.set_serving(edit self, priest: Int, is_serving: Bool) {
   @is_serving[priest] = is_serving
-  if not is_serving { @days_away.retain(it => it.0 != priest) }
   @drop_impossible_duties()
 }
 

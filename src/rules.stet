@@ -35,6 +35,12 @@ pub State is saved_state.Stored {
     )
     proved require kept_priests
 
+    kept_days_away = tx.keeps_rule(
+      "a priest who's off duty keeps his days away",
+      keeps_days_away(before, after),
+    )
+    proved require kept_days_away
+
     kept_own_requests = tx.keeps_rule(
       "only its family or an administrator can make or change a request",
       is_office or changes_only_own_requests(before, after, tx.user_id),
@@ -129,6 +135,13 @@ pub State is saved_state.Stored {
 
 // The rules have to read every family's requests. No other module can call this.
 fn unseal(stored: Private<Request>) -> Request? { stored.read(private_rows.read_as(stored.owner)) }
+
+// They only go with the account itself, when its invitation is withdrawn.
+fn keeps_days_away(before: State, after: State) -> Bool {
+  after.priests.all_changes(before.priests, (id, _, new_row) => {
+    new_row is not none or not after.names.has(id)
+  })
+}
 
 fn changes_only_own_requests(before: State, after: State, user_id: Str) -> Bool {
   after.requests.all_changes(before.requests, (_, old_row, new_row) => {
