@@ -4,7 +4,6 @@
 These can hurt someone as the app stands, so please answer them before it goes online.
 
 - **Should a correction repeat or skip a prayer?** Moving a new year later brings back the days that have just passed, so a yearly prayer that was said yesterday can be due again tomorrow, and the dialog doesn't mention it. Moving it earlier skips days, so a yearly prayer can be lost for that year, and the dialog's list is the only record. Instead, a prayer that has been said could be left out, and a skipped one put on the first day that's left.
-- **Should a priest's days away outlast his being off duty?** Disabling him or changing his role forgets them, even if it's undone at once, so he can then be given a ceremony while he's away. Instead, they could be kept for his return.
 
 ## Rules that always hold
 Who may see and do what:
@@ -22,7 +21,7 @@ The diary:
 - A priest never has two ceremonies in one period.
 - A prayer without a priest is flagged, and keeps its date.
 - A priest is only ever down for a prayer that really falls on that date and in that period.
-- Nobody is given a ceremony unless he's a serving priest, and isn't away that day. Nobody is given one whose day has passed.
+- Nobody is given a ceremony unless he's a serving priest, and isn't away that day, whatever has happened to his account since he entered his days away. Nobody is given one whose day has passed.
 - A ceremony that has been prayed, or whose day has passed, stays in the diary with its priest. One that never had a priest stays too.
 - While a ceremony is ticked off, and once its day has passed, its name, ceremony and note don't change.
 
@@ -43,8 +42,8 @@ The rest:
 - A request goes by its latest words, and its next date in Requests is the next that has them. A family's list gives each date's own words, and so does the request's page if any of them differ.
 - A new calendar, day or period stops the request and starts another, which needs priests afresh. That starts tomorrow if today's ceremony has been prayed, however often it's changed again today.
 - A family is one account. It can make 300 requests in all, counting stopped ones, and the office can add more. Disabling the account doesn't stop its prayers.
-- A priest can be assigned as soon as he's invited. Inviting someone again sends a new link, and is refused if it names another role. An invitation can't be withdrawn once the diary has that person's prayers.
-- When a priest is away, is disabled or gets another role, the ceremonies that he can't now pray are flagged again. He doesn't get them back by returning. Disabling him or giving him another role also forgets his days away. He can have 100 absences to come.
+- A priest can be assigned as soon as he's invited. Inviting someone again sends a new link, and is refused if it names another role. An invitation can't be withdrawn once the diary has that person's prayers. Withdrawing one removes the account, with any days away that the office had entered for it.
+- When a priest is away, is disabled or gets another role, the ceremonies that he can't now pray are flagged again. He doesn't get them back by returning. His days away are kept meanwhile, and when he serves again, those that haven't ended are listed and count as before. He can have 100 absences to come.
 - Assigning for a year, or sharing out a day, never takes another prayer from its priest. A shared-out prayer goes to the free priest who has the fewest ceremonies that day.
 - A ceremony can be ticked off on its day or later, and the tick can be taken back, unless it's today's and its priest is no longer on duty.
 - Any year's new year will do for a calendar. Correcting it moves the prayers from today on, or from tomorrow if one of today's has been prayed. Those that move lose their priests. One that would move into the past, or to before its request starts, is skipped. The administrator is shown those first, apart from any whose request still has a prayer on that date, or had one for the same day in the last half year. The latest correction holds from its first day, even if an earlier one was to start after that. Saving the same new year again, or another year's, moves nothing.

@@ -89,7 +89,7 @@ pub fn priest_id(db: State, user: User, asked_id: Text?) -> Text {
   claim if succeeds { result == user.id or user.role >= Role.administrator.rank() }
   claim if succeeds { result == (asked_id else user.id) }
   claim succeeds
-    == (db.priests.row(asked_id else user.id) is not none
+    == (db.is_serving(asked_id else user.id)
       and ((asked_id else user.id) == user.id or user.role >= Role.administrator.rank()))
 
   id = asked_id else user.id
@@ -97,7 +97,7 @@ pub fn priest_id(db: State, user: User, asked_id: Text?) -> Text {
     fail calls.forbidden("That's only for the priest himself and the temple office.")
   }
 
-  if not db.priests.has(id) {
+  if not db.is_serving(id) {
     fail calls.forbidden("Only a serving priest has a daily list.")
   }
 
@@ -106,7 +106,7 @@ pub fn priest_id(db: State, user: User, asked_id: Text?) -> Text {
 
 pub fn booking(db: State, user: User, date: Date, request_id: Str) -> Booking {
   if db.bookings.get((date, request_id)) is some(found)
-      and (is_administrator(user) or (found.priest_id == user.id and db.priests.has(user.id))) {
+      and (is_administrator(user) or (found.priest_id == user.id and db.is_serving(user.id))) {
     return found
   }
 
@@ -123,7 +123,7 @@ pub fn duty(db: State, user: User, date: Date, request_id: Str) -> Filed {
   claim if succeeds { result.id == request_id and result.is_saved_in(db) }
   claim if db.bookings.row((date, request_id)) is some(it)
       and (user.role >= Role.administrator.rank()
-        or (it.priest_id == user.id and db.priests.row(user.id) is not none)) {
+        or (it.priest_id == user.id and db.is_serving(user.id))) {
     succeeds
   }
 

@@ -18,7 +18,8 @@ export query candidates(_: Staff, db: State, date: Date, geh: Geh) -> List<Candi
 // Every priest, for one period. Those who are free come first, and then those with the least to do
 // that day.
 fn best_first(db: State, date: Date, geh: Geh) -> List<Candidate> {
-  var all = db.priests.all().keys().map(id => Candidate {
+  serving = db.priests.all().keys().filter(id => db.is_serving(id))
+  var all = serving.map(id => Candidate {
     priest: Named { id, name: account.name_of(db, id) },
     availability: db.availability(id, date, geh),
     ceremonies: Geh.all.count(other => db.is_busy(id, date, other)),
@@ -70,7 +71,7 @@ export mutation assign(
 }
 
 fn check_is_free(db: State, priest_id: Str, date: Date, geh: Geh) {
-  if not db.priests.has(priest_id) { fail calls.invalid("That person isn't a serving priest.") }
+  if not db.is_serving(priest_id) { fail calls.invalid("That person isn't a serving priest.") }
   name = account.name_of(db, priest_id)
   match db.availability(priest_id, date, geh) {
     :free => {}

@@ -35,8 +35,7 @@ spec fn is_daily_list(listed: [Prayer], db: State, priest_id: Str, date: Date) -
 export query list(user: User, db: State, now: Now, priest_id: Text?, date: DiaryDate?) -> DutyList {
   spec asked_id = priest_id else user.id
   claim succeeds
-    == (db.priests.row(asked_id) is not none
-      and (asked_id == user.id or user.role >= Role.administrator.rank()))
+    == (db.is_serving(asked_id) and (asked_id == user.id or user.role >= Role.administrator.rank()))
   claim if succeeds {
     result.priest.id == asked_id
       and result.date == (date else dates.today(now))

@@ -94,7 +94,7 @@ export mutation withdraw(staff: Staff, edit db: State, edit tx: Tx, id: Text) {
 
   members.withdraw_invitation(edit tx, id, members.as_staff(staff), database)
   db.names.remove(id)
-  update_priests(edit db, tx, id)
+  db.priests.remove(id)
 }
 
 export mutation set_role(staff: Staff, edit db: State, edit tx: Tx, id: Text, role: Role) {
@@ -124,7 +124,7 @@ export mutation set_disabled(
 fn update_priests(edit db: State, tx: Tx, id: Str) {
   claim every key: (Date, Text) {
     was = (old db).bookings.row(key)
-    is_missed = db.priests.row(id) is none
+    is_missed = not db.is_serving(id)
       and was?.priest_id == id
       and was?.is_prayed == false
       and key.0 >= dates.today(tx.now)
@@ -139,8 +139,9 @@ fn update_priests(edit db: State, tx: Tx, id: Str) {
   } else {
     today = dates.today(tx.now)
     db.release(db.open_bookings_of(id, today), today)
-    db.priests.remove(id)
   }
+
+  _ = db.priests.update(id, priest => { priest.is_serving = is_serving })
 }
 
 fn add_priest(edit db: State, id: Str) {

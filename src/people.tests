@@ -1,7 +1,10 @@
 import tasks
 import test_tabs { css, open_tab }
 import server/scenarios { TestClient, anonymous, checkpoint, day, wait }
+import ../share/dates { date }
+import ./absences
 import ./account { mailed_code, signed_in }
+import ./assignments
 import ./duties
 import ./main { play }
 import ./people
@@ -97,6 +100,17 @@ test "an invitation can be withdrawn, unless the diary has their prayers" with s
   })
 }
 
+test "a priest whose invitation is withdrawn is no longer offered" with scenarios {
+  play(() => {
+    office = signed_in("admin")
+    office.send(Server.people.invite("Zal", "zal@example.com", :priest))
+    (zal, on) = (id_of(office, "zal"), date("2027-03-31"))
+    _ = office.send(Server.absences.add(zal, on, none))
+    office.send(Server.people.withdraw(zal))
+    expect office.send(Server.assignments.candidates(on, :havan)).is_empty()
+  })
+}
+
 test "the office opens a priest's list, and is warned before he's taken off duty"
     with scenarios, test_tabs {
   play(() => {
@@ -110,7 +124,9 @@ test "the office opens a priest's list, and is warned before he's taken off duty
     tab.click("People")
     tab.click("Change kotwal@example.com")
     tab.click("Disable")
-    expect tab.has_text(css("dialog"), "His days away will be forgotten.")
+    expect tab.is_visible(
+      "His coming ceremonies will keep their dates, and be flagged as needing a priest."
+    )
     tab.click("Take him off duty")
     tab.click("Needed")
     expect tab.texts(css("td .prayer-title")) == ["Baj for Dinshaw", "Baj for Jal", "Baj for Perin"]

@@ -26,7 +26,7 @@ pub State is saved_state.Stored {
     proved require kept_calendars
 
     only_own_absences = priests.all_changes(before.priests, (id, old_row, new_row) => {
-      id == tx.user_id and old_row is not none and new_row is not none
+      id == tx.user_id and old_row?.is_serving == true and new_row?.is_serving == true
     })
 
     kept_priests = tx.keeps_rule(
@@ -35,10 +35,8 @@ pub State is saved_state.Stored {
     )
     proved require kept_priests
 
-    kept_days_away = tx.keeps_rule(
-      "a priest who's off duty keeps his days away",
-      keeps_days_away(before, after),
-    )
+    kept_days_away =
+      tx.keeps_rule("a priest who's off duty keeps his days away", keeps_days_away(before, after))
     proved require kept_days_away
 
     kept_own_requests = tx.keeps_rule(
@@ -138,8 +136,10 @@ fn unseal(stored: Private<Request>) -> Request? { stored.read(private_rows.read_
 
 // They only go with the account itself, when its invitation is withdrawn.
 fn keeps_days_away(before: State, after: State) -> Bool {
-  after.priests.all_changes(before.priests, (id, _, new_row) => {
-    new_row is not none or not after.names.has(id)
+  after.priests.all_changes(before.priests, (id, old_row, new_row) => {
+    was = old_row else return true
+    now = new_row else return not after.names.has(id)
+    (was.is_serving and now.is_serving) or now.absences == was.absences
   })
 }
 

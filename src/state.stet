@@ -150,8 +150,9 @@ pub data Absence { first: Date, last: Date }
 
 pub fn Absence.covers(self, date: Date) -> Bool { @first <= date <= @last }
 
-// Someone who has the priest's role, and whose account hasn't been disabled.
-pub data Priest { absences: List<Absence> = [] }
+// Someone who is a priest, or has been. He's serving while he has the role and his account isn't
+// disabled. Otherwise his days away are kept for his return.
+pub data Priest { absences: List<Absence> = [], is_serving: Bool = true }
 
 // A priest is down for a request's prayer on one date. A prayer with no Booking needs a priest.
 pub data Booking { priest_id: Text, geh: Geh, is_prayed: Bool = false }
@@ -200,13 +201,22 @@ pub fn State.is_busy(self, priest_id: Str, date: Date, geh: Geh) -> Bool {
   not @bookings.all_with_key(it => it.period, (priest_id, date, Int(geh))).keys().is_empty()
 }
 
+pub fn State.is_serving(self, priest_id: Str) -> Bool {
+  claim result == (@priests.row(priest_id) is some(priest) and priest.is_serving)
+
+  @priests.get(priest_id)?.is_serving == true
+}
+
 pub fn State.is_present(self, priest_id: Str, date: Date) -> Bool {
   // The rules and the code both call this, so only this claim would notice a mistake in it.
   claim result
-    == (@priests.row(priest_id) is some(serving)
-      and every away in serving.absences { date < away.first or date > away.last })
+    == (@priests.row(priest_id) is some(saved)
+      and saved.is_serving
+      and every away in saved.absences { date < away.first or date > away.last })
 
-  @priests.get(priest_id) is some(priest) and not priest.absences.any(it => it.covers(date))
+  @priests.get(priest_id) is some(priest)
+    and priest.is_serving
+    and not priest.absences.any(it => it.covers(date))
 }
 
 pub type Availability = free | busy | away

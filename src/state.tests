@@ -137,6 +137,7 @@ test "a ceremony whose day has passed keeps its priest" {
 test "only a serving priest has ceremonies to come" {
   expect not office_may(db => book(edit db, "2027-03-01", "jal", "mistry"))
   expect not office_may(db => db.priests.remove("kotwal"))
+  expect not office_may(db => set_serving(edit db, "kotwal", false))
 }
 
 fn tick(edit db: State, on: Str) {
@@ -249,4 +250,35 @@ test "a priest who's away isn't given a ceremony" {
     :administrator,
     db => book(edit db, "2027-03-01", "jal", "dastur"),
   ) == "only a serving priest is given a ceremony, and not while he's away"
+}
+
+fn set_serving(edit db: State, priest_id: Str, is_serving: Bool) {
+  _ = db.priests.update(priest_id, priest => { priest.is_serving = is_serving })
+}
+
+test "a priest who's off duty keeps his days away" {
+  var away = sample_state()
+  away.names.put("dastur", "Dastur")
+  go_away(edit away, "dastur", "2027-03-31")
+  was_serving = each(true, false)
+  set_serving(edit away, "dastur", was_serving)
+
+  rule = "a priest who's off duty keeps his days away"
+  blank = Priest { is_serving: not was_serving }
+  expect rule_broken(away, "office", :administrator, db => db.priests.remove("dastur")) == rule
+  expect rule_broken(away, "office", :administrator, db => db.priests.put("dastur", blank)) == rule
+  expect rule_broken(away, "office", :administrator, db => {
+    set_serving(edit db, "dastur", not was_serving)
+  }) is none
+}
+
+test "a priest who's off duty isn't given a ceremony, and can't put himself back" {
+  var off_duty = sample_state()
+  set_serving(edit off_duty, "dastur", false)
+  expect rule_broken(off_duty, "office", :administrator, db => {
+    book(edit db, "2027-03-01", "jal", "dastur")
+  }) == "only a serving priest is given a ceremony, and not while he's away"
+
+  expect rule_broken(off_duty, "dastur", :family, db => set_serving(edit db, "dastur", true))
+    == "only an administrator can add or remove a priest, or say that another is away"
 }

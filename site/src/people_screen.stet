@@ -71,7 +71,7 @@ view Actions(person: Person) {
     if not @is_serving { return true }
     await dialog.confirm(
       "Take {person.name} off duty?",
-      detail: "His coming ceremonies will keep their dates, and be flagged as needing a priest. His days away will be forgotten.",
+      detail: "His coming ceremonies will keep their dates, and be flagged as needing a priest.",
       accept: "Take him off duty",
       is_destructive: true,
     )
