@@ -1,12 +1,13 @@
-import test_tabs { css }
+import test_tabs { BrowserTab, css }
 import server/scenarios { day, wait }
 import ../share/dates { date }
 import ../share/temple_year { MonthDay }
-import ./account { signed_in }
+import ./account { joined, signed_in }
 import ./duties { ticking }
 import ./main { play }
+import ./people { invited }
 import ./requests { Details }
-import ./temple { BusyDay, ask, busy_day }
+import ./temple { BusyDay, Temple, ask, busy_day, open_temple }
 import ./request_pages
 
 fn correct_to(busy: BusyDay, new_year: Str, from: Str = "2026-08-15") {
@@ -159,6 +160,79 @@ test "the office is told of a prayer that would move to before its request start
 
     expect missed_by(busy, "2026-08-14")
       == ["2027-03-01 Dinshaw", "2027-03-01 Jal", "2027-03-01 Perin", "2027-03-02 Soli"]
+  })
+}
+
+fn yearly_baj(temple: Temple, name: Str) -> Details {
+  temple.details(name, :yearly(MonthDay { mah: :meher, roj: :fravardin }), :rapithwin)
+}
+
+// It's 2 March. Yesterday Soli's yearly Baj was prayed, and Dinshaw's monthly one had no priest.
+// Homi's is for the same day as Soli's, but was only asked for today. Also returns Soli's id.
+fn day_after_soli() -> (Temple, Text) {
+  (temple, mistry, (kotwal, kotwal_id)) =
+    (open_temple(), joined("mistry"), invited("kotwal", :priest))
+  _ = ask(mistry, temple.details("Dinshaw"))
+  soli = ask(mistry, yearly_baj(temple, "Soli"))
+  temple.assign(soli, "2027-03-01", kotwal_id)
+  kotwal.send(ticking(soli, "2027-03-01"))
+  wait(day)
+  _ = ask(mistry, yearly_baj(temple, "Homi"))
+  (temple, soli)
+}
+
+fn preview(temple: Temple, new_year: Str) -> BrowserTab {
+  tab = temple.office.open_tab("/calendars")
+  tab.click("Correct Shahenshahi")
+  tab.type("Date of a new year", new_year)
+  tab
+}
+
+test "the office is told which prayers will come round again, and they do"
+    with scenarios, test_tabs {
+  play(() => {
+    tab = preview(day_after_soli().0, "2026-08-17")
+    expect tab.texts(css(".repeated li")) == [
+      "Baj for Dinshaw (mistry): Mon 1 Mar, not ticked off, again on Wed 3 Mar",
+      "Baj for Soli (mistry): Mon 1 Mar, prayed, again on Wed 3 Mar",
+    ]
+    expect tab.count(css(".missed li")) == 0
+
+    tab.click("Save")
+    tab.visit("/diary?date=2027-03-03")
+    expect tab.texts(css(".prayer-title")) == ["Baj for Dinshaw", "Baj for Soli", "Baj for Homi"]
+    expect tab.count(css(".assign.flagged")) == 3
+    tab.visit("/diary?date=2027-03-01")
+    expect tab.texts(css(".prayer-title")) == ["Baj for Dinshaw", "Baj for Soli"]
+    expect tab.texts(css(".day .badge")) == ["Had no priest", "Prayed by kotwal"]
+  })
+}
+
+test "only a date that's new to its request counts as coming round again"
+    with scenarios, test_tabs {
+  play(() => {
+    tab = preview(day_after_soli().0, "2026-09-14")
+    expect tab.texts(css(".repeated li"))
+      == ["Baj for Soli (mistry): Mon 1 Mar, prayed, again on Wed 31 Mar"]
+
+    for (new_year, said) in [
+      ("2026-08-13", "2 days earlier"),
+      ("2027-08-15", "No prayer will move"),
+    ] {
+      tab.type("Date of a new year", new_year)
+      expect tab.has_text(css("dialog"), said) and not tab.has_text(css("dialog"), "round again")
+      expect tab.count(css(".repeated li")) == 0
+    }
+  })
+}
+
+test "a prayer that comes round with new words says what it was before" with scenarios, test_tabs {
+  play(() => {
+    (temple, soli) = day_after_soli()
+    change = Edit.of(yearly_baj(temple, "Soli"), yearly_baj(temple, "Jal"))
+    _ = temple.office.send(Server.requests.update(soli, change))
+    expect preview(temple, "2026-09-14").texts(css(".repeated li"))
+      == ["Baj for Jal (mistry): Mon 1 Mar as Baj for Soli, prayed, again on Wed 31 Mar"]
   })
 }
 
