@@ -12,9 +12,12 @@ import ./state { Calendar, CalendarName, State }
 
 pub data Entry { name: CalendarName, new_year: DiaryDate }
 
+// A prayer that would come round again, and the latest that its request had for the same day.
+pub data Repeat { earlier: Prayer, again: Prayer }
+
 // `days_later` is negative if the dates move earlier. `released` prayers lose their priests, and
 // `missed` are those that would move to a date which has passed, or before their request starts.
-pub data Effect { days_later: Int, released: Int, missed: List<Prayer> }
+pub data Effect { days_later: Int, released: Int, missed: List<Prayer>, repeated: List<Repeat> = [] }
 
 export query effect(staff: Staff, db: State, now: Now, id: Text, new_year: DiaryDate) -> Effect {
   (saved, requests) = (calendars.find(db, id), requests_by(db, staff, id))

@@ -26,7 +26,7 @@ type Either = Int where 0 <= it <= 1
 type Pick = Int where 0 <= it <= 3
 
 // How many days later a correction puts the new year.
-const shifts = [1, -1, 2, 365, -30, -182]
+const shifts = [1, -1, 2, 365, -30, -182, 30, 182]
 
 type Shift = Int where 0 <= it < shifts.size
 
@@ -82,6 +82,10 @@ test "the lists agree through corrections that overtake each other" with scenari
 test "the office is told what any two corrections in a row will do" with scenarios {
   set_time_limit(5m)
   compare([:next_day, :correct(0, each(0..shifts.size)), :correct(0, each(0..shifts.size))])
+}
+
+test "the office is told the latest of a repeated prayer's earlier dates" with scenarios {
+  compare([:correct(0, 0), :next_day, :next_day, :correct(0, 0), :next_day, :correct(0, 6)])
 }
 
 test "the lists agree when a prayer is moved twice on the day that it was prayed" with scenarios {
@@ -238,6 +242,10 @@ fn take_step(edit real: Real, edit plain: PlainDiary, step: Step) {
       expect effect.released == before.duties.size - plain.duties.size
       expect real.lines(effect.missed).map(it => (it.day, it.request else never))
         == before.lost_in(plain)
+      expect effect.repeated.map(it => real.lines([it.earlier, it.again]))
+        == before.repeated_in(plain, calendar).map(((day, request, earlier)) => {
+          [earlier, day].map(it => line_of(plain, request, it))
+        })
     }
     :next_day => pass_days(edit real, edit plain, 1)
     :next_month => pass_days(edit real, edit plain, 30)
@@ -324,12 +332,14 @@ fn Real.lines(self, listed: [Prayer]) -> List<Line> {
   })
 }
 
+fn line_of(plain: PlainDiary, request: Int, day: Int) -> Line {
+  (period, duty) = (plain.requests[request].wish.period, plain.duty(request, day))
+  words = plain.words_on(request, day)
+  Line { day, request, period, words, priest: duty?.priest, is_prayed: duty?.is_prayed == true }
+}
+
 fn expected(plain: PlainDiary, first_day: Int, days: Int) -> List<Line> {
-  plain.prayers(first_day, days).map(((day, request)) => {
-    (period, duty) = (plain.requests[request].wish.period, plain.duty(request, day))
-    words = plain.words_on(request, day)
-    Line { day, request, period, words, priest: duty?.priest, is_prayed: duty?.is_prayed == true }
-  })
+  plain.prayers(first_day, days).map(((day, request)) => line_of(plain, request, day))
 }
 
 fn tally_on(plain: PlainDiary, day: Int) -> Tally {

@@ -169,12 +169,16 @@ pub fn PlainDiary.set_serving(edit self, priest: Int, is_serving: Bool) {
   @drop_impossible_duties()
 }
 
-pub fn PlainDiary.correct(edit self, calendar: Int, new_year: Int) {
+fn PlainDiary.first_corrected_day(self, calendar: Int) -> Int {
   has_begun = @duties.any(it => {
     it.day == @today and it.is_prayed and @requests[it.request].wish.calendar == calendar
   })
 
-  from = @today + Int(has_begun)
+  @today + Int(has_begun)
+}
+
+pub fn PlainDiary.correct(edit self, calendar: Int, new_year: Int) {
+  from = @first_corrected_day(calendar)
   edit almanac = @almanacs[calendar]
   if (new_year - almanac.new_year) % 365 != 0 {
     almanac.positions = almanac.positions[..from] + Almanac(new_year).positions[from..]
@@ -196,5 +200,22 @@ pub fn PlainDiary.lost_in(self, corrected: PlainDiary) -> List<(Int, Int)> {
     }
 
     true
+  })
+}
+
+// The prayers that a correction of this calendar brings round again. Each has its new day, its
+// request, and the latest day on which that had a prayer for the same day of the temple's year.
+pub fn PlainDiary.repeated_in(self, corrected: PlainDiary, calendar: Int) -> List<(Int, Int, Int)> {
+  first_day = @first_corrected_day(calendar)
+  corrected.prayers(@today, 365).filter_map(((day, request)) => {
+    if @has_prayer(request, day) { return none }
+    position = corrected.almanacs[calendar].positions[day]
+    for earlier in reverse max(0, day - 182)..first_day {
+      if @has_prayer(request, earlier) and @almanacs[calendar].positions[earlier] == position {
+        return some((day, request, earlier))
+      }
+    }
+
+    none
   })
 }
