@@ -1,9 +1,7 @@
 # Notes
 
 ## Open questions
-These can hurt someone as the app stands, so please answer them before it goes online.
-
-- **Should a correction repeat or skip a prayer?** Moving a new year later brings back the days that have just passed, so a yearly prayer that was said yesterday can be due again tomorrow, and the dialog doesn't mention it. Moving it earlier skips days, so a yearly prayer can be lost for that year, and the dialog's list is the only record. Instead, a prayer that has been said could be left out, and a skipped one put on the first day that's left.
+There are none.
 
 ## Rules that always hold
 Who may see and do what:
@@ -47,5 +45,7 @@ The rest:
 - Assigning for a year, or sharing out a day, never takes another prayer from its priest. A shared-out prayer goes to the free priest who has the fewest ceremonies that day.
 - A ceremony can be ticked off on its day or later, and the tick can be taken back, unless it's today's and its priest is no longer on duty.
 - Any year's new year will do for a calendar. Correcting it moves the prayers from today on, or from tomorrow if one of today's has been prayed. Those that move lose their priests. One that would move into the past, or to before its request starts, is skipped. The administrator is shown those first, apart from any whose request still has a prayer on that date, or had one for the same day in the last half year. The latest correction holds from its first day, even if an earlier one was to start after that. Saving the same new year again, or another year's, moves nothing.
+- A correction that brings a day back brings its prayers round again, even those that were prayed. The dialog lists them first, apart from the skipped ones, by new date and then period. One is listed if its request doesn't now have that date, and had a prayer for the same roj and mah, or Gatha day, before the correction's first day and at most 182 days before the new date.
+- Each of those gives the new date's ceremony and name, the family, the latest such earlier date, whether that was ticked off, and the new date. If the earlier date had another ceremony or name, it gives those too.
 - After a correction, the diary labels each earlier date with the day that it had then. The day of a passing is found by the corrected new year, however long ago it was.
 - A calendar can be removed only if nobody has ever asked for a prayer by it.

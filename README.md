@@ -58,7 +58,7 @@ That proof is about one call at a time. It doesn't cover what a call saves, the 
 ## What's only tested
 The rest is tested, including that valid requests, assignments and corrections are accepted, that a request is saved as it was asked for, and the sharing out of a day:
 - Scenes run the real page and server as several people, with stale screens, races, lost replies and crashes.
-- Generated histories are played on the server and on a plain diary that shares none of its code. After each step, the lists' dates, words, priests and counts have to agree, and so does what a correction's dialog said would be lost.
+- Generated histories are played on the server and on a plain diary that shares none of its code. After each step, the lists' dates, words, priests and counts have to agree, and so does what a correction's dialog said would be lost or repeated.
 - Scenes are played in two worlds, in one of which a request is made, renamed, moved, stopped, given a priest or prayed. Another family and a priest with ceremonies of his own have to get the same replies in both.
 - A script gives the built server 3,000 requests by two calendars, 40 priests and a correction, and compares its dates and priests with Python's.
 

@@ -17,7 +17,7 @@ pub data Repeat { earlier: Prayer, again: Prayer }
 
 // `days_later` is negative if the dates move earlier. `released` prayers lose their priests, and
 // `missed` are those that would move to a date which has passed, or before their request starts.
-pub data Effect { days_later: Int, released: Int, missed: List<Prayer>, repeated: List<Repeat> = [] }
+pub data Effect { days_later: Int, released: Int, missed: List<Prayer>, repeated: List<Repeat> }
 
 export query effect(staff: Staff, db: State, now: Now, id: Text, new_year: DiaryDate) -> Effect {
   (saved, requests) = (calendars.find(db, id), requests_by(db, staff, id))
@@ -27,6 +27,7 @@ export query effect(staff: Staff, db: State, now: Now, id: Text, new_year: Diary
     days_later: shift(saved.new_year, new_year),
     released: stale_bookings(db, requests, corrected).size,
     missed: lost_prayers(db, requests, saved, corrected, from),
+    repeated: repeated_prayers(db, requests, saved, corrected, from),
   }
 }
 
@@ -58,6 +59,32 @@ fn lost_prayers(
 
 fn nearby_dates_of(day: Day, calendar: Calendar, near: Date) -> List<Date> {
   dates.days_from(dates.plus_days(near, -max_shift), 365).filter(it => calendar.day_on(it) == day)
+}
+
+// A prayer comes round again if its date is new to its request, which had one for the same day
+// before `from`, and at most half a year earlier.
+fn repeated_prayers(
+  db: State,
+  requests: [Filed],
+  saved: Calendar,
+  corrected: Calendar,
+  from: Date,
+) -> List<Repeat> {
+  var repeated = List<Repeat>()
+  for date in dates.days_from(from, max_shift) {
+    same_days = nearby_dates_of(corrected.day_on(date), saved, date).filter(it => it < from)
+    for filed in requests {
+      request = filed.request
+      earlier = same_days.last_where(it => request.falls_on(saved, it)) else continue
+      if request.falls_on(corrected, date) and not request.falls_on(saved, date) {
+        again = Prayer { ..prayers.prayer_on(db, filed, date), day: corrected.day_on(date) }
+        repeated.push(Repeat { earlier: prayers.prayer_on(db, filed, earlier), again })
+      }
+    }
+  }
+
+  repeated.sort_by(it => (it.again.date, Int(it.again.geh)))
+  repeated
 }
 
 export mutation correct(

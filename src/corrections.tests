@@ -81,7 +81,8 @@ test "undoing a correction that hasn't started moves nothing into the past" with
   play(() => {
     busy = corrected_from_tomorrow()
     asking = Server.corrections.effect(busy.temple.shahenshahi, date("2026-08-15"))
-    expect busy.temple.office.send(asking) == Effect { days_later: -1, released: 0, missed: [] }
+    expect busy.temple.office.send(asking)
+      == Effect { days_later: -1, released: 0, missed: [], repeated: [] }
     correct_to(busy, "2026-08-15", from: "2026-08-16")
     expect diary_of(busy, busy.dinshaw) == ["2027-03-01 kotwal", "2027-03-31 flagged"]
   })

@@ -3,7 +3,7 @@ import editing { Draft }
 import widgets/dialog
 import ../../share/dates { DiaryDate }
 import ../../share/versions { Version }
-import ../../src/corrections { Effect, Entry }
+import ../../src/corrections { Effect, Entry, Repeat }
 import ./layout { Field }
 import ./prayer_parts { key_of, title_of }
 
@@ -54,4 +54,18 @@ view Consequences(effect: Effect) {
       }
     </ul>
   }
+  if not effect.repeated.is_empty() {
+    <p>"These would come round again:"</p>
+    <ul class="repeated">
+      for repeat in effect.repeated key key_of(repeat.again) { <li>{describe(repeat)}</li> }
+    </ul>
+  }
+}
+
+fn describe(repeat: Repeat) -> Text {
+  Repeat { earlier, again } = repeat
+  old_title = if title_of(earlier) == title_of(again) { "" } else { " as {title_of(earlier)}" }
+  tick = if earlier.is_prayed { "prayed" } else { "not ticked off" }
+  before = "{dates.short(earlier.date)}{old_title}, {tick}"
+  "{title_of(again)} ({again.family}): {before}, again on {dates.short(again.date)}"
 }

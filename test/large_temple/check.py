@@ -104,7 +104,6 @@ def days_from(first, count):
 
 def set_up(office, diary):
     """Returns each calendar's id, by its name."""
-    office.call("account/sign_in", email="office@example.com", password="a-long-password")
     for name, new_year in NEW_YEARS.items():
         office.call("calendars/add", name=name, new_year=str(new_year))
     calendar_ids = {it["name"]: it["id"] for it in office.call("calendars/list")}
@@ -159,7 +158,8 @@ def compare(office, diary, shared_dates):
 
 
 def check(office):
-    diary = Diary()
+    office.call("account/sign_in", email="office@example.com", password="a-long-password")
+    diary, first_day = Diary(), office.call("calendars/today")
     calendar_ids = set_up(office, diary)
     compare(office, diary, [])
     assert len(office.timed("request_pages/all")) == REQUESTS
@@ -179,6 +179,8 @@ def check(office):
     effect = office.timed("corrections/effect", id=calendar_ids["Shahenshahi"], new_year=str(new_year))
     office.timed("corrections/correct", id=calendar_ids["Shahenshahi"], change=change)
     diary.correct("Shahenshahi", new_year)
+    # No request has an earlier prayer to repeat, unless dawn has come since they were entered.
+    assert effect.pop("repeated") == [] or office.call("calendars/today") != first_day
     assert effect == {"days_later": 1, "released": booked - len(diary.bookings), "missed": []}, effect
     assert 0 < len(diary.bookings) < booked
     compare(office, diary, shared_dates)
