@@ -40,6 +40,7 @@ Every change that the server can make, each of which is also checked as it's sav
 - A priest is never given two ceremonies in one period, or put down for a prayer on a date or in a period that isn't the prayer's. Nobody is given one unless it's still to be prayed, he's on the list of serving priests, and he isn't away. Keeping that list in step with the accounts is only tested.
 - A priest's days away stay just as they are when he's taken off duty, while he's off, and when he's put back. They go if his invitation is withdrawn, with the account.
 - A ceremony that's ticked off, or whose day has passed, keeps its priest. None is ticked off early, or by anyone but its priest or an administrator.
+- A date that has passed keeps its name, ceremony and note, and so does today while it's ticked off. That takes it that the server's clock never goes back past a dawn.
 - Making, changing or stopping a request never adds or removes a date that has passed.
 - Only an administrator can change a calendar, assign a priest, add or remove one, or say that another is away.
 - Only its family or an administrator can make or change a request, and its calendar always exists.

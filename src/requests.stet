@@ -7,7 +7,7 @@ import ../share/dates
 import ../share/recurrence { Recurrence }
 import ../share/temple_names { Ceremony, Geh }
 import ./access { Filed }
-import ./state { Note, Remembered, Request, Schedule, State }
+import ./state { Note, Remembered, Request, Schedule, State, Words }
 
 pub type CalendarChoice = Text where not it.is_empty(), "Choose your family's calendar."
 
@@ -66,6 +66,49 @@ export mutation update(
   id: Text,
   change: Edit<Details>,
 ) -> Details {
+  spec today = dates.today((old tx).now)
+  claim identical(db.calendars, (old db).calendars)
+
+  // Every request keeps its family, its schedule and its earlier dates.
+  claim if succeeds {
+    every other: Text {
+      if (old db).saved_request(other) is some(was) {
+        db.requests.row(other)?.owner == (old db).requests.row(other)?.owner
+          and db.saved_request(other) is some(now)
+          and identical(now.schedule, was.schedule)
+          and (identical(now.stops, was.stops)
+            or (was.stops is none and now.stops is some(stops) and stops >= today))
+      }
+    }
+  }
+
+  // Each keeps the words that are on record.
+  claim if succeeds {
+    every other: Text {
+      if (old db).saved_request(other) is some(was) and db.saved_request(other) is some(now) {
+        every date: Date {
+          if date < today
+              or (date == today and (old db).bookings.row((today, other))?.is_prayed == true) {
+            now.words_on(date) == was.words_on(date)
+          }
+        }
+      }
+    }
+  }
+
+  // One that takes over has a calendar, and no earlier dates.
+  claim if succeeds {
+    every other: Text {
+      if (old db).requests.row(other) is none and db.saved_request(other) is some(added) {
+        added.stops is none
+          and added.schedule.starts >= today
+          and db.calendars.row(added.schedule.calendar_id) is not none
+      }
+    }
+  }
+
+  claim if succeeds { db.has_no_newly_stopped_bookings(old db, today) }
+
   filed = standing_request(db, user, id)
   details = change.over(Details(filed.request))
   edited = details.starting(filed.request.schedule.starts)
@@ -73,12 +116,15 @@ export mutation update(
     stopped_on = end(edit db, filed, dates.today(tx.now))
     _ = file(edit db, edit tx, user, filed.family_id, details.starting(stopped_on))
   } else if edited.latest_words() != filed.request.latest_words() {
-    from = changes_from(db, filed, dates.today(tx.now))
-    reworded = filed.request.reworded(edited.latest_words(), from)
-    db.requests.put(id, Private(filed.family_id, reworded))
+    reword(edit db, filed, edited.latest_words(), dates.today(tx.now))
   }
 
   details
+}
+
+fn reword(edit db: State, filed: Filed, words: Words, today: Date) {
+  reworded = filed.request.reworded(words, changes_from(db, filed, today))
+  db.requests.put(filed.id, Private(filed.family_id, reworded))
 }
 
 export mutation stop(user: User, edit db: State, edit tx: Tx, seen: Seen<Standing>) {
@@ -98,6 +144,13 @@ fn standing_request(db: State, user: User, id: Str) -> Filed {
 
 // Returns the first date on which the request no longer stands.
 fn end(edit db: State, filed: Filed, today: Date) -> Date {
+  claim db.requests.differs_only_at((old db).requests, filed.id)
+  claim db.requests.row(filed.id)?.owner == filed.family_id
+  claim db.saved_request(filed.id) is some(it)
+    and identical(it.schedule, filed.request.schedule)
+    and it.stops == result
+    and every date: Date { it.words_on(date) == filed.request.words_on(date) }
+
   stops = changes_from(db, filed, today)
   db.requests.put(filed.id, Private(filed.family_id, Request { ..filed.request, stops }))
   take_priests_off(edit db, filed.id, today)

@@ -55,6 +55,12 @@ pub State is saved_state.Stored {
     )
     proved require kept_dates
 
+    kept_words = tx.keeps_rule(
+      "a ceremony that's been prayed, or whose day has passed, keeps its words",
+      keeps_earlier_words(before, after, today),
+    )
+    proved require kept_words
+
     kept_assigning = tx.keeps_rule(
       "only an administrator can assign a priest",
       is_office or assigns_nobody(before, after),
@@ -165,6 +171,27 @@ fn keeps_earlier_dates(before: State, after: State, today: Date) -> Bool {
     now = new_row else return true
     was = old_row else return unseal(now) is some(it) and it.schedule.starts >= today
     min(today, unseal(now)?.stops else today) == min(today, unseal(was)?.stops else today)
+  })
+}
+
+fn keeps_earlier_words(before: State, after: State, today: Date) -> Bool {
+  after.requests.all_changes(before.requests, (id, old_row, new_row) => {
+    (some(old_stored), some(new_stored)) = (old_row, new_row) else return true
+    (some(was), some(now)) = (unseal(old_stored), unseal(new_stored)) else return false
+    is_prayed = before.bookings.get((today, id))?.is_prayed == true
+    has_same_words(was, now, today, is_prayed)
+  })
+}
+
+fn has_same_words(was: Request, now: Request, today: Date, includes_today: Bool) -> Bool {
+  claim result == every date: Date {
+    if was.schedule.starts <= date and (date < today or (date == today and includes_today)) {
+      now.words_on(date) == was.words_on(date)
+    }
+  }
+
+  was.schedule.starts.through(today).all(date => {
+    (date == today and not includes_today) or now.words_on(date) == was.words_on(date)
   })
 }
 
@@ -298,7 +325,7 @@ spec fn State.has_no_newly_absent_priests(self, before: State, today: Date) -> B
 // A request keeps its schedule, so a prayer can only go in these two ways. Both let off a tick on a
 // later date, which would need the clock to have gone back.
 
-spec fn State.has_no_newly_stopped_bookings(self, before: State, today: Date) -> Bool {
+pub spec fn State.has_no_newly_stopped_bookings(self, before: State, today: Date) -> Bool {
   every key: (Date, Text) {
     if @bookings.row(key) is some(it) and @saved_request(key.1)?.stops is some(stop) {
       key.0 < stop or before.saved_request(key.1)?.stops == stop or (it.is_prayed and key.0 > today)

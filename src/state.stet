@@ -106,7 +106,8 @@ pub fn Request.words_on(self, date: Date) -> Words {
 // The same request, with other words on `from` and after it. This overtakes any change that was to
 // start then or later, so a request keeps one set of words a day, however often it's changed.
 pub fn Request.reworded(self, words: Words, from: Date) -> Request {
-  claim result.latest_words() == words and result.schedule == @schedule and result.stops == @stops
+  claim result.latest_words() == words
+  claim identical(result.schedule, @schedule) and identical(result.stops, @stops)
   claim every date: Date {
     result.words_on(date) == if date < from { @words_on(date) } else { words }
   }

@@ -74,8 +74,9 @@ test "only its family or an administrator can make or change a request" {
     ("kotwal", Role.priest, false),
   )
 
-  expect may
-    == is_allowed(user_id, role, db => put_request(edit db, id, "mistry", it => { it.note = "Hi" }))
+  expect may == is_allowed(user_id, role, db => put_request(edit db, id, "mistry", it => {
+    it = it.reworded(Words { ..it.latest_words(), note: "Hi" }, date("2027-03-01"))
+  }))
 }
 
 fn office_may(make_edit: fn(edit State)) -> Bool { is_allowed("office", :administrator, make_edit) }
@@ -239,6 +240,37 @@ test "a ceremony that was prayed today keeps its priest" {
     :administrator,
     db => book(edit db, "2027-03-01", "dinshaw", "dastur"),
   ) == rule
+}
+
+fn rename(edit db: State, id: Str, family_id: Str, from: Str) {
+  put_request(edit db, id, family_id, it => {
+    it = it.reworded(Words { ..it.latest_words(), in_memory_of: "Rusi" }, date(from))
+  })
+}
+
+test "a ceremony that's been prayed, or whose day has passed, keeps its words" {
+  rule = "a ceremony that's been prayed, or whose day has passed, keeps its words"
+  expect office_breaks(db => put_request(edit db, "jal", "wadia", it => { it.note = "Hi" })) == rule
+  expect office_breaks(db => rename(edit db, "jal", "wadia", "2027-01-30")) == rule
+  expect office_breaks(db => rename(edit db, "dinshaw", "mistry", "2027-03-01")) is none
+
+  var prayed = sample_state()
+  tick(edit prayed, "2027-03-01")
+  broken = ["2027-03-01", "2027-03-02"].map(from => {
+    rule_broken(prayed, "mistry", :family, db => rename(edit db, "dinshaw", "mistry", from))
+  })
+
+  expect broken[0] == rule and broken[1] is none
+}
+
+test "changing a request again and again doesn't make it grow" {
+  var request = sample_request()
+  for i in 0..100 {
+    from = dates.plus_days(date("2027-03-01"), i % 2)
+    request = request.reworded(Words { ..request.latest_words(), note: "{i}" }, from)
+  }
+
+  expect request.earlier_words.map(it => it.words.note) == ["", "98"]
 }
 
 test "a priest who's away isn't given a ceremony" {

@@ -4,6 +4,7 @@ import router
 import text_search
 import widgets/combobox
 import widgets/toasts
+import ../../share/dates
 import ../../src/account
 import ../../src/calendars
 import ../../src/people
@@ -11,7 +12,6 @@ import ../../src/request_pages
 import ../../src/requests { Details }
 import ./layout { Shell }
 import ./request_form { DatesPreview, RequestFields }
-import ../../share/dates
 
 view NewRequestScreen() at "/ask" in Shell {
   live today = await Server.calendars.today()
