@@ -51,13 +51,13 @@ Accounts:
 - The compiler lets only two functions call those of Stet's that make an account: the invitation, and the one that reads ADMIN_EMAIL. That only the office can invite is tested.
 
 Privacy:
-- No reply or refusal that a family or a priest gets from the diary depends on a request that isn't theirs and that they aren't down to pray, or on who prays it. src/privacy.stet proves that of each query and mutation about requests, prayers, daily lists, absences and calendars that's open to them, so a new one needs a proof of its own.
+- No reply or refusal that a family or a priest gets from the diary depends on a request that isn't theirs and that they aren't down to pray, or on who prays it. Nor does a priest's depend on the words that another family's request has on a date that isn't his. src/privacy.stet proves that of each query and mutation about requests, prayers, daily lists, absences and calendars that's open to them, so a new one needs a proof of its own.
 - Outside the rules, only two functions can look inside a saved request. One opens it only for its family or an administrator, and the other only for an administrator or the priest who's down for it on that date.
 
 That proof is about one call at a time. It doesn't cover what a call saves, the accounts' routes, or that the office's routes refuse everyone else, which are tested. It takes the calendars to be public, though a correction's first day shows whether any ceremony by that calendar had been prayed. Nothing covers how long a reply takes, or when an open page is told to refresh.
 
 ## What's only tested
-The rest is tested, including that valid requests, assignments and corrections are accepted, that a request is saved as it was asked for, and the sharing out of a day:
+The rest is tested, including that valid requests, assignments and corrections are accepted, that a request is saved as it was asked for, that new words reach the first day that they should, and the sharing out of a day:
 - Scenes run the real page and server as several people, with stale screens, races, lost replies and crashes.
 - Generated histories are played on the server and on a plain diary that shares none of its code. After each step, the lists' dates, words, priests and counts have to agree, and so does what a correction's dialog said would be lost or repeated.
 - Scenes are played in two worlds, in one of which a request is made, renamed, moved, stopped, given a priest or prayed. Another family and a priest with ceremonies of his own have to get the same replies in both.

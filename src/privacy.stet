@@ -18,8 +18,8 @@ import ./roles { Role }
 import ./state { State }
 
 // Two diaries may differ in any of the other families' requests, whether those exist, and who prays
-// them. This doesn't call access.stet, or a mistake there would change the rule along with the
-// code.
+// them. Even one that the user is down to pray may have other words on every other date. This
+// doesn't call access.stet, or a mistake there would change the rule along with the code.
 spec fn look_alike(a: State, b: State, user_id: Str) -> Bool {
   same_requests = every id: Text {
     if a.requests.row(id)?.owner == user_id or b.requests.row(id)?.owner == user_id {
@@ -36,7 +36,12 @@ spec fn look_alike(a: State, b: State, user_id: Str) -> Bool {
   same_duties = every key: (Date, Text) {
     if a.bookings.row(key)?.priest_id == user_id or b.bookings.row(key)?.priest_id == user_id {
       identical(a.bookings.row(key), b.bookings.row(key))
-        and identical(a.requests.row(key.1), b.requests.row(key.1))
+        and identical(a.requests.row(key.1)?.owner, b.requests.row(key.1)?.owner)
+        and identical(a.saved_request(key.1)?.schedule, b.saved_request(key.1)?.schedule)
+        and identical(
+          a.saved_request(key.1)?.words_on(key.0),
+          b.saved_request(key.1)?.words_on(key.0),
+        )
     }
   }
 
