@@ -1,7 +1,7 @@
 # Notes
 
 ## Open questions
-There are none.
+- **Should new words reach a ceremony that's been prayed, but not yet ticked off?** A change counts from today until today's ceremony is ticked off. So if he prays in the morning, the family changes the name at noon, and he ticks in the evening, the record has a name that he didn't pray. Instead, new words could always count from tomorrow once today has a priest.
 
 ## Rules that always hold
 Who may see and do what:
