@@ -1,5 +1,6 @@
 // What becomes of a request's dates when its name, ceremony or note changes.
 import calls { Edit }
+import tasks
 import test_tabs { BrowserTab, css }
 import server/scenarios { TestClient, day, kill, start, wait }
 import ../share/dates { date }
@@ -109,5 +110,27 @@ test "each date keeps the words that it had, and a priest gets only those of his
       "2027-03-31 Dinsha (Please don't phone) flagged",
       "2027-04-30 Rusi () flagged",
     ]
+  })
+}
+
+test "a change that races a tick reaches today whole, or not at all" with scenarios {
+  play(() => {
+    scene = baj_for_dinshaw(["2027-03-01"])
+    simulate(only: [], () => {
+      // The record is read after the tick, and after the change.
+      seen = tasks.map_index(2, i => {
+        if i == 0 {
+          scene.kotwal.send(ticking(scene.id, "2027-03-01"))
+        } else {
+          scene.change("Jal", note: "Ring first")
+        }
+
+        scene.record()
+      })
+
+      expect seen.all(it => it[0] == scene.record()[0])
+      expect seen[0][0] is "2027-03-01 Dinshaw () kotwal" | "2027-03-01 Jal (Ring first) kotwal"
+      expect seen[1][1] == "2027-03-31 Jal (Ring first) flagged"
+    })
   })
 }
