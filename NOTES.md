@@ -1,7 +1,7 @@
 # Notes
 
 ## Open questions
-- **Should new words reach a ceremony that's been prayed, but not yet ticked off?** A change counts from today until today's ceremony is ticked off. So if he prays in the morning, the family changes the name at noon, and he ticks in the evening, the record has a name that he didn't pray. Instead, new words could always count from tomorrow once today has a priest.
+There are none.
 
 ## Rules that always hold
 Who may see and do what:
@@ -9,7 +9,8 @@ Who may see and do what:
 - A visitor can sign in, is told that a new family should ask the office, and sees nothing else.
 - A family sees only its own requests, and no count or refusal gives away another's. Only it or an administrator can make, change or stop them.
 - A priest sees the ceremonies that he's been given, and no others, and is sent only the words of those dates. He can tick those off and say when he's away. He can ask for prayers as any family does.
-- An administrator sees everything. Only an administrator enters calendars, assigns priests and gives roles.
+- An administrator sees everything. Only an administrator enters calendars, assigns priests, previews or saves a rota, chooses regular priests and gives roles.
+- Only a serving priest can be chosen as a regular priest. Choosing him assigns nothing, takes nothing away, and shows him nothing of the request.
 
 The calendar:
 - The temple's year always has 365 days: twelve months of thirty days, and then five Gatha days.
@@ -23,6 +24,11 @@ The diary:
 - A ceremony that has been prayed, or whose day has passed, stays in the diary with its priest. One that never had a priest stays too.
 - While a ceremony is ticked off, and once its day has passed, its name, ceremony and note don't change.
 
+The rota, which includes sharing out a day:
+- Saving a rota gives exactly the assignments that its preview showed, or none.
+- A rota never takes a prayer from its priest, and leaves one flagged only if no priest is free for it.
+- A rota gives a prayer to someone else only if its regular priest isn't free for it.
+
 ## Other rules
 The owner has settled these:
 - No calendar has a leap day, not even the Fasli. A Fasli new year would have to be corrected after each 29 February.
@@ -31,6 +37,7 @@ The owner has settled these:
 - A monthly prayer isn't said on a Gatha day, so it comes twelve times a year. A Gatha day can be chosen for a yearly prayer.
 - A ceremony has one priest.
 - Everyone is sent a correction's first day, which shows whether some ceremony by that calendar had been prayed that day, though not whose.
+- New words reach today's ceremony until it's ticked off, even if it has been prayed, so that a family can mend a name that morning.
 
 The rest:
 - A request counts from the day on which it's made, even if that day's period is over. Today's priests can be changed until the next dawn.
@@ -42,10 +49,26 @@ The rest:
 - A family is one account. It can make 300 requests in all, counting stopped ones, and the office can add more. Disabling the account doesn't stop its prayers.
 - A priest can be assigned as soon as he's invited. Inviting someone again sends a new link, and is refused if it names another role. An invitation can't be withdrawn once the diary has that person's prayers. Withdrawing one removes the account, with any days away that the office had entered for it.
 - When a priest is away, is disabled or gets another role, the ceremonies that he can't now pray are flagged again. He doesn't get them back by returning. His days away are kept meanwhile, and when he serves again, those that haven't ended are listed and count as before. He can have 100 absences to come.
-- Assigning for a year, or sharing out a day, never takes another prayer from its priest. A shared-out prayer goes to the free priest who has the fewest ceremonies that day.
+- Assigning for a year never takes another prayer from its priest.
 - A ceremony can be ticked off on its day or later, and the tick can be taken back, unless it's today's and its priest is no longer on duty.
 - Any year's new year will do for a calendar. Correcting it moves the prayers from today on, or from tomorrow if one of today's has been prayed. Those that move lose their priests. One that would move into the past, or to before its request starts, is skipped. The administrator is shown those first, apart from any whose request still has a prayer on that date, or had one for the same day in the last half year. The latest correction holds from its first day, even if an earlier one was to start after that. Saving the same new year again, or another year's, moves nothing.
 - A correction that brings a day back brings its prayers round again, even those that were prayed. The dialog lists them first, apart from the skipped ones, by new date and then period. One is listed if its request doesn't now have that date, and had a prayer for the same roj and mah, or Gatha day, before the correction's first day and at most 182 days before the new date.
 - Each of those gives the new date's ceremony and name, the family, the latest such earlier date, whether that was ticked off, and the new date. If the earlier date had another ceremony or name, it gives those too.
 - After a correction, the diary labels each earlier date with the day that it had then. The day of a passing is found by the corrected new year, however long ago it was.
 - A calendar can be removed only if nobody has ever asked for a prayer by it.
+
+Regular priests:
+- A family's regular priest is for all its requests, present and future. A request's own replaces him. Any account can have one, since priests and the office can ask for prayers too.
+- A request's page names him, to the office and its family, and so does Requests. A request that's moved keeps its own. A stopped one goes on naming its own, who can't then be changed or removed.
+- He stays while he's disabled or has another role. Withdrawing his invitation removes him everywhere, so a request that had him as its own goes back to its family's.
+- A choice is refused if someone else has changed it since it was shown.
+
+The rota:
+- Its range includes both dates, and starts as Needed's 30 days. It's refused if it begins before today, ends before it begins or has more than 62 days, and that's tested again when it's saved.
+- It takes the range's prayers that have no priest, by date, then period, then oldest request. A moved request counts as made when it was moved. A priest is free if he's serving, isn't away, and has nothing in that period.
+- First, over the whole range, each prayer goes to its regular priest if he's free. If a request's own isn't, the family's gets no preference.
+- Then each of the rest goes to the free priest with the fewest ceremonies that day, then the fewest in the range, and then by name. Both counts include what he had, prayed or not, and what the rota has given him so far. A prayer with no free priest stays flagged.
+- Names are in the order that the list of free priests has always used, with capitals before small letters.
+- Where a prayer doesn't get its regular priest, the preview says that he's off duty, away or busy, the first that applies. That goes for one that stays flagged too, and he may be busy with a prayer of the same rota.
+- If the rota would now have other prayers, or other priests for them, saving assigns nothing, and the office is told why and sees the new preview. That counts the prayers that stay flagged. No other change stops it.
+- Sharing out a day is a rota of that day, with no preview.
