@@ -7,6 +7,7 @@ import ./account { joined, signed_in }
 import ./duties { ticking }
 import ./main { play }
 import ./people { id_of, invited }
+import ./regulars { choosing }
 import ./requests { Details, Standing }
 import ./temple { Temple, ask, assigning, open_temple, temple_for }
 import ./corrections
@@ -76,7 +77,7 @@ fn set_up_users(name: Str) -> Customer {
     staff_only: [
       "/_calls/people/*", "/_calls/calendars/add", "/_calls/calendars/remove",
       "/_calls/corrections/*", "/_calls/assignments/*", "/_calls/diary/*", "/_calls/duties/*",
-      "/_calls/absences/*", "/_calls/request_pages/all",
+      "/_calls/absences/*", "/_calls/request_pages/all", "/_calls/regulars/*",
     ],
     refused: [(signed_out, "/_calls/account/my_name"), (priest, only_for_administrators)],
     leavers: [(leaver, admin.new_call(Server.people.set_disabled(leaver_id, true)))],
@@ -106,7 +107,7 @@ test "one family can't tell what another has asked for" with scenarios {
   })
 }
 
-type Secret = renamed | moved | stopped | given_a_priest | prayed
+type Secret = renamed | moved | stopped | given_a_priest | given_a_regular_priest | prayed
 
 // The Wadias' prayer is in the same period as the Mistrys', and Kotwal prays it. He also has a
 // request of his own, and another of the Mistrys' to pray, so each of his lists has something in
@@ -133,6 +134,7 @@ test "neither another family nor a working priest can tell what becomes of a req
       :moved => mistry.post_call(changing(hidden, temple.details("Dinshaw", :monthly(:behram))))
       :stopped => mistry.post_call(Server.requests.stop(Seen.of(hidden)))
       :given_a_priest => temple.office.post_call(assigning(hidden.id, "2027-03-31", dastur_id))
+      :given_a_regular_priest => temple.office.post_call(choosing(:request(hidden.id), kotwal_id))
       :prayed => temple.office.post_call(ticking(hidden.id, "2027-03-01"))
     })
 
@@ -150,13 +152,15 @@ fn pry(outsider: TestClient, temple: Temple, hidden: Standing) {
   _ = outsider.post_call(changing(hidden, temple.details("Someone else")))
   _ = outsider.post_call(Server.requests.stop(Seen.of(hidden)))
   for on in ["2027-03-01", "2027-03-31"] { _ = outsider.post_call(ticking(hidden.id, on)) }
+  _ = outsider.post_call(choosing(:request(hidden.id), none))
   ask_as_the_office_would(outsider, temple)
   _ = outsider.post_call(Server.requests.add(none, hidden.details))
 }
 
-// These two have more combinations of inputs than two_worlds tries.
+// These have more combinations of inputs than two_worlds tries.
 fn ask_as_the_office_would(outsider: TestClient, temple: Temple) {
   _ = outsider.post_call(Server.corrections.effect(temple.shahenshahi, date("2026-08-14")))
+  _ = outsider.post_call(choosing(:family("nobody"), none))
   for on in ["2027-03-01", "2027-03-31"] {
     _ = outsider.post_call(Server.assignments.candidates(date(on), :havan))
   }

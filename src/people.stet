@@ -12,6 +12,8 @@ import ../share/dates
 import ./account
 import ./account { UserName }
 import ./account_mail
+import ./prayers { Named }
+import ./regulars
 import ./roles
 import ./roles { Role }
 import ./state { database, Priest, State }
@@ -36,6 +38,7 @@ pub data Person {
   is_invited: Bool,
   is_disabled: Bool,
   may_change: Bool,
+  regular_priest: Named?,
 }
 
 export query list(staff: Staff) -> List<Person> {
@@ -47,6 +50,9 @@ export query list(staff: Staff) -> List<Person> {
     is_invited: member.invited,
     is_disabled: member.disabled,
     may_change: member.id != staff.id,
+    regular_priest: database.state().family_priests
+      .get(member.id)
+      .map(id => prayers.named(database.state(), id)),
   })
 }
 
@@ -95,6 +101,7 @@ export mutation withdraw(staff: Staff, edit db: State, edit tx: Tx, id: Text) {
   members.withdraw_invitation(edit tx, id, members.as_staff(staff), database)
   db.names.remove(id)
   db.priests.remove(id)
+  regulars.forget(edit db, id)
 }
 
 export mutation set_role(staff: Staff, edit db: State, edit tx: Tx, id: Text, role: Role) {

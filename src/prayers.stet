@@ -10,6 +10,14 @@ import ./state { State }
 
 pub data Named { key id: Text, name: Text }
 
+pub fn named(db: State, id: Str) -> Named { Named { id, name: account.name_of(db, id) } }
+
+// In the order of their names.
+pub fn serving_priests(db: State) -> List<Named> {
+  ids = db.priests.all().keys().filter(id => db.is_serving(id))
+  ids.map(id => named(db, id)).sorted_by(it => it.name[..])
+}
+
 // One date of a request. It's flagged while it has no priest.
 pub data Prayer {
   request_id: Text,

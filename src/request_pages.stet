@@ -4,12 +4,22 @@ import server/backend { Now, Staff, User }
 import ../share/dates
 import ./access { Filed }
 import ./account
-import ./prayers { Prayer }
+import ./prayers { Named, Prayer }
 import ./requests { Details, Standing }
 import ./state { State }
 
+// A request's regular priest, who's either its own or its family's.
+pub data Regular { priest: Named, is_own: Bool }
+
 // `next` is shown beside the latest words, so it's the next date that has them, if there is one.
-pub data Summary { standing: Standing, family: Text, calendar: Text, next: Date?, stops: Date? }
+pub data Summary {
+  standing: Standing,
+  family: Text,
+  calendar: Text,
+  next: Date?,
+  stops: Date?,
+  regular: Regular?,
+}
 
 fn summary(db: State, filed: Filed, year_ahead: [Date]) -> Summary {
   (request, calendar) = (filed.request, db.calendar_of(filed.request))
@@ -21,6 +31,10 @@ fn summary(db: State, filed: Filed, year_ahead: [Date]) -> Summary {
       request.falls_on(calendar, date) and request.words_on(date) == request.latest_words()
     }),
     stops: request.stops,
+    regular: db.regular_priest_of(filed.id).map(id => Regular {
+      priest: prayers.named(db, id),
+      is_own: db.request_priests.has(filed.id),
+    }),
   }
 }
 

@@ -58,7 +58,8 @@ fn file(edit db: State, edit tx: Tx, user: User, family_id: Str, request: Reques
 }
 
 // A new name, ceremony or note is saved in the same request, beside the words of its earlier dates.
-// For a new day, period or calendar, another request takes over from this one.
+// For a new day, period or calendar, another request takes over from this one, and has its regular
+// priest.
 export mutation update(
   user: User,
   edit db: State,
@@ -114,7 +115,8 @@ export mutation update(
   edited = details.starting(filed.request.schedule.starts)
   if edited.schedule != filed.request.schedule {
     stopped_on = end(edit db, filed, dates.today(tx.now))
-    _ = file(edit db, edit tx, user, filed.family_id, details.starting(stopped_on))
+    new_id = file(edit db, edit tx, user, filed.family_id, details.starting(stopped_on))
+    if db.request_priests.get(id) is some(priest_id) { db.request_priests.put(new_id, priest_id) }
   } else if edited.latest_words() != filed.request.latest_words() {
     reword(edit db, filed, edited.latest_words(), dates.today(tx.now))
   }
@@ -133,7 +135,7 @@ export mutation stop(user: User, edit db: State, edit tx: Tx, seen: Seen<Standin
   _ = end(edit db, filed, dates.today(tx.now))
 }
 
-fn standing_request(db: State, user: User, id: Str) -> Filed {
+pub fn standing_request(db: State, user: User, id: Str) -> Filed {
   filed = access.request(db, user, id)
   if filed.request.stops is not none {
     fail calls.invalid("This request has already been stopped, or moved to another day.")

@@ -11,6 +11,7 @@ import ./diary
 import ./duties
 import ./people
 import ./prayers
+import ./regulars
 import ./request_pages
 import ./requests
 import ./reset
@@ -34,6 +35,7 @@ pub fn add(edit router: backend.Router) {
   duties.add_routes(edit router)
   people.add_routes(edit router)
   prayers.add_routes(edit router)
+  regulars.add_routes(edit router)
   request_pages.add_routes(edit router)
   requests.add_routes(edit router)
   reset.add_routes(edit router)

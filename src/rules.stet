@@ -10,7 +10,16 @@ pub State is saved_state.Stored {
   // Who may change what, and how.
   fn rules(before: State, after: State, edit tx: saved_state.Tx) {
     // A new table won't compile until it's listed here.
-    State { names, calendars, requests: _, priests, bookings: _ } = after
+    State {
+      names,
+      calendars,
+      requests: _,
+      priests,
+      bookings: _,
+      family_priests: _,
+      request_priests: _,
+    } = after
+
     is_office = tx.role >= Role.administrator.rank()
     today = dates.today(tx.now)
 
@@ -66,6 +75,24 @@ pub State is saved_state.Stored {
       is_office or assigns_nobody(before, after),
     )
     proved require kept_assigning
+
+    kept_choosing = tx.keeps_rule(
+      "only an administrator chooses a regular priest",
+      is_office or chooses_nobody(before, after),
+    )
+    proved require kept_choosing
+
+    kept_choices_serving = tx.keeps_rule(
+      "only a serving priest is chosen as a regular priest",
+      chooses_only_serving_priests(before, after),
+    )
+    proved require kept_choices_serving
+
+    kept_no_regulars = tx.keeps_rule(
+      "an account that's removed has no regular priest, and is nobody's",
+      forgets_removed_accounts(before, after),
+    )
+    proved require kept_no_regulars
 
     kept_ticking = tx.keeps_rule(
       "only its priest or an administrator can tick off a ceremony",
@@ -209,6 +236,46 @@ fn keeps_calendars_in_use(before: State, after: State) -> Bool {
 
 fn assigns_nobody(before: State, after: State) -> Bool {
   after.bookings.all_new_values(before.bookings, booking => booking.priest_id, _ => false)
+}
+
+fn chooses_nobody(before: State, after: State) -> Bool {
+  after.family_priests.all_changes(before.family_priests, (_, _, _) => false)
+    and after.request_priests.all_changes(before.request_priests, (id, _, new_row) => {
+      new_row is some(priest_id) and is_carried_over(before, after, id, priest_id)
+    })
+}
+
+fn chooses_only_serving_priests(before: State, after: State) -> Bool {
+  after.family_priests.all_new_values(before.family_priests, id => id, id => after.is_serving(id))
+    and after.request_priests.all_changes(before.request_priests, (id, _, new_row) => {
+      priest_id = new_row else return true
+      after.is_serving(priest_id) or is_carried_over(before, after, id, priest_id)
+    })
+}
+
+// Whether a new request has him from one of its family's, which the same change stops. That's how a
+// request is moved, and it isn't a choice.
+fn is_carried_over(before: State, after: State, id: Str, priest_id: Str) -> Bool {
+  family_id = after.requests.get(id)?.owner else return false
+  not before.requests.has(id)
+    and before.request_priests.all_with_key(it => it.priest, priest_id).keys().any(other => {
+      is_standing(before, other, family_id) and not is_standing(after, other, family_id)
+    })
+}
+
+fn is_standing(db: State, id: Str, family_id: Str) -> Bool {
+  db.requests.get(id) is some(stored)
+    and stored.owner == family_id
+    and unseal(stored)?.stops is none
+}
+
+fn forgets_removed_accounts(before: State, after: State) -> Bool {
+  after.names.all_changes(before.names, (id, _, new_row) => {
+    new_row is not none
+      or (not after.family_priests.has(id)
+        and after.family_priests.all_with_key(it => it.priest, id).keys().is_empty()
+        and after.request_priests.all_with_key(it => it.priest, id).keys().is_empty())
+  })
 }
 
 // A family that stops its request also takes the priests off it.

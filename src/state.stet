@@ -178,6 +178,15 @@ pub BookingIndexes is store.Indexes<(Date, Text), Booking> {
   }
 }
 
+// A regular priest's id, by the id of the family or the request that has him.
+pub type Regulars = store.Table<Text, Text, store.InMemory, RegularIndexes>
+
+pub data RegularIndexes { priest: store.Index<Text> }
+
+pub RegularIndexes is store.Indexes<Text, Text> {
+  fn add_keys(edit self, _id: Text, priest_id: Text) { @priest.add(priest_id) }
+}
+
 pub type State {
   pub names: store.Table<Text, UserName> = store.Table(),      // by account id
   pub calendars: store.Table<Text, Calendar> = store.Table(),  // by id
@@ -188,6 +197,15 @@ pub type State {
 
   // By date and request id.
   pub bookings: store.Table<(Date, Text), Booking, store.InMemory, BookingIndexes> = store.Table(),
+
+  pub family_priests: Regulars = store.Table(),
+  pub request_priests: Regulars = store.Table(),
+}
+
+// A request's own regular priest, or else its family's. He may be off duty.
+pub fn State.regular_priest_of(self, request_id: Str) -> Text? {
+  if @request_priests.get(request_id) is some(own) { return own }
+  @family_priests.get(try @requests.get(request_id)?.owner)
 }
 
 pub fn State.calendar_of(self, request: Request) -> Calendar {

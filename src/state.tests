@@ -314,3 +314,48 @@ test "a priest who's off duty isn't given a ceremony, and can't put himself back
   expect rule_broken(off_duty, "dastur", :family, db => set_serving(edit db, "dastur", true))
     == "only an administrator can add or remove a priest, or say that another is away"
 }
+
+test "only an administrator chooses a regular priest, and only one who's serving" {
+  is_for_family = each(true, false)
+  (user_id, role, priest_id, rule) = each(
+    ("office", Role.administrator, "dastur", ""),
+    ("office", Role.administrator, "wadia", "only a serving priest is chosen as a regular priest"),
+    ("mistry", Role.family, "dastur", "only an administrator chooses a regular priest"),
+    ("dastur", Role.priest, "dastur", "only an administrator chooses a regular priest"),
+  )
+
+  broken = rule_broken(sample_state(), user_id, role, db => {
+    if is_for_family {
+      db.family_priests.put("mistry", priest_id)
+    } else {
+      db.request_priests.put("dinshaw", priest_id)
+    }
+  })
+
+  expect (broken else "") == rule
+}
+
+test "a family can only carry a regular priest over from a request that it moves" {
+  var sample = sample_state()
+  sample.request_priests.put("jal", "dastur")
+  (priest_id, is_moved) = (each("dastur", "kotwal"), each(true, false))
+  broken = rule_broken(sample, "wadia", :family, db => {
+    if is_moved { stop_jal(edit db, date("2027-03-01")) }
+    put_request(edit db, "new", "wadia", _ => {})
+    db.request_priests.put("new", priest_id)
+  })
+
+  rule = "only an administrator chooses a regular priest"
+  expect (broken else "") == if is_moved and priest_id == "dastur" { "" } else { rule }
+  expect rule_broken(sample, "wadia", :family, db => db.request_priests.remove("jal")) == rule
+}
+
+test "an account that's removed has no regular priest, and is nobody's" {
+  var sample = sample_state()
+  for id in ["mistry", "kotwal", "dastur"] { sample.names.put(id, "Someone") }
+  sample.family_priests.put("mistry", "kotwal")
+  sample.request_priests.put("jal", "dastur")
+  removed = each("mistry", "kotwal", "dastur")
+  expect rule_broken(sample, "office", :administrator, db => db.names.remove(removed))
+    == "an account that's removed has no regular priest, and is nobody's"
+}
