@@ -1,6 +1,7 @@
 import calls { Edit, ExportCall }
 import tasks
-import server/scenarios { TestClient }
+import test_tabs { css }
+import server/scenarios { TestClient, wait }
 import ./account { signed_in }
 import ./main { play }
 import ./people { id_of }
@@ -158,5 +159,53 @@ test "of two choices made at once, one is kept and the other is refused" with sc
       expect is_kept[0] != is_kept[1]
       expect regulars_of(busy)[1] == if is_kept[0] { "dastur" } else { "kotwal" }
     })
+  })
+}
+
+test "the office chooses in People and on a request's page, and the pages name him"
+    with scenarios, test_tabs {
+  play(() => {
+    busy = busy_day()
+    (tab, family) =
+      (busy.temple.office.open_tab("/people"), busy.mistry.open_tab("/requests/{busy.jal}"))
+    expect not family.is_visible("Regular priest")
+    tab.click("Regular priest of mistry: choose")
+    expect tab.texts(css(".priests button")) == ["Choose", "Choose"]
+    tab.click("Choose kotwal")
+    expect tab.texts(css(".regular")) == ["Choose", "Choose", "Choose", "kotwal", "Choose"]
+    family.reload()
+    expect family.texts(css(".regular-priest")) == ["kotwal, the family's"]
+    expect family.count(css(".regular")) == 0
+
+    tab.visit("/requests/{busy.jal}")
+    tab.click("Regular priest of this request: choose")
+    tab.click("Choose dastur")
+    family.reload()
+    for it in [tab, family] {
+      expect it.texts(css(".regular-priest")) == ["dastur, for this request"]
+    }
+
+    tab.click("Requests")
+    expect tab.texts(css("tbody td:last-child")) == ["kotwal", "dastur", ""]
+
+    tab.click("Baj for Jal")
+    tab.click("Regular priest of this request: dastur")
+    tab.click("Remove dastur")
+    expect tab.texts(css(".regular-priest")) == ["kotwal, the family's"]
+    tab.click("People")
+    tab.click("Regular priest of mistry: kotwal")
+    tab.click("Remove kotwal")
+    expect regulars_of(busy) == ["", "", ""]
+  })
+}
+
+test "a stopped request's page names him, and offers no choice" with scenarios, test_tabs {
+  play(() => {
+    busy = busy_day()
+    busy.temple.office.send(choosing(:request(busy.jal), busy.kotwal))
+    stop_request(busy.mistry, busy.jal)
+    tab = busy.temple.office.open_tab("/requests/{busy.jal}")
+    expect tab.texts(css(".regular-priest")) == ["kotwal, for this request"]
+    expect tab.count(css(".regular")) == 0
   })
 }

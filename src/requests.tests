@@ -233,6 +233,6 @@ test "the office enters a request for a family, and finds it among everyone's"
     tab.click("Requests")
     expect tab.texts(css("td a")) == ["Baj for Dinshaw", "Baj for Perin", "Satum for Soli"]
     expect tab.texts(css("tbody tr:last-child td"))[1..]
-      == ["wadia", "Every month on Roj Bahman", "Shahenshahi", "Uzirin", "Sun 14 Mar 2027"]
+      == ["wadia", "Every month on Roj Bahman", "Shahenshahi", "Uzirin", "Sun 14 Mar 2027", ""]
   })
 }

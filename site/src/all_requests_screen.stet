@@ -15,6 +15,7 @@ data Row {
   calendar: Text,
   period: Text,
   next: Date?,
+  regular: Text,
   status: Text,
 }
 
@@ -30,6 +31,7 @@ fn Row.new(summary: Summary) -> Row {
     calendar: summary.calendar,
     period: details.geh.label,
     next: summary.next,
+    regular: summary.regular?.priest.name else "",
     status: if summary.stops is none { "Standing" } else { "Stopped" },
   }
 }
@@ -44,6 +46,7 @@ view AllRequestsScreen() at "/requests" in Shell {
     data_table.column("calendar", "Calendar", filter: true),
     data_table.column("period", "Period", filter: true),
     data_table.column("next", "Next date"),
+    data_table.column("regular", "Regular priest", cell_class: "wrap"),
     data_table.column("status", "Status", filter: true, hidden: true),
   ]
   live table = data_table.table(@rows, row => row.id, @columns, default_sort: "next")

@@ -8,17 +8,19 @@ import widgets/toasts
 import ../../src/people { Person }
 import ../../src/roles { Role }
 import ./layout { Field, Shell }
+import ./regular_dialog { RegularButton }
 
-data Row { person: Person }
+data Row { person: Person, regular: Text }
 
 Row is fields.Fields
 
 view PeopleScreen() at "/people" in Shell {
   live everyone = await Server.people.list()
-  live rows = @everyone.map(person => Row { person })
+  live rows = @everyone.map(person => Row { person, regular: person.regular_priest?.name else "" })
   live columns = [
     data_table.column("person.name", "Name", cell_class: "wrap", also_shows: ["person.email"]),
     data_table.column("person.role", "Role", filter: true),
+    data_table.column("regular", "Regular priest", cell_class: "wrap"),
     data_table.actions_column("Actions", width: 170),
   ]
   live table = data_table.table(
@@ -39,6 +41,13 @@ view PeopleScreen() at "/people" in Shell {
         view cell(row, field) {
           match field {
             "person.name" => <Name person={row.person}/>
+            "regular" => <RegularButton
+              holder={:family(row.person.id)}
+              name={row.person.name}
+              priest={row.person.regular_priest}
+            >
+              {row.person.regular_priest?.name else "Choose"}
+            </RegularButton>
             "actions" => <Actions person={row.person}/>
             else => "{@table.cell_text(row, field)}"
           }

@@ -11,6 +11,7 @@ import ../../src/requests { Standing }
 import ./assign_dialog { AssignButton }
 import ./layout { Shell }
 import ./prayer_parts { DatedPrayer, PriestStatus, key_of, title_of }
+import ./regular_dialog { RegularButton }
 
 view RequestScreen(id: Text) at "/requests/{id}" in Shell {
   live today = await Server.calendars.today()
@@ -46,7 +47,10 @@ view RequestScreen(id: Text) at "/requests/{id}" in Shell {
       />
       <Dates heading="Earlier" prayers={@page.earlier} today={@today} has_words={@has_words}/>
     </section>
-    <Facts summary={@page.summary}/>
+    <Facts
+      summary={@page.summary}
+      may_choose={@role is :administrator and @page.summary.stops is none}
+    />
   </div>
 }
 
@@ -92,13 +96,37 @@ view Dates(
   </ul>
 }
 
-view Facts(summary: Summary) {
+view Facts(summary: Summary, may_choose: Bool) {
   live details = summary.standing.details
+  live own_priest = if summary.regular?.is_own == true { summary.regular?.priest } else { none }
 
   <dl class="card facts">
     <div><dt>"Family"</dt><dd>{summary.family}</dd></div>
     <div><dt>"Calendar"</dt><dd>{summary.calendar}</dd></div>
     <div><dt>"Prayer period"</dt><dd>"{@details.geh.label} · {@details.geh.hours}"</dd></div>
+    if summary.regular is not none or may_choose {
+      <div>
+        <dt>"Regular priest"</dt>
+        <dd class="regular-priest">
+          match summary.regular {
+            some(it) if it.is_own => "{it.priest.name}, for this request"
+            some(it) => "{it.priest.name}, the family's"
+            none => "None"
+          }
+        </dd>
+        if may_choose {
+          <dd>
+            <RegularButton
+              holder={:request(summary.standing.id)}
+              name="this request"
+              priest={@own_priest}
+            >
+              if @own_priest is none { "Choose for this request" } else { "Change" }
+            </RegularButton>
+          </dd>
+        }
+      </div>
+    }
     if not @details.note.is_blank() {
       <div><dt>"Note for the priest"</dt><dd class="note">{@details.note}</dd></div>
     }
