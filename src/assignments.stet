@@ -6,8 +6,9 @@ import ../share/dates { DiaryDate }
 import ../share/temple_names { Geh }
 import ./access { Filed }
 import ./account
-import ./prayers { Named }
-import ./state { Availability, Booking, State }
+import ./prayers { Named, Prayer }
+import ./sharing_out
+import ./state { Availability, State }
 
 pub data Candidate { priest: Named, availability: Availability, ceremonies: Int }
 
@@ -35,6 +36,11 @@ pub data Assignment { request_id: Text, date: DiaryDate, priest_id: Text? }
 // How many prayers have just been given a priest, and how many were tried and still need one.
 pub data Outcome { assigned: Int = 0, left: Int = 0 }
 
+pub fn Outcome.of(shared: [Prayer]) -> Outcome {
+  left = shared.count(it => it.priest is none)
+  Outcome { assigned: shared.size - left, left }
+}
+
 fn Outcome.record(edit self, was_assigned: Bool) {
   if was_assigned { @assigned += 1 } else { @left += 1 }
 }
@@ -56,7 +62,8 @@ export mutation assign(
     fail calls.invalid("That prayer has been stopped or moved, so it's no longer on that date.")
   }
 
-  check_is_free(db, priest_id, date, filed.request.schedule.geh)
+  geh = filed.request.schedule.geh
+  check_is_free(db, priest_id, date, geh)
   db.bookings.remove((date, request_id))
 
   var outcome = Outcome {}
@@ -64,7 +71,9 @@ export mutation assign(
     invariant db.new_bookings_are_alone(old db)
     invariant db.new_bookings_can_be_prayed(old db)
 
-    if needs_priest(db, filed, day) { outcome.record(book_if_free(edit db, filed, day, priest_id)) }
+    if needs_priest(db, filed, day) {
+      outcome.record(db.book_if_free(filed.id, day, geh, priest_id))
+    }
   }
 
   outcome
@@ -81,33 +90,15 @@ fn check_is_free(db: State, priest_id: Str, date: Date, geh: Geh) {
   }
 }
 
-// Shares out one day's flagged prayers among the priests who are free. Nobody is moved.
+// Shares out one day's flagged prayers as a rota would, with no preview.
 export mutation fill_day(staff: Staff, edit db: State, now: Now, date: DiaryDate) -> Outcome {
   check_is_to_come(date, dates.today(now))
-  var outcome = Outcome {}
-  for filed in access.all_requests(db, staff) {
-    invariant db.new_bookings_are_alone(old db)
-    invariant db.new_bookings_can_be_prayed(old db)
-
-    if not needs_priest(db, filed, date) { continue }
-    best = best_first(db, date, filed.request.schedule.geh)
-    outcome.record(best.first() is some(it) and book_if_free(edit db, filed, date, it.priest.id))
-  }
-
-  outcome
+  Outcome.of(sharing_out.share_out(edit db, staff, date, date))
 }
 
 fn needs_priest(db: State, filed: Filed, date: Date) -> Bool {
   filed.request.falls_on(db.calendar_of(filed.request), date)
     and not db.bookings.has((date, filed.id))
-}
-
-// Returns whether he was given the prayer.
-fn book_if_free(edit db: State, filed: Filed, date: Date, priest_id: Str) -> Bool {
-  geh = filed.request.schedule.geh
-  if db.availability(priest_id, date, geh) is not :free { return false }
-  db.bookings.insert((date, filed.id), Booking { priest_id, geh })
-  true
 }
 
 // The prayer keeps its date, and is flagged again.

@@ -104,7 +104,7 @@ export query outlook(staff: Staff, db: State, now: Now) -> List<Tally> {
   days.map(day => tally(listed, day))
 }
 
-fn everyones_prayers(db: State, staff: Staff, days: [Date]) -> List<Prayer> {
+pub fn everyones_prayers(db: State, staff: Staff, days: [Date]) -> List<Prayer> {
   proved require days.all_distinct(date => date)
 
   claim if staff.role >= Role.administrator.rank() { succeeds }

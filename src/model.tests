@@ -15,9 +15,10 @@ import ./corrections { Entry }
 import ./diary { Tally }
 import ./duties
 import ./main { play }
-import ./people { invited }
+import ./people { id_of, invited }
 import ./plain_diary { Almanac, PlainDiary, Wish }
 import ./prayers { Prayer }
+import ./regulars { Holder, choosing }
 import ./request_pages
 import ./requests { Details, Standing }
 
@@ -47,6 +48,8 @@ type Step =
   | assign(prayer: Pick, priest: Either, for_a_year: Bool)
   | release(prayer: Pick)
   | share_out(days_ahead: Pick)
+  | choose_for_family(family: Either, priest: Either?)
+  | choose_for_request(request: Pick, priest: Either?)
   | tick(prayer: Pick, is_prayed: Bool)
   | set_away(priest: Either, days_ahead: Pick, is_away: Bool)
   | set_serving(priest: Either, is_serving: Bool)
@@ -206,7 +209,18 @@ fn take_step(edit real: Real, edit plain: PlainDiary, step: Step) {
     }
     :share_out(days) => {
       _ = office.send(Server.assignments.fill_day(date_of(today + days)))
-      plain.share_out(today + days)
+      _ = plain.share_out(today + days, today + days)
+    }
+    :choose_for_family(family, priest) => {
+      holder = Holder.family(id_of(office, family_names[family]))
+      reply = real.choose(holder, plain.family_priests[family], priest)
+      agree(reply, plain.choose_for_family(family, priest))
+    }
+    :choose_for_request(back, priest) => {
+      request = plain.requests.size - 1 - back
+      reply =
+        real.choose(:request(real.request_ids[request]), plain.requests[request].own_priest, priest)
+      agree(reply, plain.choose_for_request(request, priest))
     }
     :tick(pick, is_prayed) => {
       (day, request) = prayer_at(plain, pick) else return
@@ -262,6 +276,11 @@ fn change_request(edit real: Real, edit plain: PlainDiary, request: Int, wish: W
     newest = family.send(Server.request_pages.mine()).last() else never
     real.request_ids.push(newest.standing.id)
   }
+}
+
+fn Real.choose(self, holder: Holder, was: Int?, priest: Int?) -> Reply {
+  (from, to) = (was.map(it => @priest_ids[it]), priest.map(it => @priest_ids[it]))
+  @office.post_call(choosing(holder, to, from: from))
 }
 
 // A refusal is never a broken rule, which would be a 500.
@@ -363,6 +382,11 @@ fn compare_lists(real: Real, plain: PlainDiary) {
     page = office.send(Server.diary.page(date_of(day)))
     expect real.lines(page.prayers) == expected(plain, day, 1)
     expect page.month == page.month.map(it => tally_on(plain, day_of(it.date)))
+  }
+
+  for it in office.send(Server.request_pages.all()) {
+    regular = plain.regular_priest(real.request_ids.find(it.standing.id) else never)
+    expect it.regular?.priest.id == regular.map(priest => real.priest_ids[priest])
   }
 
   for priest, id in real.priest_ids {

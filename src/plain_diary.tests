@@ -6,7 +6,15 @@
 pub type Repeat = every_month(roj: Int) | every_year(position: Int)
 
 pub data Wish { calendar: Int, repeat: Repeat, period: Int }
-pub data Asked { family: Int, wish: Wish, first_day: Int, stop_day: Int? = none }
+
+pub data Asked {
+  family: Int,
+  wish: Wish,
+  first_day: Int,
+  stop_day: Int? = none,
+  own_priest: Int? = none,
+}
+
 pub data Wording { request: Int, first_day: Int, words: Int }
 pub data Duty { day: Int, request: Int, priest: Int, is_prayed: Bool = false }
 
@@ -25,6 +33,7 @@ pub data PlainDiary {
   wordings: List<Wording> = [],  // in the order in which they were given
   duties: List<Duty> = [],
   is_serving: List<Bool> = [true, true],
+  family_priests: List<Int?> = [none, none],
   days_away: List<(Int, Int)> = [],  // a priest and a day
 }
 
@@ -118,7 +127,7 @@ pub fn PlainDiary.change(edit self, request: Int, wish: Wish, words: Int) -> Boo
   was = @requests[request]
   first_day = was.stop_day else never
   @wordings.push(Wording { request: @requests.size, first_day, words })
-  @requests.push(Asked { family: was.family, wish, first_day })
+  @requests.push(Asked { family: was.family, wish, first_day, own_priest: was.own_priest })
   true
 }
 
@@ -139,13 +148,45 @@ pub fn PlainDiary.assign(edit self, request: Int, day: Int, priest: Int, for_a_y
   true
 }
 
-pub fn PlainDiary.share_out(edit self, day: Int) {
-  for request in 0..@requests.size {
+pub fn PlainDiary.choose_for_family(edit self, family: Int, priest: Int?) -> Bool {
+  if priest is some(it) and not @is_serving[it] { return false }
+  @family_priests[family] = priest
+  true
+}
+
+pub fn PlainDiary.choose_for_request(edit self, request: Int, priest: Int?) -> Bool {
+  if priest is some(it) and not @is_serving[it] { return false }
+  if @requests[request].stop_day is not none { return false }
+  @requests[request].own_priest = priest
+  true
+}
+
+pub fn PlainDiary.regular_priest(self, request: Int) -> Int? {
+  asked = @requests[request]
+  if asked.own_priest is none { @family_priests[asked.family] } else { asked.own_priest }
+}
+
+pub fn PlainDiary.ceremonies(self, priest: Int, first: Int, last: Int) -> Int {
+  @duties.count(it => it.priest == priest and first <= it.day <= last)
+}
+
+// Returns the day and the request of each prayer that had no priest.
+pub fn PlainDiary.share_out(edit self, first: Int, last: Int) -> List<(Int, Int)> {
+  needed = @prayers(first, last - first + 1).filter(((day, request)) => @needs_priest(request, day))
+  for (day, request) in needed {
+    if @regular_priest(request) is some(priest) and @can_take(priest, request, day) {
+      @duties.push(Duty { day, request, priest })
+    }
+  }
+
+  for (day, request) in needed {
     if not @needs_priest(request, day) { continue }
     free = [0, 1].filter(priest => @can_take(priest, request, day))
-    least_busy = free.min_by(priest => @duties.count(it => it.priest == priest and it.day == day))
+    least_busy = free.min_by(it => (@ceremonies(it, day, day), @ceremonies(it, first, last), it))
     if least_busy is some(priest) { @duties.push(Duty { day, request, priest }) }
   }
+
+  needed
 }
 
 pub fn PlainDiary.tick(edit self, request: Int, day: Int, is_prayed: Bool) -> Bool {

@@ -245,6 +245,19 @@ pub fn State.availability(self, priest_id: Str, date: Date, geh: Geh) -> Availab
   if @is_busy(priest_id, date, geh) { :busy } else { :free }
 }
 
+// Returns whether he was given the prayer, which has no priest yet.
+pub fn State.book_if_free(
+  edit self,
+  request_id: Str,
+  date: Date,
+  geh: Geh,
+  priest_id: Str,
+) -> Bool {
+  if @availability(priest_id, date, geh) is not :free { return false }
+  @bookings.insert((date, request_id), Booking { priest_id, geh })
+  true
+}
+
 // The keys of a priest's bookings that can still be changed.
 pub fn State.open_bookings_of(self, priest_id: Str, today: Date) -> List<(Date, Text)> {
   @bookings.all_with_key(it => it.priest, priest_id).keys().filter(key => @is_open(key, today))

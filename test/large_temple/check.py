@@ -69,11 +69,11 @@ class Diary:
         return (date - self.new_years[request.calendar]).days % 365 in request.positions
 
     def prayers_on(self, date):
-        return [request for request in self.requests if self.falls_on(request, date)]
+        found = [request for request in self.requests if self.falls_on(request, date)]
+        return sorted(found, key=lambda request: GEHS.index(request.geh))
 
     def lines_on(self, date):
-        in_order = sorted(self.prayers_on(date), key=lambda request: GEHS.index(request.geh))
-        return [(str(date), it.id, it.geh, self.bookings.get((date, it))) for it in in_order]
+        return [(str(date), it.id, it.geh, self.bookings.get((date, it))) for it in self.prayers_on(date)]
 
     def share_out(self, date):
         for request in self.prayers_on(date):
