@@ -9,6 +9,7 @@ import ./main { play }
 import ./people { id_of, invited }
 import ./regulars { choosing }
 import ./requests { Details, Standing }
+import ./rota { Rota, previewing }
 import ./temple { Temple, ask, assigning, open_temple, temple_for }
 import ./corrections
 import ./assignments { Assignment }
@@ -77,7 +78,7 @@ fn set_up_users(name: Str) -> Customer {
     staff_only: [
       "/_calls/people/*", "/_calls/calendars/add", "/_calls/calendars/remove",
       "/_calls/corrections/*", "/_calls/assignments/*", "/_calls/diary/*", "/_calls/duties/*",
-      "/_calls/absences/*", "/_calls/request_pages/all", "/_calls/regulars/*",
+      "/_calls/absences/*", "/_calls/request_pages/all", "/_calls/regulars/*", "/_calls/rota/*",
     ],
     refused: [(signed_out, "/_calls/account/my_name"), (priest, only_for_administrators)],
     leavers: [(leaver, admin.new_call(Server.people.set_disabled(leaver_id, true)))],
@@ -161,6 +162,9 @@ fn pry(outsider: TestClient, temple: Temple, hidden: Standing) {
 fn ask_as_the_office_would(outsider: TestClient, temple: Temple) {
   _ = outsider.post_call(Server.corrections.effect(temple.shahenshahi, date("2026-08-14")))
   _ = outsider.post_call(choosing(:family("nobody"), none))
+  _ = outsider.post_call(previewing("03-01", "03-31"))
+  empty = Rota { first: date("2027-03-01"), last: date("2027-03-31"), assignments: [] }
+  _ = outsider.post_call(Server.rota.save(Seen.of(empty)))
   for on in ["2027-03-01", "2027-03-31"] {
     _ = outsider.post_call(Server.assignments.candidates(date(on), :havan))
   }

@@ -15,6 +15,7 @@ import ./regulars
 import ./request_pages
 import ./requests
 import ./reset
+import ./rota
 import ./state { database }
 
 // To keep one user from filling the server, add `calls_per_tenant` (`stet doc OVERLOAD`).
@@ -39,6 +40,7 @@ pub fn add(edit router: backend.Router) {
   request_pages.add_routes(edit router)
   requests.add_routes(edit router)
   reset.add_routes(edit router)
+  rota.add_routes(edit router)
   backend.add_sign_out(edit router, database)
   router.background(() => account_mail.send_links(database))
 }

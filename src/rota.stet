@@ -1,0 +1,90 @@
+// Staffs a range of dates at once. The office is shown the rota first, and saves just that.
+import calls { Seen }
+import time { Date }
+import server/backend { Now, Staff }
+import ../share/dates { DiaryDate }
+import ./assignments { Assignment, Outcome }
+import ./prayers { Named, Prayer }
+import ./sharing_out { Workloads }
+import ./state { State }
+
+const max_days = 62
+
+// A serving priest's ceremonies in the range, without the rota and with it.
+pub data Load { priest: Named, before: Int, after: Int }
+
+// Whether a prayer gets its regular priest, or else the first reason that it doesn't.
+pub type Verdict = given | off_duty | away | busy
+
+pub data Wanted { priest: Named, verdict: Verdict }
+
+// The prayer has its proposed priest, or none if it stays flagged.
+pub data Line { prayer: Prayer, regular: Wanted? }
+
+pub data Preview { loads: List<Load>, lines: List<Line> }
+
+export query preview(
+  staff: Staff,
+  db: State,
+  now: Now,
+  first: DiaryDate,
+  last: DiaryDate,
+) -> Preview {
+  check_range(first, last, dates.today(now))
+  var draft = copy db
+
+  // allow(lost-edit): a preview is the rota, made in a copy that is then dropped.
+  shared = sharing_out.share_out(edit draft, staff, first, last)
+  (before, after) = (Workloads(db, first, last), Workloads(draft, first, last))
+  Preview {
+    loads: prayers.serving_priests(db).map(priest => Load {
+      priest,
+      before: before.in_range(priest.id),
+      after: after.in_range(priest.id),
+    }),
+    lines: shared.map(prayer => Line { prayer, regular: wanted_for(db, prayer) }),
+  }
+}
+
+fn wanted_for(db: State, prayer: Prayer) -> Wanted? {
+  id = try db.regular_priest_of(prayer.request_id)
+  Wanted { priest: prayers.named(db, id), verdict: verdict_on(db, id, prayer) }
+}
+
+fn verdict_on(db: State, regular_id: Str, prayer: Prayer) -> Verdict {
+  if prayer.priest?.id == regular_id { return :given }
+  if not db.is_serving(regular_id) { return :off_duty }
+  if db.is_present(regular_id, prayer.date) { :busy } else { :away }
+}
+
+// All that has to be as it was previewed: each line's prayer and its proposed priest, in order.
+pub data Rota { first: DiaryDate, last: DiaryDate, assignments: List<Assignment> }
+
+// It works the rota out afresh, and a refusal then undoes that.
+export mutation save(staff: Staff, edit db: State, now: Now, seen: Seen<Rota>) -> Outcome {
+  Rota { first, last, .. } = seen.value
+  check_range(first, last, dates.today(now))
+  shared = sharing_out.share_out(edit db, staff, first, last)
+  seen.check_unchanged(
+    Rota { first, last, assignments: shared.map(assignment_of) },
+    message: "The rota now has other prayers, or other priests for them, so nothing was saved.",
+  )
+
+  Outcome.of(shared)
+}
+
+fn assignment_of(prayer: Prayer) -> Assignment {
+  Assignment { request_id: prayer.request_id, date: prayer.date, priest_id: prayer.priest?.id }
+}
+
+fn check_range(first: Date, last: Date, today: Date) {
+  if first < today {
+    fail calls.invalid("A rota can't begin before today, which is {dates.long(today)}.")
+  }
+
+  if last < first { fail calls.invalid("A rota can't end before it begins.") }
+  days = time.days_between(first, last) + 1
+  if days > max_days {
+    fail calls.invalid("A rota can have up to {max_days} days, and this one has {days}.")
+  }
+}
