@@ -71,4 +71,5 @@ The rota:
 - Names are in the order that the list of free priests has always used, with capitals before small letters.
 - Where a prayer doesn't get its regular priest, the preview says that he's off duty, away or busy, the first that applies. That goes for one that stays flagged too, and he may be busy with a prayer of the same rota.
 - If the rota would now have other prayers, or other priests for them, saving assigns nothing, and the office is told why and sees the new preview. That counts the prayers that stay flagged. No other change stops it.
+- An open preview follows other people's changes. If it has changed in that way, the first press of Save only says so, since the office may not have noticed. After saving, the office is back in Needed.
 - Sharing out a day is a rota of that day, with no preview.

@@ -46,7 +46,7 @@ fn Viewed.loads(self) -> List<Text> {
 }
 
 // The prayers of March and 1 April that have a priest.
-fn assigned(office: TestClient) -> List<Text> {
+pub fn assigned(office: TestClient) -> List<Text> {
   days = ["2027-03-01", "2027-03-02", "2027-03-31", "2027-04-01"]
   listed = days.flat_map(it => office.send(Server.diary.page(date(it))).prayers)
   listed.filter(it => it.priest is not none).map(describe)

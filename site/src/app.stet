@@ -14,6 +14,7 @@ import ./people_screen
 import ./request_editors
 import ./request_screen
 import ./reset_screens
+import ./rota_screen
 import ./sign_in { SignInForm }
 
 const config = site.Config {}

@@ -9,6 +9,7 @@ import ../../src/prayers { Prayer }
 import ./assign_dialog { AssignButton }
 import ./layout { Shell }
 import ./prayer_parts { key_of, title_of }
+import ./rota_screen { RangeForm }
 
 data Row { title: Text, prayer: Prayer }
 
@@ -35,6 +36,7 @@ view NeededScreen() at "/needed" in Shell {
       "The prayers of the next 30 days that have no priest. Each keeps its date until it has one."
     </p>
   </hgroup>
+  <RangeForm first={@today} last={dates.plus_days(@today, 29)}/>
   <DataTable
     table={@table}
     label="Prayers without a priest"
