@@ -20,6 +20,7 @@ import ./plain_diary { Almanac, PlainDiary, Wish }
 import ./prayers { Prayer }
 import ./regulars { Holder, choosing }
 import ./request_pages
+import ./rota { Viewed }
 import ./requests { Details, Standing }
 
 // Small choices, so that steps often meet on the same day, period and priest.
@@ -30,6 +31,9 @@ type Pick = Int where 0 <= it <= 3
 const shifts = [1, -1, 2, 365, -30, -182, 30, 182]
 
 type Shift = Int where 0 <= it < shifts.size
+
+// How many days a rota has.
+const rota_lengths = [1, 3, 32, 62]
 
 // A prayer on the temple's day that's `days_ahead` of today. A Gatha day's is always yearly.
 data Choice { calendar: Either, days_ahead: Pick, is_yearly: Bool, period: Either }
@@ -48,6 +52,8 @@ type Step =
   | assign(prayer: Pick, priest: Either, for_a_year: Bool)
   | release(prayer: Pick)
   | share_out(days_ahead: Pick)
+  | preview(days_ahead: Pick, length: Pick, saves_at_once: Bool)
+  | save_preview
   | choose_for_family(family: Either, priest: Either?)
   | choose_for_request(request: Pick, priest: Either?)
   | tick(prayer: Pick, is_prayed: Bool)
@@ -122,6 +128,30 @@ test "the lists agree when a priest who's away is taken off duty and put back" w
   ])
 }
 
+test "the lists agree through rotas, some of which go out of date" with scenarios {
+  compare([
+    :ask(0, todays_roj),
+    :choose_for_family(1, 1),
+    :choose_for_request(0, 1),
+    :set_away(1, 2, true),
+    :preview(0, 3, false),
+    :reword(0, 1),
+    :set_serving(1, false),
+    :save_preview,
+    :preview(0, 2, false),
+    :change(0, Choice { ..todays_roj, days_ahead: 2 }, 0),
+    :set_serving(1, true),
+    :save_preview,
+    :preview(0, 2, false),
+    :next_day,
+    :save_preview,
+    :preview(0, 3, false),
+    :reword(0, 2),
+    :save_preview,
+    :save_preview,
+  ])
+}
+
 const family_names = ["mistry", "wadia"]
 const priest_names = ["dastur", "kotwal"]
 const calendar_names = ["Shahenshahi", "Other"]
@@ -133,6 +163,7 @@ data Real {
   priest_ids: List<Text>,
   calendar_ids: List<Text>,
   request_ids: List<Text> = [],
+  open_preview: Viewed? = none,
 }
 
 fn compare(steps: [Step]) {
@@ -211,6 +242,14 @@ fn take_step(edit real: Real, edit plain: PlainDiary, step: Step) {
       _ = office.send(Server.assignments.fill_day(date_of(today + days)))
       _ = plain.share_out(today + days, today + days)
     }
+    :preview(days, length, saves_at_once) => {
+      (first, last) = (date_of(today + days), date_of(today + days + rota_lengths[length] - 1))
+      viewed = Viewed { first, last, preview: office.send(Server.rota.preview(first, last)) }
+      compare_preview(real, plain, viewed)
+      real.open_preview = viewed
+      if saves_at_once { save_preview(real, edit plain) }
+    }
+    :save_preview => save_preview(real, edit plain)
     :choose_for_family(family, priest) => {
       holder = Holder.family(id_of(office, family_names[family]))
       reply = real.choose(holder, plain.family_priests[family], priest)
@@ -276,6 +315,15 @@ fn change_request(edit real: Real, edit plain: PlainDiary, request: Int, wish: W
     newest = family.send(Server.request_pages.mine()).last() else never
     real.request_ids.push(newest.standing.id)
   }
+}
+
+// It may be out of date by now.
+fn save_preview(real: Real, edit plain: PlainDiary) {
+  viewed = real.open_preview else return
+  shown = real.lines(viewed.preview.lines.map(it => it.prayer))
+    .map(it => (it.day, it.request else never, it.priest))
+  is_accepted = plain.save_rota(day_of(viewed.first), day_of(viewed.last), shown)
+  agree(real.office.post_call(viewed.saving()), is_accepted)
 }
 
 fn Real.choose(self, holder: Holder, was: Int?, priest: Int?) -> Reply {
@@ -397,6 +445,20 @@ fn compare_lists(real: Real, plain: PlainDiary) {
     expect List.filled_by(today + 3, day => version.day_on(date_of(day)).position())
       == plain.almanacs[i].positions[..today + 3]
   }
+}
+
+fn compare_preview(real: Real, plain: PlainDiary, viewed: Viewed) {
+  (first, last, lines) = (day_of(viewed.first), day_of(viewed.last), viewed.preview.lines)
+  var after = copy plain
+  needed = after.share_out(first, last)
+  expect real.lines(lines.map(it => it.prayer))
+    == needed.map(((day, request)) => line_of(after, request, day))
+  expect lines.map(line => line.regular.map(it => Text(it.verdict.name)))
+    == needed.map(((day, request)) => after.verdict(request, day))
+  expect viewed.preview.loads.map(it => (it.priest.id, it.before, it.after))
+    == [0, 1].filter(it => plain.is_serving[it]).map(it => {
+      (real.priest_ids[it], plain.ceremonies(it, first, last), after.ceremonies(it, first, last))
+    })
 }
 
 fn compare_daily_list(real: Real, plain: PlainDiary, priest: Int, id: Text) {

@@ -189,6 +189,27 @@ pub fn PlainDiary.share_out(edit self, first: Int, last: Int) -> List<(Int, Int)
   needed
 }
 
+// Each of a rota's prayers, as its day, its request and its priest.
+pub fn PlainDiary.rota(self, first: Int, last: Int) -> List<(Int, Int, Int?)> {
+  var draft = copy self
+  needed = draft.share_out(first, last)
+  needed.map(((day, request)) => (day, request, draft.duty(request, day)?.priest))
+}
+
+pub fn PlainDiary.save_rota(edit self, first: Int, last: Int, shown: [(Int, Int, Int?)]) -> Bool {
+  if first < @today or @rota(first, last) != shown { return false }
+  _ = @share_out(first, last)
+  true
+}
+
+// What a preview says of a prayer's regular priest, once its rota has been shared out here.
+pub fn PlainDiary.verdict(self, request: Int, day: Int) -> Text? {
+  priest = try @regular_priest(request)
+  if @duty(request, day)?.priest == priest { return "given" }
+  if not @is_serving[priest] { return "off_duty" }
+  if @days_away.has((priest, day)) { "away" } else { "busy" }
+}
+
 pub fn PlainDiary.tick(edit self, request: Int, day: Int, is_prayed: Bool) -> Bool {
   at = @duties.find_where(it => it.request == request and it.day == day) else return false
   has_left = day == @today and not @is_on_duty(@duties[at].priest, day)

@@ -1,10 +1,12 @@
 """Enters 3,000 requests by two calendars, assigns priests, and corrects one calendar. At each stage,
-it compares the diary with dates and priests that Python works out for itself."""
+it compares the diary with dates and priests that Python works out for itself. Then it does the
+same for a rota of 62 days, on a second server, which has to preview and save it in two seconds each."""
 import collections
 import datetime as dt
 import http.client
 import json
 import os
+import random
 import socket
 import subprocess
 import sys
@@ -15,6 +17,11 @@ REQUESTS = 3000
 PRIESTS = 40
 NEW_YEARS = {"Shahenshahi": dt.date(2019, 8, 17), "Kadmi": dt.date(2019, 7, 18)}
 GEHS = ["havan", "rapithwin", "uzirin", "aiwisruthrem", "ushahin"]
+FAMILIES = 200
+ROJS = """hormazd bahman ardibehesht shehrevar aspandard khordad amardad dae_pa_adar adar avan khorshed mohor
+tir gosh dae_pa_meher meher srosh rashne fravardin behram ram govad dae_pa_din din ashishvangh ashtad asman
+zamyad mareshpand aneran""".split()
+MAHS = "fravardin ardibehesht khordad tir amardad shehrevar meher avan adar dae bahman aspandard".split()
 
 # Each recurrence as it's sent, and the days of the temple's year on which it falls, counted from 0.
 RECURRENCES = [
@@ -52,7 +59,8 @@ class Office:
     def timed(self, name, /, **arguments):
         start = time.monotonic()
         result = self.call(name, **arguments)
-        print(f"{name}: {(time.monotonic() - start) * 1000:.0f} ms")
+        self.seconds_taken = time.monotonic() - start
+        print(f"{name}: {self.seconds_taken * 1000:.0f} ms")
         return result
 
 
@@ -64,6 +72,8 @@ class Diary:
         self.requests = []
         self.priests = []  # their ids, in the order of their names
         self.bookings = {}  # a priest's id, by date and request
+        self.regulars = {}  # a priest's id, by request
+        self.days_away = set()  # each is a priest's id and a date
 
     def falls_on(self, request, date):
         return (date - self.new_years[request.calendar]).days % 365 in request.positions
@@ -75,15 +85,34 @@ class Diary:
     def lines_on(self, date):
         return [(str(date), it.id, it.geh, self.bookings.get((date, it))) for it in self.prayers_on(date)]
 
-    def share_out(self, date):
-        for request in self.prayers_on(date):
-            if (date, request) in self.bookings:
-                continue
-            that_day = [(priest, it.geh) for (on, it), priest in self.bookings.items() if on == date]
-            free = [priest for priest in self.priests if (priest, request.geh) not in that_day]
-            loads = collections.Counter(priest for priest, _ in that_day)
-            if free:
-                self.bookings[date, request] = min(free, key=lambda priest: loads[priest])
+    def share_out(self, days):
+        """Returns the date and the request of each prayer that had no priest."""
+        periods = collections.defaultdict(set)  # those that a priest has, by his id and the date
+        in_range = collections.Counter()
+
+        def give(date, request, priest):
+            self.bookings[date, request] = priest
+            periods[priest, date].add(request.geh)
+            in_range[priest] += 1
+
+        def is_free(date, request, priest):
+            return (priest, date) not in self.days_away and request.geh not in periods[priest, date]
+
+        for (date, request), priest in list(self.bookings.items()):
+            if date in days:
+                give(date, request, priest)
+
+        needed = [(date, it) for date in days for it in self.prayers_on(date) if (date, it) not in self.bookings]
+        for date, request in needed:
+            if request in self.regulars and is_free(date, request, self.regulars[request]):
+                give(date, request, self.regulars[request])
+
+        for date, request in needed:
+            free = [priest for priest in self.priests if is_free(date, request, priest)]
+            if free and (date, request) not in self.bookings:
+                give(date, request, min(free, key=lambda it: (len(periods[it, date]), in_range[it])))
+
+        return needed
 
     def correct(self, calendar, new_year):
         self.new_years[calendar] = new_year
@@ -104,25 +133,30 @@ def days_from(first, count):
 
 def set_up(office, diary):
     """Returns each calendar's id, by its name."""
+    office.call("account/sign_in", email="office@example.com", password="a-long-password")
     for name, new_year in NEW_YEARS.items():
         office.call("calendars/add", name=name, new_year=str(new_year))
     calendar_ids = {it["name"]: it["id"] for it in office.call("calendars/list")}
 
-    for number in range(PRIESTS):
-        office.call("people/invite", name=f"Priest {number:02}", email=f"{number}@example.com", role="priest")
-    people = sorted(office.call("people/list"), key=lambda person: person["name"])
-    diary.priests = [person["id"] for person in people if person["role"] == "priest"]
-
-    for number in range(REQUESTS):
-        calendar, geh = list(NEW_YEARS)[number % 2], GEHS[number % len(GEHS)]
-        recurrence, positions = RECURRENCES[number % len(RECURRENCES)]
-        request_id = office.call("requests/add", details={
-            "in_memory_of": f"Ancestor {number}", "ceremony": "baj", "calendar_id": calendar_ids[calendar],
-            "recurrence": recurrence, "geh": geh, "note": "",
-        })
-        diary.requests.append(Request(request_id, calendar, tuple(positions), geh))
-
+    diary.priests = invite(office, "priest", PRIESTS)
     return calendar_ids
+
+
+def invite(office, role, count):
+    """Returns their ids in the order of their names, which is the opposite of the order that they join in."""
+    for number in reversed(range(count)):
+        office.call("people/invite", name=f"{role} {number:03}", email=f"{role}{number}@example.com", role=role)
+    people = sorted(office.call("people/list"), key=lambda person: person["name"])
+    return [person["id"] for person in people if person["role"] == role]
+
+
+def ask(office, diary, calendar_ids, calendar, geh, recurrence, positions, family_id=None):
+    request_id = office.call("requests/add", family_id=family_id, details={
+        "in_memory_of": f"Ancestor {len(diary.requests)}", "ceremony": "baj", "calendar_id": calendar_ids[calendar],
+        "recurrence": recurrence, "geh": geh, "note": "",
+    })
+    diary.requests.append(Request(request_id, calendar, tuple(positions), geh))
+    return diary.requests[-1]
 
 
 def check_tally(diary, tally):
@@ -157,10 +191,12 @@ def compare(office, diary, shared_dates):
         check_tally(diary, tally)
 
 
-def check(office):
-    office.call("account/sign_in", email="office@example.com", password="a-long-password")
-    diary, first_day = Diary(), office.call("calendars/today")
-    calendar_ids = set_up(office, diary)
+def check_diary(office):
+    diary = Diary()
+    calendar_ids, first_day = set_up(office, diary), office.call("calendars/today")
+    for number in range(REQUESTS):
+        calendar, geh = list(NEW_YEARS)[number % 2], GEHS[number % len(GEHS)]
+        ask(office, diary, calendar_ids, calendar, geh, *RECURRENCES[number % len(RECURRENCES)])
     compare(office, diary, [])
     assert len(office.timed("request_pages/all")) == REQUESTS
 
@@ -170,7 +206,7 @@ def check(office):
     shared_dates = [soon] + [date for date in days_from(dt.date(2096, 7, 22), 7) if diary.prayers_on(date)]
     for date in shared_dates:
         office.timed("assignments/fill_day", date=str(date))
-        diary.share_out(date)
+        diary.share_out([date])
     compare(office, diary, shared_dates)
 
     was = {"name": "Shahenshahi", "new_year": str(NEW_YEARS["Shahenshahi"])}
@@ -186,6 +222,59 @@ def check(office):
     compare(office, diary, shared_dates)
 
 
+def ask_with_regulars(office, diary, calendar_ids, rng):
+    """Half of the requests are monthly. Most are in Havan, where there are too few priests on some days."""
+    def choose(holder):
+        priest = rng.choice(diary.priests)
+        office.call("regulars/choose", seen={"holder": holder}, priest_id=priest)
+        return priest
+
+    families = invite(office, "family", FAMILIES)
+    of_family = {family: choose({"family": family}) for family in families[::2]}
+    for number in range(REQUESTS):
+        family, mah, roj = rng.choice(families), rng.randrange(12), rng.randrange(30)
+        monthly = {"monthly": ROJS[roj]}, range(roj, 360, 30)
+        yearly = {"yearly": {"mah": MAHS[mah], "roj": ROJS[roj]}}, [mah * 30 + roj]
+        calendar, geh = rng.choice(list(NEW_YEARS)), rng.choice(GEHS + ["havan"] * 8)
+        request = ask(office, diary, calendar_ids, calendar, geh, *(monthly if number % 2 else yearly), family)
+        if rng.random() < 0.1:
+            diary.regulars[request] = choose({"request": request.id})
+        elif family in of_family:
+            diary.regulars[request] = of_family[family]
+
+
+def check_rota(office):
+    diary, rng = Diary(), random.Random(1)
+    ask_with_regulars(office, diary, set_up(office, diary), rng)
+
+    # It begins tomorrow, in case dawn comes meanwhile.
+    days = days_from(dt.date.fromisoformat(office.call("calendars/today")), 63)[1:]
+    for priest in diary.priests:
+        for date in rng.sample(days, 5):
+            office.call("absences/add", priest_id=priest, first=str(date))
+            diary.days_away.add((priest, date))
+    office.call("assignments/fill_day", date=str(days[20]))
+    diary.share_out([days[20]])
+
+    dates = {"first": str(days[0]), "last": str(days[-1])}
+    preview = office.timed("rota/preview", **dates)
+    assert office.seconds_taken < 2
+    before, needed = collections.Counter(diary.bookings.values()), diary.share_out(days)
+    after = collections.Counter(diary.bookings.values())
+    shown = lines(line["prayer"] for line in preview["lines"])
+    assert shown == [(str(date), it.id, it.geh, diary.bookings.get((date, it))) for date, it in needed]
+    loads = [(it["priest"]["id"], it["before"], it["after"]) for it in preview["loads"]]
+    assert loads == [(priest, before[priest], after[priest]) for priest in diary.priests]
+
+    assignments = [{"date": date, "request_id": id, "priest_id": priest} for date, id, _, priest in shown]
+    outcome = office.timed("rota/save", seen={**dates, "assignments": assignments})
+    assert office.seconds_taken < 2
+    left = sum(line[3] is None for line in shown)
+    assert left > 0 and outcome == {"assigned": len(shown) - left, "left": left}, outcome
+    for date in days:
+        assert lines(office.call("diary/page", date=str(date))["prayers"]) == diary.lines_on(date), date
+
+
 def wait_until_open(port):
     for _ in range(300):
         with socket.socket() as probe:
@@ -195,7 +284,7 @@ def wait_until_open(port):
     sys.exit("The server didn't start.")
 
 
-def main():
+def on_new_server(check):
     with socket.socket() as probe:
         probe.bind(("127.0.0.1", 0))
         port = probe.getsockname()[1]
@@ -214,4 +303,5 @@ def main():
             server.wait()
 
 
-main()
+on_new_server(check_diary)
+on_new_server(check_rota)
