@@ -40,7 +40,9 @@ pub fn add(edit router: backend.Router) {
   request_pages.add_routes(edit router)
   requests.add_routes(edit router)
   reset.add_routes(edit router)
-  rota.add_routes(edit router)
+
+  // A save names each of its rota's prayers, and the usual 2 MB would hold only some 17,000.
+  router.with(http.Options { max_body: 16 << 20 }, group => rota.add_routes(edit group))
   backend.add_sign_out(edit router, database)
   router.background(() => account_mail.send_links(database))
 }

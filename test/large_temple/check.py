@@ -47,11 +47,11 @@ class Office:
         self.connection = http.client.HTTPConnection("127.0.0.1", port, timeout=30)
         self.headers = {"content-type": "application/json", "origin": f"http://127.0.0.1:{port}"}
 
-    def call(self, name, /, **arguments):
+    def call(self, name, status=200, /, **arguments):
         self.connection.request("POST", f"/_calls/{name}", json.dumps(arguments), self.headers)
         reply = self.connection.getresponse()
         body = reply.read()
-        assert reply.status == 200, (name, reply.status, body)
+        assert reply.status == status, (name, reply.status, body)
         if cookie := reply.getheader("set-cookie"):
             self.headers["cookie"] = cookie.split(";")[0]
         return json.loads(body)
@@ -267,6 +267,9 @@ def check_rota(office):
     assert loads == [(priest, before[priest], after[priest]) for priest in diary.priests]
 
     assignments = [{"date": date, "request_id": id, "priest_id": priest} for date, id, _, priest in shown]
+    # Ten times as many are refused for not being the rota, and not for their size.
+    refusal = office.call("rota/save", 400, seen={**dates, "assignments": assignments * 10})
+    assert refusal["code"] == "changed_elsewhere", refusal
     outcome = office.timed("rota/save", seen={**dates, "assignments": assignments})
     assert office.seconds_taken < 2
     left = sum(line[3] is None for line in shown)
