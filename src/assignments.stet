@@ -92,6 +92,8 @@ fn check_is_free(db: State, priest_id: Str, date: Date, geh: Geh) {
 
 // Shares out one day's flagged prayers as a rota would, with no preview.
 export mutation fill_day(staff: Staff, edit db: State, now: Now, date: DiaryDate) -> Outcome {
+  claim if succeeds { sharing_out.is_fair(old db, db, date, date) }
+
   check_is_to_come(date, dates.today(now))
   Outcome.of(sharing_out.share_out(edit db, staff, date, date))
 }

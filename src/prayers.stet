@@ -14,6 +14,8 @@ pub fn named(db: State, id: Str) -> Named { Named { id, name: account.name_of(db
 
 // In the order of their names.
 pub fn serving_priests(db: State) -> List<Named> {
+  claim every id: Text { result.any(it => it.id == id) == db.is_serving(id) }
+
   ids = db.priests.all().keys().filter(id => db.is_serving(id))
   ids.map(id => named(db, id)).sorted_by(it => it.name[..])
 }

@@ -17,13 +17,15 @@ import ./requests { Details, Standing }
 import ./roles { Role }
 import ./state { State }
 
-// Two diaries may differ in any of the other families' requests, whether those exist, and who prays
-// them. Even one that the user is down to pray may have other words on every other date. This
-// doesn't call access.stet, or a mistake there would change the rule along with the code.
+// Two diaries may differ in any of the other families' requests, whether those exist, who prays
+// them and who their regular priests are. Even one that the user is down to pray may have other
+// words on every other date. This doesn't call access.stet, or a mistake there would change the
+// rule along with the code.
 spec fn look_alike(a: State, b: State, user_id: Str) -> Bool {
   same_requests = every id: Text {
     if a.requests.row(id)?.owner == user_id or b.requests.row(id)?.owner == user_id {
       identical(a.requests.row(id), b.requests.row(id))
+        and identical(a.request_priests.row(id), b.request_priests.row(id))
     }
   }
 
@@ -48,6 +50,7 @@ spec fn look_alike(a: State, b: State, user_id: Str) -> Bool {
   same_requests
     and same_priests
     and same_duties
+    and identical(a.family_priests.row(user_id), b.family_priests.row(user_id))
     and identical(a.names, b.names)
     and identical(a.calendars, b.calendars)
     and identical(a.priests, b.priests)

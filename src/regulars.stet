@@ -16,6 +16,8 @@ export query priests(_: Staff, db: State) -> List<Named> { prayers.serving_pries
 
 // With no `priest_id`, it removes the one who's there.
 export mutation choose(staff: Staff, edit db: State, seen: Seen<Choice>, priest_id: Text?) {
+  claim identical(db.bookings, (old db).bookings)
+
   if priest_id is some(id) and not db.is_serving(id) {
     fail calls.invalid("That person isn't a serving priest.")
   }
@@ -49,5 +51,16 @@ pub fn forget(edit db: State, account_id: Str) {
 }
 
 fn remove_priest(edit chosen: state.Regulars, priest_id: Str) {
-  for id in chosen.all_with_key(it => it.priest, priest_id).keys() { chosen.remove(id) }
+  claim every id: Text {
+    chosen.row(id) == if (old chosen).row(id) == priest_id { none } else { (old chosen).row(id) }
+  }
+
+  ids = chosen.all_with_key(it => it.priest, priest_id).keys()
+  for done, id in ids {
+    invariant every other: Text {
+      chosen.row(other) == if ids[..done].has(other) { none } else { (old chosen).row(other) }
+    }
+
+    chosen.remove(id)
+  }
 }

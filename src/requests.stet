@@ -108,6 +108,22 @@ export mutation update(
     }
   }
 
+  // It has this one's regular priest, if this had one of its own. No other request's changes.
+  claim if succeeds {
+    every other: Text {
+      is_added = (old db).requests.row(other) is none and db.requests.row(other) is not none
+      if is_added and (old db).request_priests.row(id) is some(priest_id) {
+        db.request_priests.row(other) == priest_id
+          and db.requests.row(other)?.owner == (old db).requests.row(id)?.owner
+          and (old db).saved_request(id) is some(was)
+          and was.stops is none
+          and db.saved_request(id)?.stops is not none
+      } else {
+        identical(db.request_priests.row(other), (old db).request_priests.row(other))
+      }
+    }
+  }
+
   claim if succeeds { db.has_no_newly_stopped_bookings(old db, today) }
 
   filed = standing_request(db, user, id)

@@ -62,6 +62,26 @@ pub data Rota { first: DiaryDate, last: DiaryDate, assignments: List<Assignment>
 
 // It works the rota out afresh, and a refusal then undoes that.
 export mutation save(staff: Staff, edit db: State, now: Now, seen: Seen<Rota>) -> Outcome {
+  claim if succeeds {
+    sharing_out.is_fair(old db, db, seen.value.first, seen.value.last)
+  }
+
+  // Each prayer that was shown had no priest, and now has the one that was shown, if any.
+  claim if succeeds {
+    every it in seen.value.assignments {
+      (old db).bookings.row((it.date, it.request_id)) is none
+        and db.bookings.row((it.date, it.request_id))?.priest_id == it.priest_id
+    }
+  }
+
+  // Nothing else is assigned.
+  claim if succeeds {
+    every key: (Date, Text) {
+      identical(db.bookings.row(key), (old db).bookings.row(key))
+        or any it in seen.value.assignments { it.date == key.0 and it.request_id == key.1 }
+    }
+  }
+
   Rota { first, last, .. } = seen.value
   check_range(first, last, dates.today(now))
   shared = sharing_out.share_out(edit db, staff, first, last)

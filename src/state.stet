@@ -204,6 +204,13 @@ pub type State {
 
 // A request's own regular priest, or else its family's. He may be off duty.
 pub fn State.regular_priest_of(self, request_id: Str) -> Text? {
+  // The code and its claims both call this, so only this claim would notice a mistake in it.
+  claim result == match (@request_priests.row(request_id), @requests.row(request_id)) {
+    (some(own), _) => some(own)
+    (none, some(stored)) => @family_priests.row(stored.owner)
+    (none, none) => none
+  }
+
   if @request_priests.get(request_id) is some(own) { return own }
   @family_priests.get(try @requests.get(request_id)?.owner)
 }
