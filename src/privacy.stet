@@ -260,6 +260,11 @@ pub fn changing_keeps_the_secret(
       and filed.family_id == user.id
       and a.requests.row(id)?.owner == user.id
       and b.requests.row(id)?.owner == user.id
+      and identical(a.request_priests.row(id), b.request_priests.row(id))
+      and identical(
+        a.bookings.row((dates.today(tx_a.now), id)),
+        b.bookings.row((dates.today(tx_a.now), id)),
+      )
   }
 
   in_a = outcome(() => requests.update(user, edit a, edit tx_a, id, change))

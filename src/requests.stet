@@ -7,7 +7,7 @@ import ../share/dates
 import ../share/recurrence { Recurrence }
 import ../share/temple_names { Ceremony, Geh }
 import ./access { Filed }
-import ./state { Note, Remembered, Request, Schedule, State, Words }
+import ./state { Note, Regulars, Remembered, Request, Schedule, State, Words }
 
 pub type CalendarChoice = Text where not it.is_empty(), "Choose your family's calendar."
 
@@ -132,12 +132,21 @@ export mutation update(
   if edited.schedule != filed.request.schedule {
     stopped_on = end(edit db, filed, dates.today(tx.now))
     new_id = file(edit db, edit tx, user, filed.family_id, details.starting(stopped_on))
-    if db.request_priests.get(id) is some(priest_id) { db.request_priests.put(new_id, priest_id) }
+    carry_over(edit db.request_priests, id, new_id)
   } else if edited.latest_words() != filed.request.latest_words() {
     reword(edit db, filed, edited.latest_words(), dates.today(tx.now))
   }
 
   details
+}
+
+fn carry_over(edit chosen: Regulars, from_id: Str, to_id: Str) {
+  claim every id: Text {
+    is_carried = id == to_id and (old chosen).row(from_id) is not none
+    identical(chosen.row(id), (old chosen).row(if is_carried { from_id } else { id }))
+  }
+
+  if chosen.get(from_id) is some(priest_id) { chosen.put(to_id, priest_id) }
 }
 
 fn reword(edit db: State, filed: Filed, words: Words, today: Date) {
