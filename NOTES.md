@@ -9,7 +9,7 @@ Who may see and do what:
 - A visitor can sign in, is told that a new family should ask the office, and sees nothing else.
 - A family sees only its own requests, and no count or refusal gives away another's. Only it or an administrator can make, change or stop them.
 - A priest sees the ceremonies that he's been given, and no others, and is sent only the words of those dates. He can tick those off and say when he's away. He can ask for prayers as any family does.
-- An administrator sees everything. Only an administrator enters calendars, assigns priests, previews or saves a rota, chooses regular priests and gives roles.
+- An administrator sees everything. Only an administrator enters calendars, assigns priests, previews or saves a rota, sees or undoes the last one, chooses regular priests and gives roles.
 - Only a serving priest can be chosen as a regular priest. Choosing him assigns nothing, takes nothing away, and shows him nothing of the request.
 
 The calendar:
@@ -28,6 +28,10 @@ The rota, which includes sharing out a day:
 - Saving a rota gives exactly the assignments that its preview showed, or none.
 - A rota never takes a prayer from its priest, and leaves one flagged only if no priest is free for it.
 - A rota gives a prayer to someone else only if its regular priest isn't free for it.
+
+Undoing a rota:
+- It never removes an assignment that this rota didn't make.
+- Saving a rota and undoing it straight away leaves the diary as it was.
 
 ## Other rules
 The owner has settled these:
@@ -73,3 +77,11 @@ The rota:
 - If the rota would now have other prayers, or other priests for them, saving assigns nothing, and the office is told why and sees the new preview. That counts the prayers that stay flagged. No other change stops it.
 - An open preview follows other people's changes. If it has changed in that way, the first press of Save only says so, since the office may not have noticed. After saving, the office is back in Needed.
 - Sharing out a day is a rota of that day, with no preview.
+
+Undoing the last rota:
+- The last rota is the latest that assigned anything. Sharing out a day doesn't count, and nor does a rota from before they could be undone. Needed gives the range that it was saved for, and the diary's day on which it was saved, so one saved before dawn has the date before.
+- Undoing it flags the prayers whose assignments are still the rota's, all at once. The office is told how many as it's asked to confirm, and how many it really was afterwards.
+- An assignment stops being the rota's when its priest is replaced or taken off in any way, even if he's then put back. New words or a tick don't change whose it is.
+- A ceremony that's ticked off, or whose day has passed, keeps its priest and isn't counted. If today's tick is taken back before the undoing, that ceremony is flagged with the rest.
+- Any administrator can undo it, once, and at any time. It isn't offered while that would flag nothing, and an earlier rota never is.
+- Confirming is refused, with the reason, if that rota has been undone or is no longer the last. Nothing else stops it, not even a rota that assigned nothing. If by then there's nothing to flag, it flags none, and the rota counts as undone.
