@@ -6,7 +6,7 @@ import ../share/dates { DiaryDate }
 import ./assignments { Assignment, Outcome }
 import ./prayers { Named, Prayer }
 import ./sharing_out { Workloads }
-import ./state { State }
+import ./state { SavedRota, State }
 
 const max_days = 62
 
@@ -83,14 +83,20 @@ export mutation save(staff: Staff, edit db: State, now: Now, seen: Seen<Rota>) -
   }
 
   Rota { first, last, .. } = seen.value
-  check_range(first, last, dates.today(now))
-  shared = sharing_out.share_out(edit db, staff, first, last)
+  (number, today) = (db.next_rota_number(), dates.today(now))
+  check_range(first, last, today)
+  shared = sharing_out.share_out(edit db, staff, first, last, rota: number)
   seen.check_unchanged(
     Rota { first, last, assignments: shared.map(assignment_of) },
     message: "The rota now has other prayers, or other priests for them, so nothing was saved.",
   )
 
-  Outcome.of(shared)
+  outcome = Outcome.of(shared)
+  if outcome.assigned > 0 {
+    db.last_rota = SavedRota { number, first, last, saved_on: today }
+  }
+
+  outcome
 }
 
 fn assignment_of(prayer: Prayer) -> Assignment {
@@ -107,4 +113,16 @@ fn check_range(first: Date, last: Date, today: Date) {
   if days > max_days {
     fail calls.invalid("A rota can have up to {max_days} days, and this one has {days}.")
   }
+}
+
+// ## Undoing the last rota
+
+pub data Undoable { number: Int, first: Date, last: Date, saved_on: Date, would_flag: Int }
+
+// The last rota, unless undoing it would flag nothing.
+export query undoable(_: Staff, db: State, now: Now) -> Undoable? {
+  SavedRota { number, first, last, saved_on } = try db.last_rota
+  would_flag = db.open_bookings_from(number, dates.today(now)).size
+  if would_flag == 0 { return none }
+  Undoable { number, first, last, saved_on, would_flag }
 }

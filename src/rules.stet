@@ -18,6 +18,7 @@ pub State is saved_state.Stored {
       bookings: _,
       family_priests: _,
       request_priests: _,
+      last_rota,
     } = after
 
     is_office = tx.role >= Role.administrator.rank()
@@ -75,6 +76,18 @@ pub State is saved_state.Stored {
       is_office or assigns_nobody(before, after),
     )
     proved require kept_assigning
+
+    tx.guard_rule(
+      "only an administrator can save or undo a rota",
+      is_office or last_rota == before.last_rota,
+    )
+
+    tx.guard_rule("no two rotas have the same number", numbers_rotas_in_turn(before, after))
+
+    tx.guard_rule(
+      "an assignment is a rota's only if that rota made it, and it still has that priest",
+      credits_rotas_with_only_their_own(before, after),
+    )
 
     kept_choosing = tx.keeps_rule(
       "only an administrator chooses a regular priest",
@@ -236,6 +249,21 @@ fn keeps_calendars_in_use(before: State, after: State) -> Bool {
 
 fn assigns_nobody(before: State, after: State) -> Bool {
   after.bookings.all_new_values(before.bookings, booking => booking.priest_id, _ => false)
+}
+
+fn numbers_rotas_in_turn(before: State, after: State) -> Bool {
+  after.last_rota == before.last_rota or after.last_rota?.number == before.next_rota_number()
+}
+
+fn credits_rotas_with_only_their_own(before: State, after: State) -> Bool {
+  after.bookings.all_changes(before.bookings, (_, old_row, new_row) => {
+    booking = new_row else return true
+    number = booking.rota else return true
+    match old_row {
+      some(was) => was.rota == number and was.priest_id == booking.priest_id
+      none => number == before.next_rota_number() and after.last_rota?.number == number
+    }
+  })
 }
 
 fn chooses_nobody(before: State, after: State) -> Bool {

@@ -7,8 +7,9 @@ import ./prayers { Named, Prayer }
 import ./state { State }
 
 // Returns the prayers from `first` to `last` that had no priest, in the order in which they were
-// taken. Each has the priest that it was given, if any was free.
-pub fn share_out(edit db: State, staff: Staff, first: Date, last: Date) -> List<Prayer> {
+// taken. Each has the priest that it was given, if any was free. Its booking has the number
+// of the `rota` that's being saved, if one is.
+pub fn share_out(edit db: State, staff: Staff, first: Date, last: Date, rota: Int? = none) -> List<Prayer> {
   claim if succeeds { is_fair(old db, db, first, last) }
   claim if succeeds {
     db.new_bookings_are_alone(old db) and db.new_bookings_can_be_prayed(old db)
@@ -25,9 +26,9 @@ pub fn share_out(edit db: State, staff: Staff, first: Date, last: Date) -> List<
   claim if succeeds { only_books(old db, db, result) }
 
   needed = unassigned(db, staff, first, last)
-  give_to_regular_priests(edit db, needed)
+  give_to_regular_priests(edit db, needed, rota)
   prove prefers_regular_priests(old db, db, first, last)
-  give_to_least_busy(edit db, needed, Workloads(db, first, last))
+  give_to_least_busy(edit db, needed, Workloads(db, first, last), rota)
   prove prefers_regular_priests(old db, db, first, last)
   prove flags_only_if_nobody_is_free(db, first, last)
   needed.map(prayer => {
@@ -62,7 +63,7 @@ fn unassigned(db: State, staff: Staff, first: Date, last: Date) -> List<Prayer> 
   listed.filter(it => it.priest is none)
 }
 
-fn give_to_regular_priests(edit db: State, needed: [Prayer]) {
+fn give_to_regular_priests(edit db: State, needed: [Prayer], rota: Int?) {
   proved require are_real(db, needed)
   claim only_books(old db, db, needed)
   claim db.new_bookings_are_alone(old db) and db.new_bookings_can_be_prayed(old db)
@@ -86,11 +87,11 @@ fn give_to_regular_priests(edit db: State, needed: [Prayer]) {
     invariant every earlier in needed[..done] { has_tried_regular(db, earlier) }
 
     priest_id = db.regular_priest_of(prayer.request_id) else continue
-    _ = db.book_if_free(prayer.request_id, prayer.date, prayer.geh, priest_id)
+    _ = db.book_if_free(prayer.request_id, prayer.date, prayer.geh, priest_id, rota: rota)
   }
 }
 
-fn give_to_least_busy(edit db: State, needed: [Prayer], take workloads: Workloads) {
+fn give_to_least_busy(edit db: State, needed: [Prayer], take workloads: Workloads, rota: Int?) {
   proved require are_real(db, needed)
   claim only_books(old db, db, needed)
   claim db.new_bookings_are_alone(old db) and db.new_bookings_can_be_prayed(old db)
@@ -104,7 +105,7 @@ fn give_to_least_busy(edit db: State, needed: [Prayer], take workloads: Workload
 
     if db.bookings.has((prayer.date, prayer.request_id)) { continue }
     priest_id = least_busy(db, by_name, workloads, prayer) else continue
-    if db.book_if_free(prayer.request_id, prayer.date, prayer.geh, priest_id) {
+    if db.book_if_free(prayer.request_id, prayer.date, prayer.geh, priest_id, rota: rota) {
       workloads.add(priest_id, prayer.date)
     }
   }

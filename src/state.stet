@@ -156,7 +156,9 @@ pub fn Absence.covers(self, date: Date) -> Bool { @first <= date <= @last }
 pub data Priest { absences: List<Absence> = [], is_serving: Bool = true }
 
 // A priest is down for a request's prayer on one date. A prayer with no Booking needs a priest.
-pub data Booking { priest_id: Text, geh: Geh, is_prayed: Bool = false }
+// `rota` is the number of the rota that made it. A change of priest makes a new Booking, which has
+// none, so it's no longer the rota's even if the same priest is put back.
+pub data Booking { priest_id: Text, geh: Geh, is_prayed: Bool = false, rota: Int? = none }
 
 // Whether a booking has become part of the temple's record.
 pub fn Booking.is_settled(self, date: Date, today: Date) -> Bool { @is_prayed or date < today }
@@ -168,6 +170,7 @@ pub data BookingIndexes {
   period: store.Index<Period>,
   priest: store.Index<Text>,
   request: store.Index<Text>,
+  rota: store.Index<Int>,
 }
 
 pub BookingIndexes is store.Indexes<(Date, Text), Booking> {
@@ -175,8 +178,12 @@ pub BookingIndexes is store.Indexes<(Date, Text), Booking> {
     @period.add((booking.priest_id, key.0, Int(booking.geh)))
     @priest.add(booking.priest_id)
     @request.add(key.1)
+    if booking.rota is some(number) { @rota.add(number) }
   }
 }
+
+// A rota that assigned something. They're numbered from 1, in the order in which they were saved.
+pub data SavedRota { number: Int, first: Date, last: Date, saved_on: Date }
 
 // A regular priest's id, by the id of the family or the request that has him.
 pub type Regulars = store.Table<Text, Text, store.InMemory, RegularIndexes>
@@ -200,7 +207,10 @@ pub type State {
 
   pub family_priests: Regulars = store.Table(),
   pub request_priests: Regulars = store.Table(),
+  pub last_rota: SavedRota? = none,
 }
+
+pub fn State.next_rota_number(self) -> Int { (@last_rota?.number else 0) + 1 }
 
 // A request's own regular priest, or else its family's. He may be off duty.
 pub fn State.regular_priest_of(self, request_id: Str) -> Text? {
@@ -259,15 +269,21 @@ pub fn State.book_if_free(
   date: Date,
   geh: Geh,
   priest_id: Str,
+  rota: Int? = none,
 ) -> Bool {
   if @availability(priest_id, date, geh) is not :free { return false }
-  @bookings.insert((date, request_id), Booking { priest_id, geh })
+  @bookings.insert((date, request_id), Booking { priest_id, geh, rota })
   true
 }
 
 // The keys of a priest's bookings that can still be changed.
 pub fn State.open_bookings_of(self, priest_id: Str, today: Date) -> List<(Date, Text)> {
   @bookings.all_with_key(it => it.priest, priest_id).keys().filter(key => @is_open(key, today))
+}
+
+// The keys of the bookings that a rota made, and that can still be changed.
+pub fn State.open_bookings_from(self, rota: Int, today: Date) -> List<(Date, Text)> {
+  @bookings.all_with_key(it => it.rota, rota).keys().filter(key => @is_open(key, today))
 }
 
 pub fn State.is_open(self, key: (Date, Text), today: Date) -> Bool {

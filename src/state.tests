@@ -359,3 +359,52 @@ test "an account that's removed has no regular priest, and is nobody's" {
   expect rule_broken(sample, "office", :administrator, db => db.names.remove(removed))
     == "an account that's removed has no regular priest, and is nobody's"
 }
+
+fn save_rota(edit db: State, number: Int) {
+  (first, last) = (date("2027-03-01"), date("2027-03-31"))
+  db.last_rota = SavedRota { number, first, last, saved_on: first }
+}
+
+fn book_by_rota(edit db: State, request_id: Str, priest_id: Str, rota: Int) {
+  db.bookings.put((date("2027-03-31"), request_id), Booking { priest_id, geh: :havan, rota })
+}
+
+// The second rota has given Dinshaw's prayer on 31 March to Kotwal.
+fn sample_with_rota() -> State {
+  var sample = sample_state()
+  save_rota(edit sample, 2)
+  book_by_rota(edit sample, "dinshaw", "kotwal", 2)
+  sample
+}
+
+fn office_breaks_after_rota(make_edit: fn(edit State)) -> Text? {
+  rule_broken(sample_with_rota(), "office", :administrator, make_edit)
+}
+
+test "only an administrator can save or undo a rota" {
+  role = each(Role.family, Role.priest)
+  expect rule_broken(sample_with_rota(), "kotwal", role, db => save_rota(edit db, 3))
+    == "only an administrator can save or undo a rota"
+}
+
+test "no two rotas have the same number" {
+  rule = "no two rotas have the same number"
+  expect office_breaks_after_rota(db => save_rota(edit db, 3)) is none
+  expect office_breaks_after_rota(db => save_rota(edit db, 1)) == rule
+  expect office_breaks_after_rota(db => { db.last_rota = none }) == rule
+}
+
+test "an assignment is a rota's only if that rota made it, and it still has that priest" {
+  expect office_breaks_after_rota(db => {
+    save_rota(edit db, 3)
+    book_by_rota(edit db, "jal", "dastur", 3)
+  }) is none
+
+  rule = "an assignment is a rota's only if that rota made it, and it still has that priest"
+  expect office_breaks_after_rota(db => book_by_rota(edit db, "jal", "dastur", each(2, 3))) == rule
+  expect office_breaks_after_rota(db => book_by_rota(edit db, "dinshaw", "dastur", 2)) == rule
+  expect office_breaks_after_rota(db => {
+    save_rota(edit db, 3)
+    book_by_rota(edit db, "dinshaw", "kotwal", 3)
+  }) == rule
+}
