@@ -9,8 +9,8 @@ import ./main { play }
 import ./people { id_of, invited }
 import ./regulars { choosing }
 import ./requests { Details, Standing }
-import ./rota { Rota, previewing }
-import ./temple { Temple, ask, assigning, open_temple, temple_for }
+import ./rota { Rota, previewing, viewed }
+import ./temple { Temple, ask, assigning, open_temple, busy_day, temple_for }
 import ./corrections
 import ./assignments { Assignment }
 
@@ -143,6 +143,24 @@ test "neither another family nor a working priest can tell what becomes of a req
   })
 }
 
+// Both give the same prayers to the same priests.
+test "neither a family nor a priest can tell a rota from a day that's shared out" with scenarios {
+  set_time_limit(5m)
+  two_worlds.run(play, worlds => {
+    busy = busy_day()
+    (office, dastur) = (busy.temple.office, signed_in("dastur"))
+    rota = viewed(office, "03-01", "03-02")
+    _ = worlds.secretly_either(
+      owner: office,
+      outsiders: [copy busy.mistry, copy dastur],
+      () => office.post_call(rota.saving()),
+      () => office.post_call(Server.assignments.fill_day(date("2027-03-01"))),
+    )
+
+    for outsider in [copy busy.mistry, dastur] { ask_as_the_office_would(outsider, busy.temple) }
+  })
+}
+
 fn changing(was: Standing, details: Details) -> ExportCall<Details> {
   Server.requests.update(was.id, Edit.of(was.details, details))
 }
@@ -165,6 +183,7 @@ fn ask_as_the_office_would(outsider: TestClient, temple: Temple) {
   _ = outsider.post_call(previewing("03-01", "03-31"))
   empty = Rota { first: date("2027-03-01"), last: date("2027-03-31"), assignments: [] }
   _ = outsider.post_call(Server.rota.save(Seen.of(empty)))
+  _ = outsider.post_call(Server.rota.undo(1))
   for on in ["2027-03-01", "2027-03-31"] {
     _ = outsider.post_call(Server.assignments.candidates(date(on), :havan))
   }

@@ -1,4 +1,5 @@
-// Staffs a range of dates at once. The office is shown the rota first, and saves just that.
+// Staffs a range of dates at once. The office is shown the rota first, and saves just that. It can
+// undo the last one.
 import calls { Seen }
 import time { Date }
 import server/backend { Now, Staff }
@@ -119,10 +120,29 @@ fn check_range(first: Date, last: Date, today: Date) {
 
 pub data Undoable { number: Int, first: Date, last: Date, saved_on: Date, would_flag: Int }
 
-// The last rota, unless undoing it would flag nothing.
+// The last rota, unless it has been undone, or undoing it would flag nothing.
 export query undoable(_: Staff, db: State, now: Now) -> Undoable? {
-  SavedRota { number, first, last, saved_on } = try db.last_rota
+  SavedRota { number, first, last, saved_on, is_undone } = try db.last_rota
   would_flag = db.open_bookings_from(number, dates.today(now)).size
-  if would_flag == 0 { return none }
+  if is_undone or would_flag == 0 { return none }
   Undoable { number, first, last, saved_on, would_flag }
+}
+
+// Returns how many prayers it flagged. The number is that of the rota that the office was asked
+// about, and no other change stops it, even one that leaves nothing to flag.
+export mutation undo(_: Staff, edit db: State, now: Now, number: Int) -> Int {
+  rota = db.last_rota else fail calls.invalid("There's no rota to undo.")
+  if rota.number != number {
+    fail calls.invalid("Nothing was changed, since another rota has now been saved.")
+  }
+
+  if rota.is_undone {
+    fail calls.invalid("Nothing was changed, since that rota has already been undone.")
+  }
+
+  today = dates.today(now)
+  to_flag = db.open_bookings_from(number, today)
+  db.release(to_flag, today)
+  db.last_rota = SavedRota { ..rota, is_undone: true }
+  to_flag.size
 }

@@ -82,7 +82,10 @@ pub State is saved_state.Stored {
       is_office or last_rota == before.last_rota,
     )
 
-    tx.guard_rule("no two rotas have the same number", numbers_rotas_in_turn(before, after))
+    tx.guard_rule(
+      "the last rota is only undone, or replaced by the next",
+      takes_rotas_in_turn(before, after),
+    )
 
     tx.guard_rule(
       "an assignment is a rota's only if that rota made it, and it still has that priest",
@@ -251,8 +254,10 @@ fn assigns_nobody(before: State, after: State) -> Bool {
   after.bookings.all_new_values(before.bookings, booking => booking.priest_id, _ => false)
 }
 
-fn numbers_rotas_in_turn(before: State, after: State) -> Bool {
-  after.last_rota == before.last_rota or after.last_rota?.number == before.next_rota_number()
+fn takes_rotas_in_turn(before: State, after: State) -> Bool {
+  after.last_rota == before.last_rota
+    or after.last_rota == before.last_rota.map(it => SavedRota { ..it, is_undone: true })
+    or after.last_rota?.number == before.next_rota_number()
 }
 
 fn credits_rotas_with_only_their_own(before: State, after: State) -> Bool {

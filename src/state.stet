@@ -183,7 +183,7 @@ pub BookingIndexes is store.Indexes<(Date, Text), Booking> {
 }
 
 // A rota that assigned something. They're numbered from 1, in the order in which they were saved.
-pub data SavedRota { number: Int, first: Date, last: Date, saved_on: Date }
+pub data SavedRota { number: Int, first: Date, last: Date, saved_on: Date, is_undone: Bool = false }
 
 // A regular priest's id, by the id of the family or the request that has him.
 pub type Regulars = store.Table<Text, Text, store.InMemory, RegularIndexes>

@@ -365,6 +365,10 @@ fn save_rota(edit db: State, number: Int) {
   db.last_rota = SavedRota { number, first, last, saved_on: first }
 }
 
+fn mark_undone(edit db: State) {
+  if edit db.last_rota is some(rota) { rota.is_undone = true }
+}
+
 fn book_by_rota(edit db: State, request_id: Str, priest_id: Str, rota: Int) {
   db.bookings.put((date("2027-03-31"), request_id), Booking { priest_id, geh: :havan, rota })
 }
@@ -382,16 +386,21 @@ fn office_breaks_after_rota(make_edit: fn(edit State)) -> Text? {
 }
 
 test "only an administrator can save or undo a rota" {
-  role = each(Role.family, Role.priest)
-  expect rule_broken(sample_with_rota(), "kotwal", role, db => save_rota(edit db, 3))
-    == "only an administrator can save or undo a rota"
+  (role, rule) = (each(Role.family, Role.priest), "only an administrator can save or undo a rota")
+  expect rule_broken(sample_with_rota(), "kotwal", role, db => save_rota(edit db, 3)) == rule
+  expect rule_broken(sample_with_rota(), "kotwal", role, db => mark_undone(edit db)) == rule
 }
 
-test "no two rotas have the same number" {
-  rule = "no two rotas have the same number"
+test "the last rota is only undone, or replaced by the next" {
+  rule = "the last rota is only undone, or replaced by the next"
   expect office_breaks_after_rota(db => save_rota(edit db, 3)) is none
   expect office_breaks_after_rota(db => save_rota(edit db, 1)) == rule
   expect office_breaks_after_rota(db => { db.last_rota = none }) == rule
+  expect office_breaks_after_rota(db => mark_undone(edit db)) is none
+
+  var undone = sample_with_rota()
+  mark_undone(edit undone)
+  expect rule_broken(undone, "office", :administrator, db => save_rota(edit db, 2)) == rule
 }
 
 test "an assignment is a rota's only if that rota made it, and it still has that priest" {
