@@ -32,7 +32,7 @@ fn offer_to(office: TestClient) -> Text {
 fn short(date: Date) -> Text { "{date.day}/{date.month}" }
 
 // The call that confirming would make, if the confirmation were opened now.
-fn undoing(office: TestClient) -> ExportCall<Int> {
+pub fn undoing(office: TestClient) -> ExportCall<Int> {
   Server.rota.undo(office.send(Server.rota.undoable())?.number else never)
 }
 

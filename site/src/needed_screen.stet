@@ -6,7 +6,9 @@ import ../../share/temple_names { Geh }
 import ../../src/calendars
 import ../../src/diary
 import ../../src/prayers { Prayer }
+import ../../src/rota
 import ./assign_dialog { AssignButton }
+import ./last_rota { LastRota }
 import ./layout { Shell }
 import ./prayer_parts { key_of, title_of }
 import ./rota_screen { RangeForm }
@@ -18,6 +20,7 @@ Row is fields.Fields
 view NeededScreen() at "/needed" in Shell {
   live today = await Server.calendars.today()
   live flagged = await Server.diary.flagged()
+  live undoable = await Server.rota.undoable()
   live rows = @flagged.map(prayer => Row { title: title_of(prayer), prayer })
   live periods = Geh.all.map(geh => FilterOption { value: geh.name, label: geh.label })
   live columns = [
@@ -37,6 +40,7 @@ view NeededScreen() at "/needed" in Shell {
     </p>
   </hgroup>
   <RangeForm first={@today} last={dates.plus_days(@today, 29)}/>
+  <LastRota offer={@undoable}/>
   <DataTable
     table={@table}
     label="Prayers without a priest"
