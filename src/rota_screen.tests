@@ -55,6 +55,16 @@ test "the office previews a rota from Needed, and saves it" with scenarios, test
   })
 }
 
+test "in Needed, the rota's dates and the list each have their own heading"
+    with scenarios, test_tabs {
+  play(() => {
+    tab = four_requests().temple.office.open_tab("/needed")
+    expect tab.texts(css("main h2")) == ["Make a rota", "Prayers without a priest"]
+    expect tab.count(css("section:first-of-type input[type=date]")) == 2
+    expect tab.count(css("section:first-of-type table")) == 0
+  })
+}
+
 test "the preview marks regular priests, says why one is missed, and picks out the flagged"
     with scenarios, test_tabs {
   play(() => {

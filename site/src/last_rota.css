@@ -1,1 +1,1 @@
-.last-rota p { flex: 1 1 16rem; margin: 0 }
+.last-rota p { margin: 0 }

@@ -39,21 +39,30 @@ view NeededScreen() at "/needed" in Shell {
       "The prayers of the next 30 days that have no priest. Each keeps its date until it has one."
     </p>
   </hgroup>
-  <RangeForm first={@today} last={dates.plus_days(@today, 29)}/>
-  <LastRota offer={@undoable}/>
-  <DataTable
-    table={@table}
-    label="Prayers without a priest"
-    empty="Every prayer in the next 30 days has a priest."
-  >
-    view cell(row, field) {
-      prayer = row.prayer
-      match field {
-        "title" => <a class="prayer-title" href="/requests/{prayer.request_id}">{row.title}</a>
-        "prayer.date" => <a href="/diary?date={prayer.date}">{dates.short(prayer.date)}</a>
-        "priest" => <AssignButton prayer={prayer} today={@today}/>
-        else => "{@table.cell_text(row, field)}"
+  <section class="stack">
+    <hgroup>
+      <h2>"Make a rota"</h2>
+      <p>"Choose the dates whose prayers are to be shared among the priests."</p>
+    </hgroup>
+    <RangeForm first={@today} last={dates.plus_days(@today, 29)}/>
+    <LastRota offer={@undoable}/>
+  </section>
+  <section class="stack">
+    <h2>"Prayers without a priest"</h2>
+    <DataTable
+      table={@table}
+      label="Prayers without a priest"
+      empty="Every prayer in the next 30 days has a priest."
+    >
+      view cell(row, field) {
+        prayer = row.prayer
+        match field {
+          "title" => <a class="prayer-title" href="/requests/{prayer.request_id}">{row.title}</a>
+          "prayer.date" => <a href="/diary?date={prayer.date}">{dates.short(prayer.date)}</a>
+          "priest" => <AssignButton prayer={prayer} today={@today}/>
+          else => "{@table.cell_text(row, field)}"
+        }
       }
-    }
-  </DataTable>
+    </DataTable>
+  </section>
 }
