@@ -54,6 +54,8 @@ type Step =
   | share_out(days_ahead: Pick)
   | preview(days_ahead: Pick, length: Pick, saves_at_once: Bool)
   | save_preview
+  | ask_to_undo(confirms_at_once: Bool)
+  | confirm_undoing
   | choose_for_family(family: Either, priest: Either?)
   | choose_for_request(request: Pick, priest: Either?)
   | tick(prayer: Pick, is_prayed: Bool)
@@ -152,6 +154,36 @@ test "the lists agree through rotas, some of which go out of date" with scenario
   ])
 }
 
+test "the lists agree through undoings, some of which go out of date" with scenarios {
+  compare([
+    :ask(0, Choice { ..todays_roj, days_ahead: 1 }),
+    :release(1),
+    :preview(0, 3, true),
+    :ask_to_undo(false),
+    :tick(1, true),
+    :release(3),
+    :assign(3, 0, false),
+    :next_day,
+    :confirm_undoing,
+    :confirm_undoing,
+    :preview(0, 2, true),
+    :ask_to_undo(false),
+    :preview(0, 3, true),
+    :confirm_undoing,
+    :set_serving(1, false),
+    :next_month,
+    :ask_to_undo(true),
+  ])
+}
+
+// Few of the histories above save a rota and then undo it, so each of these does.
+test "the lists agree whatever comes between a rota and its undoing" (steps: [Step; 6])
+    with scenarios {
+  set_time_limit(5m)
+  saving: List<Step> = [:release(1), :release(2), :preview(0, 3, true), :ask_to_undo(false)]
+  compare(saving + steps + [:confirm_undoing])
+}
+
 const family_names = ["mistry", "wadia"]
 const priest_names = ["dastur", "kotwal"]
 const calendar_names = ["Shahenshahi", "Other"]
@@ -164,7 +196,11 @@ data Real {
   calendar_ids: List<Text>,
   request_ids: List<Text> = [],
   open_preview: Viewed? = none,
+  open_confirmation: Confirmation? = none,
 }
+
+// The rota that the office has been asked about, as the server and the plain diary each know it.
+data Confirmation { number: Int, rotas_saved: Int }
 
 fn compare(steps: [Step]) {
   play(() => {
@@ -250,6 +286,12 @@ fn take_step(edit real: Real, edit plain: PlainDiary, step: Step) {
       if saves_at_once { save_preview(real, edit plain) }
     }
     :save_preview => save_preview(real, edit plain)
+    :ask_to_undo(confirms_at_once) => {
+      offer = office.send(Server.rota.undoable()) else return
+      real.open_confirmation = Confirmation { number: offer.number, rotas_saved: plain.rotas_saved }
+      if confirms_at_once { confirm_undoing(real, edit plain) }
+    }
+    :confirm_undoing => confirm_undoing(real, edit plain)
     :choose_for_family(family, priest) => {
       holder = Holder.family(id_of(office, family_names[family]))
       reply = real.choose(holder, plain.family_priests[family], priest)
@@ -324,6 +366,16 @@ fn save_preview(real: Real, edit plain: PlainDiary) {
     .map(it => (it.day, it.request else never, it.priest))
   is_accepted = plain.save_rota(day_of(viewed.first), day_of(viewed.last), shown)
   agree(real.office.post_call(viewed.saving()), is_accepted)
+}
+
+fn confirm_undoing(real: Real, edit plain: PlainDiary) {
+  asked = real.open_confirmation else return
+  (call, duties_before) = (Server.rota.undo(asked.number), plain.duties.size)
+  if plain.undo_rota(asked.rotas_saved) {
+    expect real.office.send(call) == duties_before - plain.duties.size
+  } else {
+    agree(real.office.post_call(call), false)
+  }
 }
 
 fn Real.choose(self, holder: Holder, was: Int?, priest: Int?) -> Reply {
@@ -425,6 +477,10 @@ fn compare_lists(real: Real, plain: PlainDiary) {
   expect real.lines(office.send(Server.diary.flagged()))
     == expected(plain, today, 30).filter(it => it.priest is none)
   expect office.send(Server.diary.outlook()) == List.filled_by(30, i => tally_on(plain, today + i))
+
+  offer = office.send(Server.rota.undoable())
+  expect offer.map(it => (day_of(it.first), day_of(it.last), day_of(it.saved_on), it.would_flag))
+    == plain.offer()
 
   for day in [0, today] {
     page = office.send(Server.diary.page(date_of(day)))

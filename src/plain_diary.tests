@@ -18,6 +18,9 @@ pub data Asked {
 pub data Wording { request: Int, first_day: Int, words: Int }
 pub data Duty { day: Int, request: Int, priest: Int, is_prayed: Bool = false }
 
+// `untouched` has the day and the request of each of its assignments that nothing has changed.
+pub data PlainRota { first: Int, last: Int, saved_on: Int, untouched: List<(Int, Int)> }
+
 // Like a printed almanac, it has the position of every day, and a correction reprints some of them.
 pub data Almanac { new_year: Int, positions: List<Int> }
 
@@ -35,6 +38,8 @@ pub data PlainDiary {
   is_serving: List<Bool> = [true, true],
   family_priests: List<Int?> = [none, none],
   days_away: List<(Int, Int)> = [],  // a priest and a day
+  last_rota: PlainRota? = none,
+  rotas_saved: Int = 0,
 }
 
 pub fn PlainDiary.has_prayer(self, request: Int, day: Int) -> Bool {
@@ -96,6 +101,15 @@ fn PlainDiary.drop_impossible_duties(edit self) {
       or it.day < @today
       or (@has_prayer(it.request, it.day) and @is_on_duty(it.priest, it.day))
   })
+
+  @cross_off_last_rota()
+}
+
+// Once a prayer has lost its priest, the rota has no say in it, whoever is given it next.
+fn PlainDiary.cross_off_last_rota(edit self) {
+  rota = @last_rota else return
+  untouched = rota.untouched.filter(((day, request)) => @duty(request, day) is not none)
+  @last_rota = PlainRota { ..rota, untouched }
 }
 
 // ## Changes
@@ -134,6 +148,7 @@ pub fn PlainDiary.change(edit self, request: Int, wish: Wish, words: Int) -> Boo
 pub fn PlainDiary.release(edit self, request: Int, day: Int) -> Bool {
   if day < @today or @duty(request, day)?.is_prayed == true { return false }
   @duties.retain(it => it.request != request or it.day != day)
+  @cross_off_last_rota()
   true
 }
 
@@ -198,8 +213,32 @@ pub fn PlainDiary.rota(self, first: Int, last: Int) -> List<(Int, Int, Int?)> {
 
 pub fn PlainDiary.save_rota(edit self, first: Int, last: Int, shown: [(Int, Int, Int?)]) -> Bool {
   if first < @today or @rota(first, last) != shown { return false }
-  _ = @share_out(first, last)
+  needed = @share_out(first, last)
+  untouched = needed.filter(((day, request)) => @duty(request, day) is not none)
+  if not untouched.is_empty() {
+    @last_rota = PlainRota { first, last, saved_on: @today, untouched }
+    @rotas_saved += 1
+  }
+
   true
+}
+
+// `rotas_saved` is how many had been saved when the office was asked to confirm.
+pub fn PlainDiary.undo_rota(edit self, rotas_saved: Int) -> Bool {
+  untouched = copy (@last_rota?.untouched else return false)
+  if rotas_saved != @rotas_saved { return false }
+  for (day, request) in untouched { _ = @release(request, day) }
+  @last_rota = none
+  true
+}
+
+// The last rota's days, the day on which it was saved, and how many undoing it would flag.
+pub fn PlainDiary.offer(self) -> (Int, Int, Int, Int)? {
+  rota = try @last_rota
+  var undone = copy self
+  _ = undone.undo_rota(@rotas_saved)
+  flagged = @duties.size - undone.duties.size
+  if flagged == 0 { none } else { some((rota.first, rota.last, rota.saved_on, flagged)) }
 }
 
 // What a preview says of a prayer's regular priest, once its rota has been shared out here.

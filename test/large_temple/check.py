@@ -1,6 +1,7 @@
 """Enters 3,000 requests by two calendars, assigns priests, and corrects one calendar. At each stage,
 it compares the diary with dates and priests that Python works out for itself. Then it does the
-same for a rota of 62 days, on a second server, which has to preview and save it in two seconds each."""
+same for a rota of 62 days, on a second server, which has to preview, save and undo it in two
+seconds each."""
 import collections
 import datetime as dt
 import http.client
@@ -259,6 +260,7 @@ def check_rota(office):
     dates = {"first": str(days[0]), "last": str(days[-1])}
     preview = office.timed("rota/preview", **dates)
     assert office.seconds_taken < 2
+    without_rota = dict(diary.bookings)
     before, needed = collections.Counter(diary.bookings.values()), diary.share_out(days)
     after = collections.Counter(diary.bookings.values())
     shown = lines(line["prayer"] for line in preview["lines"])
@@ -274,6 +276,15 @@ def check_rota(office):
     assert office.seconds_taken < 2
     left = sum(line[3] is None for line in shown)
     assert left > 0 and outcome == {"assigned": len(shown) - left, "left": left}, outcome
+    for date in days:
+        assert lines(office.call("diary/page", date=str(date))["prayers"]) == diary.lines_on(date), date
+
+    offer = office.timed("rota/undoable")
+    assert (offer["first"], offer["last"], offer["would_flag"]) == (*dates.values(), outcome["assigned"]), offer
+    assert office.timed("rota/undo", number=offer["number"]) == outcome["assigned"]
+    assert office.seconds_taken < 2
+    assert office.call("rota/undoable") is None and office.call("rota/preview", **dates) == preview
+    diary.bookings = without_rota
     for date in days:
         assert lines(office.call("diary/page", date=str(date))["prayers"]) == diary.lines_on(date), date
 
