@@ -145,7 +145,14 @@ fn update_priests(edit db: State, tx: Tx, id: Str) {
     add_priest(edit db, id)
   } else {
     today = dates.today(tx.now)
-    db.release(db.open_bookings_of(id, today), today)
+    missed = db.open_bookings_of(id, today)
+
+    // This step keeps the search short.
+    prove every key: (Date, Text) {
+      missed.has(key) == (db.bookings.row(key)?.priest_id == id and db.is_open(key, today))
+    }
+
+    db.release(missed, today)
   }
 
   _ = db.priests.update(id, priest => { priest.is_serving = is_serving })

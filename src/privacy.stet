@@ -15,12 +15,13 @@ import ./prayers
 import ./request_pages
 import ./requests { Details, Standing }
 import ./roles { Role }
-import ./state { State }
+import ./state { Booking, State }
 
 // Two diaries may differ in any of the other families' requests, whether those exist, who prays
 // them and who their regular priests are. Even one that the user is down to pray may have other
-// words on every other date. This doesn't call access.stet, or a mistake there would change the
-// rule along with the code.
+// words on every other date. They may also differ in the last rota, and in which rota made any
+// booking. This doesn't call access.stet, or a mistake there would change the rule along with the
+// code.
 spec fn look_alike(a: State, b: State, user_id: Str) -> Bool {
   same_requests = every id: Text {
     if a.requests.row(id)?.owner == user_id or b.requests.row(id)?.owner == user_id {
@@ -30,14 +31,12 @@ spec fn look_alike(a: State, b: State, user_id: Str) -> Bool {
   }
 
   same_priests = every key: (Date, Text) {
-    if a.requests.row(key.1)?.owner == user_id {
-      identical(a.bookings.row(key), b.bookings.row(key))
-    }
+    if a.requests.row(key.1)?.owner == user_id { is_same_booking(a, b, key) }
   }
 
   same_duties = every key: (Date, Text) {
     if a.bookings.row(key)?.priest_id == user_id or b.bookings.row(key)?.priest_id == user_id {
-      identical(a.bookings.row(key), b.bookings.row(key))
+      is_same_booking(a, b, key)
         and identical(a.requests.row(key.1)?.owner, b.requests.row(key.1)?.owner)
         and identical(a.saved_request(key.1)?.schedule, b.saved_request(key.1)?.schedule)
         and identical(
@@ -54,6 +53,13 @@ spec fn look_alike(a: State, b: State, user_id: Str) -> Bool {
     and identical(a.names, b.names)
     and identical(a.calendars, b.calendars)
     and identical(a.priests, b.priests)
+}
+
+spec fn is_same_booking(a: State, b: State, key: (Date, Text)) -> Bool {
+  identical(
+    a.bookings.row(key).map(it => Booking { ..it, rota: none }),
+    b.bookings.row(key).map(it => Booking { ..it, rota: none }),
+  )
 }
 
 spec fn is_outsider(user: User, a: State, b: State) -> Bool {
@@ -109,7 +115,7 @@ pub fn a_requests_page_keeps_the_secret(
   prove identical(found, found_in_b)
   if found is :replied(filed) {
     today = dates.today(now)
-    prove identical(a.bookings.row((today, filed.id)), b.bookings.row((today, filed.id)))
+    prove is_same_booking(a, b, (today, filed.id))
     (from_a, from_b) =
       (requests.changes_from(a, filed, today), requests.changes_from(b, filed, today))
     prove time.days_between(today, from_a) == time.days_between(today, from_b)
@@ -261,10 +267,7 @@ pub fn changing_keeps_the_secret(
       and a.requests.row(id)?.owner == user.id
       and b.requests.row(id)?.owner == user.id
       and identical(a.request_priests.row(id), b.request_priests.row(id))
-      and identical(
-        a.bookings.row((dates.today(tx_a.now), id)),
-        b.bookings.row((dates.today(tx_a.now), id)),
-      )
+      and is_same_booking(a, b, (dates.today(tx_a.now), id))
   }
 
   in_a = outcome(() => requests.update(user, edit a, edit tx_a, id, change))

@@ -83,6 +83,34 @@ export mutation save(staff: Staff, edit db: State, now: Now, seen: Seen<Rota>) -
     }
   }
 
+  // It becomes the last rota just if it assigns anything, and each of those assignments is its own.
+  claim if succeeds {
+    identical(
+      db.last_rota,
+      if result.assigned == 0 {
+        (old db).last_rota
+      } else {
+        SavedRota {
+          number: (old db).next_rota_number(),
+          first: seen.value.first,
+          last: seen.value.last,
+          saved_on: dates.today(now),
+        }
+      },
+    )
+  }
+
+  claim if succeeds {
+    every key: (Date, Text) {
+      identical(db.bookings.row(key), (old db).bookings.row(key))
+        or (result.assigned > 0 and is_new_from_rota(old db, db, key, dates.today(now)))
+    }
+  }
+
+  claim if succeeds and result.assigned != 0 {
+    any key: (Date, Text) { is_new_from_rota(old db, db, key, dates.today(now)) }
+  }
+
   Rota { first, last, .. } = seen.value
   (number, today) = (db.next_rota_number(), dates.today(now))
   check_range(first, last, today)
@@ -122,6 +150,21 @@ pub data Undoable { number: Int, first: Date, last: Date, saved_on: Date, would_
 
 // The last rota, unless it has been undone, or undoing it would flag nothing.
 export query undoable(_: Staff, db: State, now: Now) -> Undoable? {
+  claim succeeds
+    and (result is not none)
+      == (db.last_rota is some(it) and not it.is_undone and any key: (Date, Text) {
+        db.bookings.row(key)?.rota == it.number and db.is_open(key, dates.today(now))
+      })
+
+  claim if succeeds and result is some(offer) {
+    db.last_rota == SavedRota {
+      number: offer.number,
+      first: offer.first,
+      last: offer.last,
+      saved_on: offer.saved_on,
+    }
+  }
+
   SavedRota { number, first, last, saved_on, is_undone } = try db.last_rota
   would_flag = db.open_bookings_from(number, dates.today(now)).size
   if is_undone or would_flag == 0 { return none }
@@ -131,6 +174,20 @@ export query undoable(_: Staff, db: State, now: Now) -> Undoable? {
 // Returns how many prayers it flagged. The number is that of the rota that the office was asked
 // about, and no other change stops it, even one that leaves nothing to flag.
 export mutation undo(_: Staff, edit db: State, now: Now, number: Int) -> Int {
+  claim succeeds == ((old db).last_rota is some(it) and it.number == number and not it.is_undone)
+  claim if succeeds {
+    db.last_rota?.number == number and db.last_rota?.is_undone == true
+  }
+
+  // It takes the priests off that rota's ceremonies that are yet to be prayed, and off no others.
+  claim if succeeds {
+    every key: (Date, Text) {
+      was = (old db).bookings.row(key)
+      is_flagged = was?.rota == number and was?.is_prayed == false and key.0 >= dates.today(now)
+      identical(db.bookings.row(key), if is_flagged { none } else { was })
+    }
+  }
+
   rota = db.last_rota else fail calls.invalid("There's no rota to undo.")
   if rota.number != number {
     fail calls.invalid("Nothing was changed, since another rota has now been saved.")
@@ -145,4 +202,33 @@ export mutation undo(_: Staff, edit db: State, now: Now, number: Int) -> Int {
   db.release(to_flag, today)
   db.last_rota = SavedRota { ..rota, is_undone: true }
   to_flag.size
+}
+
+// ## For the proofs
+
+spec fn is_new_from_rota(before: State, after: State, key: (Date, Text), today: Date) -> Bool {
+  before.bookings.row(key) is none
+    and after.bookings.row(key)?.rota == before.next_rota_number()
+    and after.is_open(key, today)
+}
+
+// Nothing calls this. The result is whether a rota that assigned anything was offered and undone.
+// What it requires is true of a new diary, and rules.stet proves that every change keeps it so.
+pub fn saving_and_undoing_changes_nothing(
+  edit db: State,
+  staff: Staff,
+  now: Now,
+  seen: Seen<Rota>,
+) -> ProofOnly<Bool> {
+  proved require db.credits_only_saved_rotas()
+  claim if succeeds { result }
+  claim if succeeds {
+    identical(db, State { ..old db, bookings: db.bookings, last_rota: db.last_rota })
+      and every key: (Date, Text) { identical(db.bookings.row(key), (old db).bookings.row(key)) }
+  }
+
+  if save(staff, edit db, now, seen).assigned == 0 { return proof_only(true) }
+  offer = undoable(staff, db, now) else return proof_only(false)
+  _ = undo(staff, edit db, now, offer.number) catch _ { return proof_only(false) }
+  proof_only(true)
 }

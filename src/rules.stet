@@ -77,20 +77,23 @@ pub State is saved_state.Stored {
     )
     proved require kept_assigning
 
-    tx.guard_rule(
+    kept_rota_office = tx.keeps_rule(
       "only an administrator can save or undo a rota",
       is_office or last_rota == before.last_rota,
     )
+    proved require kept_rota_office
 
-    tx.guard_rule(
+    kept_rota_turns = tx.keeps_rule(
       "the last rota is only undone, or replaced by the next",
       takes_rotas_in_turn(before, after),
     )
+    proved require kept_rota_turns
 
-    tx.guard_rule(
+    kept_rota_credit = tx.keeps_rule(
       "an assignment is a rota's only if that rota made it, and it still has that priest",
       credits_rotas_with_only_their_own(before, after),
     )
+    proved require kept_rota_credit
 
     kept_choosing = tx.keeps_rule(
       "only an administrator chooses a regular priest",
@@ -152,6 +155,9 @@ pub State is saved_state.Stored {
       proved require after.has_no_newly_absent_priests(before, today)
       proved require after.has_no_newly_stopped_bookings(before, today)
       proved require after.has_no_newly_moved_bookings(before, today)
+
+      // So a new rota's number is on no booking but its own.
+      proved require if before.credits_only_saved_rotas() { after.credits_only_saved_rotas() }
     }
   }
 
@@ -413,6 +419,14 @@ pub spec fn State.needs_priest_on(self, id: Str, date: Date) -> Bool {
 }
 
 pub spec fn State.request_ids(self) -> [Text] { @requests.entries().map(entry => entry.0) }
+
+pub spec fn State.credits_only_saved_rotas(self) -> Bool {
+  every key: (Date, Text) {
+    if @bookings.row(key)?.rota is some(number) { number <= (@last_rota?.number else 0) }
+  }
+}
+
+pub proof fn a_new_diary_credits_no_rota() { claim State {}.credits_only_saved_rotas() }
 
 spec fn State.has_no_newly_absent_priests(self, before: State, today: Date) -> Bool {
   every key: (Date, Text) {

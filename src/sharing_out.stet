@@ -9,7 +9,13 @@ import ./state { State }
 // Returns the prayers from `first` to `last` that had no priest, in the order in which they were
 // taken. Each has the priest that it was given, if any was free. Its booking has the number
 // of the `rota` that's being saved, if one is.
-pub fn share_out(edit db: State, staff: Staff, first: Date, last: Date, rota: Int? = none) -> List<Prayer> {
+pub fn share_out(
+  edit db: State,
+  staff: Staff,
+  first: Date,
+  last: Date,
+  rota: Int? = none,
+) -> List<Prayer> {
   claim if succeeds { is_fair(old db, db, first, last) }
   claim if succeeds {
     db.new_bookings_are_alone(old db) and db.new_bookings_can_be_prayed(old db)
@@ -23,7 +29,7 @@ pub fn share_out(edit db: State, staff: Staff, first: Date, last: Date, rota: In
     }
   }
 
-  claim if succeeds { only_books(old db, db, result) }
+  claim if succeeds { only_books(old db, db, result, rota) }
 
   needed = unassigned(db, staff, first, last)
   give_to_regular_priests(edit db, needed, rota)
@@ -65,7 +71,7 @@ fn unassigned(db: State, staff: Staff, first: Date, last: Date) -> List<Prayer> 
 
 fn give_to_regular_priests(edit db: State, needed: [Prayer], rota: Int?) {
   proved require are_real(db, needed)
-  claim only_books(old db, db, needed)
+  claim only_books(old db, db, needed, rota)
   claim db.new_bookings_are_alone(old db) and db.new_bookings_can_be_prayed(old db)
   claim every key: (Date, Text) {
     if db.bookings.row(key) is some(it) and (old db).bookings.row(key) is none {
@@ -76,7 +82,7 @@ fn give_to_regular_priests(edit db: State, needed: [Prayer], rota: Int?) {
   claim every prayer in needed { has_tried_regular(db, prayer) }
 
   for done, prayer in needed {
-    invariant only_books(old db, db, needed)
+    invariant only_books(old db, db, needed, rota)
     invariant db.new_bookings_are_alone(old db) and db.new_bookings_can_be_prayed(old db)
     invariant every key: (Date, Text) {
       if db.bookings.row(key) is some(it) and (old db).bookings.row(key) is none {
@@ -93,13 +99,13 @@ fn give_to_regular_priests(edit db: State, needed: [Prayer], rota: Int?) {
 
 fn give_to_least_busy(edit db: State, needed: [Prayer], take workloads: Workloads, rota: Int?) {
   proved require are_real(db, needed)
-  claim only_books(old db, db, needed)
+  claim only_books(old db, db, needed, rota)
   claim db.new_bookings_are_alone(old db) and db.new_bookings_can_be_prayed(old db)
   claim every prayer in needed { has_tried_everyone(db, prayer) }
 
   by_name = prayers.serving_priests(db)
   for done, prayer in needed {
-    invariant only_books(old db, db, needed)
+    invariant only_books(old db, db, needed, rota)
     invariant db.new_bookings_are_alone(old db) and db.new_bookings_can_be_prayed(old db)
     invariant every earlier in needed[..done] { has_tried_everyone(db, earlier) }
 
@@ -210,12 +216,14 @@ spec fn are_real(db: State, listed: [Prayer]) -> Bool {
   }
 }
 
-// The only change to the bookings is that some of these prayers have got one, which isn't ticked.
-spec fn only_books(before: State, after: State, listed: [Prayer]) -> Bool {
+// The only change to the bookings is that some of these prayers have got one from this rota, which
+// isn't ticked.
+spec fn only_books(before: State, after: State, listed: [Prayer], rota: Int?) -> Bool {
   every key: (Date, Text) {
     identical(after.bookings.row(key), before.bookings.row(key))
       or (before.bookings.row(key) is none
         and after.bookings.row(key)?.is_prayed == false
+        and after.bookings.row(key)?.rota == rota
         and prayers.lists(listed, key.1, key.0))
   }
 }

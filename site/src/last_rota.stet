@@ -12,7 +12,9 @@ pub view LastRota(offer: Undoable?) {
   if offer is some(last) {
     <div class="row last-rota">
       <p>
-        "The last rota is for " <b>{range_of(last)}</b> ", and was saved on {dates.with_year(last.saved_on)}."
+        "The last rota is for "
+        <b>{range_of(last)}</b>
+        ", and was saved on {dates.with_year(last.saved_on)}."
       </p>
       <button on.click={@asked = last}>"Undo the rota"</button>
     </div>
@@ -46,7 +48,11 @@ fn undo(number: Int) {
     return toasts.show(e.message, kind: :warning, duration: 0s)
   }
 
-  toasts.show("Rota undone. {flagged.with_noun("prayer", "prayers")} flagged again.", kind: :success, duration: 10s)
+  toasts.show(
+    "Rota undone. {flagged.with_noun("prayer", "prayers")} flagged again.",
+    kind: :success,
+    duration: 10s,
+  )
 }
 
 fn range_of(saved: Undoable) -> Text {
