@@ -4,7 +4,7 @@ A diary for a Zoroastrian temple in Mumbai. It turns families' standing remembra
 
 - **Families** ask for a monthly or yearly prayer by calendar, day (roj and mah) and period (geh), and see its dates and its priests. The form can find the day from the date of a passing.
 - **Priests** get a daily list, tick off what they've prayed, and say when they're away.
-- **Administrators** enter each calendar's new year, and assign priests to one prayer, to a prayer for a year, or to a whole day. From Needed, they preview and save a rota of up to 62 days, which gives each prayer to its regular priest if he's free and shares out the rest. They choose a family's regular priest in People, and a request's on its page. They also take requests on a family's behalf, and give roles. Any administrator can demote or disable another.
+- **Administrators** enter each calendar's new year, and assign priests to one prayer, to a prayer for a year, or to a whole day. From Needed, they preview and save a rota of up to 62 days, which gives each prayer to its regular priest if he's free and shares out the rest. Needed also offers to undo the last rota. They choose a family's regular priest in People, and a request's on its page. They also take requests on a family's behalf, and give roles. Any administrator can demote or disable another.
 
 NOTES.md has the rules, and any question that's still open.
 
@@ -44,6 +44,7 @@ Every change that the server can make, each of which is also checked as it's sav
 - Making, changing or stopping a request never adds or removes a date that has passed.
 - Only an administrator can change a calendar, assign a priest, add or remove one, or say that another is away.
 - Only an administrator can choose, change or remove a regular priest, and only a serving priest is chosen. The one exception is that a family's new request can have the priest of one that the same change stops, which is how a request is moved. An account that's removed has no regular priest, and is nobody's.
+- Only an administrator can save or undo a rota. An assignment is a rota's only if that rota's saving made it, and it has had the same priest ever since. A rota that has been undone, or replaced by a later one, never comes back.
 - Only its family or an administrator can make or change a request, and its calendar always exists.
 
 It's also proved that no change leaves a priest down for a prayer that it stops or moves, or for a coming ceremony on a day when it makes him absent. The first of those takes it that the server's clock never goes back past a dawn. That nobody else is taken off is proved of the four functions that release priests, for stopping a request, correcting a calendar, going away and leaving, and not of every change. Sending an invitation takes no priest off anything.
@@ -56,11 +57,18 @@ The rota, and sharing out a day:
 
 The order of a rota's prayers, which free priest gets one, the limits on its range, and all that its preview says are only tested. So is that a regular priest stays while he's off duty.
 
+Undoing a rota:
+- A rota becomes the last just if it assigns anything, with its range and the day on which it was saved. It's offered just while it isn't undone, and one of its ceremonies is yet to be prayed.
+- Undoing is accepted just if the rota that the page names is the last, and hasn't been undone. It takes the priests off all of that rota's ceremonies that are yet to be prayed, and changes no other assignment.
+- A rota that assigns anything can be undone straight away, and that leaves every request, assignment, calendar and priest as it was before the rota.
+
+The counts that the office is told, the reasons for a refusal, and that the page names the rota that it asked about are only tested. So is that a tick leaves an assignment the rota's, and that sharing out a day leaves the last rota on offer.
+
 Accounts:
 - The compiler lets only two functions call those of Stet's that make an account: the invitation, and the one that reads ADMIN_EMAIL. That only the office can invite is tested.
 
 Privacy:
-- No reply or refusal that a family or a priest gets from the diary depends on a request that isn't theirs and that they aren't down to pray, or on who prays it or who its regular priest is, even if that's the one who asks. Nor does a priest's depend on the words that another family's request has on a date that isn't his. src/privacy.stet proves that of each query and mutation about requests, prayers, daily lists, absences and calendars that's open to them, so a new one needs a proof of its own.
+- No reply or refusal that a family or a priest gets from the diary depends on a request that isn't theirs and that they aren't down to pray, or on who prays it or who its regular priest is, even if that's the one who asks. Nor does a priest's depend on the words that another family's request has on a date that isn't his. Nor does any depend on the last rota, or on which rota made an assignment, even their own. src/privacy.stet proves that of each query and mutation about requests, prayers, daily lists, absences and calendars that's open to them, so a new one needs a proof of its own.
 - Outside the rules, only two functions can look inside a saved request. One opens it only for its family or an administrator, and the other only for an administrator or the priest who's down for it on that date.
 
 That proof is about one call at a time. It doesn't cover what a call saves, the accounts' routes, or that the office's routes refuse everyone else, which are tested. It takes the calendars to be public, though a correction's first day shows whether any ceremony by that calendar had been prayed. Nothing covers how long a reply takes, or when an open page is told to refresh.
@@ -68,12 +76,12 @@ That proof is about one call at a time. It doesn't cover what a call saves, the 
 ## What's only tested
 The rest is tested, including that valid requests, assignments and corrections are accepted, that a request is saved as it was asked for, and that new words reach the first day that they should:
 - Scenes run the real page and server as several people, with stale screens, races, lost replies and crashes.
-- Generated histories are played on the server and on a plain diary that shares none of its code. After each step, the lists' dates, words, priests and counts have to agree, and so does what a correction's dialog said would be lost or repeated. So does each rota's preview, and whether it can still be saved some steps later.
+- Generated histories are played on the server and on a plain diary that shares none of its code. After each step, the lists' dates, words, priests and counts have to agree, and so does what a correction's dialog said would be lost or repeated. So does each rota's preview, whether it can still be saved some steps later, which rota is offered for undoing, and how many that flags.
 - Scenes are played in two worlds, in one of which a request is made, renamed, moved, stopped, given a priest or a regular priest, or prayed. Another family and a priest with ceremonies of his own have to get the same replies in both.
-- A script gives the built server 3,000 requests by two calendars, 40 priests and a correction, and compares its dates and priests with Python's. It does the same for a rota of 62 days, which has to be previewed in two seconds and saved in two.
+- A script gives the built server 3,000 requests by two calendars, 40 priests and a correction, and compares its dates and priests with Python's. It does the same for a rota of 62 days, which has to be previewed in two seconds, saved in two and undone in two.
 
 ## Stet's parts
-The tables are extra/data_table, and the dialogs, toasts, menus and the family picker are Stet's widgets. A day's prayers and a family's dates are short lists in a fixed order, so they don't use data_table, and nor do the dialogs' lists of priests. The month and the week are links with addresses, so they don't use widgets/tabs.
+The tables are extra/data_table, and the dialogs, toasts, menus and the family picker are Stet's widgets. A day's prayers and a family's dates are short lists in a fixed order, so they don't use data_table, and nor do the dialogs' lists of priests. The month and the week are links with addresses, so they don't use widgets/tabs. Undoing a rota asks in an AlertDialog, since `dialog.confirm` closes if the offer goes meanwhile, and the office has to be told what happened.
 
 ## Putting it online
 First read any open questions in NOTES.md.
