@@ -20,34 +20,38 @@ Open http://127.0.0.1:8081 and sign in. Enter a calendar, such as Shahenshahi wi
 share/ has the calendar's arithmetic, which the page and the server both use. In src/, start with state.stet for the data, rules.stet for how it may change, and access.stet for who may see it. The screens are in site/src/.
 
 ## What's proved
-The proofs take the word of Stet's store and its sign-in, and say nothing of a call that panics. They stop at what the server replies, so all that the page draws from a reply is only tested.
+The proofs take the word of Stet's store and its sign-in, and say nothing of a call that panics. They stop at what the server replies, so all that the page draws from a reply is only tested. What they say of a day that has passed, or a ceremony that's ticked off, holds only while the server's clock never goes back past a dawn.
 
 The calendar:
 - The year begins on the date that was entered, and has twelve months of thirty days and then five Gatha days. Between corrections, no day is skipped or repeated, and a day comes back after exactly 365, whatever leap days lie between.
 - A correction that's saved holds from today on, or from tomorrow if one of that calendar's ceremonies has been prayed today, whatever corrections came before. It changes no earlier day and no other calendar. Saving the same new year, or another year's, changes no day at all. What the dialog says beforehand is only tested.
-- The copy of a calendar that's made for the page gives every date the same day as the server does, and the compiler stops a screen from calling the uncorrected conversion itself. Any screen can still call the two helpers that go by the latest new year alone, for the day of a passing and a calendar's list of months. That each screen shows the right day is only tested, and so are the dates that the request form previews.
+- The page's copy of a calendar gives every date the same day as the server does, corrections included. That each screen uses it rightly is only tested, as in the dates that the request form previews, the day of a passing and a calendar's list of months.
 - The diary turns to a new day at 6:00 in Mumbai, in any year from 1900 to 2199.
 
-The lists, each of which is given to whoever may ask for it, and shows its prayers just as they're saved:
+These lists are given to whoever may ask for them, and show their prayers just as they're saved:
 - Needed has every prayer of its 30 days that has no priest, once, and no others.
-- The month and the outlook count each day's prayers, and those without a priest, exactly. So they agree with Needed. The diary's chosen day has all of its prayers and no others.
+- For its month and for the next 30 days, the diary counts each day's prayers, and those without a priest, exactly. So it agrees with Needed. Its chosen day has all of its prayers and no others.
 - A daily list has each ceremony that the priest is down for that day, once, and no others.
 - A family's list has all of its prayers for 365 days, whether or not they have priests, and no others.
 
-The order of each list, the weeks that a month shows, a priest's counts for the week and his next date are only tested. So are the choice of a request's first and last dates, and the range of dates on its own page.
+A request's own page and the lists of standing requests, with their next dates, are only tested. So are the order of each list, the weeks that a month shows, a priest's counts for the week, and his next date.
 
-Every change that the server can make, each of which is also checked as it's saved:
+These hold for every change that the server can make, and are also checked as each is saved:
 - A priest is never given two ceremonies in one period, or put down for a prayer on a date or in a period that isn't the prayer's. Nobody is given one unless it's still to be prayed, he's on the list of serving priests, and he isn't away. Keeping that list in step with the accounts is only tested.
-- A priest's days away stay just as they are when he's taken off duty, while he's off, and when he's put back. They go if his invitation is withdrawn, with the account.
+- A priest's days away stay just as they are when he's taken off duty, while he's off, and when he's put back. While he's off, they can only be removed along with his account.
 - A ceremony that's ticked off, or whose day has passed, keeps its priest. None is ticked off early, or by anyone but its priest or an administrator.
-- A date that has passed keeps its name, ceremony and note, and so does today while it's ticked off. That takes it that the server's clock never goes back past a dawn.
+- A date that has passed keeps its name, ceremony and note, and so does today while it's ticked off.
 - Making, changing or stopping a request never adds or removes a date that has passed.
-- Only an administrator can change a calendar, assign a priest, add or remove one, or say that another is away.
-- Only an administrator can choose, change or remove a regular priest, and only a serving priest is chosen. The one exception is that a family's new request can have the priest of one that the same change stops, which is how a request is moved. An account that's removed has no regular priest, and is nobody's.
+- Only an administrator can change a calendar, assign a priest, change the list of priests, or enter someone else's days away.
+- Only an administrator can choose, change or remove a regular priest, and only a serving priest is chosen. The one exception is for moving a request: a family's new request can take the regular priest of one that it stops at the same time. An account that's removed has no regular priest, and is nobody's.
 - Only an administrator can save or undo a rota. An assignment is a rota's only if that rota's saving made it, and it has had the same priest ever since. A rota that has been undone, or replaced by a later one, never comes back.
 - Only its family or an administrator can make or change a request, and its calendar always exists.
 
-It's also proved that no change leaves a priest down for a prayer that it stops or moves, or for a coming ceremony on a day when it makes him absent. The first of those takes it that the server's clock never goes back past a dawn. That nobody else is taken off is proved of the four functions that release priests, for stopping a request, correcting a calendar, going away and leaving, and not of every change. Sending an invitation takes no priest off anything.
+Taking priests off:
+- No change leaves a priest down for a prayer that it stops or moves, or for a coming ceremony on a day when he's now away or off duty.
+- A correction takes priests off only the prayers that it moves, and days away take a priest off only his own on those days. When a request is stopped or a priest leaves, the step that frees its priests, or his ceremonies, touches no others. Sending an invitation takes nobody off.
+
+It's only tested that nobody is taken off by mistake elsewhere, as by new words or by assigning for a year.
 
 The rota, and sharing out a day:
 - Neither takes a prayer from its priest, and a prayer in the range stays flagged only if no priest is free for it.
@@ -62,19 +66,22 @@ Undoing a rota:
 - Undoing is accepted just if the rota that the page names is the last, and hasn't been undone. It takes the priests off all of that rota's ceremonies that are yet to be prayed, and changes no other assignment.
 - A rota that assigns anything can be undone straight away, and that leaves every request, assignment, calendar and priest as it was before the rota.
 
-The counts that the office is told, the reasons for a refusal, and that the page names the rota that it asked about are only tested. So is that a tick leaves an assignment the rota's, and that sharing out a day leaves the last rota on offer.
+The counts that the office is told, the reasons for a refusal, and that the page names the rota that it asked about are only tested. It's also only tested that other changes don't spoil an undoing: a tick or new words leave an assignment the rota's, and sharing out a day leaves the last rota on offer.
 
 Accounts:
 - The compiler lets only two functions call those of Stet's that make an account: the invitation, and the one that reads ADMIN_EMAIL. That only the office can invite is tested.
 
 Privacy:
-- No reply or refusal that a family or a priest gets from the diary depends on a request that isn't theirs and that they aren't down to pray, or on who prays it or who its regular priest is, even if that's the one who asks. Nor does a priest's depend on the words that another family's request has on a date that isn't his. Nor does any depend on the last rota, or on which rota made an assignment, even their own. src/privacy.stet proves that of each query and mutation about requests, prayers, daily lists, absences and calendars that's open to them, so a new one needs a proof of its own.
+- No reply or refusal tells a family or a priest anything of another family's request, who prays it or who its regular priest is, even if he's the one who asks. The exception is a ceremony that a priest is down for, and then he gets only that date's words.
+- None tells them anything of the last rota, or of which rota made an assignment, even their own.
 - Outside the rules, only two functions can look inside a saved request. One opens it only for its family or an administrator, and the other only for an administrator or the priest who's down for it on that date.
 
-That proof is about one call at a time. It doesn't cover what a call saves, the accounts' routes, or that the office's routes refuse everyone else, which are tested. It takes the calendars to be public, though a correction's first day shows whether any ceremony by that calendar had been prayed. Nothing covers how long a reply takes, or when an open page is told to refresh.
+src/privacy.stet proves the first two of these for each call about requests, prayers, daily lists, days away and calendars that's open to families and priests, so a new call needs a proof of its own. That the office's calls, such as the one for the last rota, refuse everyone else is only tested. So are the accounts' calls, and what one call saves for another to reveal.
+
+The proof treats everyone's name, every priest's days away and the calendars as public, so it wouldn't catch a leak of those. A correction's first day does show whether any ceremony by that calendar had been prayed. Nothing covers how long a reply takes, or when an open page is told to refresh.
 
 ## What's only tested
-The rest is tested, including that valid requests, assignments and corrections are accepted, that a request is saved as it was asked for, and that new words reach the first day that they should:
+The rest is tested. That includes that a valid request, stop, assignment by hand, correction, choice of regular priest or day away is accepted and saved as it was entered, and that a request starts, stops or takes new words on the day that it should.
 - Scenes run the real page and server as several people, with stale screens, races, lost replies and crashes.
 - Generated histories are played on the server and on a plain diary that shares none of its code. After each step, the lists' dates, words, priests and counts have to agree, and so does what a correction's dialog said would be lost or repeated. So does each rota's preview, whether it can still be saved some steps later, which rota is offered for undoing, and how many that flags.
 - Scenes are played in two worlds, in one of which a request is made, renamed, moved, stopped, given a priest or a regular priest, or prayed. Another family and a priest with ceremonies of his own have to get the same replies in both.
