@@ -1,8 +1,13 @@
 // A day that's taken from the date of a passing, on the form for asking and on the one for
 // changing.
-import test_tabs { BrowserTab, css }
-import server/scenarios { TestClient }
+import calls { Edit }
+import test_tabs { BrowserTab, css, role }
+import time { Date }
+import server/scenarios { TestClient, wait }
+import ../share/dates { date }
+import ../share/temple_names { Gatha, Mah, Roj }
 import ./account { joined }
+import ./corrections { Entry }
 import ./main { play }
 import ./request_pages
 import ./requests { fill_in }
@@ -99,4 +104,126 @@ test "a monthly day that lands on a Gatha day is emptied, and a yearly one becom
     tab.click(form.button())
     expect saved(mistry) == [on_gatha]
   })
+}
+
+// ## Any order of entries
+
+const calendar_names = ["Shahenshahi", "Kadmi"]
+
+// The last two were Gatha days, by the Kadmi and by the Shahenshahi.
+const passings = ["1998-03-01", "1998-01-03", "2026-07-13", "2026-08-12"]
+
+const how_often_labels = ["Every month", "Every year", "On a Gatha day"]
+const day_labels = ["Roj (day)", "Mah (month)", "Gatha day"]
+
+type Either = Int where 0 <= it <= 1
+type OfThree = Int where 0 <= it <= 2
+type Passing = Int where 0 <= it < passings.size
+type Button = monthly | yearly
+
+type Step =
+  | choose_calendar(Either)
+  | enter_date(Passing)
+  | empty_date
+  | press(Button)
+  | choose_how_often(OfThree)
+  | choose_day(field: OfThree)
+  | enter_the_rest
+  | office_corrects(calendar: Either)
+
+// What the family has done. `pressed` lasts until it changes the day by hand.
+data PlainForm {
+  new_years: List<Date>,
+  calendar: Either = 0,
+  passing: Date? = none,
+  pressed: Button? = none,
+}
+
+// How many days of the temple's year came before the passing.
+fn PlainForm.position(self) -> Int? {
+  time.days_between(@new_years[@calendar], try @passing).floor_mod(365)
+}
+
+// What the day's fields have to show, if it's the passing that decides.
+fn PlainForm.day(self) -> List<Text>? {
+  position = try @position()
+  match (try @pressed, position < 360) {
+    (:monthly, true) => ["Every month", Roj.all[position % 30].name]
+    (:monthly, false) => ["Every month", ""]
+    (:yearly, true) => ["Every year", Roj.all[position % 30].name, Mah.all[position / 30].name]
+    (:yearly, false) => ["On a Gatha day", Gatha.all[position - 360].name]
+  }
+}
+
+fn day_shown(tab: BrowserTab) -> List<Text> {
+  how_often = how_often_labels.filter(it => tab.is_checked(it)).map(it => Text(it))
+  how_often + day_labels.filter(it => tab.is_visible(role(:field, it))).map(it => tab.value(it))
+}
+
+test "the day agrees with the passing that it was taken from, and otherwise only changes by hand" (
+  form: Form,
+  first: (Passing, Button),
+  steps: [Step; 12],
+) with scenarios, test_tabs {
+  set_time_limit(5m)
+  play(() => {
+    temple = open_temple()
+    tab = open_form(temple, joined("mistry"), form)
+    var plain = PlainForm { new_years: [date("2026-08-15"), date("2026-07-16")] }
+    opening: List<Step> = [:enter_date(first.0), :press(first.1)]
+    for step in opening + steps {
+      before = day_shown(tab)
+      take_step(temple, tab, edit plain, step)
+      if step is :choose_how_often(_) | :choose_day(_) { continue }
+      expect day_shown(tab) == (plain.day() else before)
+    }
+  })
+}
+
+// A step does nothing if the form doesn't offer it.
+fn take_step(temple: Temple, tab: BrowserTab, edit plain: PlainForm, step: Step) {
+  match step {
+    :choose_calendar(calendar) => {
+      tab.click(calendar_names[calendar])
+      plain.calendar = calendar
+    }
+    :enter_date(passing) => {
+      tab.type("Date of passing", passings[passing])
+      plain.passing = date(passings[passing])
+    }
+    :empty_date => {
+      tab.type("Date of passing", "")
+      plain.passing = none
+    }
+    :press(button) => {
+      position = plain.position() else return
+      if button is :monthly and position >= 360 { return }
+      tab.click("Pray on it {button.name}")
+      plain.pressed = button
+    }
+    :choose_how_often(choice) => {
+      if tab.is_checked(how_often_labels[choice]) { return }
+      tab.click(how_often_labels[choice])
+      plain.pressed = none
+    }
+    :choose_day(field) => {
+      label = day_labels[field]
+      if not tab.is_visible(role(:field, label)) { return }
+      choices = [("ram", "bahman"), ("tir", "dae"), ("ahunavad", "ushtavad")][field]
+      tab.type(label, if tab.value(label) == choices.0 { choices.1 } else { choices.0 })
+      plain.pressed = none
+    }
+    :enter_the_rest => {
+      tab.type("Ceremony", "Jashan")
+      tab.click("Ushahin")
+    }
+    :office_corrects(calendar) => {
+      was = Entry { name: calendar_names[calendar], new_year: plain.new_years[calendar] }
+      now = Entry { ..was, new_year: dates.plus_days(was.new_year, 1) }
+      id = if calendar == 0 { temple.shahenshahi } else { temple.kadmi }
+      _ = temple.office.send(Server.corrections.correct(id, Edit.of(was, now)))
+      plain.new_years[calendar] = now.new_year
+      wait(15s)  // The open form hears of it.
+    }
+  }
 }
