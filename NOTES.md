@@ -15,6 +15,7 @@ Who may see and do what:
 The calendar:
 - The temple's year always has 365 days: twelve months of thirty days, and then five Gatha days.
 - Dates convert exactly. 29 February is a day like any other, so after it the temple's days come one ordinary date earlier.
+- While a request's form shows the passing that its day was taken from, the two agree, unless the day has been changed by hand.
 
 The diary:
 - A priest never has two ceremonies in one period.
@@ -60,6 +61,10 @@ The rest:
 - Each of those gives the new date's ceremony and name, the family, the latest such earlier date, whether that was ticked off, and the new date. If the earlier date had another ceremony or name, it gives those too.
 - After a correction, the diary labels each earlier date with the day that it had then. The day of a passing is found by the corrected new year, however long ago it was.
 - A calendar can be removed only if nobody has ever asked for a prayer by it.
+
+A request's form:
+- A day that's taken from a passing follows the calendar, its corrections and that date, still monthly or yearly, until the day or how often is changed by hand. If a monthly one lands on a Gatha day, its roj is emptied.
+- Emptying the date leaves the day alone, and it follows again once there's a date. A passing that's entered without pressing either button changes no day.
 
 Regular priests:
 - A family's regular priest is for all its requests, present and future. A request's own replaces him. Any account can have one, since priests and the office can ask for prayers too.

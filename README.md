@@ -2,7 +2,7 @@
 
 A diary for a Zoroastrian temple in Mumbai. It turns families' standing remembrance prayers into ordinary dates, and shows where priests are still needed.
 
-- **Families** ask for a monthly or yearly prayer by calendar, day (roj and mah) and period (geh), and see its dates and its priests. The form can find the day from the date of a passing.
+- **Families** ask for a monthly or yearly prayer by calendar, day (roj and mah) and period (geh), and see its dates and its priests. The form can find the day from the date of a passing. That's counted with no leap days, so a Fasli family should choose its day by hand.
 - **Priests** get a daily list, tick off what they've prayed, and say when they're away.
 - **Administrators** enter each calendar's new year, and assign priests to one prayer, to a prayer for a year, or to a whole day. From Needed, they preview and save a rota of up to 62 days, which gives each prayer to its regular priest if he's free and shares out the rest. Needed also offers to undo the last rota. They choose a family's regular priest in People, and a request's on its page. They also take requests on a family's behalf, and give roles. Any administrator can demote or disable another.
 

@@ -21,6 +21,24 @@ pub fn Recurrence.falls_on(self, day: Day) -> Bool {
   }
 }
 
+// A prayer on a Gatha day is yearly.
+pub type Frequency = monthly | yearly
+
+// The prayer that falls on `day`. It's none if that's a Gatha day and the prayer is monthly.
+pub fn Frequency.on(self, day: Day) -> Recurrence? {
+  claim (result is none) == (self is :monthly and day.position() >= 360)
+  claim if result is some(it) {
+    it.falls_on(day) and (it is :monthly(_)) == (self is :monthly)
+  }
+
+  match (self, day) {
+    (:monthly, :in_month(it)) => :monthly(it.roj)
+    (:monthly, :gatha(_)) => none
+    (:yearly, :in_month(it)) => :yearly(it)
+    (:yearly, :gatha(it)) => :on_gatha(it)
+  }
+}
+
 // The first `count` dates on or after `from`.
 pub fn Recurrence.next_dates(self, version: Version, from: Date, count: Int) -> List<Date> {
   var found = List<Date>(), date = from

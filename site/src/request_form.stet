@@ -2,7 +2,7 @@
 import editing { Draft }
 import time { Date }
 import ../../share/dates
-import ../../share/recurrence { Recurrence }
+import ../../share/recurrence { Frequency, Recurrence }
 import ../../share/temple_names { Ceremony, Gatha, Geh, Mah, Roj }
 import ../../share/temple_year { Day }
 import ../../share/versions { Version }
@@ -32,10 +32,7 @@ pub view RequestFields(edit draft: Draft<Details>, versions: List<Version>, toda
       }
     </div>
   </fieldset>
-  <DayFields recurrence={edit @draft.recurrence}/>
-  if @version is some(chosen) {
-    <DayFinder version={chosen} on.choose={@draft.recurrence.set(value)}/>
-  }
+  <DayChooser recurrence={edit @draft.recurrence} version={@version}/>
   <fieldset>
     <legend>"Prayer period"</legend>
     <div class="choices">
@@ -56,8 +53,36 @@ view Choice(label: Str, hint: Str, children: view()) {
   <label class="choice">children() <span><b>{label}</b> <small>{hint}</small></span></label>
 }
 
-view DayFields(edit recurrence: Draft<Recurrence>) {
-  <fieldset>
+// The day is chosen by hand, or is taken from the date of a passing and then follows it.
+view DayChooser(edit recurrence: Draft<Recurrence>, version: Version?) {
+  var passing: Date? = none
+  var taken_as: Frequency? = none  // It's none again once the day is changed by hand.
+  live day_of_passing = if @passing is some(date) { version?.day_in_hindsight(date) } else { none }
+
+  // This is a task, since the office's correction of a calendar can change the day too.
+  task follow_passing {
+    restart on @day_of_passing, @taken_as
+
+    (some(day), some(frequency)) = (@day_of_passing, @taken_as) else return
+    match frequency.on(day) {
+      some(found) => @recurrence.set(found)
+      none => editing.enter(edit @recurrence.monthly, "")
+    }
+  }
+
+  <DayFields recurrence={edit @recurrence} on.change={@taken_as = none}/>
+  if version is some(chosen) {
+    <DayFinder
+      date={edit @passing}
+      day={@day_of_passing}
+      calendar={chosen.name}
+      on.choose={@taken_as = value}
+    />
+  }
+}
+
+view DayFields(edit recurrence: Draft<Recurrence>, on.change) {
+  <fieldset on.change={on.change()}>
     <legend>"How often"</legend>
     <div class="choices">
       <Choice label="Every month" hint="On the same roj">
@@ -77,9 +102,9 @@ view DayFields(edit recurrence: Draft<Recurrence>) {
     </div>
   </fieldset>
   if @recurrence.monthly.is_on() {
-    <div class="pair"><RojField roj={edit @recurrence.monthly}/></div>
+    <div class="pair" on.change={on.change()}><RojField roj={edit @recurrence.monthly}/></div>
   } else if @recurrence.yearly.is_on() {
-    <div class="pair">
+    <div class="pair" on.change={on.change()}>
       <RojField roj={edit @recurrence.yearly.roj}/>
       <label>
         "Mah (month)"
@@ -92,7 +117,7 @@ view DayFields(edit recurrence: Draft<Recurrence>) {
       </label>
     </div>
   } else if @recurrence.on_gatha.is_on() {
-    <div class="pair">
+    <div class="pair" on.change={on.change()}>
       <label>
         "Gatha day"
         <select value={edit @recurrence.on_gatha} required>
@@ -119,28 +144,17 @@ view RojField(edit roj: Draft<Roj>) {
 }
 
 // Many families know the ordinary date of a passing, and not its roj.
-view DayFinder(version: Version, on.choose: Recurrence) {
-  var date: Date? = none
-
+view DayFinder(edit date: Date?, day: Day?, calendar: Str, on.choose: Frequency) {
   <details>
     <summary>"Find the day from an ordinary date"</summary>
     <div class="stack">
       <div class="pair"><Field label="Date of passing" type="date" value={edit @date}/></div>
       <small class="muted">"If it was between midnight and dawn, enter the date before."</small>
-      if @date is some(date) {
-        day = version.day_in_hindsight(date)
-        <p role="status">"That was {day.label()} by the {version.name} calendar."</p>
+      if day is some(found) {
+        <p role="status">"That was {found.label()} by the {calendar} calendar."</p>
         <div class="row">
-          match day {
-            :in_month(it) => {
-              <button type="button" on.click={on.choose(:monthly(it.roj))}>
-                "Pray on it monthly"
-              </button>
-              <button type="button" on.click={on.choose(:yearly(it))}>"Pray on it yearly"</button>
-            }
-            :gatha(it) => <button type="button" on.click={on.choose(:on_gatha(it))}>
-              "Pray on it yearly"
-            </button>
+          for it in Frequency.all if it.on(found) is not none key it {
+            <button type="button" on.click={on.choose(it)}>"Pray on it {it.name}"</button>
           }
         </div>
       }
