@@ -8,15 +8,15 @@ import ./request_pages
 import ./requests { Details, fill_in }
 import ./temple { Temple, ask, open_temple }
 
-type Detour = reload | link_and_back
+type Detour = reload | link_and_back | link_and_address
 
 fn take_detour(tab: BrowserTab, detour: Detour) {
+  address = tab.address()
+  if detour is not :reload { tab.click("Your account") }
   match detour {
     :reload => tab.reload()
-    :link_and_back => {
-      tab.click("Your account")
-      tab.back()
-    }
+    :link_and_back => tab.back()
+    :link_and_address => tab.visit(address)
   }
 }
 
@@ -27,11 +27,13 @@ const field_labels = [
   "Roj (day)",
   "Mah (month)",
   "Gatha day",
+  "Date of passing",
   "Note for the priest",
 ]
 
-// All that the form's fields hold.
+// All that the form's fields hold, including the one that's folded away.
 fn entries(tab: BrowserTab) -> List<Text> {
+  if tab.count(css("details:not([open])")) > 0 { tab.click("Find the day from an ordinary date") }
   shown = field_labels.filter(it => tab.is_visible(role(:field, it)))
   tab.texts(css(".choice:has(:checked) b")) + shown.map(it => "{it}: {tab.value(it)}")
 }
@@ -77,5 +79,59 @@ test "the form for asking comes back with every entry, or with none" with scenar
     entered = entries(tab)
     take_detour(tab, each(Detour.all))
     expect entries(tab) == blank or entries(tab) == entered
+  })
+}
+
+// ## Any entries, in any order
+
+type Form = asking | asking_for_a_family | changing
+
+// Each is a field and what's typed in it, or a thing to click.
+const choices: [(Str, Str?); 14] = [
+  ("In memory of", "Rusi"), ("Ceremony", "Jashan"), ("Shahenshahi", none), ("Kadmi", none),
+  ("Every month", none), ("Every year", none), ("On a Gatha day", none), ("Roj (day)", "21. Ram"),
+  ("Mah (month)", "4. Tir"), ("Gatha day", "2. Ushtavad"), ("Date of passing", "1998-03-01"),
+  ("Pray on it monthly", none), ("Havan", none), ("Note for the priest", "Ring first"),
+]
+
+type Choice = Int where 0 <= it < choices.size
+
+// Does nothing if the form doesn't offer it.
+fn enter(tab: BrowserTab, choice: Choice) {
+  match choices[choice] {
+    (field, some(text)) => if tab.is_visible(role(:field, field)) { tab.type(field, text) }
+    (target, none) => if tab.is_visible(target) { tab.click(target) }
+  }
+}
+
+test "whatever is entered, and however the form is left, all of it comes back or none" (
+  form: Form,
+  visits: [([Choice; 5], Detour); 3],
+) with scenarios, test_tabs {
+  set_time_limit(5m)
+  play(() => {
+    (temple, mistry) = (open_temple(), joined("mistry"))
+    tab = match form {
+      :asking => mistry.open_tab("/ask")
+      :asking_for_a_family => temple.office.open_tab("/ask")
+      :changing => mistry.open_tab("/requests/{ask(mistry, yearly_in_uzirin(temple))}/edit")
+    }
+
+    untouched = entries(tab)
+    for (picks, detour) in visits {
+      if form is :asking_for_a_family {
+        tab.type("Family", "mis")
+        tab.click("mistry (mistry@example.com)")
+      }
+
+      var entered = entries(tab)
+      for pick in picks {
+        enter(tab, pick)
+        entered = entries(tab)
+      }
+
+      take_detour(tab, detour)
+      expect [copy untouched, entered].has(entries(tab))
+    }
   })
 }
