@@ -65,6 +65,7 @@ The rest:
 A request's form:
 - A day that's taken from a passing follows the calendar, its corrections and that date, still monthly or yearly, until the day or how often is changed by hand. If a monthly one lands on a Gatha day, its roj is emptied.
 - Emptying the date leaves the day alone, and it follows again once there's a date. A passing that's entered without pressing either button changes no day.
+- After a reload, or a link and Back, it has none of its unsaved entries. A name or note that was typed is quoted in a notice.
 
 Regular priests:
 - A family's regular priest is for all its requests, present and future. A request's own replaces him. Any account can have one, since priests and the office can ask for prayers too.

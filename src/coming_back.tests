@@ -31,9 +31,13 @@ const field_labels = [
   "Note for the priest",
 ]
 
-// All that the form's fields hold, including the one that's folded away.
-fn entries(tab: BrowserTab) -> List<Text> {
+fn unfold_the_passing(tab: BrowserTab) {
   if tab.count(css("details:not([open])")) > 0 { tab.click("Find the day from an ordinary date") }
+}
+
+// All that the form's fields hold.
+fn entries(tab: BrowserTab) -> List<Text> {
+  unfold_the_passing(tab)
   shown = field_labels.filter(it => tab.is_visible(role(:field, it)))
   tab.texts(css(".choice:has(:checked) b")) + shown.map(it => "{it}: {tab.value(it)}")
 }
@@ -98,6 +102,7 @@ type Choice = Int where 0 <= it < choices.size
 
 // Does nothing if the form doesn't offer it.
 fn enter(tab: BrowserTab, choice: Choice) {
+  unfold_the_passing(tab)
   match choices[choice] {
     (field, some(text)) => if tab.is_visible(role(:field, field)) { tab.type(field, text) }
     (target, none) => if tab.is_visible(target) { tab.click(target) }
@@ -124,12 +129,8 @@ test "whatever is entered, and however the form is left, all of it comes back or
         tab.click("mistry (mistry@example.com)")
       }
 
-      var entered = entries(tab)
-      for pick in picks {
-        enter(tab, pick)
-        entered = entries(tab)
-      }
-
+      for pick in picks { enter(tab, pick) }
+      entered = entries(tab)
       take_detour(tab, detour)
       expect [copy untouched, entered].has(entries(tab))
     }

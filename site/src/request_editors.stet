@@ -1,5 +1,6 @@
 // The screens on which a prayer is asked for, and on which a request is changed.
 import editing { Draft }
+import page
 import router
 import text_search
 import widgets/combobox
@@ -13,11 +14,18 @@ import ../../src/requests { Details }
 import ./layout { Shell }
 import ./request_form { DatesPreview, RequestFields }
 
+// A form's key for one visit to its screen, so that it begins afresh after a reload or Back, and
+// any text that was typed is quoted in a notice. With a key that lasts, the page puts entries back
+// only until one changes which fields there are. `drafts.Autosave` would lose the family and the
+// passing.
+fn key_for_one_visit() -> Text { page.uuid() }
+
 view NewRequestScreen() at "/ask" in Shell {
   live today = await Server.calendars.today()
   live versions = await Server.calendars.list()
   live role = await Server.account.my_role()
   var draft = Draft<Details>.blank()
+  var visit = key_for_one_visit()
 
   <title>"Ask for a prayer"</title>
   <h1>"Ask for a prayer"</h1>
@@ -30,7 +38,7 @@ view NewRequestScreen() at "/ask" in Shell {
   <div class="main-and-side">
     <form
       edits={edit @draft}
-      key={1}
+      key={@visit}
       on.submit={
         id = await Server.requests.add(form)
         toasts.show("The prayer is in the temple's diary.", kind: :success)
@@ -80,13 +88,14 @@ view EditRequestScreen(id: Text) at "/requests/{id}/edit" in Shell {
   live page = await Server.request_pages.one(id)
   live role = await Server.account.my_role()
   var draft = Draft.of(@page.summary.standing.details)
+  var visit = key_for_one_visit()
 
   <title>"Change a request"</title>
   <h1>"Change a request"</h1>
   <div class="main-and-side">
     <form
       edits={edit @draft}
-      key={id}
+      key={@visit}
       on.submit={
         await Server.requests.update(id, form)
         toasts.show("The request has been changed.", kind: :success)
