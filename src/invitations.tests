@@ -1,12 +1,13 @@
 // Putting right the address of an invitation.
 import test_tabs { BrowserTab, css }
-import server/scenarios { anonymous, checkpoint, wait }
+import server/scenarios { Checkpoint, TestClient, anonymous, checkpoint, wait }
 import ./account { joined, mailed_code, signed_in }
 import ./main { play }
 import ./people { id_of }
 import ./regulars { choosing }
 import ./request_pages
 import ./reset
+import ./roles { Role }
 import ./temple { busy_day }
 import ./requests
 
@@ -60,4 +61,98 @@ test "a mistyped address is put right, and the family keeps its prayer and its p
     expect theirs.is_visible("kotwal, the family's")
     expect joined("setna").send(Server.request_pages.mine()).is_empty()
   })
+}
+
+// ## Whatever happens while the office is typing
+
+// The first three are free. The others are the Mistrys', and two that aren't addresses.
+const addresses = [
+  "setna@example.com", "sethna@example.com", "sethnas@example.com", "Mistry@example.com", "sethna",
+  "sethna@example",
+]
+
+type Address = Int where 0 <= it < addresses.size
+type Event = nothing | link_asked_for | invited_again | disabled | enabled | link_used
+
+data PlainAccount {
+  id: Text,
+  role: Role,
+  email: Text,
+  has_accepted: Bool = false,
+  is_disabled: Bool = false,
+  is_sure_of_link: Bool = true,  // Disabling an account ends its link.
+}
+
+// Part of the reason for which a change has to be refused.
+fn PlainAccount.refusal(self, address: Address) -> Str? {
+  if address == 4 { return "missing an '@'" }
+  if @has_accepted { return "already accepted" }
+  if @is_disabled { return "is disabled" }
+  if address == 3 { return "already has an account" }
+  if address == 5 { return "isn't a valid" }
+  none
+}
+
+fn links(since: Checkpoint) -> List<Text> {
+  since.outgoing_calls("MAIL").map(it => Text(it.body.lines()[0].cut('#').1 else never))
+}
+
+test "an open invitation's address can be changed, and then only its new link opens the account" (
+  role: Role,
+  rounds: [(Event, Address); 5],
+) with scenarios, test_tabs {
+  set_time_limit(5m)
+  play(() => {
+    (_, office, start) = (joined("mistry"), signed_in("admin"), checkpoint())
+    office.send(Server.people.invite("Sethna", addresses[0], role))
+    var plain = PlainAccount { id: id_of(office, "setna"), role, email: addresses[0] }
+    tab = office.open_tab("/people")
+    begin_change(tab, plain.email)
+    for (event, address) in rounds {
+      let_happen(office, edit plain, start, event)
+      wait(5s)
+      (earlier_links, since) = (links(start), checkpoint())
+      var everyone = office.send(Server.people.list())
+      send_change(tab, addresses[address])
+      wait(5s)
+
+      if plain.refusal(address) is some(reason) {
+        expect tab.has_text(css("dialog[open]"), reason) and links(since).is_empty()
+      } else {
+        (plain.email, plain.is_sure_of_link) = (addresses[address], true)
+        for edit person in everyone {
+          if person.id == plain.id { person.email = plain.email }
+        }
+
+        expect links(since).size == 1 and since.outgoing_calls("MAIL {plain.email}").size == 1
+        for link in earlier_links { expect not opens(link) }
+        begin_change(tab, plain.email)
+      }
+
+      expect office.send(Server.people.list()) == everyone
+    }
+
+    let_happen(office, edit plain, start, :link_used)
+  })
+}
+
+fn let_happen(office: TestClient, edit plain: PlainAccount, start: Checkpoint, event: Event) {
+  match event {
+    :nothing => {}
+    :link_asked_for => anonymous().send(Server.reset.send_link(plain.email))
+    :invited_again => if not plain.has_accepted and not plain.is_disabled {
+      office.send(Server.people.invite("Sethna", plain.email, plain.role))
+      plain.is_sure_of_link = true
+    }
+    :disabled | :enabled => {
+      plain.is_disabled = event is :disabled
+      office.send(Server.people.set_disabled(plain.id, plain.is_disabled))
+      if plain.is_disabled { plain.is_sure_of_link = false }
+    }
+    :link_used => if plain.is_sure_of_link and not plain.has_accepted {
+      wait(5s)
+      expect opens(links(start).last() else never)
+      plain.has_accepted = true
+    }
+  }
 }
