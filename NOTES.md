@@ -6,6 +6,7 @@ There are none.
 ## Rules that always hold
 Who may see and do what:
 - Nobody new gets an account unless the office invites them, apart from the administrator whom ADMIN_EMAIL adds. An attempt to join is refused, and sends no mail.
+- Only an administrator can change an invitation's address, and never once it's accepted. No link that was sent to the old address opens the account afterwards.
 - A visitor can sign in, is told that a new family should ask the office, and sees nothing else.
 - A family sees only its own requests, and no count or refusal gives away another's. Only it or an administrator can make, change or stop them.
 - A priest sees the ceremonies that he's been given, and no others, and is sent only the words of those dates. He can tick those off and say when he's away. He can ask for prayers as any family does.
@@ -53,6 +54,7 @@ The rest:
 - A new calendar, day or period stops the request and starts another, which needs priests afresh. That starts tomorrow if today's ceremony has been prayed, however often it's changed again today.
 - A family is one account. It can make 300 requests in all, counting stopped ones, and the office can add more. Disabling the account doesn't stop its prayers.
 - A priest can be assigned as soon as he's invited. Inviting someone again sends a new link, and is refused if it names another role. An invitation can't be withdrawn once the diary has that person's prayers. Withdrawing one removes the account, with any days away that the office had entered for it.
+- Changing an invitation's address mails a new invitation, even if the old one had expired or the address is the same, and frees the old address. The account keeps everything else. It's refused, with the reason, if the address isn't valid or is another account's, or the account is disabled or has accepted. A refusal changes nothing, and sends no mail.
 - When a priest is away, is disabled or gets another role, the ceremonies that he can't now pray are flagged again. He doesn't get them back by returning. His days away are kept meanwhile, and when he serves again, those that haven't ended are listed and count as before. He can have 100 absences to come.
 - Assigning for a year never takes another prayer from its priest.
 - A ceremony can be ticked off on its day or later, and the tick can be taken back, unless it's today's and its priest is no longer on duty.

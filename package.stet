@@ -14,6 +14,8 @@ limits src/main.stet
   nobody may use server/members.sign_up, server/members.sign_up_and_log_in, server/members.sign_up_by_name
   nobody may use server/members.sign_up_with_identity, server/members.sign_up_as_guest
   nobody may use server/members.add_account, server/members.add_admin_from_env, server/password_reset.invite_by_hand
+  // Each would change the address of someone who has accepted.
+  nobody may use server/backend.change_name, server/members.change_name
 
 // The sites that the page may load from or send to. It checks each address against this as it runs (stet doc NEEDS, Pages).
 limits site

@@ -184,6 +184,12 @@ fn ask_as_the_office_would(outsider: TestClient, temple: Temple) {
   empty = Rota { first: date("2027-03-01"), last: date("2027-03-31"), assignments: [] }
   _ = outsider.post_call(Server.rota.save(Seen.of(empty)))
   _ = outsider.post_call(Server.rota.undo(1))
+  for person in temple.office.send(Server.people.list()).filter(it => it.is_invited) {
+    change = Edit.of(Text("ann@example.com"), "thief@example.com")
+    _ = outsider.post_call(Server.people.change_address(person.id, change))
+  }
+
+  _ = outsider.post_call(Server.people.change_address("nobody", Edit.of("", "ann@example.com")))
   for on in ["2027-03-01", "2027-03-31"] {
     _ = outsider.post_call(Server.assignments.candidates(date(on), :havan))
   }

@@ -24,9 +24,12 @@ fn send_change(tab: BrowserTab, email: Str) {
 
 // Uses a link, and returns whether it worked.
 fn opens(code: Str) -> Bool {
-  status = anonymous().post_call(Server.reset.set_password(code, "a-password")).status()
-  expect status == 200 or status == 403
-  status == 200
+  anonymous().send(Server.reset.set_password(code, "a-password")) catch e {
+    expect e.message == "This link has been used or has expired."
+    return false
+  }
+
+  true
 }
 
 test "a mistyped address is put right, and the family keeps its prayer and its priest"
@@ -45,7 +48,7 @@ test "a mistyped address is put right, and the family keeps its prayer and its p
     send_change(tab, "sethna@example.com")
     expect tab.is_visible("A new invitation is on its way.")
     expect tab.texts(css(".person")).filter(it => it.contains("Sethna"))
-      == ["Sethna Invitedsethna@example.com"]
+      == ["Sethna Invited sethna@example.com"]
     tab.close()
 
     expect not opens(first_link)

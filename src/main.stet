@@ -27,6 +27,11 @@ claim never uses private_rows.read_as except [access.open_request, access.duty, 
 claim never uses password_reset.invite except [people.Invitation.save]
 claim never uses members.add_admin_from_env_with except [people.add_first_admin]
 
+// Only this changes an address, or an account that its caller's rank doesn't cover. package.stet
+// rules out the library's other ways to change an address.
+claim never uses members.set_name except [people.NewAddress.save]
+claim never uses members.allowed_by_app except [people.NewAddress.save]
+
 fn main() {
   system.private_file_modes()  // so that this machine's other users can't read what it saves
   host = settings.host("HOST") else "127.0.0.1"

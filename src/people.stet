@@ -1,9 +1,9 @@
 // What administrators do to other people's accounts. They can demote or disable each other, but
 // nobody can change their own account, so an administrator is always left.
 //
-// Nothing here sets a password or an address, since whoever can do that can sign in as anyone, and
-// read what's private to them. People choose their own passwords, by a link that's mailed to them.
-import calls
+// Nothing here sets a password, or the address of someone who has accepted, since whoever can do
+// that can sign in as them. People choose their own passwords, by a link that's mailed to them.
+import calls { Edit }
 import time { Date }
 import server/backend { After, Staff, Tx }
 import server/members
@@ -88,6 +88,40 @@ Invitation is backend.Change {
     members.set_role(edit tx, member.id, @role.rank(), members.as_staff(staff), database)
     db.names.put(member.id, @name)
     if @role is :priest { add_priest(edit db, member.id) }
+  }
+}
+
+// Puts right the address of someone who hasn't accepted. That ends every link that they've been
+// sent, and mails a new one. It returns `After` for the same reason as `invite`.
+export mutation change_address(_: Staff, id: Text, change: Edit<Text>) -> After<NewAddress, Text> {
+  account_mail.check_can_send()
+  After(NewAddress { id, change })
+}
+
+data NewAddress { id: Text, change: Edit<Text> }
+
+NewAddress is backend.Change {
+  fn save(self, _: Staff, edit db: State, edit tx: Tx) -> Text {
+    // They keep their name, their requests, their ceremonies and their days away.
+    claim identical(db, old db)
+    claim if succeeds {
+      (old tx).members.get(@id) is some(it) and it.invited and not it.disabled
+    }
+
+    member = tx.members.get(@id) else fail calls.invalid("That invitation has been withdrawn.")
+    if not member.invited {
+      fail calls.invalid("They've already accepted, so their address can't be changed.")
+    }
+
+    if member.disabled {
+      fail calls.invalid("This account is disabled, so its address can't be changed.")
+    }
+
+    // `members.as_staff` wouldn't cover someone who has been invited as an administrator.
+    email = @change.over(member.name)
+    members.set_name(edit tx, @id, email, members.allowed_by_app(), database)
+    password_reset.queue_code(edit tx, @id, database)
+    email
   }
 }
 

@@ -1,4 +1,5 @@
 // The administrator's list of accounts: families, priests and other administrators.
+import editing { Draft }
 import fields
 import icons { Icon }
 import extra/data_table { DataTable }
@@ -74,6 +75,7 @@ view Name(person: Person) {
 
 view Actions(person: Person) {
   live is_serving = person.role is :priest and not person.is_disabled
+  var is_changing_address = false
 
   // Asks first if the change would take a priest off his ceremonies.
   fn may_go_on() -> Bool {
@@ -109,6 +111,9 @@ view Actions(person: Person) {
         <menus.MenuItem on.click={set_disabled(not person.is_disabled)}>
           if person.is_disabled { "Enable" } else { "Disable" }
         </menus.MenuItem>
+        if person.is_invited and not person.is_disabled {
+          <menus.MenuItem on.click={@is_changing_address = true}>"Change address"</menus.MenuItem>
+        }
         if person.is_invited {
           <menus.MenuItem on.click={Server.people.withdraw(person.id)}>
             "Withdraw invitation"
@@ -117,6 +122,37 @@ view Actions(person: Person) {
       </menus.Menu>
     }
   </div>
+
+  // It stays open if they accept meanwhile, so that the office is told why it's too late.
+  if @is_changing_address {
+    <AddressDialog person={person} on.close={@is_changing_address = false}/>
+  }
+}
+
+view AddressDialog(person: Person, on.close) {
+  var draft = Draft.of(person.email)
+
+  <dialog.Dialog aria-label="Change an invitation's address" on.close={on.close()}>
+    <form
+      edits={edit @draft}
+      key={person.id}
+      on.submit={
+        await Server.people.change_address(person.id, form)
+        toasts.show("A new invitation is on its way.", kind: :success)
+        on.close()
+      }
+    >
+      <h2>"Change the address for {person.name}"</h2>
+      <Field label="New address" type="email" value={edit @draft} required autocomplete="off"/>
+      <p class="muted">
+        "Every link that was sent to {person.email} will stop working. The account keeps everything else."
+      </p>
+      <footer>
+        <button class="primary">"Send a new invitation"</button>
+        <button type="button" on.click={on.close()}>"Cancel"</button>
+      </footer>
+    </form>
+  </dialog.Dialog>
 }
 
 view InviteForm() {
