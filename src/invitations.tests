@@ -1,7 +1,14 @@
 // Putting right the address of an invitation.
+import calls { Edit, ExportCall }
+import tasks
 import test_tabs { BrowserTab, css }
-import server/scenarios { Checkpoint, TestClient, anonymous, checkpoint, wait }
+import server/scenarios {
+  Checkpoint, PeerResponse, TestClient, anonymous, checkpoint, day, set_peer, wait,
+}
+import ../share/dates { date }
+import ./absences
 import ./account { joined, mailed_code, signed_in }
+import ./duties
 import ./main { play }
 import ./people { id_of }
 import ./regulars { choosing }
@@ -20,6 +27,11 @@ fn begin_change(tab: BrowserTab, email: Str) {
 fn send_change(tab: BrowserTab, email: Str) {
   tab.type("New address", email)
   tab.click("Send a new invitation")
+}
+
+// The links that have been mailed, oldest first. `to` is how their address begins.
+fn links(since: Checkpoint, to: Str = "") -> List<Text> {
+  since.outgoing_calls("MAIL {to}").map(it => Text(it.body.lines()[0].cut('#').1 else never))
 }
 
 // Uses a link, and returns whether it worked.
@@ -55,7 +67,7 @@ test "a mistyped address is put right, and the family keeps its prayer and its p
     wait(15m)
     anonymous().send(Server.reset.send_link("setna@example.com"))
     wait(15m)
-    expect since.outgoing_calls("MAIL setna@").is_empty()
+    expect links(since, to: "setna@").is_empty()
 
     expect opens(mailed_code("sethna", since))
     theirs = signed_in("sethna").open_tab("/requests/{soli}")
@@ -63,6 +75,139 @@ test "a mistyped address is put right, and the family keeps its prayer and its p
       and theirs.texts(css(".badge"))[0] == "kotwal"
     expect theirs.is_visible("kotwal, the family's")
     expect joined("setna").send(Server.request_pages.mine()).is_empty()
+  })
+}
+
+// The call that changes an address. Both are at example.com, and `from` is what the office saw.
+fn changing(id: Str, from: Str, to: Str) -> ExportCall<Text> {
+  Server.people.change_address(id, Edit.of("{from}@example.com", "{to}@example.com"))
+}
+
+data Invited { office: TestClient, id: Text, first_link: Text }
+
+fn invite_at_setna(role: Role = :family) -> Invited {
+  (office, since) = (signed_in("admin"), checkpoint())
+  office.send(Server.people.invite("Sethna", "setna@example.com", role))
+  Invited { id: id_of(office, "setna"), first_link: mailed_code("setna", since), office }
+}
+
+test "an invited priest keeps his ceremonies and his days away, even if his link had expired"
+    with scenarios {
+  play(() => {
+    (busy, Invited { office, id, .. }) = (busy_day(), invite_at_setna(:priest))
+    busy.temple.assign(busy.jal, "2027-03-31", id)
+    _ = office.send(Server.absences.add(id, date("2027-04-30"), none))
+    wait(8 * day)
+
+    since = checkpoint()
+    _ = office.send(changing(id, "setna", "sethna"))
+    expect opens(mailed_code("sethna", since))
+    priest = signed_in("sethna")
+    expect priest.send(Server.duties.list(none, date("2027-03-31"))).prayers
+        .map(it => it.in_memory_of)
+      == ["Jal"]
+    expect priest.send(Server.absences.list(none)).map(it => it.first) == [date("2027-04-30")]
+  })
+}
+
+test "an invited administrator's address can be changed, and mail then goes only to the new one"
+    with scenarios {
+  play(() => {
+    (Invited { office, id, first_link }, since) = (invite_at_setna(:administrator), checkpoint())
+    _ = office.send(changing(id, "setna", "sethna"))
+    wait(15m)
+    for name in ["setna", "sethna"] {
+      anonymous().send(Server.reset.send_link("{name}@example.com"))
+    }
+
+    wait(15m)
+    expect links(since, to: "sethna@").size == 2 and links(since).size == 2
+    expect not opens(first_link) and opens(mailed_code("sethna", since))
+    expect signed_in("sethna").send(Server.account.my_role()) is :administrator
+  })
+}
+
+test "a change that's refused alters nothing and sends no mail, and the first link still works"
+    with scenarios {
+  play(() => {
+    busy = busy_day()
+    Invited { office, id, first_link } = invite_at_setna()
+    office.send(Server.people.invite("Zal", "zal@example.com", :family))
+    (zal, mistry) = (id_of(office, "zal"), id_of(office, "mistry"))
+    office.send(Server.people.set_disabled(zal, true))
+    wait(1m)
+    (everyone, since) = (office.send(Server.people.list()), checkpoint())
+
+    for (call, reason) in [
+      (changing(id, "setna", "mistry"), "already has an account"),
+      (changing(id, "setna", "zal"), "already has an account"),
+      (Server.people.change_address(id, Edit.of("setna@example.com", "sethna")), "isn't a valid"),
+      (changing(mistry, "mistry", "sethna"), "already accepted"),
+      (changing(id_of(office, "admin"), "admin", "sethna"), "already accepted"),
+      (changing(zal, "zal", "sethna"), "is disabled"),
+      (changing("nobody", "setna", "sethna"), "withdrawn"),
+    ] {
+      expect office.send(call) fails e and e.message.contains(reason)
+    }
+
+    expect office.send(changing(id, "stale", "sethna")) fails e and e.code == "changed_elsewhere"
+    for outsider in [busy.mistry, signed_in("kotwal")] {
+      expect outsider.send(changing(id, "setna", "sethna")) fails e and e.kind is :forbidden
+    }
+
+    wait(1m)
+    expect office.send(Server.people.list()) == everyone and links(since).is_empty()
+    expect opens(first_link)
+  })
+}
+
+test "a change that's begun before the link is used is refused, and isn't offered again"
+    with scenarios, test_tabs {
+  play(() => {
+    Invited { office, first_link, .. } = invite_at_setna()
+    tab = office.open_tab("/people")
+    begin_change(tab, "setna@example.com")
+    expect opens(first_link)
+    wait(each(0s, 15s))
+    send_change(tab, "sethna@example.com")
+    expect tab.is_visible("They've already accepted, so their address can't be changed.")
+
+    tab.click("Cancel")
+    tab.click("Change setna@example.com")
+    expect tab.texts(test_tabs.role(:menuitem)) == ["Make priest", "Make administrator", "Disable"]
+  })
+}
+
+test "of a change and a use of the old link at once, just one works" with scenarios {
+  play(() => {
+    Invited { office, id, first_link } = invite_at_setna()
+    calls_at_once = [
+      office.new_call(changing(id, "setna", "sethna")),
+      anonymous().new_call(Server.reset.set_password(first_link, "a-password")),
+    ]
+
+    simulate(only: [], () => {
+      worked = tasks.map_index(2, i => calls_at_once[i].send()).map(it => it.status() == 200)
+      person = office.send(Server.people.list()).first_where(it => it.id == id) else never
+      expect worked == [person.email == "sethna@example.com", not person.is_invited]
+      expect worked[0] != worked[1]
+    })
+  })
+}
+
+test "a mail that's still on its way to the old address doesn't open the account" with scenarios {
+  play(() => {
+    (office, start) = (signed_in("admin"), checkpoint())
+    (relay, sent_to_old) = each((PeerResponse.down, 0), (PeerResponse.slow(20s), 1))
+    set_peer("smtp", relay)
+    office.send(Server.people.invite("Sethna", "setna@example.com", :family))
+    wait(5s)
+    _ = office.send(changing(id_of(office, "setna"), "setna", "sethna"))
+    set_peer("smtp", :ok)
+    wait(1h)
+    expect links(start, to: "setna@").size == sent_to_old
+    for link in links(start, to: "setna@") { expect not opens(link) }
+    expect opens(mailed_code("sethna", start))
   })
 }
 
@@ -96,10 +241,6 @@ fn PlainAccount.refusal(self, address: Address) -> Str? {
   none
 }
 
-fn links(since: Checkpoint) -> List<Text> {
-  since.outgoing_calls("MAIL").map(it => Text(it.body.lines()[0].cut('#').1 else never))
-}
-
 test "an open invitation's address can be changed, and then only its new link opens the account" (
   role: Role,
   rounds: [(Event, Address); 5],
@@ -127,7 +268,7 @@ test "an open invitation's address can be changed, and then only its new link op
           if person.id == plain.id { person.email = plain.email }
         }
 
-        expect links(since).size == 1 and since.outgoing_calls("MAIL {plain.email}").size == 1
+        expect links(since).size == 1 and links(since, to: plain.email).size == 1
         for link in earlier_links { expect not opens(link) }
         begin_change(tab, plain.email)
       }
