@@ -1,7 +1,10 @@
 import test_tabs { css }
 import server/scenarios { becomes_true, day, wait }
 import ./account { signed_in }
+import ./duties { ticking }
 import ./main { play }
+import ./people
+import ./roles { Role }
 import ./temple { ask, assigning, busy_day }
 
 test "the month counts each date's prayers, and those without a priest" with scenarios, test_tabs {
@@ -128,5 +131,45 @@ test "the office sees what still needs a priest, soonest first, and clears it"
     tab.click("Assign kotwal")
     expect tab.texts(css("td .prayer-title"))
       == ["Baj for Dinshaw", "Baj for Seventh day", "Baj for Eighth day", "Baj for Thirtieth day"]
+  })
+}
+
+test "the office puts right the ticks of a priest who no longer serves" with scenarios, test_tabs {
+  play(() => {
+    (busy, kotwal) = (busy_day(), signed_in("kotwal"))
+    for id in [busy.dinshaw, busy.perin] { busy.temple.assign(id, "2027-03-01", busy.kotwal) }
+    kotwal.send(ticking(busy.perin, "2027-03-01"))
+    wait(day)
+    (office, new_role) =
+      (signed_in("admin"), each(none, some(Role.family), some(Role.administrator)))
+    match new_role {
+      some(role) => office.send(Server.people.set_role(busy.kotwal, role))
+      none => office.send(Server.people.set_disabled(busy.kotwal, true))
+    }
+
+    tab = office.open_tab("/diary?date=2027-03-01")
+    tab.click("Prayed: Baj for Dinshaw")
+    tab.click("Prayed: Baj for Perin")
+    if new_role is some(:family) {
+      expect kotwal.send(Server.duties.list(none, none)) fails e and e.kind is :forbidden
+      for call in [
+        ticking(busy.dinshaw, "2027-03-01", is_prayed: false),
+        ticking(busy.perin, "2027-03-01"),
+      ] {
+        expect kotwal.send(call) fails e and e.kind is :not_found
+      }
+    }
+
+    expect tab.texts(css(".day .badge")) == ["Prayed by kotwal", "Had no priest", "kotwal"]
+    expect tab.count(css(".day input")) == 2
+    for (family, id, status) in [
+      ("mistry", busy.dinshaw, "Prayed by kotwal"),
+      ("wadia", busy.perin, "kotwal"),
+    ] {
+      expect signed_in(family)
+          .open_tab("/requests/{id}")
+          .texts(css(`[aria-label="Earlier"] .badge`))
+        == [status]
+    }
   })
 }
