@@ -1,6 +1,7 @@
 // Plays generated weeks in the temple's life. After each step, the diary is read as a user would
 // read it. A call may be refused, but never by a broken rule, which would be a 500.
 import calls { Edit, Seen }
+import test_tabs { css }
 import time { Date }
 import server/scenarios { Reply, day, wait }
 import ../share/dates { date }
@@ -56,6 +57,36 @@ test "no priest is ever booked twice, and the past never changes" (steps: [Step;
         expect after.map(it => (it.request_id, it.date))
           == before.map(it => (it.request_id, it.date))
       }
+    }
+  })
+}
+
+test "after any history, the diary mends each past tick and changes nothing else" (
+  steps: [Step; 8],
+  kotwal_leaves: Bool,
+) with scenarios, test_tabs {
+  set_time_limit(5m)
+  play(() => {
+    busy = busy_day()
+    _ = busy.temple.office.send(Server.assignments.fill_day(date("2027-03-01")))
+    ending: List<Step> = [:next_day, :set_disabled(true, kotwal_leaves)]
+    for step in steps + ending { _ = take_step(busy, diary_so_far(busy), step) }
+
+    var expected = diary_so_far(busy)
+    for on in date("2027-03-01").through(today(busy)) {
+      tab = busy.temple.office.open_tab("/diary?date={on}")
+      for edit prayer in expected {
+        if prayer.date != on { continue }
+        box = css(".day li:has([href$='{prayer.request_id}']) input")
+        expect tab.is_visible(box) == (prayer.priest is not none and on < today(busy))
+        if not tab.is_visible(box) { continue }
+        expect tab.is_checked(box) == prayer.is_prayed
+        tab.click(box)
+        prayer.is_prayed = not prayer.is_prayed
+      }
+
+      expect diary_so_far(busy) == expected
+      tab.close()
     }
   })
 }
