@@ -25,6 +25,7 @@ The diary:
 - Nobody is given a ceremony unless he's a serving priest, and isn't away that day, whatever has happened to his account since he entered his days away. Nobody is given one whose day has passed.
 - A ceremony that has been prayed, or whose day has passed, stays in the diary with its priest. One that never had a priest stays too.
 - While a ceremony is ticked off, and once its day has passed, its name, ceremony and note don't change.
+- Mending a tick changes no ceremony's priest, date or words.
 
 The rota, which includes sharing out a day:
 - Saving a rota gives exactly the assignments that its preview showed, or none.
@@ -57,7 +58,7 @@ The rest:
 - Changing an invitation's address mails a new invitation, even if the old one had expired or the address is the same, and frees the old address. The account keeps everything else. It's refused, with the reason, if the address isn't valid or is another account's, or the account is disabled or has accepted. A refusal changes nothing, and sends no mail.
 - When a priest is away, is disabled or gets another role, the ceremonies that he can't now pray are flagged again. He doesn't get them back by returning. His days away are kept meanwhile, and when he serves again, those that haven't ended are listed and count as before. He can have 100 absences to come.
 - Assigning for a year never takes another prayer from its priest.
-- A ceremony can be ticked off on its day or later, and the tick can be taken back, unless it's today's and its priest is no longer on duty.
+- A ceremony can be ticked off on its day or later, and the tick can be taken back, unless it's today's and its priest is no longer on duty. On a day that has passed, the office does either in the diary, whether or not he still serves.
 - Any year's new year will do for a calendar. Correcting it moves the prayers from today on, or from tomorrow if one of today's has been prayed. Those that move lose their priests. One that would move into the past, or to before its request starts, is skipped. The administrator is shown those first, apart from any whose request still has a prayer on that date, or had one for the same day in the last half year. The latest correction holds from its first day, even if an earlier one was to start after that. Saving the same new year again, or another year's, moves nothing.
 - A correction that brings a day back brings its prayers round again, even those that were prayed. The dialog lists them first, apart from the skipped ones, by new date and then period. One is listed if its request doesn't now have that date, and had a prayer for the same roj and mah, or Gatha day, before the correction's first day and at most 182 days before the new date.
 - Each of those gives the new date's ceremony and name, the family, the latest such earlier date, whether that was ticked off, and the new date. If the earlier date had another ceremony or name, it gives those too.

@@ -63,7 +63,8 @@ test "an administrator whose choice is overtaken is told why" with scenarios, te
   })
 }
 
-test "a day that has passed shows what happened, and offers no changes" with scenarios, test_tabs {
+test "a day that has passed shows what happened, and offers no change of priest"
+    with scenarios, test_tabs {
   play(() => {
     busy = busy_day()
     busy.temple.assign(busy.jal, "2027-03-01", busy.kotwal)

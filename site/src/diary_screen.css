@@ -10,3 +10,5 @@
   .stats dt + dd { font-size: 1.1rem }
   .stats :is(dt, a) { font-size: .78rem }
 }
+/* On a line of its own, so that the box stays put when its tick widens the badge. */
+@media screen { .record { flex-basis: 100% } }

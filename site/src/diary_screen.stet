@@ -5,7 +5,7 @@ import ../../src/diary { Tally }
 import ./assign_dialog { AssignButton }
 import ./layout { Shell }
 import ./month_grid { MonthGrid }
-import ./prayer_parts { DayByPeriod, DayHeading, PrintButton }
+import ./prayer_parts { DayByPeriod, DayHeading, PrayedBox, PriestStatus, PrintButton }
 import ../../src/assignments
 
 view DiaryScreen(date: DiaryDate? = none) at "/diary" in Shell {
@@ -56,7 +56,16 @@ view DiaryScreen(date: DiaryDate? = none) at "/diary" in Shell {
         if not @page.prayers.is_empty() { <PrintButton/> }
       </div>
       <DayByPeriod prayers={@page.prayers} empty="No prayers fall on this day." has_links>
-        view end(prayer) { <AssignButton prayer={prayer} today={@today}/> }
+        view end(prayer) {
+          if prayer.date < @today and prayer.priest is not none {
+            <span class="row record">
+              <span class="screen-only"><PrayedBox prayer={prayer}/></span>
+              <PriestStatus prayer={prayer} today={@today}/>
+            </span>
+          } else {
+            <AssignButton prayer={prayer} today={@today}/>
+          }
+        }
       </DayByPeriod>
     </section>
   </div>

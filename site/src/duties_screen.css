@@ -5,7 +5,5 @@
 .week-day b { font: 600 1.2rem/1.4 var(--font-heading) }
 .today b { min-width: 1.7rem; border-radius: 1rem; background: var(--primary); color: var(--primary-foreground); text-align: center }
 .dots { height: 1.2rem; color: var(--flame); line-height: 1 }
-.prayed { flex: none; padding: .5rem .75rem; border: 1px solid var(--border); border-radius: var(--radius); cursor: pointer }
-.prayed:has(:checked) { border-color: var(--covered); color: var(--covered) }
 @media (max-width: 40rem) { .week > .icon { width: 1.6rem; min-width: 0; padding: 0 } }
 @media print { .week { display: none } }

@@ -5,10 +5,9 @@ import ../../share/dates { DiaryDate }
 import ../../src/absences
 import ../../src/calendars
 import ../../src/duties { DutyList }
-import ../../src/prayers { Prayer }
 import ./absences_panel { AbsencesPanel }
 import ./layout { Shell }
-import ./prayer_parts { DayByPeriod, DayHeading, PrintButton, title_of }
+import ./prayer_parts { DayByPeriod, DayHeading, PrayedBox, PrintButton }
 
 // Only an administrator gives a `priest`.
 view DutiesScreen(priest: Text? = none, date: DiaryDate? = none) at "/duties" in Shell {
@@ -79,24 +78,4 @@ view Week(list: DutyList, priest: Text?, today: Date) {
       <Icon name={icons.chevron_right}/>
     </a>
   </nav>
-}
-
-// The tick shows at once, and goes back if the server refuses it.
-view PrayedBox(prayer: Prayer) {
-  live pending = Server.duties.set_prayed.pending_for(prayer.request_id)
-  live is_prayed = if @pending is some(it) and it.date == prayer.date {
-    it.is_prayed
-  } else {
-    prayer.is_prayed
-  }
-
-  <label class="prayed">
-    <input
-      type="checkbox"
-      aria-label="Prayed: {title_of(prayer)}"
-      checked={@is_prayed}
-      on.change={Server.duties.set_prayed(prayer.request_id, prayer.date, checked)}
-    />
-    "Prayed"
-  </label>
 }

@@ -4,6 +4,7 @@ import time { Date }
 import ../../share/dates
 import ../../share/temple_names { Geh }
 import ../../share/versions { Version }
+import ../../src/duties
 import ../../src/prayers { Prayer }
 
 // Tells a prayer from the others in a list.
@@ -105,6 +106,26 @@ pub view PriestStatus(prayer: Prayer, today: Date) {
       if prayer.date < today { "Had no priest" } else { "Needs a priest" }
     </span>
   }
+}
+
+// The tick shows at once, and goes back if the server refuses it.
+pub view PrayedBox(prayer: Prayer) {
+  live pending = Server.duties.set_prayed.pending_for(prayer.request_id)
+  live is_prayed = if @pending is some(it) and it.date == prayer.date {
+    it.is_prayed
+  } else {
+    prayer.is_prayed
+  }
+
+  <label class="prayed">
+    <input
+      type="checkbox"
+      aria-label="Prayed: {title_of(prayer)}"
+      checked={@is_prayed}
+      on.change={Server.duties.set_prayed(prayer.request_id, prayer.date, checked)}
+    />
+    "Prayed"
+  </label>
 }
 
 pub view PrintButton() {
