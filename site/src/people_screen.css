@@ -2,3 +2,4 @@
 .person b { font-weight: 600 }
 .actions { flex-wrap: nowrap; justify-content: end }
 select { text-transform: capitalize }
+form { text-align: start }
