@@ -1,5 +1,7 @@
-import test_tabs { css }
+import test_tabs { BrowserTab, css }
 import server/scenarios { becomes_true, day, wait }
+import ../share/dates { date }
+import ./absences
 import ./account { signed_in }
 import ./duties { ticking }
 import ./main { play }
@@ -100,14 +102,34 @@ test "a priest can have a prayer for a year, apart from where he's busy or it's 
     busy.temple.assign(busy.jal, "2027-03-31", busy.kotwal)
     busy.temple.assign(busy.dinshaw, "2027-04-30", busy.dastur)
     tab = busy.temple.office.open_tab("/diary")
-    tab.click("Assign a priest to Baj for Dinshaw on Mon 1 Mar")
-    tab.click(
-      "Also give him this prayer for the next year, wherever it has no priest and he's free"
-    )
-    tab.click("Assign kotwal")
-    expect tab.is_visible("11 prayers assigned. 1 couldn't be, for want of a free priest.")
+    give_dinshaws_for_a_year(tab, "kotwal")
+    expect tab.is_visible("11 prayers assigned. kotwal isn't free for 1 other.")
     expect busy.mistry.open_tab("/requests/{busy.dinshaw}").texts(css(".badge"))
       == ["kotwal", "Needs a priest", "dastur"] + List.filled(9, Text("kotwal"))
+  })
+}
+
+// `tab` is at the diary for 1 March.
+fn give_dinshaws_for_a_year(tab: BrowserTab, priest: Str) {
+  tab.click("Assign a priest to Baj for Dinshaw on Mon 1 Mar")
+  tab.click("Also give him this prayer for the next year, wherever it has no priest and he's free")
+  tab.click("Assign {priest}")
+}
+
+test "the office is told which priest isn't free for the year, and when nobody is free for a day"
+    with scenarios, test_tabs {
+  play(() => {
+    busy = busy_day()
+    office = copy busy.temple.office
+    _ = office.send(Server.absences.add(busy.kotwal, date("2027-03-31"), none))
+    tab = office.open_tab("/diary")
+    give_dinshaws_for_a_year(tab, "kotwal")
+    expect tab.is_visible("12 prayers assigned. kotwal isn't free for 1 other.")
+    expect tab.is_visible("Wed 31 Mar: 3 prayers, 3 without a priest")
+
+    _ = office.send(Server.absences.add(busy.dastur, date("2027-03-01"), none))
+    tab.click("Share out among free priests")
+    expect tab.is_visible("1 prayer assigned. 1 couldn't be, for want of a free priest.")
   })
 }
 
