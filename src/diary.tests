@@ -7,6 +7,7 @@ import ./duties { ticking }
 import ./main { play }
 import ./people
 import ./roles { Role }
+import ./state { Availability }
 import ./temple { ask, assigning, busy_day }
 
 test "the month counts each date's prayers, and those without a priest" with scenarios, test_tabs {
@@ -193,6 +194,45 @@ test "the office puts right the ticks of a priest who no longer serves" with sce
           .open_tab("/requests/{id}")
           .texts(css(`[aria-label="Earlier"] .badge`))
         == [status]
+    }
+  })
+}
+
+type Job = kotwal_for_a_year | dastur_for_a_year | share_out
+
+test "whoever is away or busy, the office is told truly how many are left, and why"
+    with scenarios, test_tabs {
+  set_time_limit(2m)
+  play(() => {
+    (busy, job) = (busy_day(), each(Job.all))
+    (office, soli) = (copy busy.temple.office, ask(busy.mistry, busy.temple.details("Soli")))
+
+    // These are Kotwal's and Dastur's in Havan on 31 March, and the other way round on 30 April.
+    states = [each(Availability.all), each(Availability.all)]
+    for i, (priest, other_prayer) in [(busy.kotwal, busy.jal), (busy.dastur, soli)] {
+      for (on, state) in [("2027-03-31", states[i]), ("2027-04-30", states[1 - i])] {
+        if state is :away { _ = office.send(Server.absences.add(priest, date(on), none)) }
+        if state is :busy { busy.temple.assign(other_prayer, on, priest) }
+      }
+    }
+
+    tab = office.open_tab(if job is :share_out { "/diary?date=2027-03-31" } else { "/diary" })
+    (free, away) = (states.count(it => it is :free), states.count(it => it is :away))
+    if job is :share_out {
+      // Havan has three prayers for two priests. Perin's is left too if both are away.
+      (assigned, left) = if away == 2 { (0, 4) } else { (free + 1, away + 1) }
+      tab.click("Share out among free priests")
+      expect tab.is_visible(
+        "{assigned.with_noun("prayer", "prayers")} assigned. {left} couldn't be, for want of a free priest."
+      )
+    } else {
+      name = if job is :kotwal_for_a_year { "kotwal" } else { "dastur" }
+      give_dinshaws_for_a_year(tab, name)
+      expect tab.is_visible(match free {
+        0 => "11 prayers assigned. {name} isn't free for 2 others."
+        1 => "12 prayers assigned. {name} isn't free for 1 other."
+        else => "13 prayers assigned."
+      })
     }
   })
 }
