@@ -57,7 +57,7 @@ The rest:
 - A priest can be assigned as soon as he's invited. Inviting someone again sends a new link, and is refused if it names another role. An invitation can't be withdrawn once the diary has that person's prayers. Withdrawing one removes the account, with any days away that the office had entered for it.
 - Changing an invitation's address mails a new invitation, even if the old one had expired or the address is the same, and frees the old address. The account keeps everything else. It's refused, with the reason, if the address isn't valid or is another account's, or the account is disabled or has accepted. A refusal changes nothing, and sends no mail.
 - When a priest is away, is disabled or gets another role, the ceremonies that he can't now pray are flagged again. He doesn't get them back by returning. His days away are kept meanwhile, and when he serves again, those that haven't ended are listed and count as before. He can have 100 absences to come.
-- Assigning for a year never takes another prayer from its priest.
+- Assigning for a year never takes another prayer from its priest. The office is told how many he was given, and by name how many he isn't free for.
 - A ceremony can be ticked off on its day or later, and the tick can be taken back, unless it's today's and its priest is no longer on duty. On a day that has passed, the office does either in the diary, whether or not he still serves.
 - Any year's new year will do for a calendar. Correcting it moves the prayers from today on, or from tomorrow if one of today's has been prayed. Those that move lose their priests. One that would move into the past, or to before its request starts, is skipped. The administrator is shown those first, apart from any whose request still has a prayer on that date, or had one for the same day in the last half year. The latest correction holds from its first day, even if an earlier one was to start after that. Saving the same new year again, or another year's, moves nothing.
 - A correction that brings a day back brings its prayers round again, even those that were prayed. The dialog lists them first, apart from the skipped ones, by new date and then period. One is listed if its request doesn't now have that date, and had a prayer for the same roj and mah, or Gatha day, before the correction's first day and at most 182 days before the new date.

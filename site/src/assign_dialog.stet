@@ -7,7 +7,7 @@ import widgets/dialog
 import widgets/toasts
 import ../../share/dates
 import ../../src/assignments { Assignment, Candidate, Outcome }
-import ../../src/prayers { Prayer }
+import ../../src/prayers { Named, Prayer }
 import ./prayer_parts { PriestStatus, title_of }
 
 // A prayer's priest or its flag. While that can still be changed, it's the button that does so.
@@ -47,8 +47,8 @@ pub view AssignButton(prayer: Prayer, today: Date) {
       prayer={prayer}
       on.close={@is_open = false}
       on.choose={
-        outcome = await Server.assignments.assign(@decision.seen, value.priest_id, value.for_a_year)
-        if value.for_a_year { report(outcome) }
+        outcome = await Server.assignments.assign(@decision.seen, value.priest.id, value.for_a_year)
+        if value.for_a_year { report(outcome, :one_priest(value.priest.name)) }
         @is_open = false
       }
       on.release={
@@ -59,18 +59,22 @@ pub view AssignButton(prayer: Prayer, today: Date) {
   }
 }
 
+// Who could have been given the prayers, and so who isn't free for those that are left.
+pub type OfferedTo = every_priest | one_priest(name: Text)
+
 // Says what came of assigning several prayers at once.
-pub fn report(outcome: Outcome) {
+pub fn report(outcome: Outcome, offered_to: OfferedTo) {
   done = "{outcome.assigned.with_noun("prayer", "prayers")} assigned."
   if outcome.left == 0 { return toasts.show(done, kind: :success) }
-  toasts.show(
-    "{done} {outcome.left} couldn't be, for want of a free priest.",
-    kind: :warning,
-    duration: 10s,
-  )
+  rest = match offered_to {
+    :every_priest => "{outcome.left} couldn't be, for want of a free priest."
+    :one_priest(name) => "{name} isn't free for {outcome.left.with_noun("other", "others")}."
+  }
+
+  toasts.show("{done} {rest}", kind: :warning, duration: 10s)
 }
 
-data Choice { priest_id: Text, for_a_year: Bool }
+data Choice { priest: Named, for_a_year: Bool }
 
 view AssignDialog(prayer: Prayer, on.close, on.choose: Choice, on.release) {
   live candidates = Server.assignments.candidates(prayer.date, prayer.geh)
@@ -96,10 +100,7 @@ view AssignDialog(prayer: Prayer, on.close, on.choose: Choice, on.release) {
             <CandidateRow
               candidate={it}
               has_it={it.priest.id == prayer.priest?.id}
-              on.choose={await on.choose(Choice {
-                priest_id: it.priest.id,
-                for_a_year: @for_a_year,
-              })}
+              on.choose={await on.choose(Choice { priest: it.priest, for_a_year: @for_a_year })}
             />
           }
         </ul>

@@ -48,7 +48,10 @@ view DiaryScreen(date: DiaryDate? = none) at "/diary" in Shell {
         if @page.date >= @today and @page.prayers.any(prayer => prayer.priest is none) {
           <button
             class="primary"
-            on.click={assign_dialog.report(await Server.assignments.fill_day(@page.date))}
+            on.click={
+              outcome = await Server.assignments.fill_day(@page.date)
+              assign_dialog.report(outcome, :every_priest)
+            }
           >
             "Share out among free priests"
           </button>
