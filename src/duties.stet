@@ -7,7 +7,7 @@ import ./access
 import ./account
 import ./prayers { Named, Prayer }
 import ./roles { Role }
-import ./state { State }
+import ./state { Booking, State }
 
 pub data DayCount { date: Date, ceremonies: Int }
 
@@ -86,6 +86,21 @@ export mutation set_prayed(
   date: Date,
   is_prayed: Bool,
 ) {
+  // The office can mend any tick of a day that has passed, whatever has become of its priest.
+  claim if user.role >= Role.administrator.rank() and date < dates.today(now) {
+    succeeds == ((old db).bookings.row((date, request_id)) is not none)
+  }
+
+  // Only that tick changes, so every ceremony keeps its priest, its date and its words.
+  claim identical(db, State { ..old db, bookings: db.bookings })
+  claim if succeeds {
+    every key: (Date, Text) {
+      was = (old db).bookings.row(key)
+      db.bookings.row(key)
+        == if key == (date, request_id) { was.map(it => Booking { ..it, is_prayed }) } else { was }
+    }
+  }
+
   var booking = access.booking(db, user, date, request_id)
   today = dates.today(now)
   if date > today {
