@@ -4,7 +4,7 @@ A diary for a Zoroastrian temple in Mumbai. It turns families' standing remembra
 
 - **Families** ask for a monthly or yearly prayer by calendar, day (roj and mah) and period (geh), and see its dates and its priests. The form can find the day from the date of a passing. That's counted with no leap days, so a Fasli family should choose its day by hand.
 - **Priests** get a daily list, tick off what they've prayed, and say when they're away.
-- **Administrators** enter each calendar's new year, and assign priests to one prayer, to a prayer for a year, or to a whole day. From Needed, they preview and save a rota of up to 62 days, which gives each prayer to its regular priest if he's free and shares out the rest. Needed also offers to undo the last rota. They choose a family's regular priest in People, and a request's on its page. They also take requests on a family's behalf, and give roles. Any administrator can demote or disable another.
+- **Administrators** enter each calendar's new year, and assign priests to one prayer, to a prayer for a year, or to a whole day. From Needed, they preview and save a rota of up to 62 days, which gives each prayer to its regular priest if he's free and shares out the rest. Needed also offers to undo the last rota. They choose a family's regular priest in People, and a request's on its page. They mend a past day's ticks in the diary. They also take requests on a family's behalf, give roles, and change an invitation's address in People until it's accepted. Any administrator can demote or disable another.
 
 NOTES.md has the rules, and any question that's still open.
 
@@ -26,6 +26,7 @@ The calendar:
 - The year begins on the date that was entered, and has twelve months of thirty days and then five Gatha days. Between corrections, no day is skipped or repeated, and a day comes back after exactly 365, whatever leap days lie between.
 - A correction that's saved holds from today on, or from tomorrow if one of that calendar's ceremonies has been prayed today, whatever corrections came before. It changes no earlier day and no other calendar. Saving the same new year, or another year's, changes no day at all. What the dialog says beforehand is only tested.
 - The page's copy of a calendar gives every date the same day as the server does, corrections included. That each screen uses it rightly is only tested, as in the dates that the request form previews, the day of a passing and a calendar's list of months.
+- The prayer that's made from a day of the temple's year falls on that day, and is monthly or yearly as was asked. Only a monthly one on a Gatha day has none. That the form keeps it in step with a passing is only tested.
 - The diary turns to a new day at 6:00 in Mumbai, in any year from 1900 to 2199.
 
 These lists are given to whoever may ask for them, and show their prayers just as they're saved:
@@ -46,6 +47,10 @@ These hold for every change that the server can make, and are also checked as ea
 - Only an administrator can choose, change or remove a regular priest, and only a serving priest is chosen. The one exception is for moving a request: a family's new request can take the regular priest of one that it stops at the same time. An account that's removed has no regular priest, and is nobody's.
 - Only an administrator can save or undo a rota. An assignment is a rota's only if that rota's saving made it, and it has had the same priest ever since. A rota that has been undone, or replaced by a later one, never comes back.
 - Only its family or an administrator can make or change a request, and its calendar always exists.
+
+Mending a tick:
+- On a day that has passed, an administrator can tick or untick any ceremony that has a priest, whether or not he still serves. That the diary offers it is only tested.
+- Ticking or unticking changes that one tick, and no priest, date or words.
 
 Taking priests off:
 - No change leaves a priest down for a prayer that it stops or moves, or for a coming ceremony on a day when he's now away or off duty.
@@ -70,6 +75,7 @@ The counts that the office is told, the reasons for a refusal, and that the page
 
 Accounts:
 - The compiler lets only two functions call those of Stet's that make an account: the invitation, and the one that reads ADMIN_EMAIL. That only the office can invite is tested.
+- It lets only one function call Stet's for changing an address. That one refuses an account that has accepted or is disabled, and changes no name, request, assignment, regular priest or day away. That only the office can use it, that the role stays, and that the old links stop working and a new one is mailed are only tested.
 
 Privacy:
 - No reply or refusal tells a family or a priest anything of another family's request, who prays it or who its regular priest is, even if he's the one who asks. The exception is a ceremony that a priest is down for, and then he gets only that date's words.
@@ -84,11 +90,12 @@ The proof treats everyone's name, every priest's days away and the calendars as 
 The rest is tested. That includes that a valid request, stop, assignment by hand, correction, choice of regular priest or day away is accepted and saved as it was entered, and that a request starts, stops or takes new words on the day that it should.
 - Scenes run the real page and server as several people, with stale screens, races, lost replies and crashes.
 - Generated histories are played on the server and on a plain diary that shares none of its code. After each step, the lists' dates, words, priests and counts have to agree, and so does what a correction's dialog said would be lost or repeated. So does each rota's preview, whether it can still be saved some steps later, which rota is offered for undoing, and how many that flags.
+- Generated entries on a request's form have to keep its day in step with a passing, and to come back whole or not at all after a reload or Back. Generated changes of address are compared with a plain account, and after a generated history every past tick is mended in the diary.
 - Scenes are played in two worlds, in one of which a request is made, renamed, moved, stopped, given a priest or a regular priest, or prayed. Another family and a priest with ceremonies of his own have to get the same replies in both.
 - A script gives the built server 3,000 requests by two calendars, 40 priests and a correction, and compares its dates and priests with Python's. It does the same for a rota of 62 days, which has to be previewed in two seconds, saved in two and undone in two.
 
 ## Stet's parts
-The tables are extra/data_table, and the dialogs, toasts, menus and the family picker are Stet's widgets. A day's prayers and a family's dates are short lists in a fixed order, so they don't use data_table, and nor do the dialogs' lists of priests. The month and the week are links with addresses, so they don't use widgets/tabs. Undoing a rota asks in an AlertDialog, since `dialog.confirm` closes if the offer goes meanwhile, and the office has to be told what happened.
+The tables are extra/data_table, and the dialogs, toasts, menus and the family picker are Stet's widgets. A day's prayers and a family's dates are short lists in a fixed order, so they don't use data_table, and nor do the dialogs' lists of priests. The month and the week are links with addresses, so they don't use widgets/tabs. Undoing a rota asks in an AlertDialog, since `dialog.confirm` closes if the offer goes meanwhile, and the office has to be told what happened. A request's form doesn't use `drafts.Autosave`, which would bring it back without the family or the date of a passing.
 
 ## Putting it online
 First read any open questions in NOTES.md.

@@ -1,5 +1,7 @@
 # Reviews
 
+The three bugs below have been fixed. So have two of the questions: an invitation to a mistyped address, and a day of a passing that didn't follow the calendar. The owner has settled the other nine, and wants those things left as they are.
+
 ## 9 January 2027, at 18268fd
 
 I found one small bug, and none in the dates, the rota, its undoing or who sees what.
