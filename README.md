@@ -6,7 +6,7 @@ A diary for a Zoroastrian temple in Mumbai. It turns families' standing remembra
 - **Priests** get a daily list, tick off what they've prayed, and say when they're away.
 - **Administrators** enter each calendar's new year, and assign priests to one prayer, to a prayer for a year, or to a whole day. From Needed, they preview and save a rota of up to 62 days, which gives each prayer to its regular priest if he's free and shares out the rest. Needed also offers to undo the last rota. They choose a family's regular priest in People, and a request's on its page. They mend a past day's ticks in the diary. They also take requests on a family's behalf, give roles, and change an invitation's address in People until it's accepted. Any administrator can demote or disable another.
 
-NOTES.md has the rules, and any question that's still open.
+NOTES.md has the rules.
 
 ## Starting it
 
@@ -98,8 +98,6 @@ The rest is tested. That includes that a valid request, stop, assignment by hand
 The tables are extra/data_table, and the dialogs, toasts, menus and the family picker are Stet's widgets. A day's prayers and a family's dates are short lists in a fixed order, so they don't use data_table, and nor do the dialogs' lists of priests. The month and the week are links with addresses, so they don't use widgets/tabs. Undoing a rota asks in an AlertDialog, since `dialog.confirm` closes if the offer goes meanwhile, and the office has to be told what happened. A request's form doesn't use `drafts.Autosave`, which would bring it back without the family or the date of a passing.
 
 ## Putting it online
-First read any open questions in NOTES.md.
-
 For a hosting service, run `stet release --verify --target x86_64-linux-gnu` and then `stet deploy docker`, which adds a Dockerfile and out/backup. Ship everything in out/, and give it these settings. `stet doc DEPLOY BACKUPS` has the rest.
 - HOST=0.0.0.0 serves other machines, and PORT is 8080 by default. HOSTS lists the names that people call it by, separated by commas, such as notes.example.com or a router's nas.lan or nas.fritz.box. The server refuses any other, apart from an address or a local name such as localhost.
 - STET_BEHIND_PROXY=https says that a proxy in front of it handles TLS. With no proxy, as on a local network, set it to `none`. Passwords and cookies then travel unencrypted.
