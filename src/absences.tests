@@ -1,12 +1,11 @@
 import test_tabs { css }
 import server/scenarios
 import ../share/dates { date }
-import ./account { signed_in }
 import ./assignments
-import ./duties { ticking }
+import ./duties
 import ./main { play }
 import ./people
-import ./temple { busy_day }
+import ./temple { busy_day, signed_in, ticking }
 
 test "a priest who goes away is taken off those days only, and they're flagged"
     with scenarios, test_tabs {

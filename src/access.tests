@@ -3,16 +3,17 @@ import server/access_test { Customer }
 import server/scenarios { TestClient, anonymous }
 import server/two_worlds
 import ../share/dates { date }
-import ./account { joined, signed_in }
-import ./duties { ticking }
-import ./main { play }
-import ./people { id_of, invited }
-import ./regulars { choosing }
-import ./requests { Details, Standing }
-import ./rota { Rota, previewing, viewed }
-import ./temple { Temple, ask, assigning, open_temple, busy_day, temple_for }
-import ./corrections
 import ./assignments { Assignment }
+import ./corrections
+import ./duties
+import ./main { play }
+import ./people
+import ./requests { Details, Standing }
+import ./rota { Rota }
+import ./temple {
+  Temple, ask, assigning, busy_day, choosing, id_of, invited, joined, open_temple, previewing,
+  signed_in, temple_for, ticking, viewed,
+}
 
 // This fails if a user can see or change what's another's, or use what's only for staff. It finds
 // each export by itself. What's meant to be shared is listed here.

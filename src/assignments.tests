@@ -1,13 +1,12 @@
 import tasks
 import server/scenarios { day, wait }
 import ../share/dates { date }
-import ./account { joined, signed_in }
-import ./main { play }
-import ./people { invited }
-import ./requests { Details, stop_request }
-import ./temple { ask, assigning, busy_day, open_temple }
 import ./absences
 import ./duties
+import ./main { play }
+import ./prayers
+import ./requests { Details }
+import ./temple { ask, assigning, busy_day, invited, joined, open_temple, signed_in, stop_request }
 
 test "a priest can't have two ceremonies in one period, even from different calendars"
     with scenarios {

@@ -1,9 +1,8 @@
 import test_tabs { css }
 import server/scenarios { anonymous }
 import ../share/dates { date }
-import ./account { joined, signed_in }
 import ./main { play }
-import ./people { invited }
+import ./temple { invited, joined, signed_in }
 
 test "an administrator enters a calendar, but not the same one twice" with scenarios, test_tabs {
   play(() => {

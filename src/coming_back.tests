@@ -2,11 +2,10 @@
 import test_tabs { BrowserTab, css, role }
 import server/scenarios
 import ../share/temple_year { MonthDay }
-import ./account { joined }
 import ./main { play }
 import ./request_pages
-import ./requests { Details, fill_in }
-import ./temple { Temple, ask, open_temple }
+import ./requests { Details }
+import ./temple { Temple, ask, fill_in, joined, open_temple }
 
 type Detour = reload | link_and_back | link_and_address
 

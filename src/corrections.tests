@@ -2,13 +2,10 @@ import test_tabs { BrowserTab, css }
 import server/scenarios { day, wait }
 import ../share/dates { date }
 import ../share/temple_year { MonthDay }
-import ./account { joined, signed_in }
-import ./duties { ticking }
 import ./main { play }
-import ./people { invited }
-import ./requests { Details }
-import ./temple { BusyDay, Temple, ask, busy_day, open_temple }
 import ./request_pages
+import ./requests { Details }
+import ./temple { BusyDay, Temple, ask, busy_day, invited, joined, open_temple, signed_in, ticking }
 
 fn correct_to(busy: BusyDay, new_year: Str, from: Str = "2026-08-15") {
   was = Entry { name: "Shahenshahi", new_year: date(from) }

@@ -2,13 +2,12 @@ import test_tabs { BrowserTab, css }
 import server/scenarios { becomes_true, day, wait }
 import ../share/dates { date }
 import ./absences
-import ./account { signed_in }
-import ./duties { ticking }
+import ./duties
 import ./main { play }
 import ./people
 import ./roles { Role }
 import ./state { Availability }
-import ./temple { ask, assigning, busy_day }
+import ./temple { ask, busy_day, signed_in, ticking }
 
 test "the month counts each date's prayers, and those without a priest" with scenarios, test_tabs {
   play(() => {

@@ -1,11 +1,8 @@
 import test_tabs { css }
 import server/scenarios { becomes_true, day, hour, wait }
-import ../share/dates { date }
-import ./account { signed_in }
 import ./main { play }
-import ./requests { stop_request }
-import ./temple { ask, busy_day }
 import ./people
+import ./temple { ask, busy_day, signed_in, stop_request, ticking }
 
 test "a priest sees his own ceremonies by period, and nobody else's" with scenarios, test_tabs {
   play(() => {
@@ -57,10 +54,6 @@ test "a ceremony that's ticked off stays on record, even if its request stops th
     family.reload()
     expect family.texts(css(".badge")) == ["Prayed by kotwal"]
   })
-}
-
-pub fn ticking(request_id: Str, on: Str, is_prayed: Bool = true) -> calls.ExportCall<()> {
-  Server.duties.set_prayed(request_id, date(on), is_prayed)
 }
 
 test "only its priest or the office can tick off a ceremony, and not early" with scenarios {

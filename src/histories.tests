@@ -17,7 +17,7 @@ import ./people
 import ./prayers { Prayer }
 import ./request_pages
 import ./requests { Details }
-import ./temple { BusyDay, busy_day }
+import ./temple { BusyDay, ask, busy_day }
 
 // Small choices, so that steps often meet on the same day, period and priest.
 type Pick = Int where 0 <= it <= 3

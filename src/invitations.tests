@@ -7,16 +7,15 @@ import server/scenarios {
 }
 import ../share/dates { date }
 import ./absences
-import ./account { joined, mailed_code, signed_in }
+import ./account
 import ./duties
 import ./main { play }
-import ./people { id_of }
-import ./regulars { choosing }
+import ./people
 import ./request_pages
+import ./requests
 import ./reset
 import ./roles { Role }
-import ./temple { busy_day }
-import ./requests
+import ./temple { busy_day, choosing, id_of, joined, mailed_code, signed_in }
 
 // `tab` is the office's, at People.
 fn begin_change(tab: BrowserTab, email: Str) {

@@ -3,13 +3,8 @@ import test_tabs { BrowserTab, css }
 import server/scenarios { becomes_true, wait }
 import ../share/dates { date }
 import ./absences
-import ./account { signed_in }
 import ./main { play }
-import ./people { invited }
-import ./rota { assigned }
-import ./sharing_out { ask_for_rusi }
-import ./temple { busy_day }
-import ./undoing { save_rota, undoing }
+import ./temple { ask_for_rusi, assigned, busy_day, invited, save_rota, signed_in, undoing }
 
 fn offer_in(tab: BrowserTab) -> List<Text> { tab.texts(css(".last-rota p")) }
 

@@ -8,20 +8,20 @@ import ../share/recurrence { Recurrence }
 import ../share/temple_names { Ceremony, Gatha, Geh, Mah, Roj }
 import ../share/temple_year { MonthDay }
 import ./absences { Absence }
-import ./account { signed_in }
 import ./assignments { Assignment }
 import ./calendars
 import ./corrections { Entry }
 import ./diary { Tally }
 import ./duties
 import ./main { play }
-import ./people { id_of, invited }
+import ./people
 import ./plain_diary { Almanac, PlainDiary, Wish }
 import ./prayers { Prayer }
-import ./regulars { Holder, choosing }
+import ./regulars { Holder }
 import ./request_pages
-import ./rota { Viewed }
 import ./requests { Details, Standing }
+import ./rota
+import ./temple { Viewed, ask, choosing, id_of, invited, signed_in }
 
 // Small choices, so that steps often meet on the same day, period and priest.
 type Either = Int where 0 <= it <= 1

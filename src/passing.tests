@@ -6,12 +6,10 @@ import time { Date }
 import server/scenarios { TestClient, wait }
 import ../share/dates { date }
 import ../share/temple_names { Gatha, Mah, Roj }
-import ./account { joined }
 import ./corrections { Entry }
 import ./main { play }
 import ./request_pages
-import ./requests { fill_in }
-import ./temple { Temple, ask, open_temple }
+import ./temple { Temple, ask, fill_in, joined, open_temple }
 
 type Form = asking | changing
 

@@ -1,31 +1,15 @@
 import tasks
-import test_tabs { css, open_tab }
-import server/scenarios { TestClient, anonymous, checkpoint, day, wait }
+import test_tabs { css }
+import server/scenarios { anonymous, checkpoint, day, wait }
 import ../share/dates { date }
 import ./absences
-import ./account { mailed_code, signed_in }
 import ./assignments
 import ./duties
 import ./main { play }
-import ./people
-import ./reset
-import ./roles { Role }
-import ./temple { busy_day, open_temple }
 import ./request_pages
 import ./requests
-
-// Returns someone whom the admin has invited, and their account's id.
-pub fn invited(name: Str, role: Role = :family) -> (TestClient, Text) {
-  (admin, since) = (signed_in("admin"), checkpoint())
-  admin.send(Server.people.invite(name, "{name}@example.com", role))
-  anonymous().send(Server.reset.set_password(mailed_code(name, since), "a-password"))
-  (signed_in(name), id_of(admin, name))
-}
-
-pub fn id_of(staff: TestClient, name: Str) -> Text {
-  everyone = staff.send(Server.people.list())
-  copy (everyone.first_where(it => it.email == "{name}@example.com") else panic("not listed")).id
-}
+import ./reset
+import ./temple { busy_day, id_of, invited, mailed_code, open_temple, signed_in }
 
 test "an administrator invites another, demotes them, and disables them" with scenarios, test_tabs {
   play(() => {

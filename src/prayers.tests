@@ -1,11 +1,10 @@
 import test_tabs { css }
 import server/scenarios { day, kill, start, wait }
 import ../share/temple_year { MonthDay }
-import ./account { joined, signed_in }
 import ./main { play }
-import ./people { invited }
+import ./people
 import ./requests { Details }
-import ./temple { ask, assigning, open_temple }
+import ./temple { ask, assigning, invited, joined, open_temple, signed_in }
 
 test "a family sees its own prayers in order, each with its priest or its flag"
     with scenarios, test_tabs {

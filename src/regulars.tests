@@ -1,32 +1,17 @@
-import calls { Edit, ExportCall }
 import tasks
 import test_tabs { css }
-import server/scenarios { TestClient, wait }
-import ./account { signed_in }
+import server/scenarios
 import ./main { play }
-import ./people { id_of }
+import ./people
+import ./prayers
 import ./request_pages
-import ./requests { stop_request }
-import ./temple { BusyDay, Temple, ask, busy_day }
-
-// The call that chooses a regular priest. `from` is who it was when the administrator looked.
-pub fn choosing(holder: Holder, priest_id: Text?, from: Text? = none) -> ExportCall<()> {
-  Server.regulars.choose(Seen.of(Choice { holder, priest_id: from }), priest_id)
+import ./temple {
+  BusyDay, ask, busy_day, choosing, family_of, id_of, move_to_behram, signed_in, stop_request,
 }
-
-pub fn family_of(temple: Temple, name: Str) -> Holder { :family(id_of(temple.office, name)) }
 
 // Each request's regular priest, oldest request first.
 fn regulars_of(busy: BusyDay) -> List<Text> {
   busy.temple.office.send(Server.request_pages.all()).map(it => it.regular?.priest.name else "")
-}
-
-// Returns the id of the request that takes over.
-pub fn move_to_behram(family: TestClient, temple: Temple, id: Str) -> Text {
-  was = family.send(Server.request_pages.one(id)).summary.standing.details
-  now = temple.details(was.in_memory_of, :monthly(:behram))
-  _ = family.send(Server.requests.update(id, Edit.of(was, now)))
-  family.send(Server.request_pages.mine()).last()?.standing.id else never
 }
 
 test "a family's regular priest is for all its requests, unless one has its own" with scenarios {

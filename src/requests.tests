@@ -1,19 +1,10 @@
-import test_tabs { BrowserTab, css }
-import server/scenarios { TestClient, anonymous, wait }
-import ./account { joined }
-import ./duties { ticking }
+import test_tabs { css }
+import server/scenarios { anonymous, wait }
 import ./main { play }
-import ./people { invited }
-import ./request_pages
-import ./temple { ask, busy_day, open_temple }
 import ./prayers
-
-fn standing(family: TestClient, id: Str) -> Standing {
-  family.send(Server.request_pages.one(id)).summary.standing
-}
-
-pub fn stop_request(family: TestClient, id: Str) {
-  family.send(Server.requests.stop(Seen.of(standing(family, id))))
+import ./request_pages
+import ./temple {
+  ask, busy_day, fill_in, invited, joined, open_temple, signed_in, standing, stop_request, ticking,
 }
 
 test "another family or a priest can't read, change or stop a request" with scenarios {
@@ -77,20 +68,11 @@ test "one account can't flood the diary" with scenarios {
     for _ in 1..300 { _ = ask(mistry, details) }
     _ = mistry.send(Server.requests.update(id, Edit.of(renamed, details)))
     expect ask(mistry, details) fails e and e.message.contains("ask the office")
-    _ = account.signed_in("admin").send(Server.requests.add(mistry_id, details))
+    _ = signed_in("admin").send(Server.requests.add(mistry_id, details))
   })
 }
 
 // ## Through the page
-
-pub fn fill_in(tab: BrowserTab, name: Str) {
-  tab.type("In memory of", name)
-  tab.type("Ceremony", "Satum")
-  tab.click("Shahenshahi")
-  tab.click("Every month")
-  tab.type("Roj (day)", "2. Bahman")
-  tab.click("Uzirin")
-}
 
 test "a family sees the dates as it chooses, and then has those dates" with scenarios, test_tabs {
   play(() => {
@@ -227,7 +209,7 @@ test "the office enters a request for a family, and finds it among everyone's"
     tab.click("Add to the diary")
     tab.click("Assign a priest to Satum for Soli on Sun 14 Mar")
     tab.click("Assign dastur")
-    theirs = account.signed_in("wadia").send(Server.prayers.upcoming())[1]
+    theirs = signed_in("wadia").send(Server.prayers.upcoming())[1]
     expect theirs.in_memory_of == "Soli" and theirs.priest?.name == "dastur"
 
     tab.click("Requests")

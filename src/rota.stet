@@ -128,7 +128,7 @@ export mutation save(staff: Staff, edit db: State, now: Now, seen: Seen<Rota>) -
   outcome
 }
 
-fn assignment_of(prayer: Prayer) -> Assignment {
+pub fn assignment_of(prayer: Prayer) -> Assignment {
   Assignment { request_id: prayer.request_id, date: prayer.date, priest_id: prayer.priest?.id }
 }
 

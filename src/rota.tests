@@ -1,33 +1,15 @@
-import calls { Edit, ExportCall }
 import tasks
-import server/scenarios { TestClient, day, wait }
+import server/scenarios { wait }
 import ../share/dates { date }
 import ./absences
-import ./account { signed_in }
 import ./diary
-import ./duties { ticking }
+import ./duties
 import ./main { play }
 import ./people
-import ./regulars { choosing, family_of, move_to_behram }
-import ./requests { Details, stop_request }
-import ./sharing_out { ask_for_rusi }
-import ./temple { BusyDay, ask, assigning, busy_day }
-
-// A preview, and its range.
-pub data Viewed { first: Date, last: Date, preview: Preview }
-
-pub fn previewing(first: Str, last: Str) -> ExportCall<Preview> {
-  Server.rota.preview(date("2027-{first}"), date("2027-{last}"))
-}
-
-pub fn viewed(office: TestClient, first: Str, last: Str) -> Viewed {
-  preview = office.send(previewing(first, last))
-  Viewed { first: date("2027-{first}"), last: date("2027-{last}"), preview }
-}
-
-pub fn Viewed.saving(self) -> ExportCall<Outcome> {
-  shown = @preview.lines.map(it => assignment_of(it.prayer))
-  Server.rota.save(Seen.of(Rota { first: @first, last: @last, assignments: shown }))
+import ./prayers
+import ./temple {
+  Viewed, add_note_to_jal, ask, ask_for_rusi, assigned, assigning, busy_day, choosing, describe,
+  family_of, move_to_behram, previewing, signed_in, stop_request, ticking, viewed,
 }
 
 fn Viewed.lines(self) -> List<Text> {
@@ -37,19 +19,8 @@ fn Viewed.lines(self) -> List<Text> {
   })
 }
 
-fn describe(prayer: Prayer) -> Text {
-  "{prayer.date.day}/{prayer.date.month} {prayer.in_memory_of} {prayer.priest?.name else "flagged"}"
-}
-
 fn Viewed.loads(self) -> List<Text> {
   @preview.loads.map(it => "{it.priest.name} {it.before} to {it.after}")
-}
-
-// The prayers of March and 1 April that have a priest.
-pub fn assigned(office: TestClient) -> List<Text> {
-  days = ["2027-03-01", "2027-03-02", "2027-03-31", "2027-04-01"]
-  listed = days.flat_map(it => office.send(Server.diary.page(date(it))).prayers)
-  listed.filter(it => it.priest is not none).map(describe)
 }
 
 test "a rota is shared evenly, and nothing is assigned until it's saved" with scenarios {
@@ -160,14 +131,6 @@ test "a rota that has changed isn't saved, but new words don't stop one" with sc
     expect office.send(rota.saving()) == Outcome { assigned: 8 }
     expect assigned(office) == rota.lines()
   })
-}
-
-pub fn add_note_to_jal(busy: BusyDay) {
-  was = busy.temple.details("Jal")
-  _ = busy.mistry.send(Server.requests.update(busy.jal, Edit.of(was, Details {
-    ..was,
-    note: "Hi",
-  })))
 }
 
 test "a range begins today or later, and has from 1 to 62 days" with scenarios {

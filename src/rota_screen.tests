@@ -1,14 +1,12 @@
 import test_tabs { BrowserTab, css }
-import server/scenarios { becomes_true, day, wait }
+import server/scenarios { becomes_true, wait }
 import ../share/dates { date }
 import ./absences { Absence }
-import ./account { signed_in }
 import ./main { play }
 import ./people
-import ./regulars { choosing, family_of }
-import ./rota { add_note_to_jal, assigned }
-import ./sharing_out { ask_for_rusi }
-import ./temple { BusyDay, busy_day }
+import ./temple {
+  BusyDay, add_note_to_jal, ask_for_rusi, assigned, busy_day, choosing, family_of, signed_in,
+}
 
 fn preview(tab: BrowserTab, first: Str, last: Str) {
   tab.type("First date", "2027-{first}")

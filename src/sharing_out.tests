@@ -1,18 +1,15 @@
 import test_tabs { css }
 import server/scenarios { kill, start }
 import ../share/dates { date }
-import ./account { signed_in }
 import ./assignments
+import ./diary
 import ./duties
 import ./main { play }
-import ./regulars { choosing, family_of, move_to_behram }
-import ./request_pages
-import ./temple { BusyDay, ask, busy_day }
 import ./people
-
-// Adds the Wadias' monthly prayer for Rusi, which is in Havan on 2 March and 1 April.
-pub fn ask_for_rusi(busy: BusyDay) -> Text {
-  ask(signed_in("wadia"), busy.temple.details("Rusi", :monthly(:behram)))
+import ./prayers
+import ./request_pages
+import ./temple {
+  BusyDay, ask, ask_for_rusi, busy_day, choosing, family_of, invited, move_to_behram, signed_in,
 }
 
 fn shared_out(busy: BusyDay) -> List<Text> {
@@ -41,7 +38,7 @@ test "a day is shared out by period, and then by the oldest request" with scenar
 test "if a request's own priest isn't free, the family's gets no preference" with scenarios {
   play(() => {
     busy = busy_day()
-    (office, (_, zal)) = (busy.temple.office, people.invited("zal", :priest))
+    (office, (_, zal)) = (busy.temple.office, invited("zal", :priest))
     office.send(choosing(family_of(busy.temple, "wadia"), busy.kotwal))
     office.send(choosing(:request(busy.perin), zal))
     office.send(Server.people.set_disabled(zal, true))

@@ -1,15 +1,34 @@
-// What the scenes share. Each begins on Monday 1 March 2027, in the afternoon in Mumbai. That's Roj
+// Every helper that the scenes of several files share. `play` alone is in main.tests, since it
+// needs `main`. A scene begins on Monday 1 March 2027, in the afternoon in Mumbai. That's Roj
 // Fravardin of Mah Meher by the Shahenshahi calendar, and of Mah Avan by the Kadmi.
-import calls { ExportCall, Seen }
-import server/scenarios { TestClient }
+//
+// A helper whose name ends in "ing" returns a call, as `Server.FILE.NAME(…)` does. A client's
+// `send` sends that and returns the result, or fails as it would on the page. `post_call` returns
+// the whole reply.
+import calls { Edit, ExportCall, Seen }
+import test_tabs { BrowserTab }
+import time { Date }
+import server/scenarios {
+  Checkpoint, TestClient, anonymous, as_user, becomes_true, checkpoint, last_as_reply,
+}
 import ../share/dates { date }
 import ../share/recurrence { Recurrence }
 import ../share/temple_names { Geh }
-import ./account { joined, signed_in }
+import ./account
 import ./assignments { Assignment, Outcome }
 import ./calendars
-import ./people { invited }
-import ./requests { Details }
+import ./diary
+import ./duties
+import ./people
+import ./prayers { Prayer }
+import ./regulars { Choice, Holder }
+import ./request_pages
+import ./requests { Details, Standing }
+import ./reset
+import ./roles { Role }
+import ./rota { Preview, Rota }
+
+// ## The temple
 
 pub data Temple { office: TestClient, shahenshahi: Text, kadmi: Text }
 
@@ -47,6 +66,50 @@ pub fn busy_day() -> BusyDay {
   BusyDay { temple, mistry, dinshaw, jal, perin, kotwal, dastur }
 }
 
+// Adds the Wadias' monthly prayer for Rusi, which is in Havan on 2 March and 1 April.
+pub fn ask_for_rusi(busy: BusyDay) -> Text {
+  ask(signed_in("wadia"), busy.temple.details("Rusi", :monthly(:behram)))
+}
+
+// ## People
+
+// The settings in `play` add an admin, who is `signed_in("admin")`.
+pub fn signed_in(name: Str) -> TestClient {
+  signing_in = Server.account.sign_in("{name}@example.com", "a-password")
+  as_user(name).with_login(anonymous().post_call(signing_in))
+}
+
+pub fn sign_in_by_form(tab: BrowserTab, name: Str, password: Str) {
+  tab.type("Email", "{name}@example.com")
+  tab.type("Password", password)
+  tab.click("Sign in")
+}
+
+// Returns someone whom the admin has invited, and their account's id.
+pub fn invited(name: Str, role: Role = :family) -> (TestClient, Text) {
+  (admin, since) = (signed_in("admin"), checkpoint())
+  admin.send(Server.people.invite(name, "{name}@example.com", role))
+  anonymous().send(Server.reset.set_password(mailed_code(name, since), "a-password"))
+  (signed_in(name), id_of(admin, name))
+}
+
+pub fn joined(name: Str) -> TestClient { invited(name).0 }
+
+pub fn id_of(staff: TestClient, name: Str) -> Text {
+  everyone = staff.send(Server.people.list())
+  copy (everyone.first_where(it => it.email == "{name}@example.com") else panic("not listed")).id
+}
+
+// Returns the code in the newest mail to them, which starts with a link that ends in it.
+pub fn mailed_code(name: Str, since: Checkpoint) -> Text {
+  to_them: Text = "MAIL {name.lower_ascii()}@example.com"
+  expect becomes_true(20s, () => not since.outgoing_calls(to_them).is_empty())
+  line = copy last_as_reply(since.outgoing_calls(to_them)).body.lines()[0]
+  Text(line.cut('#').1 else panic("no link"))
+}
+
+// ## Requests
+
 // By default it's a monthly Baj in Havan, which next falls on 1 March, 31 March and 30 April.
 pub fn Temple.details(
   self,
@@ -69,6 +132,41 @@ pub fn ask(family: TestClient, details: Details) -> Text {
   family.send(Server.requests.add(none, details))
 }
 
+pub fn standing(family: TestClient, id: Str) -> Standing {
+  family.send(Server.request_pages.one(id)).summary.standing
+}
+
+pub fn stop_request(family: TestClient, id: Str) {
+  family.send(Server.requests.stop(Seen.of(standing(family, id))))
+}
+
+// Returns the id of the request that takes over.
+pub fn move_to_behram(family: TestClient, temple: Temple, id: Str) -> Text {
+  was = family.send(Server.request_pages.one(id)).summary.standing.details
+  now = temple.details(was.in_memory_of, :monthly(:behram))
+  _ = family.send(Server.requests.update(id, Edit.of(was, now)))
+  family.send(Server.request_pages.mine()).last()?.standing.id else never
+}
+
+pub fn add_note_to_jal(busy: BusyDay) {
+  was = busy.temple.details("Jal")
+  _ = busy.mistry.send(Server.requests.update(busy.jal, Edit.of(was, Details {
+    ..was,
+    note: "Hi",
+  })))
+}
+
+pub fn fill_in(tab: BrowserTab, name: Str) {
+  tab.type("In memory of", name)
+  tab.type("Ceremony", "Satum")
+  tab.click("Shahenshahi")
+  tab.click("Every month")
+  tab.type("Roj (day)", "2. Bahman")
+  tab.click("Uzirin")
+}
+
+// ## Priests
+
 // The call that gives a prayer to a priest. `from` is who had it when the administrator looked.
 pub fn assigning(
   request_id: Str,
@@ -82,4 +180,56 @@ pub fn assigning(
 
 pub fn Temple.assign(self, request_id: Str, on: Str, priest_id: Str, from: Text? = none) {
   _ = @office.send(assigning(request_id, on, priest_id, from: from))
+}
+
+pub fn ticking(request_id: Str, on: Str, is_prayed: Bool = true) -> ExportCall<()> {
+  Server.duties.set_prayed(request_id, date(on), is_prayed)
+}
+
+// The call that chooses a regular priest. `from` is who it was when the administrator looked.
+pub fn choosing(holder: Holder, priest_id: Text?, from: Text? = none) -> ExportCall<()> {
+  Server.regulars.choose(Seen.of(Choice { holder, priest_id: from }), priest_id)
+}
+
+pub fn family_of(temple: Temple, name: Str) -> Holder { :family(id_of(temple.office, name)) }
+
+// ## Rotas
+
+// A preview, and its range.
+pub data Viewed { first: Date, last: Date, preview: Preview }
+
+pub fn previewing(first: Str, last: Str) -> ExportCall<Preview> {
+  Server.rota.preview(date("2027-{first}"), date("2027-{last}"))
+}
+
+pub fn viewed(office: TestClient, first: Str, last: Str) -> Viewed {
+  preview = office.send(previewing(first, last))
+  Viewed { first: date("2027-{first}"), last: date("2027-{last}"), preview }
+}
+
+pub fn Viewed.saving(self) -> ExportCall<Outcome> {
+  shown = @preview.lines.map(it => rota.assignment_of(it.prayer))
+  Server.rota.save(Seen.of(Rota { first: @first, last: @last, assignments: shown }))
+}
+
+// Returns how many prayers it assigned.
+pub fn save_rota(office: TestClient, first: Str, last: Str) -> Int {
+  office.send(viewed(office, first, last).saving()).assigned
+}
+
+// The call that confirming would make, if the confirmation were opened now.
+pub fn undoing(office: TestClient) -> ExportCall<Int> {
+  Server.rota.undo(office.send(Server.rota.undoable())?.number else never)
+}
+
+// The prayers of March and 1 April that have a priest.
+pub fn assigned(office: TestClient) -> List<Text> {
+  days = ["2027-03-01", "2027-03-02", "2027-03-31", "2027-04-01"]
+  listed = days.flat_map(it => office.send(Server.diary.page(date(it))).prayers)
+  listed.filter(it => it.priest is not none).map(describe)
+}
+
+// As in "31/3 Jal kotwal".
+pub fn describe(prayer: Prayer) -> Text {
+  "{prayer.date.day}/{prayer.date.month} {prayer.in_memory_of} {prayer.priest?.name else "flagged"}"
 }

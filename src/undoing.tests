@@ -1,27 +1,22 @@
 // The last rota, and undoing it.
-import calls { Edit, ExportCall, Seen }
+import calls { Edit, Seen }
 import tasks
 import time { Date }
 import server/scenarios { TestClient, day, kill, start, wait }
 import ../share/dates { date }
 import ./absences { Absence }
-import ./account { signed_in }
 import ./assignments { Assignment, Outcome }
 import ./corrections { Entry }
 import ./diary
-import ./duties { ticking }
+import ./duties
 import ./main { play }
-import ./people { invited }
+import ./people
 import ./prayers
-import ./regulars { choosing, family_of }
-import ./requests { Details, stop_request }
-import ./rota { assigned, viewed }
-import ./sharing_out { ask_for_rusi }
-import ./temple { BusyDay, assigning, busy_day }
-
-// Returns how many prayers it assigned.
-pub fn save_rota(office: TestClient, first: Str, last: Str) -> Int {
-  office.send(viewed(office, first, last).saving()).assigned
+import ./requests { Details }
+import ./rota
+import ./temple {
+  BusyDay, ask_for_rusi, assigned, busy_day, choosing, family_of, invited, save_rota, signed_in,
+  stop_request, ticking, undoing, viewed,
 }
 
 fn offer_to(office: TestClient) -> Text {
@@ -30,11 +25,6 @@ fn offer_to(office: TestClient) -> Text {
 }
 
 fn short(date: Date) -> Text { "{date.day}/{date.month}" }
-
-// The call that confirming would make, if the confirmation were opened now.
-pub fn undoing(office: TestClient) -> ExportCall<Int> {
-  Server.rota.undo(office.send(Server.rota.undoable())?.number else never)
-}
 
 test "a day that's shared out, or a rota that assigns nothing, isn't the last rota" with scenarios {
   play(() => {

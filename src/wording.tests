@@ -4,14 +4,12 @@ import tasks
 import test_tabs { BrowserTab, css }
 import server/scenarios { TestClient, day, kill, start, wait }
 import ../share/dates { date }
-import ./account { joined, signed_in }
-import ./duties { ticking }
+import ./duties
 import ./main { play }
-import ./people { invited }
 import ./prayers
 import ./request_pages
 import ./requests { Details }
-import ./temple { Temple, ask, open_temple }
+import ./temple { Temple, ask, invited, joined, open_temple, signed_in, ticking }
 
 data Scene { temple: Temple, mistry: TestClient, kotwal: TestClient, id: Text }
 
