@@ -1,4 +1,4 @@
-import calls { Edit, ExportCall, Seen }
+import calls { Edit, Seen }
 import server/access_test { Customer }
 import server/scenarios { TestClient, anonymous }
 import server/two_worlds
@@ -8,11 +8,11 @@ import ./corrections
 import ./duties
 import ./main { play }
 import ./people
-import ./requests { Details, Standing }
+import ./requests { Standing }
 import ./rota { Rota }
 import ./temple {
-  Temple, ask, assigning, busy_day, choosing, id_of, invited, joined, open_temple, previewing,
-  signed_in, temple_for, ticking, viewed,
+  Temple, ask, assigning, busy_day, changing, choosing, id_of, invited, joined, open_temple,
+  previewing, signed_in, stopping, temple_for, ticking, viewed,
 }
 
 // This fails if a user can see or change what's another's, or use what's only for staff. It finds
@@ -132,9 +132,11 @@ test "neither another family nor a working priest can tell what becomes of a req
     temple.assign(hidden.id, "2027-03-01", dastur_id)
 
     _ = worlds.secretly(owner: mistry, outsiders: [copy wadia, copy kotwal], () => match secret {
-      :renamed => mistry.post_call(changing(hidden, temple.details("Roshan")))
-      :moved => mistry.post_call(changing(hidden, temple.details("Dinshaw", :monthly(:behram))))
-      :stopped => mistry.post_call(Server.requests.stop(Seen.of(hidden)))
+      :renamed => mistry.post_call(changing(hidden.id, hidden.details, temple.details("Roshan")))
+      :moved => mistry.post_call(
+        changing(hidden.id, hidden.details, temple.details("Dinshaw", :monthly(:behram)))
+      )
+      :stopped => mistry.post_call(stopping(hidden))
       :given_a_priest => temple.office.post_call(assigning(hidden.id, "2027-03-31", dastur_id))
       :given_a_regular_priest => temple.office.post_call(choosing(:request(hidden.id), kotwal_id))
       :prayed => temple.office.post_call(ticking(hidden.id, "2027-03-01"))
@@ -162,15 +164,11 @@ test "neither a family nor a priest can tell a rota from a day that's shared out
   })
 }
 
-fn changing(was: Standing, details: Details) -> ExportCall<Details> {
-  Server.requests.update(was.id, Edit.of(was.details, details))
-}
-
 // two_worlds changes one input at a time. These calls need several to be right at once, as they
 // would be for someone who knew the request as it was.
 fn pry(outsider: TestClient, temple: Temple, hidden: Standing) {
-  _ = outsider.post_call(changing(hidden, temple.details("Someone else")))
-  _ = outsider.post_call(Server.requests.stop(Seen.of(hidden)))
+  _ = outsider.post_call(changing(hidden.id, hidden.details, temple.details("Someone else")))
+  _ = outsider.post_call(stopping(hidden))
   for on in ["2027-03-01", "2027-03-31"] { _ = outsider.post_call(ticking(hidden.id, on)) }
   _ = outsider.post_call(choosing(:request(hidden.id), none))
   ask_as_the_office_would(outsider, temple)

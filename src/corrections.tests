@@ -5,12 +5,13 @@ import ../share/temple_year { MonthDay }
 import ./main { play }
 import ./request_pages
 import ./requests { Details }
-import ./temple { BusyDay, Temple, ask, busy_day, invited, joined, open_temple, signed_in, ticking }
+import ./temple {
+  BusyDay, Temple, ask, busy_day, changing, correcting, invited, joined, open_temple, signed_in,
+  ticking,
+}
 
 fn correct_to(busy: BusyDay, new_year: Str, from: Str = "2026-08-15") {
-  was = Entry { name: "Shahenshahi", new_year: date(from) }
-  change = Edit.of(was, Entry { ..was, new_year: date(new_year) })
-  _ = busy.temple.office.send(Server.corrections.correct(busy.temple.shahenshahi, change))
+  _ = busy.temple.office.send(correcting(busy.temple.shahenshahi, "Shahenshahi", from, new_year))
 }
 
 // Each earlier date of a request and its next two, with their priests.
@@ -153,8 +154,7 @@ test "the office is told of a prayer that would move to before its request start
     id = ask(busy.mistry, kadmi)
     busy.temple.assign(id, "2027-03-01", busy.kotwal)
     busy.temple.office.send(ticking(id, "2027-03-01"))
-    change = Edit.of(kadmi, busy.temple.details("Soli", :monthly(:behram)))
-    _ = busy.mistry.send(Server.requests.update(id, change))
+    _ = busy.mistry.send(changing(id, kadmi, busy.temple.details("Soli", :monthly(:behram))))
 
     expect missed_by(busy, "2026-08-14")
       == ["2027-03-01 Dinshaw", "2027-03-01 Jal", "2027-03-01 Perin", "2027-03-02 Soli"]
@@ -227,8 +227,7 @@ test "only a date that's new to its request counts as coming round again"
 test "a prayer that comes round with new words says what it was before" with scenarios, test_tabs {
   play(() => {
     (temple, soli) = day_after_soli()
-    change = Edit.of(yearly_baj(temple, "Soli"), yearly_baj(temple, "Jal"))
-    _ = temple.office.send(Server.requests.update(soli, change))
+    _ = temple.office.send(changing(soli, yearly_baj(temple, "Soli"), yearly_baj(temple, "Jal")))
     expect preview(temple, "2026-09-14").texts(css(".repeated li"))
       == ["Baj for Jal (mistry): Mon 1 Mar as Baj for Soli, prayed, again on Wed 31 Mar"]
   })

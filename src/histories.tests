@@ -1,6 +1,6 @@
 // Plays generated weeks in the temple's life. After each step, the diary is read as a user would
 // read it. A call may be refused, but never by a broken rule, which would be a 500.
-import calls { Edit, Seen }
+import calls { Seen }
 import test_tabs { css }
 import time { Date }
 import server/scenarios { Reply, day, wait }
@@ -9,15 +9,13 @@ import ../share/temple_names { Ceremony, Geh, Roj }
 import ./absences
 import ./assignments { Assignment }
 import ./calendars
-import ./corrections { Entry }
 import ./diary
 import ./duties
 import ./main { play }
 import ./people
 import ./prayers { Prayer }
-import ./request_pages
 import ./requests { Details }
-import ./temple { BusyDay, ask, busy_day }
+import ./temple { BusyDay, ask, busy_day, changing, correcting, standing, stopping }
 
 // Small choices, so that steps often meet on the same day, period and priest.
 type Pick = Int where 0 <= it <= 3
@@ -113,18 +111,15 @@ fn take_step(busy: BusyDay, listed: [Prayer], step: Step) -> Reply? {
   match step {
     :ask(days, geh) => office.post_call(Server.requests.add(none, details(busy, days, geh)))
     :move(pick, days) => {
-      was = standing(busy, try coming.get(pick))
-      office.post_call(
-        Server.requests.update(was.id, Edit.of(was.details, details(busy, days, :havan)))
-      )
+      was = standing(office, try coming.get(pick)?.request_id)
+      office.post_call(changing(was.id, was.details, details(busy, days, :havan)))
     }
     :reword(pick, ceremony) => {
-      was = standing(busy, try coming.get(pick))
+      was = standing(office, try coming.get(pick)?.request_id)
       now = Details { ..was.details, in_memory_of: "Rusi {pick}", ceremony, note: ceremony.label }
-      office.post_call(Server.requests.update(was.id, Edit.of(was.details, now)))
+      office.post_call(changing(was.id, was.details, now))
     }
-    :stop(pick) =>
-      office.post_call(Server.requests.stop(Seen.of(standing(busy, try coming.get(pick)))))
+    :stop(pick) => office.post_call(stopping(standing(office, try coming.get(pick)?.request_id)))
     :assign(pick, who) => {
       it = try coming.get(pick)
       seen = Assignment { request_id: it.request_id, date: it.date, priest_id: it.priest?.id }
@@ -141,9 +136,8 @@ fn take_step(busy: BusyDay, listed: [Prayer], step: Step) -> Reply? {
       office.post_call(Server.people.set_disabled(priest(busy, who), is_disabled))
     :correct(days) => {
       version = office.send(Server.calendars.list())[0]
-      was = Entry { name: version.name, new_year: version.new_year }
-      change = Edit.of(was, Entry { ..was, new_year: dates.plus_days(was.new_year, days - 1) })
-      office.post_call(Server.corrections.correct(version.id, change))
+      new_year = dates.plus_days(version.new_year, days - 1)
+      office.post_call(correcting(version.id, version.name, "{version.new_year}", "{new_year}"))
     }
     :next_day => {
       wait(day)
@@ -158,8 +152,4 @@ fn priest(busy: BusyDay, is_kotwal: Bool) -> Text {
 
 fn details(busy: BusyDay, days_after_first: Pick, geh: Geh) -> Details {
   busy.temple.details("Soli", :monthly(Roj.all[Int(Roj.fravardin) + days_after_first]), geh)
-}
-
-fn standing(busy: BusyDay, prayer: Prayer) -> requests.Standing {
-  busy.temple.office.send(Server.request_pages.one(prayer.request_id)).summary.standing
 }

@@ -15,7 +15,7 @@ import ./request_pages
 import ./requests
 import ./reset
 import ./roles { Role }
-import ./temple { busy_day, choosing, id_of, joined, mailed_code, signed_in }
+import ./temple { busy_day, choosing, id_of, joined, mailed_code, mailed_codes, signed_in }
 
 // `tab` is the office's, at People.
 fn begin_change(tab: BrowserTab, email: Str) {
@@ -26,11 +26,6 @@ fn begin_change(tab: BrowserTab, email: Str) {
 fn send_change(tab: BrowserTab, email: Str) {
   tab.type("New address", email)
   tab.click("Send a new invitation")
-}
-
-// The links that have been mailed, oldest first. `to` is how their address begins.
-fn links(since: Checkpoint, to: Str = "") -> List<Text> {
-  since.outgoing_calls("MAIL {to}").map(it => Text(it.body.lines()[0].cut('#').1 else never))
 }
 
 // Uses a link, and returns whether it worked.
@@ -66,7 +61,7 @@ test "a mistyped address is put right, and the family keeps its prayer and its p
     wait(15m)
     anonymous().send(Server.reset.send_link("setna@example.com"))
     wait(15m)
-    expect links(since, to: "setna@").is_empty()
+    expect mailed_codes(since, to: "setna@").is_empty()
 
     expect opens(mailed_code("sethna", since))
     theirs = signed_in("sethna").open_tab("/requests/{soli}")
@@ -78,7 +73,7 @@ test "a mistyped address is put right, and the family keeps its prayer and its p
 }
 
 // The call that changes an address. Both are at example.com, and `from` is what the office saw.
-fn changing(id: Str, from: Str, to: Str) -> ExportCall<Text> {
+fn readdressing(id: Str, from: Str, to: Str) -> ExportCall<Text> {
   Server.people.change_address(id, Edit.of("{from}@example.com", "{to}@example.com"))
 }
 
@@ -99,7 +94,7 @@ test "an invited priest keeps his ceremonies and his days away, even if his link
     wait(8 * day)
 
     since = checkpoint()
-    _ = office.send(changing(id, "setna", "sethna"))
+    _ = office.send(readdressing(id, "setna", "sethna"))
     expect opens(mailed_code("sethna", since))
     priest = signed_in("sethna")
     expect priest.send(Server.duties.list(none, date("2027-03-31"))).prayers
@@ -113,14 +108,14 @@ test "an invited administrator's address can be changed, and mail then goes only
     with scenarios {
   play(() => {
     (Invited { office, id, first_link }, since) = (invite_at_setna(:administrator), checkpoint())
-    _ = office.send(changing(id, "setna", "sethna"))
+    _ = office.send(readdressing(id, "setna", "sethna"))
     wait(15m)
     for name in ["setna", "sethna"] {
       anonymous().send(Server.reset.send_link("{name}@example.com"))
     }
 
     wait(15m)
-    expect links(since, to: "sethna@").size == 2 and links(since).size == 2
+    expect mailed_codes(since, to: "sethna@").size == 2 and mailed_codes(since).size == 2
     expect not opens(first_link) and opens(mailed_code("sethna", since))
     expect signed_in("sethna").send(Server.account.my_role()) is :administrator
   })
@@ -138,24 +133,25 @@ test "a change that's refused alters nothing and sends no mail, and the first li
     (everyone, since) = (office.send(Server.people.list()), checkpoint())
 
     for (call, reason) in [
-      (changing(id, "setna", "mistry"), "already has an account"),
-      (changing(id, "setna", "zal"), "already has an account"),
+      (readdressing(id, "setna", "mistry"), "already has an account"),
+      (readdressing(id, "setna", "zal"), "already has an account"),
       (Server.people.change_address(id, Edit.of("setna@example.com", "sethna")), "isn't a valid"),
-      (changing(mistry, "mistry", "sethna"), "already accepted"),
-      (changing(id_of(office, "admin"), "admin", "sethna"), "already accepted"),
-      (changing(zal, "zal", "sethna"), "is disabled"),
-      (changing("nobody", "setna", "sethna"), "withdrawn"),
+      (readdressing(mistry, "mistry", "sethna"), "already accepted"),
+      (readdressing(id_of(office, "admin"), "admin", "sethna"), "already accepted"),
+      (readdressing(zal, "zal", "sethna"), "is disabled"),
+      (readdressing("nobody", "setna", "sethna"), "withdrawn"),
     ] {
       expect office.send(call) fails e and e.message.contains(reason)
     }
 
-    expect office.send(changing(id, "stale", "sethna")) fails e and e.code == "changed_elsewhere"
+    expect office.send(readdressing(id, "stale", "sethna")) fails e
+      and e.code == "changed_elsewhere"
     for outsider in [busy.mistry, signed_in("kotwal")] {
-      expect outsider.send(changing(id, "setna", "sethna")) fails e and e.kind is :forbidden
+      expect outsider.send(readdressing(id, "setna", "sethna")) fails e and e.kind is :forbidden
     }
 
     wait(1m)
-    expect office.send(Server.people.list()) == everyone and links(since).is_empty()
+    expect office.send(Server.people.list()) == everyone and mailed_codes(since).is_empty()
     expect opens(first_link)
   })
 }
@@ -181,7 +177,7 @@ test "of a change and a use of the old link at once, just one works" with scenar
   play(() => {
     Invited { office, id, first_link } = invite_at_setna()
     calls_at_once = [
-      office.new_call(changing(id, "setna", "sethna")),
+      office.new_call(readdressing(id, "setna", "sethna")),
       anonymous().new_call(Server.reset.set_password(first_link, "a-password")),
     ]
 
@@ -201,11 +197,11 @@ test "a mail that's still on its way to the old address doesn't open the account
     set_peer("smtp", relay)
     office.send(Server.people.invite("Sethna", "setna@example.com", :family))
     wait(5s)
-    _ = office.send(changing(id_of(office, "setna"), "setna", "sethna"))
+    _ = office.send(readdressing(id_of(office, "setna"), "setna", "sethna"))
     set_peer("smtp", :ok)
     wait(1h)
-    expect links(start, to: "setna@").size == sent_to_old
-    for link in links(start, to: "setna@") { expect not opens(link) }
+    expect mailed_codes(start, to: "setna@").size == sent_to_old
+    for link in mailed_codes(start, to: "setna@") { expect not opens(link) }
     expect opens(mailed_code("sethna", start))
   })
 }
@@ -254,20 +250,20 @@ test "an open invitation's address can be changed, and then only its new link op
     for (event, address) in rounds {
       let_happen(office, edit plain, start, event)
       wait(5s)
-      (earlier_links, since) = (links(start), checkpoint())
+      (earlier_links, since) = (mailed_codes(start), checkpoint())
       var everyone = office.send(Server.people.list())
       send_change(tab, addresses[address])
       wait(5s)
 
       if plain.refusal(address) is some(reason) {
-        expect tab.has_text(css("dialog[open]"), reason) and links(since).is_empty()
+        expect tab.has_text(css("dialog[open]"), reason) and mailed_codes(since).is_empty()
       } else {
         (plain.email, plain.is_sure_of_link) = (addresses[address], true)
         for edit person in everyone {
           if person.id == plain.id { person.email = plain.email }
         }
 
-        expect links(since).size == 1 and links(since, to: plain.email).size == 1
+        expect mailed_codes(since).size == 1 and mailed_codes(since, to: plain.email).size == 1
         for link in earlier_links { expect not opens(link) }
         begin_change(tab, plain.email)
       }
@@ -294,7 +290,7 @@ fn let_happen(office: TestClient, edit plain: PlainAccount, start: Checkpoint, e
     }
     :link_used => if plain.is_sure_of_link and not plain.has_accepted {
       wait(5s)
-      expect opens(links(start).last() else never)
+      expect opens(mailed_codes(start).last() else never)
       plain.has_accepted = true
     }
   }

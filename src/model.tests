@@ -1,6 +1,6 @@
 // Plays the same history on the real server and in plain_diary.tests. Both have to accept the same
 // steps, and after each one, every list has to have the plain one's dates, words and priests.
-import calls { Edit, Seen }
+import calls { Seen }
 import time { Date }
 import server/scenarios { Reply, TestClient, wait }
 import ../share/dates { date }
@@ -10,7 +10,7 @@ import ../share/temple_year { MonthDay }
 import ./absences { Absence }
 import ./assignments { Assignment }
 import ./calendars
-import ./corrections { Entry }
+import ./corrections
 import ./diary { Tally }
 import ./duties
 import ./main { play }
@@ -21,7 +21,7 @@ import ./regulars { Holder }
 import ./request_pages
 import ./requests { Details, Standing }
 import ./rota
-import ./temple { Viewed, ask, choosing, id_of, invited, signed_in }
+import ./temple { Viewed, ask, changing, choosing, correcting, id_of, invited, signed_in, stopping }
 
 // Small choices, so that steps often meet on the same day, period and priest.
 type Either = Int where 0 <= it <= 1
@@ -258,7 +258,7 @@ fn take_step(edit real: Real, edit plain: PlainDiary, step: Step) {
     :stop(back) => {
       request = plain.requests.size - 1 - back
       seen = real.standing(plain, request)
-      agree(office.post_call(Server.requests.stop(Seen.of(seen))), plain.stop(request))
+      agree(office.post_call(stopping(seen)), plain.stop(request))
     }
     :assign(pick, priest, for_a_year) => {
       (day, request) = prayer_at(plain, pick) else return
@@ -325,11 +325,9 @@ fn take_step(edit real: Real, edit plain: PlainDiary, step: Step) {
     :correct(calendar, how) => {
       was = plain.almanacs[calendar].new_year
       new_year = was + shifts[how]
-      entry = Entry { name: calendar_names[calendar], new_year: date_of(was) }
-      change = Edit.of(entry, Entry { ..entry, new_year: date_of(new_year) })
-      id = real.calendar_ids[calendar]
+      (id, name) = (real.calendar_ids[calendar], calendar_names[calendar])
       effect = office.send(Server.corrections.effect(id, date_of(new_year)))
-      _ = office.send(Server.corrections.correct(id, change))
+      _ = office.send(correcting(id, name, "{date_of(was)}", "{date_of(new_year)}"))
 
       // What the office was told beforehand is what happens.
       before = copy plain
@@ -350,8 +348,7 @@ fn take_step(edit real: Real, edit plain: PlainDiary, step: Step) {
 fn change_request(edit real: Real, edit plain: PlainDiary, request: Int, wish: Wish, words: Int) {
   (family, was) =
     (copy real.families[plain.requests[request].family], real.standing(plain, request))
-  change = Edit.of(was.details, real.details(wish, words))
-  reply = family.post_call(Server.requests.update(was.id, change))
+  reply = family.post_call(changing(was.id, was.details, real.details(wish, words)))
   agree(reply, plain.change(request, wish, words))
   if plain.requests.size > real.request_ids.size {
     newest = family.send(Server.request_pages.mine()).last() else never

@@ -1,15 +1,13 @@
 // A day that's taken from the date of a passing, on the form for asking and on the one for
 // changing.
-import calls { Edit }
 import test_tabs { BrowserTab, css, role }
 import time { Date }
 import server/scenarios { TestClient, wait }
 import ../share/dates { date }
 import ../share/temple_names { Gatha, Mah, Roj }
-import ./corrections { Entry }
 import ./main { play }
 import ./request_pages
-import ./temple { Temple, ask, fill_in, joined, open_temple }
+import ./temple { Temple, ask, correcting, fill_in, joined, open_temple }
 
 type Form = asking | changing
 
@@ -216,11 +214,10 @@ fn take_step(temple: Temple, tab: BrowserTab, edit plain: PlainForm, step: Step)
       tab.click("Ushahin")
     }
     :office_corrects(calendar) => {
-      was = Entry { name: calendar_names[calendar], new_year: plain.new_years[calendar] }
-      now = Entry { ..was, new_year: dates.plus_days(was.new_year, 1) }
+      (was, now) = (plain.new_years[calendar], dates.plus_days(plain.new_years[calendar], 1))
       id = if calendar == 0 { temple.shahenshahi } else { temple.kadmi }
-      _ = temple.office.send(Server.corrections.correct(id, Edit.of(was, now)))
-      plain.new_years[calendar] = now.new_year
+      _ = temple.office.send(correcting(id, calendar_names[calendar], "{was}", "{now}"))
+      plain.new_years[calendar] = now
       wait(15s)  // The open form hears of it.
     }
   }

@@ -4,7 +4,8 @@ import ./main { play }
 import ./prayers
 import ./request_pages
 import ./temple {
-  ask, busy_day, fill_in, invited, joined, open_temple, signed_in, standing, stop_request, ticking,
+  ask, busy_day, changing, fill_in, invited, joined, open_temple, signed_in, standing, stop_request,
+  stopping, ticking,
 }
 
 test "another family or a priest can't read, change or stop a request" with scenarios {
@@ -15,10 +16,9 @@ test "another family or a priest can't read, change or stop a request" with scen
     (stranger, _) = invited("wadia", each(:family, :priest))
 
     expect stranger.send(Server.request_pages.one(id)) fails e and e.kind is :not_found
-    change = Edit.of(details, temple.details("Someone else"))
-    expect stranger.send(Server.requests.update(id, change)) fails e and e.kind is :not_found
-    seen = Seen.of(Standing { id, details })
-    expect stranger.send(Server.requests.stop(seen)) fails e and e.kind is :not_found
+    renamed = temple.details("Someone else")
+    expect stranger.send(changing(id, details, renamed)) fails e and e.kind is :not_found
+    expect stranger.send(stopping(Standing { id, details })) fails e and e.kind is :not_found
     expect anonymous().send(Server.request_pages.one(id)) fails e and e.kind is :signed_out
     expect standing(mistry, id).details == details
   })
@@ -41,12 +41,12 @@ test "a screen that's out of date can't stop or change a request" with scenarios
     (mistry, before, after) =
       (joined("mistry"), temple.details("Dinsha"), temple.details("Dinshaw"))
     id = ask(mistry, before)
-    _ = temple.office.send(Server.requests.update(id, Edit.of(before, after)))
-    stopping = Server.requests.stop(Seen.of(Standing { id, details: before }))
-    expect mistry.send(stopping) fails e and e.code == "changed_elsewhere"
+    _ = temple.office.send(changing(id, before, after))
+    stale = Standing { id, details: before }
+    expect mistry.send(stopping(stale)) fails e and e.code == "changed_elsewhere"
 
     stop_request(mistry, id)
-    expect temple.office.send(Server.requests.update(id, Edit.of(after, before))) fails e
+    expect temple.office.send(changing(id, after, before)) fails e
       and e.message.contains("already been stopped")
   })
 }
@@ -64,9 +64,9 @@ test "one account can't flood the diary" with scenarios {
     (id, renamed) = (ask(mistry, details), Details { ..details, in_memory_of: "Jal" })
 
     // New words don't count as a request, and aren't refused at the limit.
-    _ = mistry.send(Server.requests.update(id, Edit.of(details, renamed)))
+    _ = mistry.send(changing(id, details, renamed))
     for _ in 1..300 { _ = ask(mistry, details) }
-    _ = mistry.send(Server.requests.update(id, Edit.of(renamed, details)))
+    _ = mistry.send(changing(id, renamed, details))
     expect ask(mistry, details) fails e and e.message.contains("ask the office")
     _ = signed_in("admin").send(Server.requests.add(mistry_id, details))
   })
@@ -180,8 +180,7 @@ test "the dates that are previewed for a change are those that the family then h
     if earlier is not :nothing { temple.assign(id, "2027-03-01", kotwal) }
     if earlier is :prayed | :prayed_and_moved { temple.office.send(ticking(id, "2027-03-01")) }
     if earlier is :prayed_and_moved {
-      change = Edit.of(details, Details { ..details, geh: :uzirin })
-      _ = mistry.send(Server.requests.update(id, change))
+      _ = mistry.send(changing(id, details, Details { ..details, geh: :uzirin }))
     }
 
     newest = mistry.send(Server.request_pages.mine()).last() else never

@@ -8,15 +8,14 @@
 import calls { Edit, ExportCall, Seen }
 import test_tabs { BrowserTab }
 import time { Date }
-import server/scenarios {
-  Checkpoint, TestClient, anonymous, as_user, becomes_true, checkpoint, last_as_reply,
-}
+import server/scenarios { Checkpoint, TestClient, anonymous, as_user, becomes_true, checkpoint }
 import ../share/dates { date }
 import ../share/recurrence { Recurrence }
 import ../share/temple_names { Geh }
 import ./account
 import ./assignments { Assignment, Outcome }
 import ./calendars
+import ./corrections { Entry }
 import ./diary
 import ./duties
 import ./people
@@ -71,6 +70,12 @@ pub fn ask_for_rusi(busy: BusyDay) -> Text {
   ask(signed_in("wadia"), busy.temple.details("Rusi", :monthly(:behram)))
 }
 
+// `name` is the calendar's, and `from` is its new year when the administrator looked.
+pub fn correcting(calendar_id: Str, name: Str, from: Str, to: Str) -> ExportCall<Entry> {
+  was = Entry { name, new_year: date(from) }
+  Server.corrections.correct(calendar_id, Edit.of(was, Entry { ..was, new_year: date(to) }))
+}
+
 // ## People
 
 // The settings in `play` add an admin, who is `signed_in("admin")`.
@@ -100,12 +105,17 @@ pub fn id_of(staff: TestClient, name: Str) -> Text {
   copy (everyone.first_where(it => it.email == "{name}@example.com") else panic("not listed")).id
 }
 
-// Returns the code in the newest mail to them, which starts with a link that ends in it.
+// Each mail starts with a link that ends in a code. These are the codes so far, oldest first. `to`
+// is how their address begins.
+pub fn mailed_codes(since: Checkpoint, to: Str = "") -> List<Text> {
+  since.outgoing_calls("MAIL {to}").map(it => Text(it.body.lines()[0].cut('#').1 else never))
+}
+
+// Waits for a mail to them, and returns the code in the newest.
 pub fn mailed_code(name: Str, since: Checkpoint) -> Text {
-  to_them: Text = "MAIL {name.lower_ascii()}@example.com"
-  expect becomes_true(20s, () => not since.outgoing_calls(to_them).is_empty())
-  line = copy last_as_reply(since.outgoing_calls(to_them)).body.lines()[0]
-  Text(line.cut('#').1 else panic("no link"))
+  to: Text = "{name.lower_ascii()}@example.com"
+  expect becomes_true(20s, () => not mailed_codes(since, to: to).is_empty())
+  mailed_codes(since, to: to).last() else never
 }
 
 // ## Requests
@@ -136,24 +146,26 @@ pub fn standing(family: TestClient, id: Str) -> Standing {
   family.send(Server.request_pages.one(id)).summary.standing
 }
 
-pub fn stop_request(family: TestClient, id: Str) {
-  family.send(Server.requests.stop(Seen.of(standing(family, id))))
+// `was` is what the request said when its form was opened.
+pub fn changing(id: Str, was: Details, now: Details) -> ExportCall<Details> {
+  Server.requests.update(id, Edit.of(was, now))
 }
+
+pub fn stopping(seen: Standing) -> ExportCall<()> { Server.requests.stop(Seen.of(seen)) }
+
+pub fn stop_request(family: TestClient, id: Str) { family.send(stopping(standing(family, id))) }
 
 // Returns the id of the request that takes over.
 pub fn move_to_behram(family: TestClient, temple: Temple, id: Str) -> Text {
-  was = family.send(Server.request_pages.one(id)).summary.standing.details
+  was = standing(family, id).details
   now = temple.details(was.in_memory_of, :monthly(:behram))
-  _ = family.send(Server.requests.update(id, Edit.of(was, now)))
+  _ = family.send(changing(id, was, now))
   family.send(Server.request_pages.mine()).last()?.standing.id else never
 }
 
 pub fn add_note_to_jal(busy: BusyDay) {
   was = busy.temple.details("Jal")
-  _ = busy.mistry.send(Server.requests.update(busy.jal, Edit.of(was, Details {
-    ..was,
-    note: "Hi",
-  })))
+  _ = busy.mistry.send(changing(busy.jal, was, Details { ..was, note: "Hi" }))
 }
 
 pub fn fill_in(tab: BrowserTab, name: Str) {

@@ -1,12 +1,11 @@
 // The last rota, and undoing it.
-import calls { Edit, Seen }
+import calls { Seen }
 import tasks
 import time { Date }
 import server/scenarios { TestClient, day, kill, start, wait }
 import ../share/dates { date }
 import ./absences { Absence }
 import ./assignments { Assignment, Outcome }
-import ./corrections { Entry }
 import ./diary
 import ./duties
 import ./main { play }
@@ -15,8 +14,8 @@ import ./prayers
 import ./requests { Details }
 import ./rota
 import ./temple {
-  BusyDay, ask_for_rusi, assigned, busy_day, choosing, family_of, invited, save_rota, signed_in,
-  stop_request, ticking, undoing, viewed,
+  BusyDay, ask_for_rusi, assigned, busy_day, changing, choosing, correcting, family_of, invited,
+  save_rota, signed_in, stop_request, ticking, undoing, viewed,
 }
 
 fn offer_to(office: TestClient) -> Text {
@@ -135,10 +134,9 @@ fn take_kotwal_off(busy: BusyDay, rusi: Str, how: Removal) {
       for it in [true, false] { office.send(Server.people.set_disabled(busy.kotwal, it)) }
     }
     :moved_by_a_correction => {
-      right = Entry { name: "Shahenshahi", new_year: date("2026-08-15") }
-      wrong = Entry { ..right, new_year: date("2026-08-16") }
-      for change in [Edit.of(right, wrong), Edit.of(wrong, right)] {
-        _ = office.send(Server.corrections.correct(busy.temple.shahenshahi, change))
+      (right, wrong) = ("2026-08-15", "2026-08-16")
+      for (from, to) in [(right, wrong), (wrong, right)] {
+        _ = office.send(correcting(busy.temple.shahenshahi, "Shahenshahi", from, to))
       }
     }
   }
@@ -175,10 +173,7 @@ test "days away, a stopped request and new words neither stop an undoing nor are
     _ = kotwal.send(Server.absences.add(none, date("2027-03-31"), none))
     stop_request(signed_in("wadia"), rusi)
     was = busy.temple.details("Dinshaw")
-    _ = busy.mistry.send(Server.requests.update(busy.dinshaw, Edit.of(was, Details {
-      ..was,
-      note: "Hi",
-    })))
+    _ = busy.mistry.send(changing(busy.dinshaw, was, Details { ..was, note: "Hi" }))
 
     expect assigned(office) == [
       "1/3 Dinshaw dastur",

@@ -1,5 +1,4 @@
 // What becomes of a request's dates when its name, ceremony or note changes.
-import calls { Edit }
 import tasks
 import test_tabs { BrowserTab, css }
 import server/scenarios { TestClient, day, kill, start, wait }
@@ -9,7 +8,9 @@ import ./main { play }
 import ./prayers
 import ./request_pages
 import ./requests { Details }
-import ./temple { Temple, ask, invited, joined, open_temple, signed_in, ticking }
+import ./temple {
+  Temple, ask, changing, invited, joined, open_temple, signed_in, standing, ticking,
+}
 
 data Scene { temple: Temple, mistry: TestClient, kotwal: TestClient, id: Text }
 
@@ -23,9 +24,8 @@ fn baj_for_dinshaw(kotwals_dates: [Str]) -> Scene {
 }
 
 fn Scene.change(self, name: Str, note: Str = "") {
-  was = @mistry.send(Server.request_pages.one(@id)).summary.standing.details
-  change = Edit.of(was, Details { ..was, in_memory_of: name, note })
-  _ = @mistry.send(Server.requests.update(@id, change))
+  was = standing(@mistry, @id).details
+  _ = @mistry.send(changing(@id, was, Details { ..was, in_memory_of: name, note }))
 }
 
 // The request's first three dates, each with its name, note and priest.
