@@ -152,7 +152,7 @@ test "neither a family nor a priest can tell a rota from a day that's shared out
   two_worlds.run(play, worlds => {
     busy = busy_day()
     (office, dastur) = (busy.temple.office, signed_in("dastur"))
-    rota = viewed(office, "03-01", "03-02")
+    rota = viewed(office, "2027-03-01", "2027-03-02")
     _ = worlds.secretly_either(
       owner: office,
       outsiders: [copy busy.mistry, copy dastur],
@@ -179,7 +179,7 @@ fn pry(outsider: TestClient, temple: Temple, hidden: Standing) {
 fn ask_as_the_office_would(outsider: TestClient, temple: Temple) {
   _ = outsider.post_call(Server.corrections.effect(temple.shahenshahi, date("2026-08-14")))
   _ = outsider.post_call(choosing(:family("nobody"), none))
-  _ = outsider.post_call(previewing("03-01", "03-31"))
+  _ = outsider.post_call(previewing("2027-03-01", "2027-03-31"))
   empty = Rota { first: date("2027-03-01"), last: date("2027-03-31"), assignments: [] }
   _ = outsider.post_call(Server.rota.save(Seen.of(empty)))
   _ = outsider.post_call(Server.rota.undo(1))

@@ -43,7 +43,7 @@ test "an undoing is refused if another rota has been saved, whether or not the p
     busy = busy_day()
     (office, _, (sethna, _)) =
       (busy.temple.office, ask_for_rusi(busy), invited("sethna", :administrator))
-    expect save_rota(office, "03-01", "03-02") == 4
+    expect save_rota(office, "2027-03-01", "2027-03-02") == 4
     tab = office.open_tab("/needed")
     tab.click("Undo the rota")
     has_heard = each(true, false)
@@ -52,7 +52,7 @@ test "an undoing is refused if another rota has been saved, whether or not the p
       tab.click("Undo it")
     }
 
-    expect save_rota(sethna, "03-31", "04-01") == 4
+    expect save_rota(sethna, "2027-03-31", "2027-04-01") == 4
     wait(20s)
     tab.set_network(:ok)
     if has_heard { tab.click("Undo it") }
@@ -74,7 +74,7 @@ test "the office is told if someone else has undone the rota since it was asked"
     with scenarios, test_tabs {
   play(() => {
     (office, (sethna, _)) = (busy_day().temple.office, invited("sethna", :administrator))
-    expect save_rota(office, "03-01", "03-02") == 3
+    expect save_rota(office, "2027-03-01", "2027-03-02") == 3
     tab = office.open_tab("/needed")
     tab.click("Undo the rota")
     expect sethna.send(undoing(sethna)) == 3
@@ -90,7 +90,7 @@ test "no other change stops an open confirmation, even one that leaves nothing t
   play(() => {
     busy = busy_day()
     office = busy.temple.office
-    expect save_rota(office, "03-31", "03-31") == 3
+    expect save_rota(office, "2027-03-31", "2027-03-31") == 3
     tab = office.open_tab("/needed")
     tab.click("Undo the rota")
     (away, flagged) = each((1, "1 prayer"), (2, "0 prayers"))
@@ -107,7 +107,7 @@ test "no other change stops an open confirmation, even one that leaves nothing t
 test "a page that's left open past dawn doesn't count the day that has passed"
     with scenarios, test_tabs {
   play(() => {
-    expect save_rota(busy_day().temple.office, "03-01", "04-01") == 6
+    expect save_rota(busy_day().temple.office, "2027-03-01", "2027-04-01") == 6
     wait(15h + 20m)
     tab = signed_in("admin").open_tab("/needed")
     wait(10m)

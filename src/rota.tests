@@ -27,7 +27,7 @@ test "a rota is shared evenly, and nothing is assigned until it's saved" with sc
   play(() => {
     busy = busy_day()
     (office, _) = (busy.temple.office, ask_for_rusi(busy))
-    rota = viewed(office, "03-01", "04-01")
+    rota = viewed(office, "2027-03-01", "2027-04-01")
     expect rota.lines() == [
       "1/3 Dinshaw dastur", "1/3 Jal kotwal", "1/3 Perin dastur", "2/3 Rusi kotwal",
       "31/3 Dinshaw dastur", "31/3 Jal kotwal", "31/3 Perin dastur", "1/4 Rusi kotwal",
@@ -42,7 +42,7 @@ test "a rota is shared evenly, and nothing is assigned until it's saved" with sc
       == ["1/3 Dinshaw dastur", "1/3 Perin dastur"]
     expect busy.mistry.send(Server.prayers.upcoming())[2..5].map(describe)
       == ["31/3 Dinshaw dastur", "31/3 Jal kotwal", "30/4 Dinshaw flagged"]
-    expect viewed(office, "03-01", "04-01").lines().is_empty()
+    expect viewed(office, "2027-03-01", "2027-04-01").lines().is_empty()
   })
 }
 
@@ -52,7 +52,7 @@ test "regular priests are placed first, over the whole range" with scenarios {
     (office, rusi) = (busy.temple.office, ask_for_rusi(busy))
     office.send(choosing(family_of(busy.temple, "mistry"), busy.kotwal))
     expect assigned(office).is_empty()
-    expect viewed(office, "03-01", "03-02").lines() == [
+    expect viewed(office, "2027-03-01", "2027-03-02").lines() == [
       "1/3 Dinshaw kotwal (kotwal given)",
       "1/3 Jal dastur (kotwal busy)",
       "1/3 Perin dastur",
@@ -61,7 +61,7 @@ test "regular priests are placed first, over the whole range" with scenarios {
 
     office.send(choosing(family_of(busy.temple, "mistry"), none, from: busy.kotwal))
     office.send(choosing(:request(rusi), busy.dastur))
-    expect viewed(office, "03-01", "03-02").lines() == [
+    expect viewed(office, "2027-03-01", "2027-03-02").lines() == [
       "1/3 Dinshaw kotwal",
       "1/3 Jal dastur",
       "1/3 Perin kotwal",
@@ -76,7 +76,7 @@ test "a rota says when a regular priest is away or off duty" with scenarios {
     (office, _) = (busy.temple.office, ask_for_rusi(busy))
     office.send(choosing(family_of(busy.temple, "wadia"), busy.kotwal))
     _ = office.send(Server.absences.add(busy.kotwal, date("2027-03-31"), none))
-    while_serving = viewed(office, "03-01", "04-01")
+    while_serving = viewed(office, "2027-03-01", "2027-04-01")
     expect while_serving.lines() == [
       "1/3 Dinshaw dastur", "1/3 Jal kotwal", "1/3 Perin kotwal (kotwal given)",
       "2/3 Rusi kotwal (kotwal given)", "31/3 Dinshaw dastur", "31/3 Jal flagged",
@@ -84,15 +84,15 @@ test "a rota says when a regular priest is away or off duty" with scenarios {
     ]
 
     office.send(Server.people.set_disabled(busy.kotwal, true))
-    expect viewed(office, "03-01", "04-01").loads() == ["dastur 0 to 6"]
-    expect viewed(office, "03-01", "04-01").lines() == [
+    expect viewed(office, "2027-03-01", "2027-04-01").loads() == ["dastur 0 to 6"]
+    expect viewed(office, "2027-03-01", "2027-04-01").lines() == [
       "1/3 Dinshaw dastur", "1/3 Jal flagged", "1/3 Perin dastur (kotwal off_duty)",
       "2/3 Rusi dastur (kotwal off_duty)", "31/3 Dinshaw dastur", "31/3 Jal flagged",
       "31/3 Perin dastur (kotwal off_duty)", "1/4 Rusi dastur (kotwal off_duty)",
     ]
 
     office.send(Server.people.set_disabled(busy.kotwal, false))
-    expect viewed(office, "03-01", "04-01") == while_serving
+    expect viewed(office, "2027-03-01", "2027-04-01") == while_serving
     expect office.send(while_serving.saving()) == Outcome { assigned: 7, left: 1 }
   })
 }
@@ -106,7 +106,7 @@ test "a rota moves nobody, and counts only what priests have in its range" with 
     busy.temple.assign(busy.jal, "2027-03-31", busy.kotwal)
     busy.temple.assign(rusi, "2027-04-01", busy.kotwal)
     office.send(choosing(:request(busy.dinshaw), busy.kotwal))
-    rota = viewed(office, "03-01", "03-02")
+    rota = viewed(office, "2027-03-01", "2027-03-02")
     expect rota.lines() == ["1/3 Jal kotwal", "2/3 Rusi kotwal"]
     expect rota.loads() == ["dastur 2 to 2", "kotwal 0 to 2"]
   })
@@ -116,12 +116,12 @@ test "a rota that has changed isn't saved, but new words don't stop one" with sc
   play(() => {
     busy = busy_day()
     (office, _) = (busy.temple.office, ask_for_rusi(busy))
-    stale = viewed(office, "03-01", "04-01")
+    stale = viewed(office, "2027-03-01", "2027-04-01")
     _ = signed_in("kotwal").send(Server.absences.add(none, date("2027-03-02"), none))
     expect office.send(stale.saving()) fails e and e.code == "changed_elsewhere"
     expect assigned(office).is_empty()
 
-    rota = viewed(office, "03-01", "04-01")
+    rota = viewed(office, "2027-03-01", "2027-04-01")
     expect rota.lines() == [
       "1/3 Dinshaw dastur", "1/3 Jal kotwal", "1/3 Perin dastur", "2/3 Rusi dastur",
       "31/3 Dinshaw kotwal", "31/3 Jal dastur", "31/3 Perin kotwal", "1/4 Rusi kotwal",
@@ -136,16 +136,20 @@ test "a rota that has changed isn't saved, but new words don't stop one" with sc
 test "a range begins today or later, and has from 1 to 62 days" with scenarios {
   play(() => {
     office = busy_day().temple.office
-    expect viewed(office, "03-01", "05-01").lines().size == 9
-    expect viewed(office, "03-31", "03-31").lines().size == 3
+    expect viewed(office, "2027-03-01", "2027-05-01").lines().size == 9
+    expect viewed(office, "2027-03-31", "2027-03-31").lines().size == 3
     (first, last, reason) = each(
-      ("03-01", "05-02", "A rota can have up to 62 days, and this one has 63."),
-      ("02-28", "03-05", "A rota can't begin before today, which is Monday 1 March 2027."),
-      ("03-05", "03-04", "A rota can't end before it begins."),
+      ("2027-03-01", "2027-05-02", "A rota can have up to 62 days, and this one has 63."),
+      (
+        "2027-02-28",
+        "2027-03-05",
+        "A rota can't begin before today, which is Monday 1 March 2027.",
+      ),
+      ("2027-03-05", "2027-03-04", "A rota can't end before it begins."),
     )
 
     expect office.send(previewing(first, last)) fails e and e.message == reason
-    made_up = Rota { first: date("2027-{first}"), last: date("2027-{last}"), assignments: [] }
+    made_up = Rota { first: date(first), last: date(last), assignments: [] }
     expect office.send(Server.rota.save(Seen.of(made_up))) fails e and e.message == reason
   })
 }
@@ -154,7 +158,7 @@ test "a rota isn't saved once its first day has passed" with scenarios {
   play(() => {
     busy = busy_day()
     _ = ask_for_rusi(busy)
-    rota = viewed(busy.temple.office, "03-01", "03-02")
+    rota = viewed(busy.temple.office, "2027-03-01", "2027-03-02")
     wait(16h)  // It's just after dawn.
     office = signed_in("admin")
     expect office.send(rota.saving()) fails e and e.message.contains("can't begin before today")
@@ -164,9 +168,9 @@ test "a rota isn't saved once its first day has passed" with scenarios {
 
 test "a family or a priest can't preview or save a rota" with scenarios {
   play(() => {
-    rota = viewed(busy_day().temple.office, "03-01", "03-02")
+    rota = viewed(busy_day().temple.office, "2027-03-01", "2027-03-02")
     outsider = signed_in(each("mistry", "kotwal"))
-    expect outsider.send(previewing("03-01", "03-02")) fails e and e.kind is :forbidden
+    expect outsider.send(previewing("2027-03-01", "2027-03-02")) fails e and e.kind is :forbidden
     expect outsider.send(rota.saving()) fails e and e.kind is :forbidden
   })
 }
@@ -176,7 +180,7 @@ type Change = ask_for_one_left_flagged | stop | move | assign_as_proposed | choo
 test "any change to a rota's prayers or priests stops it" with scenarios {
   play(() => {
     busy = busy_day()
-    (office, rota) = (busy.temple.office, viewed(busy.temple.office, "03-01", "03-02"))
+    (office, rota) = (busy.temple.office, viewed(busy.temple.office, "2027-03-01", "2027-03-02"))
     match each(Change.all) {
       :ask_for_one_left_flagged => { _ = ask(busy.mistry, busy.temple.details("Soli")) }
       :stop => stop_request(signed_in("wadia"), busy.perin)
@@ -194,7 +198,7 @@ test "any change to a rota's prayers or priests stops it" with scenarios {
 test "a rota is saved whole and once, even if the server crashes" with scenarios {
   play(() => {
     office = busy_day().temple.office
-    rota = viewed(office, "03-01", "04-01")
+    rota = viewed(office, "2027-03-01", "2027-04-01")
     same_call = office.with_header("idempotency-key", "march")
     _ = simulate(() => same_call.post_call(rota.saving()))
     expect same_call.send(rota.saving()) == Outcome { assigned: 6 }
@@ -205,7 +209,7 @@ test "a rota is saved whole and once, even if the server crashes" with scenarios
 test "of two saves and an assignment by hand at once, just one gives the prayer" with scenarios {
   play(() => {
     busy = busy_day()
-    (office, rota) = (busy.temple.office, viewed(busy.temple.office, "03-01", "03-02"))
+    (office, rota) = (busy.temple.office, viewed(busy.temple.office, "2027-03-01", "2027-03-02"))
     calls_at_once = [
       rota.saving(),
       rota.saving(),

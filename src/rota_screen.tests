@@ -9,8 +9,8 @@ import ./temple {
 }
 
 fn preview(tab: BrowserTab, first: Str, last: Str) {
-  tab.type("First date", "2027-{first}")
-  tab.type("Last date", "2027-{last}")
+  tab.type("First date", first)
+  tab.type("Last date", last)
   tab.click("Preview the rota")
 }
 
@@ -37,7 +37,7 @@ test "the office previews a rota from Needed, and saves it" with scenarios, test
     busy = four_requests()
     tab = busy.temple.office.open_tab("/needed")
     expect (tab.value("First date"), tab.value("Last date")) == ("2027-03-01", "2027-03-30")
-    preview(tab, "03-01", "04-01")
+    preview(tab, "2027-03-01", "2027-04-01")
     expect tab.texts(css(".loads tbody td")) == ["dastur", "0", "4", "kotwal", "0", "4"]
     expect assigned(busy.temple.office).is_empty()
 
@@ -46,7 +46,7 @@ test "the office previews a rota from Needed, and saves it" with scenarios, test
     expect becomes_true(10s, () => tab.is_visible("8 prayers assigned, and 0 left flagged."))
     expect tab.is_visible("Every prayer in the next 30 days has a priest.")
     expect tab.value("Last date") == "2027-03-30"
-    preview(tab, "03-01", "04-01")
+    preview(tab, "2027-03-01", "2027-04-01")
     expect tab.is_visible("No prayer in these dates needs a priest.")
     expect tab.texts(css(".loads tbody td")) == ["dastur", "4", "4", "kotwal", "4", "4"]
     expect not tab.is_visible("Save the rota")
@@ -71,7 +71,7 @@ test "the preview marks regular priests, says why one is missed, and picks out t
     office.send(choosing(family_of(busy.temple, "wadia"), busy.kotwal))
     office.send(choosing(family_of(busy.temple, "mistry"), busy.dastur))
     _ = office.send(Server.absences.add(busy.kotwal, date("2027-03-31"), none))
-    tab = open_preview(busy, "03-02", "03-31")
+    tab = open_preview(busy, "2027-03-02", "2027-03-31")
     expect lines_in(tab) == [
       "Baj for Rusi|Tue 2 Mar|Havan|wadia|kotwal|Regular",
       "Baj for Dinshaw|Wed 31 Mar|Havan|mistry|dastur|Regular",
@@ -86,20 +86,20 @@ test "the preview marks regular priests, says why one is missed, and picks out t
     expect tab.is_visible("3 prayers assigned, and 1 left flagged.")
 
     office.send(Server.people.set_disabled(busy.kotwal, true))
-    preview(tab, "03-02", "03-02")
+    preview(tab, "2027-03-02", "2027-03-02")
     expect lines_in(tab) == ["Baj for Rusi|Tue 2 Mar|Havan|wadia|dastur|kotwal is off duty"]
   })
 }
 
 test "a range that's refused gets its reason, and can be mended" with scenarios, test_tabs {
   play(() => {
-    tab = open_preview(four_requests(), "03-01", "05-02")
+    tab = open_preview(four_requests(), "2027-03-01", "2027-05-02")
     expect tab.is_visible("A rota can have up to 62 days, and this one has 63.")
     expect not tab.is_visible("Save the rota")
-    preview(tab, "03-05", "03-04")
+    preview(tab, "2027-03-05", "2027-03-04")
     expect tab.is_visible("A rota can't end before it begins.")
-    preview(tab, "03-01", "05-01")
-    preview(tab, "03-01", "03-02")
+    preview(tab, "2027-03-01", "2027-05-01")
+    preview(tab, "2027-03-01", "2027-03-02")
     tab.click("Save the rota")
     expect tab.is_visible("4 prayers assigned, and 0 left flagged.")
   })
@@ -111,7 +111,7 @@ test "a preview that has changed isn't saved, whether or not the page has heard"
     with scenarios, test_tabs {
   play(() => {
     (busy, kotwal) = (four_requests(), signed_in("kotwal"))
-    tab = open_preview(busy, "03-01", "04-01")
+    tab = open_preview(busy, "2027-03-01", "2027-04-01")
     has_heard = each(true, false)
     if not has_heard {
       tab.set_network(:late_request(2s))
@@ -136,7 +136,7 @@ test "a preview that has changed isn't saved, whether or not the page has heard"
 test "a change that has been undone doesn't stop a rota" with scenarios, test_tabs {
   play(() => {
     (busy, kotwal, on) = (four_requests(), signed_in("kotwal"), date("2027-03-02"))
-    tab = open_preview(busy, "03-01", "04-01")
+    tab = open_preview(busy, "2027-03-01", "2027-04-01")
     _ = kotwal.send(Server.absences.add(none, on, none))
     wait(20s)
     kotwal.send(Server.absences.remove(none, Absence { first: on, last: on }))
@@ -151,7 +151,7 @@ test "a preview that's left open past dawn is refused, with the reason" with sce
     busy = four_requests()
     wait(15h + 20m)
     tab = signed_in("admin").open_tab("/needed")
-    preview(tab, "03-01", "03-02")
+    preview(tab, "2027-03-01", "2027-03-02")
     wait(10m)
     tab.click("Save the rota")
     expect tab.screen().contains("A rota can't begin before today, which is Tuesday 2 March 2027.")

@@ -1,6 +1,7 @@
 // Every helper that the scenes of several files share. `play` alone is in main.tests, since it
 // needs `main`. A scene begins on Monday 1 March 2027, in the afternoon in Mumbai. That's Roj
-// Fravardin of Mah Meher by the Shahenshahi calendar, and of Mah Avan by the Kadmi.
+// Fravardin of Mah Meher by the Shahenshahi calendar, and of Mah Avan by the Kadmi. Every helper
+// takes a date as "2027-03-01".
 //
 // A helper whose name ends in "ing" returns a call, as `Server.FILE.NAME(…)` does. A client's
 // `send` sends that and returns the result, or fails as it would on the page. `post_call` returns
@@ -211,12 +212,12 @@ pub fn family_of(temple: Temple, name: Str) -> Holder { :family(id_of(temple.off
 pub data Viewed { first: Date, last: Date, preview: Preview }
 
 pub fn previewing(first: Str, last: Str) -> ExportCall<Preview> {
-  Server.rota.preview(date("2027-{first}"), date("2027-{last}"))
+  Server.rota.preview(date(first), date(last))
 }
 
 pub fn viewed(office: TestClient, first: Str, last: Str) -> Viewed {
   preview = office.send(previewing(first, last))
-  Viewed { first: date("2027-{first}"), last: date("2027-{last}"), preview }
+  Viewed { first: date(first), last: date(last), preview }
 }
 
 pub fn Viewed.saving(self) -> ExportCall<Outcome> {

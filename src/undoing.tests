@@ -31,13 +31,13 @@ test "a day that's shared out, or a rota that assigns nothing, isn't the last ro
     (office, _) = (busy.temple.office, ask_for_rusi(busy))
     _ = invited("sethna", :administrator)
     expect offer_to(office) == "nothing"
-    expect save_rota(office, "03-31", "04-01") == 4
+    expect save_rota(office, "2027-03-31", "2027-04-01") == 4
     expect office.send(Server.assignments.fill_day(date("2027-03-02"))) == Outcome { assigned: 1 }
     for id in [busy.dastur, busy.kotwal] {
       _ = office.send(Server.absences.add(id, date("2027-04-30"), none))
     }
 
-    expect save_rota(office, "04-30", "04-30") == 0
+    expect save_rota(office, "2027-04-30", "2027-04-30") == 0
     kill()
     start([])
     wait(day)
@@ -52,8 +52,8 @@ test "a rota that would flag nothing isn't offered, and nor is an earlier one" w
   play(() => {
     busy = busy_day()
     (office, rusi) = (busy.temple.office, ask_for_rusi(busy))
-    if each(false, true) { expect save_rota(office, "03-31", "04-01") == 4 }
-    expect save_rota(office, "03-02", "03-02") == 1
+    if each(false, true) { expect save_rota(office, "2027-03-31", "2027-04-01") == 4 }
+    expect save_rota(office, "2027-03-02", "2027-03-02") == 1
     expect offer_to(office) == "2/3 to 2/3, saved on 1/3, flags 1"
     busy.temple.assign(rusi, "2027-03-02", busy.kotwal, from: busy.dastur)
     expect offer_to(office) == "nothing"
@@ -65,7 +65,7 @@ test "a rota that's saved before dawn has the diary's day, and is offered until 
   play(() => {
     _ = ask_for_rusi(busy_day())
     wait(15h)  // It's half past five on 2 March in Mumbai.
-    expect save_rota(signed_in("admin"), "03-01", "03-02") == 4
+    expect save_rota(signed_in("admin"), "2027-03-01", "2027-03-02") == 4
     expect offer_to(signed_in("admin")) == "1/3 to 2/3, saved on 1/3, flags 4"
     wait(1h)
     expect offer_to(signed_in("admin")) == "1/3 to 2/3, saved on 1/3, flags 1"
@@ -78,13 +78,13 @@ test "undoing a rota flags its prayers, and the range can then be staffed afresh
   play(() => {
     busy = busy_day()
     (office, _) = (busy.temple.office, ask_for_rusi(busy))
-    before = viewed(office, "03-01", "04-01")
+    before = viewed(office, "2027-03-01", "2027-04-01")
     families = [copy busy.mistry, signed_in("wadia")]
     their_lists = families.map(it => it.send(Server.prayers.upcoming()))
     expect office.send(before.saving()).assigned == 8
     first_undoing = undoing(office)
     expect office.send(first_undoing) == 8
-    expect viewed(office, "03-01", "04-01") == before
+    expect viewed(office, "2027-03-01", "2027-04-01") == before
     expect families.map(it => it.send(Server.prayers.upcoming())) == their_lists
     for name in ["dastur", "kotwal"] {
       list = signed_in(name).send(Server.duties.list(none, none))
@@ -95,7 +95,7 @@ test "undoing a rota flags its prayers, and the range can then be staffed afresh
     expect office.send(first_undoing) fails e and e.message.contains("already been undone")
 
     office.send(choosing(family_of(busy.temple, "mistry"), busy.kotwal))
-    expect save_rota(office, "03-01", "04-01") == 8
+    expect save_rota(office, "2027-03-01", "2027-04-01") == 8
     expect assigned(office).filter(it => it.contains("Dinshaw"))
       == ["1/3 Dinshaw kotwal", "31/3 Dinshaw kotwal"]
     expect office.send(first_undoing) fails e and e.message.contains("another rota")
@@ -109,7 +109,7 @@ test "what was assigned by hand stays, whether before the rota or after it" with
     busy = busy_day()
     (office, _) = (busy.temple.office, ask_for_rusi(busy))
     busy.temple.assign(busy.dinshaw, "2027-03-01", busy.kotwal)
-    expect save_rota(office, "03-01", "03-02") == 3
+    expect save_rota(office, "2027-03-01", "2027-03-02") == 3
     busy.temple.assign(busy.dinshaw, "2027-03-31", busy.dastur)
     expect office.send(undoing(office)) == 3
     expect assigned(office) == ["1/3 Dinshaw kotwal", "31/3 Dinshaw dastur"]
@@ -146,7 +146,7 @@ test "an assignment that has been changed stays, even if its priest was put back
   play(() => {
     busy = busy_day()
     (office, rusi) = (busy.temple.office, ask_for_rusi(busy))
-    expect save_rota(office, "03-01", "04-01") == 8
+    expect save_rota(office, "2027-03-01", "2027-04-01") == 8
     confirming = undoing(office)
     (how, flagged) = each(
       (Removal.by_hand, 6),
@@ -168,7 +168,7 @@ test "days away, a stopped request and new words neither stop an undoing nor are
   play(() => {
     busy = busy_day()
     (office, rusi, kotwal) = (busy.temple.office, ask_for_rusi(busy), signed_in("kotwal"))
-    expect save_rota(office, "03-01", "04-01") == 8
+    expect save_rota(office, "2027-03-01", "2027-04-01") == 8
     confirming = undoing(office)
     _ = kotwal.send(Server.absences.add(none, date("2027-03-31"), none))
     stop_request(signed_in("wadia"), rusi)
@@ -195,7 +195,7 @@ test "a ceremony that's ticked off, or whose day has passed, keeps the rota's pr
   play(() => {
     busy = busy_day()
     rusi = ask_for_rusi(busy)
-    expect save_rota(busy.temple.office, "03-01", "04-01") == 8
+    expect save_rota(busy.temple.office, "2027-03-01", "2027-04-01") == 8
     wait(day)
     (office, is_taken_back) = (signed_in("admin"), each(false, true))
     office.send(ticking(rusi, "2027-03-02"))
@@ -214,10 +214,10 @@ test "a ceremony that's ticked off, or whose day has passed, keeps the rota's pr
 test "a rota that assigns nothing, or is refused, doesn't stop an undoing" with scenarios {
   play(() => {
     office = busy_day().temple.office
-    rota = viewed(office, "03-01", "03-02")
+    rota = viewed(office, "2027-03-01", "2027-03-02")
     expect office.send(rota.saving()).assigned == 3
     confirming = undoing(office)
-    expect save_rota(office, "03-01", "03-02") == 0
+    expect save_rota(office, "2027-03-01", "2027-03-02") == 0
     expect office.send(rota.saving()) fails e and e.code == "changed_elsewhere"
     expect office.send(confirming) == 3
   })
@@ -227,7 +227,7 @@ test "a family or a priest can't see the last rota, or undo it" with scenarios {
   play(() => {
     busy = busy_day()
     (office, _) = (busy.temple.office, ask_for_rusi(busy))
-    expect save_rota(office, "03-02", "03-02") == 1
+    expect save_rota(office, "2027-03-02", "2027-03-02") == 1
     outsider = signed_in(each("wadia", "dastur"))
     expect outsider.send(Server.rota.undoable()) fails e and e.kind is :forbidden
     expect outsider.send(undoing(office)) fails e and e.kind is :forbidden
@@ -238,7 +238,7 @@ test "a family or a priest can't see the last rota, or undo it" with scenarios {
 test "a rota is undone whole and once, even if the server crashes" with scenarios {
   play(() => {
     office = busy_day().temple.office
-    expect save_rota(office, "03-01", "04-01") == 6
+    expect save_rota(office, "2027-03-01", "2027-04-01") == 6
     (same_call, confirming) = (office.with_header("idempotency-key", "undo"), undoing(office))
     _ = simulate(() => same_call.post_call(confirming))
     expect same_call.send(confirming) == 6
@@ -250,11 +250,11 @@ test "of two undoings and a new rota at once, at most one undoes, and never the 
     with scenarios {
   play(() => {
     office = busy_day().temple.office
-    expect save_rota(office, "03-01", "03-02") == 3
+    expect save_rota(office, "2027-03-01", "2027-03-02") == 3
     calls_at_once = [
       office.new_call(undoing(office)),
       office.new_call(undoing(office)),
-      office.new_call(viewed(office, "03-31", "03-31").saving()),
+      office.new_call(viewed(office, "2027-03-31", "2027-03-31").saving()),
     ]
     simulate(only: [], () => {
       is_kept = tasks.map_index(3, i => calls_at_once[i].send().status() == 200)
