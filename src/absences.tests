@@ -114,3 +114,20 @@ test "days away have to make sense, and be one's own" with scenarios {
       and e.kind is :forbidden
   })
 }
+
+test "a priest can have 100 absences to come, whoever enters them" with scenarios {
+  play(() => {
+    (busy, kotwal, days) =
+      (busy_day(), signed_in("kotwal"), dates.days_from(date("2027-03-02"), 101))
+    for on in days[..100] { _ = kotwal.send(Server.absences.add(none, on, none)) }
+    one_more = Server.absences.add(busy.kotwal, days[100], none)
+    for client in [copy kotwal, copy busy.temple.office] {
+      expect client.send(one_more) fails e
+        and e.message == "Only 100 absences can be entered at a time."
+    }
+
+    kotwal.send(Server.absences.remove(none, Absence { first: days[0], last: days[0] }))
+    _ = kotwal.send(one_more)
+    expect kotwal.send(Server.absences.list(none)).map(it => it.first) == days[1..]
+  })
+}

@@ -5,9 +5,10 @@ import ./absences
 import ./duties
 import ./main { play }
 import ./people
+import ./prayers
 import ./roles { Role }
 import ./state { Availability }
-import ./temple { ask, busy_day, signed_in, ticking }
+import ./temple { ask, busy_day, id_of, signed_in, ticking }
 
 test "the month counts each date's prayers, and those without a priest" with scenarios, test_tabs {
   play(() => {
@@ -49,6 +50,33 @@ test "an administrator is offered only free priests, and the family sees the cho
     tab.click("Change dastur for Baj for Dinshaw on Mon 1 Mar")
     tab.click("Take dastur off")
     expect tab.texts(css(".assign")) == ["Assign a priest", "kotwal", "Assign a priest"]
+  })
+}
+
+test "priests are offered by whether they're free, then by their day's load, and then by name"
+    with scenarios, test_tabs {
+  play(() => {
+    busy = busy_day()
+    office = busy.temple.office
+    for name in ["Antia", "bharucha", "Zaiwalla"] {
+      office.send(Server.people.invite(name, "{name.lower_ascii()}@example.com", :priest))
+    }
+
+    _ = office.send(Server.absences.add(id_of(office, "antia"), date("2027-03-01"), none))
+    busy.temple.assign(busy.dinshaw, "2027-03-01", busy.kotwal)
+    busy.temple.assign(busy.perin, "2027-03-01", busy.dastur)
+    tab = office.open_tab("/diary")
+    tab.click("Assign a priest to Baj for Jal on Mon 1 Mar")
+    expect tab.texts(css(".candidates li > div")) == [
+      "Zaiwalla 0 ceremonies that day", "bharucha 0 ceremonies that day",
+      "dastur 1 ceremony that day", "kotwal 1 ceremony that day", "Antia 0 ceremonies that day",
+    ]
+    expect tab.texts(css(".candidates :is(button, .badge)"))
+      == ["Assign", "Assign", "Assign", "Busy in this period", "Away"]
+
+    name = each("Zaiwalla", "bharucha", "dastur")
+    tab.click("Assign {name}")
+    expect tab.texts(css(".assign")) == ["kotwal", name, "dastur"]
   })
 }
 
@@ -109,6 +137,21 @@ test "a priest can have a prayer for a year, apart from where he's busy or it's 
   })
 }
 
+test "assigning for a year reaches the same day next year, and a family's list stops short of it"
+    with scenarios, test_tabs {
+  play(() => {
+    busy = busy_day()
+    tab = busy.temple.office.open_tab("/diary")
+    give_dinshaws_for_a_year(tab, "kotwal")
+    expect tab.is_visible("13 prayers assigned.")
+    last = signed_in("kotwal").send(Server.duties.list(none, date("2028-02-29")))
+    expect last.prayers.map(it => it.in_memory_of) == ["Dinshaw"] and last.next is none
+
+    theirs = busy.mistry.send(Server.prayers.upcoming())
+    expect theirs.size == 24 and theirs.last()?.date == date("2028-01-30")
+  })
+}
+
 // `tab` is at the diary for 1 March.
 fn give_dinshaws_for_a_year(tab: BrowserTab, priest: Str) {
   tab.click("Assign a priest to Baj for Dinshaw on Mon 1 Mar")
@@ -154,6 +197,18 @@ test "the office sees what still needs a priest, soonest first, and clears it"
     tab.click("Assign kotwal")
     expect tab.texts(css("td .prayer-title"))
       == ["Baj for Dinshaw", "Baj for Seventh day", "Baj for Eighth day", "Baj for Thirtieth day"]
+  })
+}
+
+test "Needed and its rota end on the thirtieth day" with scenarios, test_tabs {
+  play(() => {
+    _ = busy_day()
+    (days_later, listed, last) =
+      each((0, "Mon 1 Mar", "2027-03-30"), (1, "Wed 31 Mar", "2027-03-31"))
+    wait(days_later * day)
+    tab = signed_in("admin").open_tab("/needed")
+    expect tab.texts(css(`td a[href^="/diary"]`)) == [listed, listed, listed]
+    expect tab.value("Last date") == last
   })
 }
 

@@ -102,6 +102,19 @@ test "a monthly day that lands on a Gatha day is emptied, and a yearly one becom
   })
 }
 
+test "a monthly day that was emptied comes back with its calendar" with scenarios, test_tabs {
+  play(() => {
+    tab = open_form(open_temple(), joined("mistry"), each(Form.all))
+    tab.type("Date of passing", "2026-07-13")
+    tab.click("Pray on it monthly")
+    tab.click("Kadmi")
+    expect tab.value("Roj (day)") == ""
+    tab.click("Shahenshahi")
+    expect previewed(tab)
+      == ["Every month on Roj Ardibehesht, by the Shahenshahi calendar.", "Monday 15 March 2027"]
+  })
+}
+
 // ## Any order of entries
 
 const calendar_names = ["Shahenshahi", "Kadmi"]

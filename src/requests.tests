@@ -136,6 +136,26 @@ test "a blank name is explained, and a lost reply doesn't ask twice" with scenar
   })
 }
 
+test "the limits on a name and a note count characters, and not bytes" with scenarios, test_tabs {
+  play(() => {
+    (_, mistry) = (open_temple(), joined("mistry"))
+    (name, note, tab) = ("ક".repeat(120), "ક".repeat(500), mistry.open_tab("/ask"))
+    for (typed_name, typed_note, said) in [
+      ("{name}ક", "{note}", "Enter a name of up to 120 characters."),
+      ("{name}", "{note}ક", "Keep the note to 500 characters."),
+      ("{name}", "{note}", "The prayer is in the temple's diary."),
+    ] {
+      fill_in(tab, typed_name)
+      tab.type("Note for the priest", typed_note)
+      tab.click("Add to the diary")
+      expect tab.is_visible(said)
+    }
+
+    saved = mistry.send(Server.request_pages.mine()).map(it => it.standing.details)
+    expect saved.map(it => (it.in_memory_of, it.note)) == [(name, note)]
+  })
+}
+
 test "a corrected name keeps its priest, and a new day needs one afresh" with scenarios, test_tabs {
   play(() => {
     (temple, mistry, (_, kotwal)) = (open_temple(), joined("mistry"), invited("kotwal", :priest))

@@ -5,7 +5,8 @@ import ./absences { Absence }
 import ./main { play }
 import ./people
 import ./temple {
-  BusyDay, add_note_to_jal, ask_for_rusi, assigned, busy_day, choosing, family_of, signed_in,
+  BusyDay, add_note_to_jal, ask_for_rusi, assigned, assigning, busy_day, choosing, family_of,
+  previewing, signed_in, ticking,
 }
 
 fn preview(tab: BrowserTab, first: Str, last: Str) {
@@ -88,6 +89,34 @@ test "the preview marks regular priests, says why one is missed, and picks out t
     office.send(Server.people.set_disabled(busy.kotwal, true))
     preview(tab, "2027-03-02", "2027-03-02")
     expect lines_in(tab) == ["Baj for Rusi|Tue 2 Mar|Havan|wadia|dastur|kotwal is off duty"]
+  })
+}
+
+test "a preview and a refusal both give the first of off duty, away and busy that applies"
+    with scenarios, test_tabs {
+  play(() => {
+    busy = busy_day()
+    office = busy.temple.office
+    office.send(choosing(family_of(busy.temple, "mistry"), busy.kotwal))
+    busy.temple.assign(busy.dinshaw, "2027-03-01", busy.kotwal)
+    signed_in("kotwal").send(ticking(busy.dinshaw, "2027-03-01"))
+    (verdict, shown, refusal) = each(
+      ("busy", "kotwal is busy", "kotwal already has a ceremony in Havan on Mon 1 Mar."),
+      ("away", "kotwal is away", "kotwal is away on Mon 1 Mar."),
+      ("off_duty", "kotwal is off duty", "That person isn't a serving priest."),
+    )
+    if verdict != "busy" {
+      _ = office.send(Server.absences.add(busy.kotwal, date("2027-03-01"), none))
+    }
+
+    if verdict == "off_duty" { office.send(Server.people.set_disabled(busy.kotwal, true)) }
+
+    tab = open_preview(busy, "2027-03-01", "2027-03-01")
+    expect lines_in(tab)[0] == "Baj for Jal|Mon 1 Mar|Havan|mistry|dastur|{shown}"
+    expect office.post_call(previewing("2027-03-01", "2027-03-01"))
+      .contains("\"verdict\":\"{verdict}\"")
+    expect office.send(assigning(busy.jal, "2027-03-01", busy.kotwal)) fails e
+      and e.message == refusal
   })
 }
 

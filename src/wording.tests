@@ -3,13 +3,14 @@ import tasks
 import test_tabs { BrowserTab, css }
 import server/scenarios { TestClient, day, kill, start, wait }
 import ../share/dates { date }
+import ../share/temple_year { MonthDay }
 import ./duties
 import ./main { play }
 import ./prayers
 import ./request_pages
 import ./requests { Details }
 import ./temple {
-  Temple, ask, changing, invited, joined, open_temple, signed_in, standing, ticking,
+  Temple, ask, busy_day, changing, invited, joined, open_temple, signed_in, standing, ticking,
 }
 
 data Scene { temple: Temple, mistry: TestClient, kotwal: TestClient, id: Text }
@@ -74,6 +75,36 @@ test "a ceremony that was prayed keeps its words on every screen" with scenarios
       cells = office.texts(css("tbody td"))
       expect cells[0] == "Afringan for Jal" and cells[5] == "Wed 31 Mar 2027"
     }
+  })
+}
+
+test "a yearly prayer that's given another ceremony once it's prayed next has that in a year"
+    with scenarios, test_tabs {
+  play(() => {
+    busy = busy_day()
+    was = busy.temple.details(
+      "Soli",
+      :yearly(MonthDay { mah: :meher, roj: :fravardin }),
+      :rapithwin,
+    )
+    soli = ask(busy.mistry, was)
+    busy.temple.assign(soli, "2027-03-01", busy.kotwal)
+    busy.temple.office.send(ticking(soli, "2027-03-01"))
+    _ = busy.mistry.send(changing(soli, was, Details { ..was, ceremony: :afringan }))
+
+    family = busy.mistry.open_tab("/prayers")
+    family.click("Show all 25 in the coming year")
+    expect family.texts(css(".requests a"))[2] == "Afringan for Soli"
+    expect family.texts(css(".upcoming a")).filter(it => it.contains("Soli")) == ["Baj for Soli"]
+    expect family.texts(css(".upcoming li:has([href$='{soli}']) time")) == ["Mon 1 Mar 2027"]
+
+    family.visit("/requests/{soli}")
+    expect family.texts(css("h1")) == ["Afringan for Soli"]
+    expect family.texts(css(".prayer-title"))
+      == ["Baj for Soli"] + List.filled(4, Text("Afringan for Soli"))
+
+    cells = busy.temple.office.open_tab("/requests").texts(css("tbody tr:last-child td"))
+    expect cells[0] == "Afringan for Soli" and cells[5] == "Tue 29 Feb 2028"
   })
 }
 
