@@ -7,7 +7,7 @@ limits src/main.stet
   may read $BACKUP_SENT
   // `including` lets an operator link a subfolder to another disk, which they name in MORE_DATA.
   may edit ($DATA or data) including $MORE_DATA
-  // That would let a route off three of the proofs in src/rules.stet.
+  // That would let a route off three of the proofs in src/rules/.
   nobody may use server/saved_state.Tx.skip_proof
   // Each would make an account without the office's mailed invitation.
   nobody may use server/backend.sign_up, server/backend.sign_up_with_code

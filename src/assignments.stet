@@ -70,6 +70,7 @@ export mutation assign(
   for day in dates.days_from(date, if for_a_year { 366 } else { 1 }) {
     invariant db.new_bookings_are_alone(old db)
     invariant db.new_bookings_can_be_prayed(old db)
+    invariant only_assigns_by_hand(old db, db, dates.today(now))
 
     if needs_priest(db, filed, day) {
       outcome.record(db.book_if_free(filed.id, day, geh, priest_id))
@@ -124,5 +125,19 @@ fn check_is_open(db: State, seen: Seen<Assignment>, today: Date) {
 fn check_is_to_come(date: Date, today: Date) {
   if date < today {
     fail calls.invalid("That day has passed, so its priests can't be changed.")
+  }
+}
+
+// ## For the proofs
+
+// Only ceremonies that are yet to be prayed have changed, and none is now ticked off or a rota's.
+spec fn only_assigns_by_hand(before: State, after: State, today: Date) -> Bool {
+  every key: (Date, Text) {
+    (was, now) = (before.bookings.row(key), after.bookings.row(key))
+    identical(now, was)
+      or (key.0 >= today
+        and was?.is_prayed != true
+        and now?.is_prayed != true
+        and now?.rota is none)
   }
 }

@@ -213,7 +213,8 @@ spec fn is_new_from_rota(before: State, after: State, key: (Date, Text), today: 
 }
 
 // Nothing calls this. The result is whether a rota that assigned anything was offered and undone.
-// What it requires is true of a new diary, and rules.stet proves that every change keeps it so.
+// What it requires is true of a new diary, and rules/rotas.stet proves that every change keeps it
+// so.
 pub fn saving_and_undoing_changes_nothing(
   edit db: State,
   staff: Staff,

@@ -1,11 +1,12 @@
 // What the server saves. Rows are held in memory, and each change is synced to a log on disk before
-// the reply is sent. rules.stet has the rules that every change has to follow.
+// the reply is sent. rules.stet lists the rules that every change has to follow.
 part rules
+part rules/bookings, rules/calendars, rules/people, rules/regulars, rules/requests, rules/rotas
 
 import time { Date }
 import server/members
 import server/private_rows { Private }
-import server/saved_state
+import server/saved_state { Checks, Tx }
 import server/store
 import ../share/dates { DiaryDate }
 import ../share/recurrence { Recurrence }
