@@ -2,13 +2,14 @@
 import calls { Seen }
 import time { Date }
 import server/backend { Now, Staff, User }
+import ../share/availability { Availability }
 import ../share/dates { DiaryDate }
 import ../share/temple_names { Geh }
 import ./access { Filed }
 import ./account
 import ./prayers { Named, Prayer }
 import ./sharing_out
-import ./state { Availability, State }
+import ./state { State }
 
 pub data Candidate { priest: Named, availability: Availability, ceremonies: Int }
 
@@ -81,13 +82,13 @@ export mutation assign(
 }
 
 fn check_is_free(db: State, priest_id: Str, date: Date, geh: Geh) {
-  if not db.is_serving(priest_id) { fail calls.invalid("That person isn't a serving priest.") }
   name = account.name_of(db, priest_id)
   match db.availability(priest_id, date, geh) {
     :free => {}
-    :away => fail calls.invalid("{name} is away on {dates.short(date)}.")
     :busy =>
       fail calls.invalid("{name} already has a ceremony in {geh.label} on {dates.short(date)}.")
+    :away => fail calls.invalid("{name} is away on {dates.short(date)}.")
+    :off_duty => fail calls.invalid("That person isn't a serving priest.")
   }
 }
 

@@ -1,5 +1,6 @@
 import test_tabs { BrowserTab, css }
 import server/scenarios { becomes_true, day, wait }
+import ../share/availability { Availability }
 import ../share/dates { date }
 import ./absences
 import ./duties
@@ -7,7 +8,6 @@ import ./main { play }
 import ./people
 import ./prayers
 import ./roles { Role }
-import ./state { Availability }
 import ./temple { ask, busy_day, id_of, signed_in, ticking }
 
 test "the month counts each date's prayers, and those without a priest" with scenarios, test_tabs {
@@ -262,7 +262,8 @@ test "whoever is away or busy, the office is told truly how many are left, and w
     (office, soli) = (copy busy.temple.office, ask(busy.mistry, busy.temple.details("Soli")))
 
     // These are Kotwal's and Dastur's in Havan on 31 March, and the other way round on 30 April.
-    states = [each(Availability.all), each(Availability.all)]
+    while_serving = [Availability.free, :busy, :away]
+    states = [each(while_serving), each(while_serving)]
     for i, (priest, other_prayer) in [(busy.kotwal, busy.jal), (busy.dastur, soli)] {
       for (on, state) in [("2027-03-31", states[i]), ("2027-04-30", states[1 - i])] {
         if state is :away { _ = office.send(Server.absences.add(priest, date(on), none)) }

@@ -506,7 +506,7 @@ fn compare_preview(real: Real, plain: PlainDiary, viewed: Viewed) {
   needed = after.share_out(first, last)
   expect real.lines(lines.map(it => it.prayer))
     == needed.map(((day, request)) => line_of(after, request, day))
-  expect lines.map(line => line.regular.map(it => Text(it.verdict.name)))
+  expect lines.map(line => line.regular.map(it => "{it.verdict}"))
     == needed.map(((day, request)) => after.verdict(request, day))
   expect viewed.preview.loads.map(it => (it.priest.id, it.before, it.after))
     == [0, 1].filter(it => plain.is_serving[it]).map(it => {

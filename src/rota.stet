@@ -3,6 +3,7 @@
 import calls { Seen }
 import time { Date }
 import server/backend { Now, Staff }
+import ../share/availability { Verdict }
 import ../share/dates { DiaryDate }
 import ./assignments { Assignment, Outcome }
 import ./prayers { Named, Prayer }
@@ -13,9 +14,6 @@ const max_days = 62
 
 // A serving priest's ceremonies in the range, without the rota and with it.
 pub data Load { priest: Named, before: Int, after: Int }
-
-// Whether a prayer gets its regular priest, or else the first reason that it doesn't.
-pub type Verdict = given | off_duty | away | busy
 
 pub data Wanted { priest: Named, verdict: Verdict }
 
@@ -43,19 +41,20 @@ export query preview(
       before: before.in_range(priest.id),
       after: after.in_range(priest.id),
     }),
-    lines: shared.map(prayer => Line { prayer, regular: wanted_for(db, prayer) }),
+    lines: shared.map(prayer => Line { prayer, regular: wanted_for(draft, prayer) }),
   }
 }
 
-fn wanted_for(db: State, prayer: Prayer) -> Wanted? {
-  id = try db.regular_priest_of(prayer.request_id)
-  Wanted { priest: prayers.named(db, id), verdict: verdict_on(db, id, prayer) }
-}
+// `draft` has the rota in it, since he may be busy with another of its prayers.
+fn wanted_for(draft: State, prayer: Prayer) -> Wanted? {
+  id = try draft.regular_priest_of(prayer.request_id)
+  verdict: Verdict = if prayer.priest?.id == id {
+    :given
+  } else {
+    :missed(draft.availability(id, prayer.date, prayer.geh))
+  }
 
-fn verdict_on(db: State, regular_id: Str, prayer: Prayer) -> Verdict {
-  if prayer.priest?.id == regular_id { return :given }
-  if not db.is_serving(regular_id) { return :off_duty }
-  if db.is_present(regular_id, prayer.date) { :busy } else { :away }
+  Wanted { priest: prayers.named(draft, id), verdict }
 }
 
 // All that has to be as it was previewed: each line's prayer and its proposed priest, in order.

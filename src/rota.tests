@@ -14,7 +14,7 @@ import ./temple {
 
 fn Viewed.lines(self) -> List<Text> {
   @preview.lines.map(line => {
-    regular = line.regular.map(it => " ({it.priest.name} {it.verdict.name})") else ""
+    regular = line.regular.map(it => " ({it.priest.name} {it.verdict})") else ""
     "{describe(line.prayer)}{regular}"
   })
 }

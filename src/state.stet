@@ -8,6 +8,7 @@ import server/members
 import server/private_rows { Private }
 import server/saved_state { Checks, Tx }
 import server/store
+import ../share/availability { Availability }
 import ../share/dates { DiaryDate }
 import ../share/recurrence { Recurrence }
 import ../share/temple_names { Ceremony, Geh }
@@ -256,10 +257,11 @@ pub fn State.is_present(self, priest_id: Str, date: Date) -> Bool {
     and not priest.absences.any(it => it.covers(date))
 }
 
-pub type Availability = free | busy | away
-
 pub fn State.availability(self, priest_id: Str, date: Date, geh: Geh) -> Availability {
-  if not @is_present(priest_id, date) { return :away }
+  if not @is_present(priest_id, date) {
+    return if @is_serving(priest_id) { :away } else { :off_duty }
+  }
+
   if @is_busy(priest_id, date, geh) { :busy } else { :free }
 }
 

@@ -140,6 +140,7 @@ view CandidateRow(candidate: Candidate, has_it: Bool, on.choose) {
       :busy if has_it => <span class="badge success">"Has this prayer"</span>
       :busy => <span class="badge">"Busy in this period"</span>
       :away => <span class="badge warning">"Away"</span>
+      :off_duty => {}  // The server lists only serving priests.
     }
   </li>
 }

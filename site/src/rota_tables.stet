@@ -38,9 +38,7 @@ fn LineRow.new(line: Line) -> LineRow {
 fn describe(regular: Wanted) -> Text {
   match regular.verdict {
     :given => "Regular"
-    :off_duty => "{regular.priest.name} is off duty"
-    :away => "{regular.priest.name} is away"
-    :busy => "{regular.priest.name} is busy"
+    :missed(reason) => "{regular.priest.name} is {reason.label}"
   }
 }
 
