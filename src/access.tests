@@ -3,7 +3,8 @@ import server/access_test { Customer }
 import server/scenarios { TestClient, anonymous }
 import server/two_worlds
 import ../share/dates { date }
-import ./assignments { Assignment }
+import ../share/prayer { Assignment }
+import ./assignments
 import ./corrections
 import ./duties
 import ./main { play }

@@ -4,10 +4,10 @@ import time { Date }
 import server/backend { Now, Staff, User }
 import ../share/availability { Availability }
 import ../share/dates { DiaryDate }
+import ../share/prayer { Assignment, Named, Prayer }
 import ../share/temple_names { Geh }
 import ./access { Filed }
 import ./account
-import ./prayers { Named, Prayer }
 import ./sharing_out
 import ./state { State }
 
@@ -30,9 +30,6 @@ fn best_first(db: State, date: Date, geh: Geh) -> List<Candidate> {
   all.sort_by(it => (Int(it.availability), it.ceremonies, it.priest.name[..]))
   all
 }
-
-// One date of a request, and the priest who was down for it when someone looked.
-pub data Assignment { request_id: Text, date: DiaryDate, priest_id: Text? }
 
 // How many prayers have just been given a priest, and how many were tried and still need one.
 pub data Outcome { assigned: Int = 0, left: Int = 0 }

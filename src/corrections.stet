@@ -4,10 +4,11 @@ import calls { Edit }
 import time { Date }
 import server/backend { Now, Staff }
 import ../share/dates { DiaryDate }
+import ../share/prayer { Prayer }
 import ../share/temple_year { Day }
 import ./access { Filed }
 import ./calendars
-import ./prayers { Prayer }
+import ./prayers
 import ./state { Calendar, CalendarName, State }
 
 pub data Entry { name: CalendarName, new_year: DiaryDate }

@@ -2,8 +2,9 @@
 import time { Date }
 import server/backend { Now, Staff }
 import ../share/dates { DiaryDate }
+import ../share/prayer { Prayer }
 import ./access
-import ./prayers { Prayer, lists }
+import ./prayers { is_in_diary, lists }
 import ./roles { Role }
 import ./state { State }
 
@@ -29,7 +30,7 @@ export query page(staff: Staff, db: State, now: Now, date: DiaryDate?) -> DiaryP
 
   // The chosen day has each of its prayers, and no others.
   claim if succeeds {
-    every it in result.prayers { it.is_true_to(db) and it.date == result.date }
+    every it in result.prayers { is_in_diary(db, it) and it.date == result.date }
   }
 
   claim if succeeds {
@@ -61,7 +62,7 @@ export query flagged(staff: Staff, db: State, now: Now) -> List<Prayer> {
   }
 
   claim if succeeds {
-    every it in result { it.is_true_to(db) }
+    every it in result { is_in_diary(db, it) }
   }
 
   claim if succeeds {
@@ -109,7 +110,7 @@ pub fn everyones_prayers(db: State, staff: Staff, days: [Date]) -> List<Prayer> 
 
   claim if staff.role >= Role.administrator.rank() { succeeds }
   claim if succeeds {
-    every it in result { it.is_true_to(db) and days.has(it.date) }
+    every it in result { is_in_diary(db, it) and days.has(it.date) }
   }
 
   claim if succeeds {

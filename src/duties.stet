@@ -3,9 +3,10 @@ import calls
 import time { Date }
 import server/backend { Now, User }
 import ../share/dates { DiaryDate }
+import ../share/prayer { Named, Prayer }
 import ./access
 import ./account
-import ./prayers { Named, Prayer }
+import ./prayers
 import ./roles { Role }
 import ./state { Booking, State }
 

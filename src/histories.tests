@@ -5,15 +5,15 @@ import test_tabs { css }
 import time { Date }
 import server/scenarios { Reply, day, wait }
 import ../share/dates { date }
+import ../share/prayer { Prayer, assignment_of }
 import ../share/temple_names { Ceremony, Geh, Roj }
 import ./absences
-import ./assignments { Assignment }
+import ./assignments
 import ./calendars
 import ./diary
 import ./duties
 import ./main { play }
 import ./people
-import ./prayers { Prayer }
 import ./requests { Details }
 import ./temple { BusyDay, ask, busy_day, changing, correcting, standing, stopping }
 
@@ -121,8 +121,7 @@ fn take_step(busy: BusyDay, listed: [Prayer], step: Step) -> Reply? {
     }
     :stop(pick) => office.post_call(stopping(standing(office, try coming.get(pick)?.request_id)))
     :assign(pick, who) => {
-      it = try coming.get(pick)
-      seen = Assignment { request_id: it.request_id, date: it.date, priest_id: it.priest?.id }
+      seen = assignment_of(try coming.get(pick))
       office.post_call(Server.assignments.assign(Seen.of(seen), priest(busy, who), true))
     }
     :share_out(days) => office.post_call(Server.assignments.fill_day(soon[days]))

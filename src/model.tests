@@ -4,11 +4,12 @@ import calls { Seen }
 import time { Date }
 import server/scenarios { Reply, TestClient, wait }
 import ../share/dates { date }
+import ../share/prayer { Assignment, Prayer }
 import ../share/recurrence { Recurrence }
 import ../share/temple_names { Ceremony, Gatha, Geh, Mah, Roj }
 import ../share/temple_year { MonthDay }
 import ./absences { Absence }
-import ./assignments { Assignment }
+import ./assignments
 import ./calendars
 import ./corrections
 import ./diary { Tally }
@@ -16,7 +17,7 @@ import ./duties
 import ./main { play }
 import ./people
 import ./plain_diary { Almanac, PlainDiary, Wish }
-import ./prayers { Prayer }
+import ./prayers
 import ./regulars { Holder }
 import ./request_pages
 import ./requests { Details, Standing }

@@ -9,10 +9,11 @@ import server/backend { After, Staff, Tx }
 import server/members
 import server/password_reset
 import ../share/dates
+import ../share/prayer { Named }
 import ./account
 import ./account { UserName }
 import ./account_mail
-import ./prayers { Named }
+import ./prayers
 import ./regulars
 import ./roles
 import ./roles { Role }

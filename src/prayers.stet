@@ -2,13 +2,10 @@
 import time { Date }
 import server/backend { Now, User }
 import ../share/dates
-import ../share/temple_names { Ceremony, Geh }
-import ../share/temple_year { Day }
+import ../share/prayer { Named, Prayer }
 import ./access { Filed }
 import ./account
 import ./state { State }
-
-pub data Named { key id: Text, name: Text }
 
 pub fn named(db: State, id: Str) -> Named { Named { id, name: account.name_of(db, id) } }
 
@@ -18,21 +15,6 @@ pub fn serving_priests(db: State) -> List<Named> {
 
   ids = db.priests.all().keys().filter(id => db.is_serving(id))
   ids.map(id => named(db, id)).sorted_by(it => it.name[..])
-}
-
-// One date of a request. It's flagged while it has no priest.
-pub data Prayer {
-  request_id: Text,
-  date: Date,
-  geh: Geh,
-  calendar: Text,
-  day: Day,
-  ceremony: Ceremony,
-  in_memory_of: Text,
-  note: Text,
-  family: Text,
-  priest: Named?,
-  is_prayed: Bool,
 }
 
 // All that the saved rows say about a request on one date.
@@ -60,8 +42,9 @@ pub spec fn saved_prayer(db: State, request_id: Text, date: Date) -> Prayer? {
 }
 
 // Whether the diary really has this prayer, just as it's shown.
-pub spec fn Prayer.is_true_to(self, db: State) -> Bool {
-  db.has_prayer_on(@request_id, @date) and saved_prayer(db, @request_id, @date) == self
+pub spec fn is_in_diary(db: State, prayer: Prayer) -> Bool {
+  db.has_prayer_on(prayer.request_id, prayer.date)
+    and saved_prayer(db, prayer.request_id, prayer.date) == prayer
 }
 
 pub spec fn lists(listed: [Prayer], request_id: Str, date: Date) -> Bool {
@@ -102,7 +85,7 @@ pub fn of_request(db: State, filed: Filed, days: [Date]) -> List<Prayer> {
 
   claim if filed.is_saved_in(db) {
     every prayer in result {
-      prayer.is_true_to(db) and prayer.request_id == filed.id and days.has(prayer.date)
+      is_in_diary(db, prayer) and prayer.request_id == filed.id and days.has(prayer.date)
     }
   }
 
@@ -139,7 +122,7 @@ pub fn of_requests(db: State, requests: [Filed], days: [Date]) -> List<Prayer> {
   // Sorting loses no prayer, and repeats none.
   claim is_permutation(result, requests.flat_map(filed => of_request(db, filed, days)))
   claim every prayer in result {
-    prayer.is_true_to(db)
+    is_in_diary(db, prayer)
       and days.has(prayer.date)
       and any filed in requests { filed.id == prayer.request_id }
   }
@@ -170,7 +153,7 @@ pub fn of_requests(db: State, requests: [Filed], days: [Date]) -> List<Prayer> {
 
 // The user's own prayers for a whole year, so that each yearly one is there.
 export query upcoming(user: User, db: State, now: Now) -> List<Prayer> {
-  claim succeeds and every prayer in result { prayer.is_true_to(db) }
+  claim succeeds and every prayer in result { is_in_diary(db, prayer) }
   claim succeeds and every id: Text {
     every date: Date {
       lists(result, id, date)

@@ -1,7 +1,8 @@
 // The regular priests of families and of requests, whom the office chooses.
 import calls { Seen }
 import server/backend { Staff, User }
-import ./prayers { Named }
+import ../share/prayer { Named }
+import ./prayers
 import ./requests
 import ./state { State }
 

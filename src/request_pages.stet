@@ -2,9 +2,10 @@
 import time { Date }
 import server/backend { Now, Staff, User }
 import ../share/dates
+import ../share/prayer { Named, Prayer }
 import ./access { Filed }
 import ./account
-import ./prayers { Named, Prayer }
+import ./prayers
 import ./requests { Details, Standing }
 import ./state { State }
 

@@ -5,8 +5,9 @@ import time { Date }
 import server/backend { Now, Staff }
 import ../share/availability { Verdict }
 import ../share/dates { DiaryDate }
-import ./assignments { Assignment, Outcome }
-import ./prayers { Named, Prayer }
+import ../share/prayer { Assignment, Named, Prayer, assignment_of }
+import ./assignments { Outcome }
+import ./prayers
 import ./sharing_out { Workloads }
 import ./state { SavedRota, State }
 
@@ -125,10 +126,6 @@ export mutation save(staff: Staff, edit db: State, now: Now, seen: Seen<Rota>) -
   }
 
   outcome
-}
-
-pub fn assignment_of(prayer: Prayer) -> Assignment {
-  Assignment { request_id: prayer.request_id, date: prayer.date, priest_id: prayer.priest?.id }
 }
 
 fn check_range(first: Date, last: Date, today: Date) {

@@ -1,9 +1,10 @@
 // Shares the prayers of some days among the priests, for a rota or for one day of the diary.
 import time { Date }
 import server/backend { Staff }
+import ../share/prayer { Named, Prayer }
 import ../share/temple_names { Geh }
 import ./diary
-import ./prayers { Named, Prayer }
+import ./prayers
 import ./state { State }
 
 // Returns the prayers from `first` to `last` that had no priest, in the order in which they were

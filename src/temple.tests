@@ -11,16 +11,16 @@ import test_tabs { BrowserTab }
 import time { Date }
 import server/scenarios { Checkpoint, TestClient, anonymous, as_user, becomes_true, checkpoint }
 import ../share/dates { date }
+import ../share/prayer { Assignment, Prayer, assignment_of }
 import ../share/recurrence { Recurrence }
 import ../share/temple_names { Geh }
 import ./account
-import ./assignments { Assignment, Outcome }
+import ./assignments { Outcome }
 import ./calendars
 import ./corrections { Entry }
 import ./diary
 import ./duties
 import ./people
-import ./prayers { Prayer }
 import ./regulars { Choice, Holder }
 import ./request_pages
 import ./requests { Details, Standing }
@@ -221,7 +221,7 @@ pub fn viewed(office: TestClient, first: Str, last: Str) -> Viewed {
 }
 
 pub fn Viewed.saving(self) -> ExportCall<Outcome> {
-  shown = @preview.lines.map(it => rota.assignment_of(it.prayer))
+  shown = @preview.lines.map(it => assignment_of(it.prayer))
   Server.rota.save(Seen.of(Rota { first: @first, last: @last, assignments: shown }))
 }
 

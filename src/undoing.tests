@@ -4,8 +4,9 @@ import tasks
 import time { Date }
 import server/scenarios { TestClient, day, kill, start, wait }
 import ../share/dates { date }
+import ../share/prayer { Assignment }
 import ./absences { Absence }
-import ./assignments { Assignment, Outcome }
+import ./assignments { Outcome }
 import ./diary
 import ./duties
 import ./main { play }

@@ -6,18 +6,13 @@ import time { Date }
 import widgets/dialog
 import widgets/toasts
 import ../../share/dates
-import ../../src/assignments { Assignment, Candidate, Outcome }
-import ../../src/prayers { Named, Prayer }
+import ../../share/prayer { Named, Prayer, assignment_of }
+import ../../src/assignments { Candidate, Outcome }
 import ./prayer_parts { PriestStatus, title_of }
 
 // A prayer's priest or its flag. While that can still be changed, it's the button that does so.
 pub view AssignButton(prayer: Prayer, today: Date) {
-  live decision = calls.deciding_on(Assignment {
-    request_id: prayer.request_id,
-    date: prayer.date,
-    priest_id: prayer.priest?.id,
-  })
-
+  live decision = calls.deciding_on(assignment_of(prayer))
   live name = "{title_of(prayer)} on {dates.short(prayer.date)}"
   var is_open = false
 

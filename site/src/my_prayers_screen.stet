@@ -2,8 +2,9 @@
 import icons { Icon }
 import time { Date }
 import ../../share/dates
+import ../../share/prayer { Prayer }
 import ../../src/calendars
-import ../../src/prayers { Prayer }
+import ../../src/prayers
 import ../../src/request_pages { Summary }
 import ./layout { Shell }
 import ./prayer_parts { DatedPrayer, PriestStatus, hours_of, key_of, title_of }

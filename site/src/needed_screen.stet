@@ -2,10 +2,10 @@
 import fields
 import extra/data_table { DataTable, FilterOption }
 import ../../share/dates
+import ../../share/prayer { Prayer }
 import ../../share/temple_names { Geh }
 import ../../src/calendars
 import ../../src/diary
-import ../../src/prayers { Prayer }
 import ../../src/rota
 import ./assign_dialog { AssignButton }
 import ./last_rota { LastRota }

@@ -2,10 +2,10 @@
 import icons { Icon }
 import time { Date }
 import ../../share/dates
+import ../../share/prayer { Prayer }
 import ../../share/temple_names { Geh }
 import ../../share/versions { Version }
 import ../../src/duties
-import ../../src/prayers { Prayer }
 
 // Tells a prayer from the others in a list.
 pub fn key_of(prayer: Prayer) -> Text { "{prayer.date} {prayer.request_id}" }

@@ -3,7 +3,7 @@ import avatar { Avatar }
 import calls
 import icons { Icon }
 import widgets/dialog
-import ../../src/prayers { Named }
+import ../../share/prayer { Named }
 import ../../src/regulars { Choice, Holder }
 
 // `priest` is the holder's own, and `name` is the holder's. The children are the button's words.

@@ -3,9 +3,9 @@ import calls
 import time { Date }
 import widgets/dialog
 import ../../share/dates
+import ../../share/prayer { Prayer }
 import ../../src/account
 import ../../src/calendars
-import ../../src/prayers { Prayer }
 import ../../src/request_pages { Summary }
 import ../../src/requests { Standing }
 import ./assign_dialog { AssignButton }

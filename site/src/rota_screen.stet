@@ -4,7 +4,7 @@ import router
 import time { Date }
 import widgets/toasts
 import ../../share/dates { DiaryDate }
-import ../../src/assignments { Assignment }
+import ../../share/prayer { assignment_of }
 import ../../src/rota { Preview, Rota }
 import ./layout { Field, Shell }
 import ./rota_tables { Lines, Loads }
@@ -39,13 +39,7 @@ view RotaScreen(first: DiaryDate, last: DiaryDate) at "/needed/rota/{first}/{las
 }
 
 fn rota_of(first: DiaryDate, last: DiaryDate, preview: Preview) -> Rota {
-  assignments = preview.lines.map(it => Assignment {
-    request_id: it.prayer.request_id,
-    date: it.prayer.date,
-    priest_id: it.prayer.priest?.id,
-  })
-
-  Rota { first, last, assignments }
+  Rota { first, last, assignments: preview.lines.map(it => assignment_of(it.prayer)) }
 }
 
 view Proposal(first: DiaryDate, last: DiaryDate, preview: Preview) {
