@@ -8,26 +8,22 @@ import ../share/prayer { Assignment, Named, Prayer }
 import ../share/temple_names { Geh }
 import ./access { Filed }
 import ./account
+import ./priests { serving_priests }
 import ./sharing_out
 import ./state { State }
 
 pub data Candidate { priest: Named, availability: Availability, ceremonies: Int }
 
+// Every serving priest, for one period. Those who are free come first, and then those with the
+// least to do that day. A tie leaves them in the order of their names.
 export query candidates(_: Staff, db: State, date: Date, geh: Geh) -> List<Candidate> {
-  best_first(db, date, geh)
-}
-
-// Every priest, for one period. Those who are free come first, and then those with the least to do
-// that day.
-fn best_first(db: State, date: Date, geh: Geh) -> List<Candidate> {
-  serving = db.priests.all().keys().filter(id => db.is_serving(id))
-  var all = serving.map(id => Candidate {
-    priest: Named { id, name: account.name_of(db, id) },
-    availability: db.availability(id, date, geh),
-    ceremonies: Geh.all.count(other => db.is_busy(id, date, other)),
+  var all = serving_priests(db).map(priest => Candidate {
+    priest,
+    availability: db.availability(priest.id, date, geh),
+    ceremonies: Geh.all.count(other => db.is_busy(priest.id, date, other)),
   })
 
-  all.sort_by(it => (Int(it.availability), it.ceremonies, it.priest.name[..]))
+  all.sort_by(it => (Int(it.availability), it.ceremonies))
   all
 }
 

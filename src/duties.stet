@@ -5,8 +5,8 @@ import server/backend { Now, User }
 import ../share/dates { DiaryDate }
 import ../share/prayer { Named, Prayer }
 import ./access
-import ./account
 import ./prayers
+import ./priests { named }
 import ./roles { Role }
 import ./state { Booking, State }
 
@@ -59,7 +59,7 @@ export query list(user: User, db: State, now: Now, priest_id: Text?, date: Diary
   listed.sort_by(prayer => Int(prayer.geh))
 
   DutyList {
-    priest: Named { id, name: account.name_of(db, id) },
+    priest: named(db, id),
     date: chosen,
     prayers: listed,
     week: dates.days_from(chosen.monday(), 7)

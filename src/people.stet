@@ -13,7 +13,7 @@ import ../share/prayer { Named }
 import ./account
 import ./account { UserName }
 import ./account_mail
-import ./prayers
+import ./priests { named }
 import ./regulars
 import ./roles
 import ./roles { Role }
@@ -53,7 +53,7 @@ export query list(staff: Staff) -> List<Person> {
     may_change: member.id != staff.id,
     regular_priest: database.state().family_priests
       .get(member.id)
-      .map(id => prayers.named(database.state(), id)),
+      .map(id => named(database.state(), id)),
   })
 }
 

@@ -5,17 +5,8 @@ import ../share/dates
 import ../share/prayer { Named, Prayer }
 import ./access { Filed }
 import ./account
+import ./priests { named }
 import ./state { State }
-
-pub fn named(db: State, id: Str) -> Named { Named { id, name: account.name_of(db, id) } }
-
-// In the order of their names.
-pub fn serving_priests(db: State) -> List<Named> {
-  claim every id: Text { result.any(it => it.id == id) == db.is_serving(id) }
-
-  ids = db.priests.all().keys().filter(id => db.is_serving(id))
-  ids.map(id => named(db, id)).sorted_by(it => it.name[..])
-}
 
 // All that the saved rows say about a request on one date.
 pub spec fn saved_prayer(db: State, request_id: Text, date: Date) -> Prayer? {
@@ -68,7 +59,7 @@ pub fn prayer_on(db: State, filed: Filed, date: Date) -> Prayer {
     in_memory_of: words.in_memory_of,
     note: words.note,
     family: account.name_of(db, filed.family_id),
-    priest: booking.map(it => Named { id: it.priest_id, name: account.name_of(db, it.priest_id) }),
+    priest: booking.map(it => named(db, it.priest_id)),
     is_prayed: booking?.is_prayed == true,
   }
 }

@@ -2,7 +2,7 @@
 import calls { Seen }
 import server/backend { Staff, User }
 import ../share/prayer { Named }
-import ./prayers
+import ./priests { serving_priests }
 import ./requests
 import ./state { State }
 
@@ -13,7 +13,7 @@ pub type Holder = family(id: Text) | request(id: Text)
 pub data Choice { holder: Holder, priest_id: Text? }
 
 // Those who can be chosen, by name.
-export query priests(_: Staff, db: State) -> List<Named> { prayers.serving_priests(db) }
+export query priests(_: Staff, db: State) -> List<Named> { serving_priests(db) }
 
 // With no `priest_id`, it removes the one who's there.
 export mutation choose(staff: Staff, edit db: State, seen: Seen<Choice>, priest_id: Text?) {

@@ -6,6 +6,7 @@ import ../share/prayer { Named, Prayer }
 import ./access { Filed }
 import ./account
 import ./prayers
+import ./priests { named }
 import ./requests { Details, Standing }
 import ./state { State }
 
@@ -32,10 +33,8 @@ fn summary(db: State, filed: Filed, year_ahead: [Date]) -> Summary {
       request.falls_on(calendar, date) and request.words_on(date) == request.latest_words()
     }),
     stops: request.stops,
-    regular: db.regular_priest_of(filed.id).map(id => Regular {
-      priest: prayers.named(db, id),
-      is_own: db.request_priests.has(filed.id),
-    }),
+    regular: db.regular_priest_of(filed.id)
+      .map(id => Regular { priest: named(db, id), is_own: db.request_priests.has(filed.id) }),
   }
 }
 

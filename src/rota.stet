@@ -7,7 +7,7 @@ import ../share/availability { Verdict }
 import ../share/dates { DiaryDate }
 import ../share/prayer { Assignment, Named, Prayer, assignment_of }
 import ./assignments { Outcome }
-import ./prayers
+import ./priests { named, serving_priests }
 import ./sharing_out { Workloads }
 import ./state { SavedRota, State }
 
@@ -37,7 +37,7 @@ export query preview(
   shared = sharing_out.share_out(edit draft, staff, first, last)
   (before, after) = (Workloads(db, first, last), Workloads(draft, first, last))
   Preview {
-    loads: prayers.serving_priests(db).map(priest => Load {
+    loads: serving_priests(db).map(priest => Load {
       priest,
       before: before.in_range(priest.id),
       after: after.in_range(priest.id),
@@ -55,7 +55,7 @@ fn wanted_for(draft: State, prayer: Prayer) -> Wanted? {
     :missed(draft.availability(id, prayer.date, prayer.geh))
   }
 
-  Wanted { priest: prayers.named(draft, id), verdict }
+  Wanted { priest: named(draft, id), verdict }
 }
 
 // All that has to be as it was previewed: each line's prayer and its proposed priest, in order.

@@ -5,6 +5,7 @@ import ../share/prayer { Named, Prayer }
 import ../share/temple_names { Geh }
 import ./diary
 import ./prayers
+import ./priests { named, serving_priests }
 import ./state { State }
 
 // Returns the prayers from `first` to `last` that had no priest, in the order in which they were
@@ -40,7 +41,7 @@ pub fn share_out(
   prove flags_only_if_nobody_is_free(db, first, last)
   needed.map(prayer => {
     booking = db.bookings.get((prayer.date, prayer.request_id))
-    Prayer { ..prayer, priest: booking.map(it => prayers.named(db, it.priest_id)) }
+    Prayer { ..prayer, priest: booking.map(it => named(db, it.priest_id)) }
   })
 }
 
@@ -104,7 +105,7 @@ fn give_to_least_busy(edit db: State, needed: [Prayer], take workloads: Workload
   claim db.new_bookings_are_alone(old db) and db.new_bookings_can_be_prayed(old db)
   claim every prayer in needed { has_tried_everyone(db, prayer) }
 
-  by_name = prayers.serving_priests(db)
+  by_name = serving_priests(db)
   for done, prayer in needed {
     invariant only_books(old db, db, needed, rota)
     invariant db.new_bookings_are_alone(old db) and db.new_bookings_can_be_prayed(old db)
