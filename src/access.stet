@@ -86,7 +86,6 @@ pub fn check_may_ask_for(db: State, user: User, family_id: Str) {
 
 // Whose list and days away the user is asking about. With no `asked_id`, it's their own.
 pub fn priest_id(db: State, user: User, asked_id: Text?) -> Text {
-  claim if succeeds { result == user.id or user.role >= Role.administrator.rank() }
   claim if succeeds { result == (asked_id else user.id) }
   claim succeeds
     == (db.is_serving(asked_id else user.id)
