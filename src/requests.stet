@@ -69,61 +69,10 @@ export mutation update(
 ) -> Details {
   spec today = dates.today((old tx).now)
   claim identical(db.calendars, (old db).calendars)
-
-  // Every request keeps its family, its schedule and its earlier dates.
-  claim if succeeds {
-    every other: Text {
-      if (old db).saved_request(other) is some(was) {
-        db.requests.row(other)?.owner == (old db).requests.row(other)?.owner
-          and db.saved_request(other) is some(now)
-          and identical(now.schedule, was.schedule)
-          and (identical(now.stops, was.stops)
-            or (was.stops is none and now.stops is some(stops) and stops >= today))
-      }
-    }
-  }
-
-  // Each keeps the words that are on record.
-  claim if succeeds {
-    every other: Text {
-      if (old db).saved_request(other) is some(was) and db.saved_request(other) is some(now) {
-        every date: Date {
-          if date < today
-              or (date == today and (old db).bookings.row((today, other))?.is_prayed == true) {
-            now.words_on(date) == was.words_on(date)
-          }
-        }
-      }
-    }
-  }
-
-  // One that takes over has a calendar, and no earlier dates.
-  claim if succeeds {
-    every other: Text {
-      if (old db).requests.row(other) is none and db.saved_request(other) is some(added) {
-        added.stops is none
-          and added.schedule.starts >= today
-          and db.calendars.row(added.schedule.calendar_id) is not none
-      }
-    }
-  }
-
-  // It has this one's regular priest, if this had one of its own. No other request's changes.
-  claim if succeeds {
-    every other: Text {
-      is_added = (old db).requests.row(other) is none and db.requests.row(other) is not none
-      if is_added and (old db).request_priests.row(id) is some(priest_id) {
-        db.request_priests.row(other) == priest_id
-          and db.requests.row(other)?.owner == (old db).requests.row(id)?.owner
-          and (old db).saved_request(id) is some(was)
-          and was.stops is none
-          and db.saved_request(id)?.stops is not none
-      } else {
-        identical(db.request_priests.row(other), (old db).request_priests.row(other))
-      }
-    }
-  }
-
+  claim if succeeds { keeps_every_requests_earlier_dates(old db, db, today) }
+  claim if succeeds { keeps_the_words_on_record(old db, db, today) }
+  claim if succeeds { adds_only_requests_to_come(old db, db, today) }
+  claim if succeeds { only_carries_over_its_regular_priest(old db, db, id) }
   claim if succeeds { db.has_no_newly_stopped_bookings(old db, today) }
 
   filed = standing_request(db, user, id)
@@ -133,6 +82,13 @@ export mutation update(
     stopped_on = end(edit db, filed, dates.today(tx.now))
     new_id = file(edit db, edit tx, user, filed.family_id, details.starting(stopped_on))
     carry_over(edit db.request_priests, id, new_id)
+
+    // This step keeps the search short.
+    prove every other: Text {
+      if (old db).requests.row(other) is none and db.requests.row(other) is not none {
+        other == new_id
+      }
+    }
   } else if edited.latest_words() != filed.request.latest_words() {
     reword(edit db, filed, edited.latest_words(), dates.today(tx.now))
   }
@@ -211,4 +167,63 @@ fn take_priests_off(edit db: State, request_id: Str, today: Date) {
   }
 
   db.release(db.bookings.all_with_key(it => it.request, request_id).keys(), today)
+}
+
+// ## For the proofs
+
+// Each keeps its family and its schedule too. At most, it's stopped from today or later.
+spec fn keeps_every_requests_earlier_dates(before: State, after: State, today: Date) -> Bool {
+  every id: Text {
+    if before.saved_request(id) is some(was) {
+      after.requests.row(id)?.owner == before.requests.row(id)?.owner
+        and after.saved_request(id) is some(now)
+        and identical(now.schedule, was.schedule)
+        and (identical(now.stops, was.stops)
+          or (was.stops is none and now.stops is some(stops) and stops >= today))
+    }
+  }
+}
+
+spec fn keeps_the_words_on_record(before: State, after: State, today: Date) -> Bool {
+  every id: Text {
+    if before.saved_request(id) is some(was) and after.saved_request(id) is some(now) {
+      every date: Date {
+        if date < today or (date == today and before.bookings.row((today, id))?.is_prayed == true) {
+          now.words_on(date) == was.words_on(date)
+        }
+      }
+    }
+  }
+}
+
+// One that takes over is standing, and has a calendar and no earlier dates.
+spec fn adds_only_requests_to_come(before: State, after: State, today: Date) -> Bool {
+  every id: Text {
+    if before.requests.row(id) is none and after.saved_request(id) is some(added) {
+      added.stops is none
+        and added.schedule.starts >= today
+        and after.calendars.row(added.schedule.calendar_id) is not none
+    }
+  }
+}
+
+// One that takes over has the changed request's regular priest, if that had one of its own. No
+// other request's changes.
+spec fn only_carries_over_its_regular_priest(
+  before: State,
+  after: State,
+  changed_id: Text,
+) -> Bool {
+  every id: Text {
+    is_added = before.requests.row(id) is none and after.requests.row(id) is not none
+    if is_added and before.request_priests.row(changed_id) is some(priest_id) {
+      after.request_priests.row(id) == priest_id
+        and after.requests.row(id)?.owner == before.requests.row(changed_id)?.owner
+        and before.saved_request(changed_id) is some(was)
+        and was.stops is none
+        and after.saved_request(changed_id)?.stops is not none
+    } else {
+      identical(after.request_priests.row(id), before.request_priests.row(id))
+    }
+  }
 }

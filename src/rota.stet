@@ -63,53 +63,17 @@ pub data Rota { first: DiaryDate, last: DiaryDate, assignments: List<Assignment>
 
 // It works the rota out afresh, and a refusal then undoes that.
 export mutation save(staff: Staff, edit db: State, now: Now, seen: Seen<Rota>) -> Outcome {
+  spec shown = seen.value
+  spec saved_on = dates.today(now)
+  claim if succeeds { sharing_out.is_fair(old db, db, shown.first, shown.last) }
+  claim if succeeds { assigns_all_that_was_shown(old db, db, shown) }
+  claim if succeeds { assigns_nothing_else(old db, db, shown) }
   claim if succeeds {
-    sharing_out.is_fair(old db, db, seen.value.first, seen.value.last)
+    becomes_the_last_if_it_assigns(old db, db, shown, result, saved_on)
   }
 
-  // Each prayer that was shown had no priest, and now has the one that was shown, if any.
-  claim if succeeds {
-    every it in seen.value.assignments {
-      (old db).bookings.row((it.date, it.request_id)) is none
-        and db.bookings.row((it.date, it.request_id))?.priest_id == it.priest_id
-    }
-  }
-
-  // Nothing else is assigned.
-  claim if succeeds {
-    every key: (Date, Text) {
-      identical(db.bookings.row(key), (old db).bookings.row(key))
-        or any it in seen.value.assignments { it.date == key.0 and it.request_id == key.1 }
-    }
-  }
-
-  // It becomes the last rota just if it assigns anything, and each of those assignments is its own.
-  claim if succeeds {
-    identical(
-      db.last_rota,
-      if result.assigned == 0 {
-        (old db).last_rota
-      } else {
-        SavedRota {
-          number: (old db).next_rota_number(),
-          first: seen.value.first,
-          last: seen.value.last,
-          saved_on: dates.today(now),
-        }
-      },
-    )
-  }
-
-  claim if succeeds {
-    every key: (Date, Text) {
-      identical(db.bookings.row(key), (old db).bookings.row(key))
-        or (result.assigned > 0 and is_new_from_rota(old db, db, key, dates.today(now)))
-    }
-  }
-
-  claim if succeeds and result.assigned != 0 {
-    any key: (Date, Text) { is_new_from_rota(old db, db, key, dates.today(now)) }
-  }
+  claim if succeeds { owns_all_that_it_assigns(old db, db, result, saved_on) }
+  claim if succeeds and result.assigned != 0 { leaves_something_to_undo(old db, db, saved_on) }
 
   Rota { first, last, .. } = seen.value
   (number, today) = (db.next_rota_number(), dates.today(now))
@@ -201,6 +165,60 @@ export mutation undo(_: Staff, edit db: State, now: Now, number: Int) -> Int {
 }
 
 // ## For the proofs
+
+// Each prayer that was shown had no priest, and now has the one that was shown, if any.
+spec fn assigns_all_that_was_shown(before: State, after: State, shown: Rota) -> Bool {
+  every it in shown.assignments {
+    before.bookings.row((it.date, it.request_id)) is none
+      and after.bookings.row((it.date, it.request_id))?.priest_id == it.priest_id
+  }
+}
+
+spec fn assigns_nothing_else(before: State, after: State, shown: Rota) -> Bool {
+  every key: (Date, Text) {
+    identical(after.bookings.row(key), before.bookings.row(key))
+      or any it in shown.assignments { it.date == key.0 and it.request_id == key.1 }
+  }
+}
+
+spec fn becomes_the_last_if_it_assigns(
+  before: State,
+  after: State,
+  shown: Rota,
+  outcome: Outcome,
+  today: Date,
+) -> Bool {
+  identical(
+    after.last_rota,
+    if outcome.assigned == 0 {
+      before.last_rota
+    } else {
+      SavedRota {
+        number: before.next_rota_number(),
+        first: shown.first,
+        last: shown.last,
+        saved_on: today,
+      }
+    },
+  )
+}
+
+// No booking changes unless it says that it assigned something, and each that does is this rota's.
+spec fn owns_all_that_it_assigns(
+  before: State,
+  after: State,
+  outcome: Outcome,
+  today: Date,
+) -> Bool {
+  every key: (Date, Text) {
+    identical(after.bookings.row(key), before.bookings.row(key))
+      or (outcome.assigned > 0 and is_new_from_rota(before, after, key, today))
+  }
+}
+
+spec fn leaves_something_to_undo(before: State, after: State, today: Date) -> Bool {
+  any key: (Date, Text) { is_new_from_rota(before, after, key, today) }
+}
 
 spec fn is_new_from_rota(before: State, after: State, key: (Date, Text), today: Date) -> Bool {
   before.bookings.row(key) is none
