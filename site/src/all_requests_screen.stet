@@ -6,6 +6,7 @@ import extra/data_table { DataTable }
 import ../../share/dates
 import ../../src/request_pages { Summary }
 import ./layout { Shell }
+import ./prayer_parts { title_of_request }
 
 data Row {
   id: Text,
@@ -25,7 +26,7 @@ fn Row.new(summary: Summary) -> Row {
   details = summary.standing.details
   Row {
     id: summary.standing.id,
-    title: "{details.ceremony.label} for {details.in_memory_of}",
+    title: title_of_request(details),
     family: summary.family,
     day: details.recurrence.label(),
     calendar: summary.calendar,

@@ -7,7 +7,7 @@ import ../../src/calendars
 import ../../src/prayers
 import ../../src/request_pages { Summary }
 import ./layout { Shell }
-import ./prayer_parts { DatedPrayer, PriestStatus, hours_of, key_of, title_of }
+import ./prayer_parts { DatedPrayer, PriestStatus, hours_of, key_of, title_of, title_of_request }
 
 view MyPrayersScreen() at "/prayers" in Shell {
   live today = await Server.calendars.today()
@@ -102,7 +102,7 @@ view RequestList(requests: List<Summary>) {
       <li>
         <div>
           <a class="prayer-title" href="/requests/{request.standing.id}">
-            "{details.ceremony.label} for {details.in_memory_of}"
+            {title_of_request(details)}
           </a>
           <small>"{details.recurrence.label()} · {request.calendar}"</small>
         </div>

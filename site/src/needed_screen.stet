@@ -1,15 +1,15 @@
 // Every prayer that's coming up and still has no priest.
 import fields
-import extra/data_table { DataTable, FilterOption }
+import extra/data_table { DataTable }
 import ../../share/dates
 import ../../share/prayer { Prayer }
-import ../../share/temple_names { Geh }
 import ../../src/calendars
 import ../../src/diary
 import ../../src/rota
 import ./assign_dialog { AssignButton }
 import ./last_rota { LastRota }
 import ./layout { Shell }
+import ./period_column { period_column }
 import ./prayer_parts { key_of, title_of }
 import ./rota_screen { RangeForm }
 
@@ -22,11 +22,10 @@ view NeededScreen() at "/needed" in Shell {
   live flagged = await Server.diary.flagged()
   live undoable = await Server.rota.undoable()
   live rows = @flagged.map(prayer => Row { title: title_of(prayer), prayer })
-  live periods = Geh.all.map(geh => FilterOption { value: geh.name, label: geh.label })
   live columns = [
     data_table.column("title", "Prayer", cell_class: "wrap"),
     data_table.column("prayer.date", "Date"),
-    data_table.column("prayer.geh", "Period", options: @periods),
+    period_column("prayer.geh"),
     data_table.column("prayer.family", "Family", cell_class: "wrap"),
     data_table.column("priest", "Priest", has_data: false),
   ]

@@ -3,14 +3,19 @@ import icons { Icon }
 import time { Date }
 import ../../share/dates
 import ../../share/prayer { Prayer }
-import ../../share/temple_names { Geh }
+import ../../share/temple_names { Ceremony, Geh }
 import ../../share/versions { Version }
 import ../../src/duties
+import ../../src/requests { Details }
 
 // Tells a prayer from the others in a list.
 pub fn key_of(prayer: Prayer) -> Text { "{prayer.date} {prayer.request_id}" }
 
-pub fn title_of(prayer: Prayer) -> Text { "{prayer.ceremony.label} for {prayer.in_memory_of}" }
+pub fn title_of(prayer: Prayer) -> Text { title(prayer.ceremony, prayer.in_memory_of) }
+
+pub fn title_of_request(details: Details) -> Text { title(details.ceremony, details.in_memory_of) }
+
+fn title(ceremony: Ceremony, in_memory_of: Str) -> Text { "{ceremony.label} for {in_memory_of}" }
 
 // Ushahin comes after midnight, so on the next ordinary date. Anyone who attends needs to know.
 pub fn hours_of(geh: Geh, date: Date) -> Text {

@@ -10,7 +10,7 @@ import ../../src/request_pages { Summary }
 import ../../src/requests { Standing }
 import ./assign_dialog { AssignButton }
 import ./layout { Shell }
-import ./prayer_parts { DatedPrayer, PriestStatus, key_of, title_of }
+import ./prayer_parts { DatedPrayer, PriestStatus, key_of, title_of, title_of_request }
 import ./regular_dialog { RegularButton }
 
 view RequestScreen(id: Text) at "/requests/{id}" in Shell {
@@ -18,7 +18,7 @@ view RequestScreen(id: Text) at "/requests/{id}" in Shell {
   live page = await Server.request_pages.one(id)
   live role = await Server.account.my_role()
   live details = @page.summary.standing.details
-  live title = "{@details.ceremony.label} for {@details.in_memory_of}"
+  live title = title_of_request(@details)
 
   // If any date's words aren't those at the top of the page, every date shows its own.
   live has_words = (@page.upcoming + @page.earlier).any(it => {

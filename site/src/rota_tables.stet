@@ -2,10 +2,11 @@
 import fields
 import icons { Icon }
 import time { Date }
-import extra/data_table { DataTable, FilterOption, Query }
+import extra/data_table { DataTable, Query }
 import ../../share/dates
 import ../../share/temple_names { Geh }
 import ../../src/rota { Line, Load, Wanted }
+import ./period_column { period_column }
 import ./prayer_parts { key_of, title_of }
 
 data LineRow {
@@ -46,11 +47,10 @@ pub view Lines(lines: List<Line>) {
   var only_flagged = false
   live rows =
     lines.filter(it => not @only_flagged or it.prayer.priest is none).map(it => LineRow(it))
-  live periods = Geh.all.map(geh => FilterOption { value: geh.name, label: geh.label })
   live columns = [
     data_table.column("title", "Prayer", cell_class: "wrap"),
     data_table.column("date", "Date"),
-    data_table.column("geh", "Period", options: @periods),
+    period_column("geh"),
     data_table.column("family", "Family", cell_class: "wrap"),
     data_table.column("priest", "Proposed priest", cell_class: "wrap"),
     data_table.column("regular", "Regular priest", cell_class: "wrap"),
