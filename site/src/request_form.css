@@ -1,4 +1,5 @@
 .pair { display: grid; align-items: start; grid-template-columns: repeat(auto-fill, minmax(min(16rem, 100%), 1fr)); gap: 1rem }
+.day-fields { display: contents }
 .choices { display: grid; grid-template-columns: repeat(auto-fit, minmax(min(13rem, 100%), 1fr)); gap: .5rem; width: 100% }
 .choice { display: flex; align-items: start; gap: .6rem; padding: .6rem .75rem; border: 1px solid var(--border); border-radius: var(--radius); cursor: pointer }
 .choice:has(:checked) { border-color: var(--primary); background: var(--glow) }

@@ -70,7 +70,11 @@ view DayChooser(edit recurrence: Draft<Recurrence>, version: Version?) {
     }
   }
 
-  <DayFields recurrence={edit @recurrence} on.change={@taken_as = none}/>
+  // A change to any of these fields bubbles up to here, but only if it was made by hand. The finder
+  // is outside, since a new date of passing has to be followed.
+  <div class="day-fields" on.change={@taken_as = none}>
+    <DayFields recurrence={edit @recurrence}/>
+  </div>
   if version is some(chosen) {
     <DayFinder
       date={edit @passing}
@@ -81,8 +85,8 @@ view DayChooser(edit recurrence: Draft<Recurrence>, version: Version?) {
   }
 }
 
-view DayFields(edit recurrence: Draft<Recurrence>, on.change) {
-  <fieldset on.change={on.change()}>
+view DayFields(edit recurrence: Draft<Recurrence>) {
+  <fieldset>
     <legend>"How often"</legend>
     <div class="choices">
       <Choice label="Every month" hint="On the same roj">
@@ -102,43 +106,42 @@ view DayFields(edit recurrence: Draft<Recurrence>, on.change) {
     </div>
   </fieldset>
   if @recurrence.monthly.is_on() {
-    <div class="pair" on.change={on.change()}><RojField roj={edit @recurrence.monthly}/></div>
+    <div class="pair"><RojField roj={edit @recurrence.monthly}/></div>
   } else if @recurrence.yearly.is_on() {
-    <div class="pair" on.change={on.change()}>
+    <div class="pair">
       <RojField roj={edit @recurrence.yearly.roj}/>
-      <label>
-        "Mah (month)"
-        <select value={edit @recurrence.yearly.mah} required>
-          <option value="">"Choose…"</option>
-          for it in Mah.all key it {
-            <option value={it.name}>"{Int(it) + 1}. {it.label}"</option>
-          }
-        </select>
-      </label>
+      <NumberedField
+        label="Mah (month)"
+        choices={Mah.all.map(it => (it.name, it.label))}
+        value={edit @recurrence.yearly.mah}
+      />
     </div>
   } else if @recurrence.on_gatha.is_on() {
-    <div class="pair" on.change={on.change()}>
-      <label>
-        "Gatha day"
-        <select value={edit @recurrence.on_gatha} required>
-          <option value="">"Choose…"</option>
-          for it in Gatha.all key it {
-            <option value={it.name}>"{Int(it) + 1}. {it.label}"</option>
-          }
-        </select>
-      </label>
+    <div class="pair">
+      <NumberedField
+        label="Gatha day"
+        choices={Gatha.all.map(it => (it.name, it.label))}
+        value={edit @recurrence.on_gatha}
+      />
     </div>
   }
 }
 
 view RojField(edit roj: Draft<Roj>) {
+  <NumberedField
+    label="Roj (day)"
+    choices={Roj.all.map(it => (it.name, it.label))}
+    value={edit @roj}
+  />
+}
+
+// Each choice is a case's name and its label. They're numbered from 1, as in "2. Bahman".
+view NumberedField(label: Str, choices: [(Str, Str)], ...select) {
   <label>
-    "Roj (day)"
-    <select value={edit @roj} required>
+    {label}
+    <select required ...>
       <option value="">"Choose…"</option>
-      for it in Roj.all key it {
-        <option value={it.name}>"{Int(it) + 1}. {it.label}"</option>
-      }
+      for i, (name, text) in choices key name { <option value={name}>"{i + 1}. {text}"</option> }
     </select>
   </label>
 }
