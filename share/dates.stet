@@ -4,6 +4,10 @@ import time { Date }
 // The range catches a mistyped year, and leaves room to count forward and back from any such date.
 pub type DiaryDate = Date where 1900 <= it.year <= 2199, "Enter a date from 1900 to 2199."
 
+// How far Needed and the diary's outlook go, counting today. It's one of the temple's months, so
+// that the office sees each monthly prayer coming. Claims spell the number out.
+pub const days_in_needed = 30
+
 // The date whose prayers are being said. Mumbai is five and a half hours ahead of UTC all year, and
 // the temple's day begins at dawn, so the small hours still belong to the day before.
 pub fn today(now: Moment) -> Date {

@@ -4,13 +4,17 @@ import time { Date }
 import ./dates
 import ./temple_names { Gatha, Mah, Roj }
 
+// Twelve months of thirty days, and five Gatha days. Claims spell the number out, so that they
+// would notice if this were wrong.
+pub const days_in_year = 365
+
 pub data MonthDay { mah: Mah, roj: Roj }
 
 // A day of the temple's year.
 pub type Day = in_month(MonthDay) | gatha(Gatha)
 
 // How many days of the year come before a day.
-type Position = Int where 0 <= it < 365
+type Position = Int where 0 <= it < days_in_year
 
 pub fn Day.position(self) -> Position {
   match self {
@@ -30,7 +34,7 @@ fn day_at(position: Position) -> Day {
 pub fn day_on(new_year: Date, date: Date) -> Day {
   claim result.position() == time.days_between(new_year, date).floor_mod(365)
 
-  day_at(time.days_between(new_year, date).floor_mod(365))
+  day_at(time.days_between(new_year, date).floor_mod(days_in_year))
 }
 
 // The ordinary date on which the temple's year that has `date` in it began.

@@ -6,6 +6,7 @@ import ../share/availability { Availability }
 import ../share/dates { DiaryDate }
 import ../share/prayer { Assignment, Named, Prayer }
 import ../share/temple_names { Geh }
+import ../share/temple_year { days_in_year }
 import ./access { Filed }
 import ./account
 import ./priests { serving_priests }
@@ -40,7 +41,8 @@ fn Outcome.record(edit self, was_assigned: Bool) {
 }
 
 // Takes the place of any priest who had the prayer. With `for_a_year`, he also gets its later dates
-// in the next 365 days, wherever it has no priest and he's free.
+// wherever it has no priest and he's free. Those include the same day next year, which is a yearly
+// prayer's next.
 export mutation assign(
   staff: Staff,
   edit db: State,
@@ -61,7 +63,7 @@ export mutation assign(
   db.bookings.remove((date, request_id))
 
   var outcome = Outcome {}
-  for day in dates.days_from(date, if for_a_year { 366 } else { 1 }) {
+  for day in dates.days_from(date, if for_a_year { days_in_year + 1 } else { 1 }) {
     invariant db.new_bookings_are_alone(old db)
     invariant db.new_bookings_can_be_prayed(old db)
     invariant only_assigns_by_hand(old db, db, dates.today(now))

@@ -5,7 +5,7 @@ import time { Date }
 import server/backend { Now, Staff }
 import ../share/dates { DiaryDate }
 import ../share/prayer { Prayer }
-import ../share/temple_year { Day }
+import ../share/temple_year { Day, days_in_year }
 import ./access { Filed }
 import ./calendars
 import ./prayers
@@ -59,7 +59,8 @@ fn lost_prayers(
 }
 
 fn nearby_dates_of(day: Day, calendar: Calendar, near: Date) -> List<Date> {
-  dates.days_from(dates.plus_days(near, -max_shift), 365).filter(it => calendar.day_on(it) == day)
+  dates.days_from(dates.plus_days(near, -max_shift), days_in_year)
+    .filter(it => calendar.day_on(it) == day)
 }
 
 // A prayer comes round again if its date is new to its request, which had one for the same day
@@ -159,13 +160,13 @@ fn with_new_year(saved: Calendar, new_year: DiaryDate, from: Date) -> Calendar {
   saved.corrected(new_year, from)
 }
 
-const max_shift = 182
+const max_shift = days_in_year / 2
 
 // Whole years make no difference, so this is the shorter way round.
 fn shift(from: Date, to: Date) -> Int {
   claim -182 <= result <= 182 and (time.days_between(from, to) - result) % 365 == 0
 
-  (time.days_between(from, to) + max_shift).floor_mod(365) - max_shift
+  (time.days_between(from, to) + max_shift).floor_mod(days_in_year) - max_shift
 }
 
 fn requests_by(db: State, staff: Staff, calendar_id: Str) -> List<Filed> {

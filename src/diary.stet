@@ -1,7 +1,7 @@
 // The whole temple's diary, which shows administrators where priests are still needed.
 import time { Date }
 import server/backend { Now, Staff }
-import ../share/dates { DiaryDate }
+import ../share/dates { DiaryDate, days_in_needed }
 import ../share/prayer { Prayer }
 import ./access
 import ./prayers { is_in_diary, lists }
@@ -49,7 +49,7 @@ export query page(staff: Staff, db: State, now: Now, date: DiaryDate?) -> DiaryP
   }
 }
 
-// The prayers without a priest in the 30 days that begin today.
+// The prayers without a priest in Needed's days, which begin today.
 export query flagged(staff: Staff, db: State, now: Now) -> List<Prayer> {
   claim if staff.role >= Role.administrator.rank() { succeeds }
   claim if succeeds {
@@ -74,7 +74,7 @@ export query flagged(staff: Staff, db: State, now: Now) -> List<Prayer> {
     }
   }
 
-  days = dates.days_from(dates.today(now), 30)
+  days = dates.days_from(dates.today(now), days_in_needed)
   listed = everyones_prayers(db, staff, days)
   unassigned = listed.filter(prayer => prayer.priest is none)
 
@@ -91,7 +91,7 @@ export query flagged(staff: Staff, db: State, now: Now) -> List<Prayer> {
   unassigned
 }
 
-// A tally for each of the same 30 days.
+// A tally for each of the same days.
 export query outlook(staff: Staff, db: State, now: Now) -> List<Tally> {
   claim if staff.role >= Role.administrator.rank() { succeeds }
   claim if succeeds {
@@ -100,7 +100,7 @@ export query outlook(staff: Staff, db: State, now: Now) -> List<Tally> {
     }
   }
 
-  days = dates.days_from(dates.today(now), 30)
+  days = dates.days_from(dates.today(now), days_in_needed)
   listed = everyones_prayers(db, staff, days)
   days.map(day => tally(listed, day))
 }

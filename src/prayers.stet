@@ -3,6 +3,7 @@ import time { Date }
 import server/backend { Now, User }
 import ../share/dates
 import ../share/prayer { Named, Prayer }
+import ../share/temple_year { days_in_year }
 import ./access { Filed }
 import ./account
 import ./priests { named }
@@ -142,7 +143,8 @@ pub fn of_requests(db: State, requests: [Filed], days: [Date]) -> List<Prayer> {
   prayers
 }
 
-// The user's own prayers for a whole year, so that each yearly one is there.
+// The user's own prayers for a whole year, so that each yearly one is there. It stops short of
+// today's day next year, or one that's today would be there twice.
 export query upcoming(user: User, db: State, now: Now) -> List<Prayer> {
   claim succeeds and every prayer in result { is_in_diary(db, prayer) }
   claim succeeds and every id: Text {
@@ -154,5 +156,5 @@ export query upcoming(user: User, db: State, now: Now) -> List<Prayer> {
     }
   }
 
-  of_requests(db, access.own_requests(db, user), dates.days_from(dates.today(now), 365))
+  of_requests(db, access.own_requests(db, user), dates.days_from(dates.today(now), days_in_year))
 }

@@ -6,6 +6,7 @@ import calls { Edit, Seen }
 import time { Date }
 import server/backend { Now, Tx, User }
 import ../share/dates { DiaryDate }
+import ../share/temple_year { days_in_year }
 import ./absences
 import ./access { Filed }
 import ./account
@@ -79,7 +80,8 @@ pub fn upcoming_prayers_keep_the_secret(a: State, b: State, user: User, now: Now
   proved require is_outsider(user, a, b)
   claim result
 
-  same_lists(a, b, user, same_own_requests(a, b, user), dates.days_from(dates.today(now), 365))
+  year_ahead = dates.days_from(dates.today(now), days_in_year)
+  same_lists(a, b, user, same_own_requests(a, b, user), year_ahead)
   in_a = outcome(() => prayers.upcoming(user, a, now))
   in_b = outcome(() => prayers.upcoming(user, b, now))
   proof_only(identical(in_a, in_b))

@@ -3,6 +3,7 @@ import time { Date }
 import server/backend { Now, Staff, User }
 import ../share/dates
 import ../share/prayer { Named, Prayer }
+import ../share/temple_year { days_in_year }
 import ./access { Filed }
 import ./account
 import ./prayers
@@ -40,7 +41,9 @@ fn summary(db: State, filed: Filed, year_ahead: [Date]) -> Summary {
 
 // Leaves out a request that was stopped as soon as it was made, as a mistyped one does.
 fn summaries(db: State, requests: [Filed], today: Date) -> List<Summary> {
-  year_ahead = dates.days_from(today, 366)
+  // This includes today's day next year. That's the next date of a yearly request which was prayed
+  // today, and then given new words.
+  year_ahead = dates.days_from(today, days_in_year + 1)
   requests
     .filter(
       filed => not (filed.request.stops is some(stop) and stop <= filed.request.schedule.starts)
@@ -68,7 +71,7 @@ export query one(user: User, db: State, now: Now, id: Text) -> RequestPage {
   (filed, today) = (access.request(db, user, id), dates.today(now))
   schedule = filed.request.schedule
   years_ahead = if schedule.recurrence is :monthly(_) { 1 } else { 5 }
-  days_ahead = dates.days_from(today, years_ahead * 365)
+  days_ahead = dates.days_from(today, years_ahead * days_in_year)
   days_past = schedule.starts.through(dates.plus_days(today, -1)).reversed()
   RequestPage {
     summary: summary(db, filed, days_ahead),

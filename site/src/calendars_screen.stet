@@ -44,7 +44,7 @@ view CalendarCard(version: Version, today: Date) {
         <YearLine label="Mah {mah.label}" date={dates.plus_days(@start, Int(mah) * 30)}/>
       }
       <YearLine label="Gatha days" date={dates.plus_days(@start, 360)}/>
-      <YearLine label="Next new year" date={dates.plus_days(@start, 365)}/>
+      <YearLine label="Next new year" date={dates.plus_days(@start, temple_year.days_in_year)}/>
     </dl>
     <div class="row">
       <button aria-label="Correct {version.name}" on.click={@is_correcting = true}>

@@ -1,5 +1,5 @@
 // The administrator's diary: a month at a glance, and one day's prayers.
-import ../../share/dates { DiaryDate }
+import ../../share/dates { DiaryDate, days_in_needed }
 import ../../src/calendars
 import ../../src/diary { Tally }
 import ./assign_dialog { AssignButton }
@@ -31,7 +31,7 @@ view DiaryScreen(date: DiaryDate? = none) at "/diary" in Shell {
   <dl class="stats screen-only">
     <Need label="Today" days={@outlook[..1]}/>
     <Need label="Next 7 days" days={@outlook[..7]}/>
-    <Need label="Next 30 days" days={@outlook}/>
+    <Need label="Next {days_in_needed} days" days={@outlook}/>
   </dl>
   <div class="diary">
     <section class="stack screen-only">

@@ -1,7 +1,7 @@
 // Every prayer that's coming up and still has no priest.
 import fields
 import extra/data_table { DataTable }
-import ../../share/dates
+import ../../share/dates { days_in_needed }
 import ../../share/prayer { Prayer }
 import ../../src/calendars
 import ../../src/diary
@@ -35,7 +35,7 @@ view NeededScreen() at "/needed" in Shell {
   <hgroup>
     <h1>"Priests needed"</h1>
     <p>
-      "The prayers of the next 30 days that have no priest. Each keeps its date until it has one."
+      "The prayers of the next {days_in_needed} days that have no priest. Each keeps its date until it has one."
     </p>
   </hgroup>
   <section class="stack">
@@ -43,7 +43,7 @@ view NeededScreen() at "/needed" in Shell {
       <h2>"Make a rota"</h2>
       <p>"Choose the dates whose prayers are to be shared among the priests."</p>
     </hgroup>
-    <RangeForm first={@today} last={dates.plus_days(@today, 29)}/>
+    <RangeForm first={@today} last={dates.plus_days(@today, days_in_needed - 1)}/>
     <LastRota offer={@undoable}/>
   </section>
   <section class="stack">
@@ -51,7 +51,7 @@ view NeededScreen() at "/needed" in Shell {
     <DataTable
       table={@table}
       label="Prayers without a priest"
-      empty="Every prayer in the next 30 days has a priest."
+      empty="Every prayer in the next {days_in_needed} days has a priest."
     >
       view cell(row, field) {
         prayer = row.prayer
