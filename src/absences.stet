@@ -7,6 +7,7 @@ import ../share/dates { DiaryDate }
 import ./access
 import ./state { Priest, State }
 
+// The page gets the type from here, since it can't import state.stet.
 pub type Absence = state.Absence
 
 const max_absences = 100

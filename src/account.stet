@@ -5,8 +5,6 @@ import ./access
 import ./roles { Role }
 import ./state { database, State }
 
-pub type UserName = state.UserName
-
 pub fn name_of(db: State, user_id: Str) -> Text { db.names.get(user_id) else "" }
 
 export query my_name(user: User, db: State) -> Text { name_of(db, user.id) }

@@ -22,7 +22,7 @@ pub data Effect { days_later: Int, released: Int, missed: List<Prayer>, repeated
 
 export query effect(staff: Staff, db: State, now: Now, id: Text, new_year: DiaryDate) -> Effect {
   (saved, requests) = (calendars.find(db, id), requests_by(db, staff, id))
-  from = first_open_day(db, requests, dates.today(now))
+  from = first_day_reached(db, requests, dates.today(now))
   corrected = with_new_year(saved, new_year, from)
   Effect {
     days_later: shift(saved.new_year, new_year),
@@ -102,7 +102,7 @@ export mutation correct(
       and corrected.new_year == result.new_year
       and every date: Date {
         is_moved = time.days_between(was.new_year, result.new_year) % 365 != 0
-          and is_open(old db, id, dates.today(now), date)
+          and is_reached(old db, id, dates.today(now), date)
         corrected.day_on(date)
           == if is_moved { temple_year.day_on(result.new_year, date) } else { was.day_on(date) }
       }
@@ -129,7 +129,7 @@ export mutation correct(
   entry = change.over(Entry { name: saved.name, new_year: saved.new_year })
   calendars.check_name_is_free(db, entry.name, except_id: id)
 
-  var corrected = with_new_year(saved, entry.new_year, first_open_day(db, requests, today))
+  var corrected = with_new_year(saved, entry.new_year, first_day_reached(db, requests, today))
   corrected.name = entry.name
   db.release(stale_bookings(db, requests, corrected), today)
   db.calendars.put(id, corrected)
@@ -138,7 +138,7 @@ export mutation correct(
 
 // A correction reaches every date after today, and today too unless one of that calendar's
 // ceremonies has been prayed.
-spec fn is_open(db: State, calendar_id: Str, today: Date, date: Date) -> Bool {
+spec fn is_reached(db: State, calendar_id: Str, today: Date, date: Date) -> Bool {
   has_begun = any id: Text {
     db.saved_request(id)?.schedule.calendar_id == calendar_id
       and db.bookings.row((today, id))?.is_prayed == true
@@ -185,7 +185,7 @@ fn requests_by(db: State, staff: Staff, calendar_id: Str) -> List<Filed> {
 }
 
 // Once one of today's ceremonies has been prayed, today is left as it is.
-fn first_open_day(db: State, requests: [Filed], today: Date) -> Date {
+fn first_day_reached(db: State, requests: [Filed], today: Date) -> Date {
   claim every date: Date {
     is_prayed = any filed in requests { db.bookings.row((today, filed.id))?.is_prayed == true }
     (date >= result) == (date > today or (date == today and not is_prayed))

@@ -11,13 +11,12 @@ import server/password_reset
 import ../share/dates
 import ../share/prayer { Named }
 import ./account
-import ./account { UserName }
 import ./account_mail
 import ./priests { named }
 import ./regulars
 import ./roles
 import ./roles { Role }
-import ./state { database, Priest, State }
+import ./state { database, Priest, State, UserName }
 
 // If the role went to whoever joined first, a stranger could take over a new server. If no admin
 // can sign in, a new ADMIN_EMAIL adds another, who can then disable the old ones.

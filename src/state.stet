@@ -86,8 +86,11 @@ pub data Words { in_memory_of: Remembered, ceremony: Ceremony, note: Note }
 // Words that were later changed. They still apply to the dates before `until`.
 pub data EarlierWords { words: Words, until: Date }
 
-// A family's standing request. Its dates aren't saved, but are worked out from its schedule. The
-// first three fields are its latest words, so get a date's from `words_on`.
+// A family's standing request. Its dates aren't saved, but are worked out from its schedule.
+//
+// The first three fields are its latest words, so get a date's from `words_on`. They aren't one
+// `Words` because diaries were saved this way before earlier words were kept, and those still have
+// to open.
 pub data Request {
   in_memory_of: Remembered,
   ceremony: Ceremony,
@@ -289,6 +292,7 @@ pub fn State.open_bookings_from(self, rota: Int, today: Date) -> List<(Date, Tex
   @bookings.all_with_key(it => it.rota, rota).keys().filter(key => @is_open(key, today))
 }
 
+// Whether there's a booking here that can still be changed.
 pub fn State.is_open(self, key: (Date, Text), today: Date) -> Bool {
   @bookings.get(key) is some(booking) and not booking.is_settled(key.0, today)
 }
