@@ -31,9 +31,6 @@ The rota, which includes sharing out a day:
 
 ## Other rules
 Days and calendars:
-- The diary turns to a new day at 6:00 in Mumbai, all year round.
-- A monthly prayer isn't said on a Gatha day, so it comes twelve times a year. A Gatha day can be chosen for a yearly prayer.
-- A Fasli new year would have to be corrected after each 29 February.
 - Ushahin is listed last under the date before its morning, and says which morning that is. Days away go by the same date, so a priest who's away on the 2nd can still have the Ushahin that's early on the 2nd.
 - Any year's new year will do for a calendar. It can be removed only if nobody has ever asked for a prayer by it.
 

@@ -1,6 +1,6 @@
-// A slow, plain diary, written from NOTES.md. It calls none of the program's code, and has to stay
-// that way. A day is a number, counted from 1 March 2027, and so is each family, priest and
-// request, and each choice of words: a name, a ceremony and a note.
+// A slow, plain diary, written from NOTES.md and README.md. It calls none of the program's code,
+// and has to stay that way. A day is a number, counted from 1 March 2027, and so is each family,
+// priest and request, and each choice of words: a name, a ceremony and a note.
 
 // A position is how many days of the temple's year come before a day.
 pub type Repeat = every_month(roj: Int) | every_year(position: Int)
