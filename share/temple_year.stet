@@ -14,7 +14,7 @@ pub data MonthDay { mah: Mah, roj: Roj }
 pub type Day = in_month(MonthDay) | gatha(Gatha)
 
 // How many days of the year come before a day.
-type Position = Int where 0 <= it < days_in_year
+type Position = Int where 0 <= it < 365
 
 pub fn Day.position(self) -> Position {
   match self {
