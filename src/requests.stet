@@ -47,6 +47,14 @@ export mutation add(
 }
 
 fn file(edit db: State, edit tx: Tx, user: User, family_id: Str, request: Request) -> Text {
+  claim if succeeds {
+    (old db).requests.row(result) is none
+      and db.requests.differs_only_at((old db).requests, result)
+      and db.requests.row(result)?.owner == family_id
+      and db.saved_request(result) is some(it)
+      and identical(it, request)
+  }
+
   access.check_may_ask_for(db, user, family_id)
   if not db.calendars.has(request.schedule.calendar_id) {
     fail calls.invalid("That calendar has been removed. Please choose another.")
@@ -82,13 +90,6 @@ export mutation update(
     stopped_on = end(edit db, filed, dates.today(tx.now))
     new_id = file(edit db, edit tx, user, filed.family_id, details.starting(stopped_on))
     carry_over(edit db.request_priests, id, new_id)
-
-    // This step keeps the search short.
-    prove every other: Text {
-      if (old db).requests.row(other) is none and db.requests.row(other) is not none {
-        other == new_id
-      }
-    }
   } else if edited.latest_words() != filed.request.latest_words() {
     reword(edit db, filed, edited.latest_words(), dates.today(tx.now))
   }

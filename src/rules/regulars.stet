@@ -30,6 +30,18 @@ fn only_serving_priests_are_chosen(before: State, after: State, edit tx: Tx) {
 // Whether a new request has him from one of its family's, which the same change stops. That's how a
 // request is moved, and it isn't a choice.
 fn is_carried_over(before: State, after: State, id: Str, priest_id: Str) -> Bool {
+  // This keeps the search for `requests.update` short.
+  claim every from_id: Text {
+    if before.requests.row(id) is none
+        and after.requests.row(id) is some(added)
+        and before.request_priests.row(from_id) == priest_id
+        and before.requests.row(from_id)?.owner == added.owner
+        and before.saved_request(from_id)?.stops is none
+        and after.saved_request(from_id)?.stops is not none {
+      result
+    }
+  }
+
   family_id = after.requests.get(id)?.owner else return false
   not before.requests.has(id)
     and before.request_priests.all_with_key(it => it.priest, priest_id).keys().any(other => {
