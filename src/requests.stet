@@ -107,6 +107,10 @@ fn carry_over(edit chosen: Regulars, from_id: Str, to_id: Str) {
 }
 
 fn reword(edit db: State, filed: Filed, words: Words, today: Date) {
+  // These keep the search for `update` short.
+  claim if filed.is_saved_in(old db) { keeps_every_requests_earlier_dates(old db, db, today) }
+  claim if filed.is_saved_in(old db) { keeps_the_words_on_record(old db, db, today) }
+
   reworded = filed.request.reworded(words, changes_from(db, filed, today))
   db.requests.put(filed.id, Private(filed.family_id, reworded))
 }
